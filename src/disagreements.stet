@@ -1,0 +1,86 @@
+// Compares every two routes that meet, and keeps the disagreements that say something new.
+
+import bitset { BitSet }
+
+import ./routes
+import ./trials { Trial }
+
+// Two routes took one sample to the same format, both promised to keep a feature, and their results
+// differ in it. A route is the names of its converters. The first is never the longer one, and if
+// it's empty then it stands for the sample itself.
+pub data Disagreement {
+  sample: Text,
+  feature: Text,
+  format: Text,
+  first: List<Text>,
+  second: List<Text>,
+  distance: F64,
+
+  // The converters that ran after the two routes parted, in the order that they were added. Both
+  // routes had the same value until then, so one of these broke its promise.
+  involved: List<Text>,
+}
+
+// What comparing routes has shown so far.
+pub type Evidence {
+  pub readonly disagreements: List<Disagreement> = [],
+  pub readonly compared_pairs: Int = 0,
+  pub readonly disagreeing_pairs: Int = 0,
+}
+
+pub fn Evidence.new() -> Evidence { Evidence {} }
+
+// A disagreement between two of a trial's outcomes.
+data Conflict { first: Size, second: Size, distance: F64, involved: BitSet }
+
+pub fn Evidence.gather<Value: Owned>(edit self, sample: Str, trial: Trial<Value>) {
+  var conflicts = List<Conflict>()
+
+  // Agreement within a tolerance isn't transitive, so no pair can be inferred from the others.
+  for point in trial.meeting_points() {
+    for position, second in point {
+      for first in point[..position] {
+        gap = trial.compare(first, second)
+        @compared_pairs += 1
+        if gap.agrees { continue }
+
+        @disagreeing_pairs += 1
+        involved = after_parting(trial.outcomes[first].route, trial.outcomes[second].route)
+        keep_narrowest(edit conflicts, Conflict { first, second, distance: gap.distance, involved })
+      }
+    }
+  }
+
+  conflicts.sort_by(conflict => conflict.involved.count())
+  for conflict in conflicts { @disagreements.push(describe(sample, trial, conflict)) }
+}
+
+// Returns the converters of both routes, apart from the steps that they share at the start.
+fn after_parting(first: [Size], second: [Size]) -> BitSet {
+  var common = 0
+  while common < min(first.size, second.size) and first[common] == second[common] { common += 1 }
+
+  var involved = BitSet.of(first[common..])
+  for converter in second[common..] { involved.add(converter) }
+  involved
+}
+
+// One fault spoils every longer route that goes through it. A conflict that involves all of another
+// one's converters adds nothing, since whatever explains the narrow one explains it too.
+fn keep_narrowest(edit conflicts: List<Conflict>, take found: Conflict) {
+  if conflicts.any(known => found.involved.has_all(known.involved)) { return }
+  conflicts.retain(known => not known.involved.has_all(found.involved))
+  conflicts.push(found)
+}
+
+fn describe<Value: Owned>(sample: Str, trial: Trial<Value>, conflict: Conflict) -> Disagreement {
+  Disagreement {
+    sample,
+    feature: trial.feature.name,
+    format: trial.outcomes[conflict.first].format,
+    first: routes.names(trial.links, trial.outcomes[conflict.first].route),
+    second: routes.names(trial.links, trial.outcomes[conflict.second].route),
+    distance: conflict.distance,
+    involved: routes.names(trial.links, conflict.involved.list()),
+  }
+}

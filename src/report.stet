@@ -1,0 +1,14 @@
+// What a check found.
+
+import ./disagreements { Disagreement }
+
+pub data Report {
+  // For each sample and feature, the narrowest disagreements. One is left out only if it involves
+  // every converter that a listed one does.
+  disagreements: List<Disagreement>,
+
+  // How many pairs of routes were compared, and how many of them disagreed, listed or not. A pair
+  // counts once for each sample and feature.
+  compared_pairs: Int,
+  disagreeing_pairs: Int,
+}

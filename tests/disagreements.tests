@@ -1,0 +1,71 @@
+import converters { Disagreement }
+
+import ./parcels { Parcel, add_grams, faithful, parcel_network, relabel, tea }
+
+test "two routes that disagree are reported, without blaming the steps that they share" {
+  var network = parcel_network()
+  network.add_converter("in", "start", "a", faithful)
+  network.add_converter("ab", "a", "b", faithful)
+  network.add_converter("bc", "b", "c", add_grams(_, 5))
+  network.add_converter("ac", "a", "c", faithful)
+  network.add_sample("tea", "start", tea)
+
+  expect network.check(2).disagreements == []
+  expect network.check(3).disagreements == [
+    Disagreement {
+      sample: "tea",
+      feature: "weight",
+      format: "c",
+      first: ["in", "ac"],
+      second: ["in", "ab", "bc"],
+      distance: 5.0,
+      involved: ["ab", "bc", "ac"],
+    },
+  ]
+}
+
+test "a round trip is compared with the sample, and the longer routes that it spoils are counted" {
+  var network = parcel_network()
+  network.add_converter("ab", "a", "b", faithful)
+  network.add_converter("ba", "b", "a", relabel(_, "?"))
+  network.add_sample("tea", "a", tea)
+
+  report = network.check(4)
+  [found] = report.disagreements else panic("expected one disagreement")
+  expect found.feature == "label" and found.first == [] and found.second == ["ab", "ba"]
+  expect report.compared_pairs == 8 and report.disagreeing_pairs == 3
+}
+
+fn spoil_both(parcel: Parcel) -> Parcel { add_grams(relabel(parcel, ""), 50) }
+
+test "a declared loss excuses that feature, and no other" {
+  (may_lose, reported) = each(
+    (List<Str>(), "label weight"),
+    (["label"], "weight"),
+    (["weight"], "label"),
+    (["label", "weight"], ""),
+  )
+
+  var network = parcel_network()
+  network.add_converter("good", "a", "b", faithful)
+  network.add_converter("bad", "a", "b", spoil_both, may_lose)
+  network.add_sample("tea", "a", tea)
+  expect network.check(1).disagreements.map(found => found.feature).join(" ") == reported
+}
+
+test "two routes can disagree though each agrees with a third" {
+  var network = parcel_network()
+  network.add_converter("exact", "a", "b", faithful)
+  network.add_converter("heavy", "a", "b", add_grams(_, 2))
+  network.add_converter("light", "a", "b", add_grams(_, -2))
+  network.add_sample("tea", "a", tea)
+  expect network.check(1).disagreements.map(found => found.involved.join(" ")) == ["heavy light"]
+}
+
+test "a fault that only one sample shows is reported for that sample" {
+  var network = parcel_network()
+  network.add_converter("tidy", "a", "a", relabel(_, "tea"))
+  network.add_sample("tea", "a", tea)
+  network.add_sample("rice", "a", relabel(tea, "rice"))
+  expect network.check(3).disagreements.map(found => found.sample) == ["rice"]
+}
