@@ -1,19 +1,22 @@
 // Checks that a set of converters agree with each other. It sends samples along every route through
-// them, and reports the routes that disagree.
+// them, and reports the routes that disagree and the converters that are most likely responsible.
 
 pub module
 
 import ./src/disagreements { Evidence }
 import ./src/report
 import ./src/routes { Link }
+import ./src/suspects
 import ./src/trials { Comparison, Feature, Trial }
 
 pub type Disagreement = disagreements.Disagreement
+pub type Explanation = suspects.Explanation
 pub type Rejection = routes.Rejection
 pub type Report = report.Report
+pub type Suspect = suspects.Suspect
 
-// The number of converters in a route.
-pub type Length = Int where it >= 1
+// The most that there may be of something, such as the converters in a route.
+pub type Limit = Int where it >= 1
 
 // A mistake in how a network was described. A call that fails with one changes nothing.
 pub type Problem =
@@ -108,7 +111,8 @@ pub fn Network.add_sample(edit self, name: Str, format: Str, take value: Value) 
 }
 
 // Sends each sample along every route of up to `max_length` converters, and compares the results.
-pub fn Network.check(self, max_length: Length) -> Report fails Problem {
+// The report has every explanation of up to `max_suspects` suspects.
+pub fn Network.check(self, max_length: Limit, max_suspects: Limit = 3) -> Report fails Problem {
   if @features.is_empty() { fail :no_features }
   if @samples.is_empty() { fail :no_samples }
 
@@ -126,6 +130,7 @@ pub fn Network.check(self, max_length: Length) -> Report fails Problem {
 
   Report {
     disagreements: evidence.disagreements,
+    explanations: suspects.explain(evidence.disagreements, max_suspects),
     compared_pairs: evidence.compared_pairs,
     disagreeing_pairs: evidence.disagreeing_pairs,
   }

@@ -1,11 +1,15 @@
 // What a check found.
 
 import ./disagreements { Disagreement }
+import ./suspects { Explanation }
 
 pub data Report {
   // For each sample and feature, the narrowest disagreements. One is left out only if it involves
   // every converter that a listed one does.
   disagreements: List<Disagreement>,
+
+  // The sets of converters that would explain all of the disagreements, likeliest first.
+  explanations: List<Explanation>,
 
   // How many pairs of routes were compared, and how many of them disagreed, listed or not. A pair
   // counts once for each sample and feature.

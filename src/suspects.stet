@@ -1,0 +1,113 @@
+// Finds small sets of converters that would explain all of the disagreements.
+
+import bitset { BitSet }
+
+import ./disagreements { Disagreement }
+
+// Converters that the tested routes can't tell apart, so any one of them would explain the same.
+pub data Suspect { converters: List<Text> }
+
+// One faulty converter from each of these suspects would explain every disagreement, and that isn't
+// so if a suspect is left out.
+pub data Explanation { suspects: List<Suspect> }
+
+// A suspect, and the conflicts that it's involved in, by their positions.
+data Candidate { suspect: Suspect, conflicts: BitSet }
+
+// The conflicts are the different sets of converters that disagreements involve.
+data Search { candidates: List<Candidate>, conflict_count: Size, max_suspects: Int }
+
+// Returns every explanation with up to `max_suspects` suspects, smallest first. If that's too few
+// to explain the disagreements, it returns one larger explanation.
+pub fn explain(found: [Disagreement], max_suspects: Int) -> List<Explanation> {
+  if found.is_empty() { return [] }
+
+  // The search branches least if it starts with the narrowest conflicts.
+  conflicts = Set.of(found.map(each => each.involved)).keys().sorted_by(conflict => conflict.size)
+  search = Search {
+    candidates: candidates(conflicts),
+    conflict_count: conflicts.size,
+    max_suspects,
+  }
+
+  var covers = search.covers_from([], BitSet.new())
+  if covers.is_empty() { covers.push(search.any_cover()) }
+  covers.sort_by(cover => cover.size)
+  covers.map(cover => search.describe(cover))
+}
+
+// Puts converters together if they're involved in the same conflicts.
+fn candidates(conflicts: [List<Text>]) -> List<Candidate> {
+  var converters = Set<Text>()
+  for conflict in conflicts { converters.extend(conflict) }
+
+  converters.keys().group_by(name => involving(conflicts, name)).map((positions, names) => {
+    Candidate { suspect: Suspect { converters: names }, conflicts: BitSet.of(positions) }
+  })
+}
+
+fn involving(conflicts: [List<Text>], name: Text) -> List<Size> {
+  var positions = List<Size>()
+  for at, conflict in conflicts {
+    if conflict.has(name) { positions.push(at) }
+  }
+
+  positions
+}
+
+// A cover is a choice of candidates that misses no conflict. Returns the small ones that begin with
+// `chosen`, use none of `tried` and have no candidate to spare.
+fn Search.covers_from(self, chosen: [Size], take tried: BitSet) -> List<List<Size>> {
+  missed = @first_missed(chosen) else return [copy chosen]
+  if chosen.size >= @max_suspects { return [] }
+
+  var covers = List<List<Size>>()
+  for at, candidate in @candidates {
+    if not candidate.conflicts.has(missed) or tried.has(at) { continue }
+
+    // This pass finds every cover that has this candidate, so later ones mustn't find them again.
+    tried.add(at)
+    longer = chosen + [at]
+    if not @has_spare(longer) { covers.append(@covers_from(longer, tried)) }
+  }
+
+  covers
+}
+
+// Finds one cover with no candidate to spare, in little time however large it has to be. It starts
+// with all of the candidates, and tries to do without those that explain least.
+fn Search.any_cover(self) -> List<Size> {
+  everyone = List<Size>.filled_by(@candidates.size, at => at)
+  var chosen = copy everyone
+  for dropped in everyone.sorted_by(at => @candidates[at].conflicts.count()) {
+    fewer = chosen.filter(at => at != dropped)
+    if @first_missed(fewer) is none { chosen = fewer }
+  }
+
+  chosen
+}
+
+fn Search.first_missed(self, chosen: [Size]) -> Size? {
+  for conflict in 0..@conflict_count {
+    if not chosen.any(at => @candidates[at].conflicts.has(conflict)) { return conflict }
+  }
+
+  none
+}
+
+// Whether some candidate is only involved in conflicts that the others are in too.
+fn Search.has_spare(self, chosen: [Size]) -> Bool {
+  chosen.any(spare => {
+    var only_its = copy @candidates[spare].conflicts
+    for other in chosen {
+      if other != spare { only_its.remove_all(@candidates[other].conflicts) }
+    }
+
+    only_its.is_empty()
+  })
+}
+
+fn Search.describe(self, cover: [Size]) -> Explanation {
+  suspects = cover.map(at => @candidates[at].suspect)
+  Explanation { suspects: suspects.sorted_by(suspect => suspect.converters[..]) }
+}
