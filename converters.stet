@@ -130,7 +130,8 @@ pub fn Network.check(self, max_length: Limit, max_suspects: Limit = 3) -> Report
 
   Report {
     disagreements: evidence.disagreements,
-    explanations: suspects.explain(evidence.disagreements, max_suspects),
+    explanations: suspects.explain(evidence.disagreements, evidence.agreements, max_suspects),
+    untested: links.map(link => link.name).filter(name => not evidence.tested.has(name)),
     compared_pairs: evidence.compared_pairs,
     disagreeing_pairs: evidence.disagreeing_pairs,
   }

@@ -24,6 +24,13 @@ pub data Disagreement {
 // What comparing routes has shown so far.
 pub type Evidence {
   pub readonly disagreements: List<Disagreement> = [],
+
+  // For each converter in a disagreement, how often it was seen to work on that sample and feature.
+  pub readonly agreements: Map<Text, Int> = Map(),
+
+  // The converters that are in a disagreement, or were ever seen to work.
+  pub readonly tested: Set<Text> = Set(),
+
   pub readonly compared_pairs: Int = 0,
   pub readonly disagreeing_pairs: Int = 0,
 }
@@ -34,25 +41,63 @@ pub fn Evidence.new() -> Evidence { Evidence {} }
 data Conflict { first: Size, second: Size, distance: F64, involved: BitSet }
 
 pub fn Evidence.gather<Value: Owned>(edit self, sample: Str, trial: Trial<Value>) {
-  var conflicts = List<Conflict>()
+  var conflicts = List<Conflict>(), tally = Tally.new(trial.links.size)
 
   // Agreement within a tolerance isn't transitive, so no pair can be inferred from the others.
   for point in trial.meeting_points() {
     for position, second in point {
       for first in point[..position] {
+        first_route = trial.outcomes[first].route
+        second_route = trial.outcomes[second].route
         gap = trial.compare(first, second)
         @compared_pairs += 1
-        if gap.agrees { continue }
-
-        @disagreeing_pairs += 1
-        involved = after_parting(trial.outcomes[first].route, trial.outcomes[second].route)
-        keep_narrowest(edit conflicts, Conflict { first, second, distance: gap.distance, involved })
+        if gap.agrees {
+          tally.add_agreement(first_route, second_route)
+        } else {
+          @disagreeing_pairs += 1
+          involved = after_parting(first_route, second_route)
+          keep_narrowest(edit conflicts, Conflict {
+            first,
+            second,
+            distance: gap.distance,
+            involved,
+          })
+        }
       }
     }
   }
 
   conflicts.sort_by(conflict => conflict.involved.count())
   for conflict in conflicts { @disagreements.push(describe(sample, trial, conflict)) }
+
+  for converter, link in trial.links {
+    agreements = tally.agreements[converter]
+    is_involved = conflicts.any(conflict => conflict.involved.has(converter))
+    if is_involved or agreements > 0 { @tested.add(link.name) }
+
+    // A fault may only show on some values, so working on other samples is no defense.
+    if is_involved { @agreements.get_or_insert(link.name, 0) += agreements }
+  }
+}
+
+// Counts the agreements that speak for each converter. `surplus` is all zeros between calls, and is
+// only kept so that each of millions of pairs needn't allocate it.
+type Tally { agreements: List<Int>, surplus: List<Int> }
+
+fn Tally.new(converter_count: Size) -> Tally {
+  Tally { agreements: List.filled(converter_count, 0), surplus: List.filled(converter_count, 0) }
+}
+
+// An agreement speaks for a converter if one route uses it more often than the other. If they use
+// it equally, it may have made the same mistake on both.
+fn Tally.add_agreement(edit self, first: [Size], second: [Size]) {
+  for converter in first { @surplus[converter] += 1 }
+  for converter in second { @surplus[converter] -= 1 }
+  for route in [first, second] {
+    for converter in route {
+      if replace(edit @surplus[converter], 0) != 0 { @agreements[converter] += 1 }
+    }
+  }
 }
 
 // Returns the converters of both routes, apart from the steps that they share at the start.

@@ -11,6 +11,10 @@ pub data Report {
   // The sets of converters that would explain all of the disagreements, likeliest first.
   explanations: List<Explanation>,
 
+  // The converters that no comparison said anything about. They need another route to be compared
+  // with, a sample that reaches them, or a longer limit.
+  untested: List<Text>,
+
   // How many pairs of routes were compared, and how many of them disagreed, listed or not. A pair
   // counts once for each sample and feature.
   compared_pairs: Int,

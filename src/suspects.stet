@@ -5,7 +5,14 @@ import bitset { BitSet }
 import ./disagreements { Disagreement }
 
 // Converters that the tested routes can't tell apart, so any one of them would explain the same.
-pub data Suspect { converters: List<Text> }
+pub data Suspect {
+  converters: List<Text>,
+
+  // How many pairs of routes agreed though one relied on such a converter more than the other, for
+  // the samples and features that it's suspected of spoiling. The fewer, the likelier it's at
+  // fault.
+  agreements: Int,
+}
 
 // One faulty converter from each of these suspects would explain every disagreement, and that isn't
 // so if a suspect is left out.
@@ -17,32 +24,40 @@ data Candidate { suspect: Suspect, conflicts: BitSet }
 // The conflicts are the different sets of converters that disagreements involve.
 data Search { candidates: List<Candidate>, conflict_count: Size, max_suspects: Int }
 
-// Returns every explanation with up to `max_suspects` suspects, smallest first. If that's too few
-// to explain the disagreements, it returns one larger explanation.
-pub fn explain(found: [Disagreement], max_suspects: Int) -> List<Explanation> {
+// Returns every explanation with up to `max_suspects` suspects, or one larger explanation if that's
+// too few. The smallest come first, and among those the ones with the least in their defense.
+pub fn explain(
+  found: [Disagreement],
+  agreements: Map<Text, Int>,
+  max_suspects: Int,
+) -> List<Explanation> {
   if found.is_empty() { return [] }
 
   // The search branches least if it starts with the narrowest conflicts.
   conflicts = Set.of(found.map(each => each.involved)).keys().sorted_by(conflict => conflict.size)
   search = Search {
-    candidates: candidates(conflicts),
+    candidates: candidates(conflicts, agreements),
     conflict_count: conflicts.size,
     max_suspects,
   }
 
   var covers = search.covers_from([], BitSet.new())
   if covers.is_empty() { covers.push(search.any_cover()) }
-  covers.sort_by(cover => cover.size)
-  covers.map(cover => search.describe(cover))
+  covers.map(cover => search.describe(cover)).sorted_by(explanation => {
+    (explanation.suspects.size, explanation.suspects.sum(suspect => suspect.agreements))
+  })
 }
 
-// Puts converters together if they're involved in the same conflicts.
-fn candidates(conflicts: [List<Text>]) -> List<Candidate> {
+// Puts converters together if they're in the same conflicts, and as many agreements speak for each.
+fn candidates(conflicts: [List<Text>], agreements: Map<Text, Int>) -> List<Candidate> {
   var converters = Set<Text>()
   for conflict in conflicts { converters.extend(conflict) }
 
-  converters.keys().group_by(name => involving(conflicts, name)).map((positions, names) => {
-    Candidate { suspect: Suspect { converters: names }, conflicts: BitSet.of(positions) }
+  alike =
+    converters.keys().group_by(name => (involving(conflicts, name), agreements.get(name) else 0))
+  alike.map(((positions, count), names) => {
+    suspect = Suspect { converters: names, agreements: count }
+    Candidate { suspect, conflicts: BitSet.of(positions) }
   })
 }
 

@@ -35,3 +35,44 @@ test "an explanation covers the faults in all features and samples" {
   network.add_sample("second", "b", tea)
   expect explanations(network.check(3, max_suspects: each(1, 2))) == ["pad, and tidy"]
 }
+
+test "a suspect that was seen to work comes after one that wasn't" {
+  var network = parcel_network()
+  network.add_converter("ab", "a", "b", faithful)
+  network.add_converter("ab2", "a", "b", faithful)
+  network.add_converter("ac", "a", "c", faithful)
+  network.add_converter("cb", "c", "b", faithful)
+  network.add_converter("ad", "a", "d", faithful)
+  network.add_converter("cd", "c", "d", add_grams(_, 9))
+  network.add_sample("tea", "a", tea)
+
+  // All three are in the one disagreement, but "ac" also leads to "b", and does no harm there.
+  report = network.check(2)
+  expect report.disagreements.map(found => found.involved.join(" ")) == ["ac ad cd"]
+  expect explanations(report) == ["ad or cd", "ac"]
+
+  // Only its agreements about the weight count, since that's what it's suspected of spoiling.
+  expect report.explanations.map(explanation => explanation.suspects[0].agreements) == [0, 2]
+}
+
+test "a converter that nothing could be compared with is called untested" {
+  var network = parcel_network()
+  network.add_converter("ab", "a", "b", faithful)
+  network.add_converter("ba", "b", "a", faithful)
+  network.add_converter("one way", "b", "c", relabel(_, "?"), may_lose: ["label", "weight"])
+  network.add_converter("unreached", "d", "a", faithful)
+  network.add_sample("tea", "a", tea)
+  expect network.check(4).untested == ["one way", "unreached"]
+  expect network.check(1).untested.size == 4
+}
+
+test "a converter that's at the end of both routes isn't tested by their agreeing" {
+  var network = parcel_network()
+  network.add_converter("ab", "a", "b", faithful)
+  network.add_converter("ab2", "a", "b", faithful)
+  network.add_converter("bc", "b", "c", relabel(_, "?"))
+  network.add_sample("tea", "a", tea)
+
+  report = network.check(2)
+  expect report.disagreements == [] and report.untested == ["bc"]
+}
