@@ -5,7 +5,7 @@ pub module
 
 import ./src/disagreements { Evidence }
 import ./src/report
-import ./src/routes { Link }
+import ./src/routes { Link, Reach }
 import ./src/suspects
 import ./src/trials { Comparison, Feature, Trial }
 
@@ -112,14 +112,24 @@ pub fn Network.add_sample(edit self, name: Str, format: Str, take value: Value) 
 
 // Sends each sample along every route of up to `max_length` converters, and compares the results.
 // The report has every explanation of up to `max_suspects` suspects.
-pub fn Network.check(self, max_length: Limit, max_suspects: Limit = 3) -> Report fails Problem {
+//
+// The number of routes grows exponentially with their length. To look for slow drift in a large
+// network, give a long `max_length` and a short `search_length`. Every route is then tried up to
+// the shorter one, and only the loops among those are repeated up to the longer.
+pub fn Network.check(
+  self,
+  max_length: Limit,
+  search_length: Limit? = none,
+  max_suspects: Limit = 3,
+) -> Report fails Problem {
   if @features.is_empty() { fail :no_features }
   if @samples.is_empty() { fail :no_samples }
 
   links = @converters.map(converter => converter.link)
+  reach = Reach { max_length, search_length: search_length else max_length }
   var evidence = Evidence.new()
   for sample in @samples {
-    tree = routes.explore(links, sample.format, sample.value, max_length, (converter, value) => {
+    tree = routes.explore(links, sample.format, sample.value, reach, (converter, value) => {
       @converters[converter].convert(value)
     })
 

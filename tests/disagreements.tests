@@ -69,3 +69,12 @@ test "a fault that only one sample shows is reported for that sample" {
   network.add_sample("rice", "a", relabel(tea, "rice"))
   expect network.check(3).disagreements.map(found => found.sample) == ["rice"]
 }
+
+test "a drift that one lap hides shows up when the loop is repeated past the search" {
+  var network = parcel_network()
+  network.add_converter("ab", "a", "b", add_grams(_, 1))
+  network.add_converter("ba", "b", "a", faithful)
+  network.add_sample("tea", "a", tea)
+  expect network.check(5, search_length: 2).disagreements == []
+  expect network.check(6, search_length: 2).disagreements.map(found => found.second.size) == [6]
+}
