@@ -1,14 +1,17 @@
 // Checks that a set of converters agree with each other. It sends samples along every route through
-// them, and reports the routes that disagree and the converters that are most likely responsible.
+// them, and reports the routes that disagree, the loops that keep degrading a value and the
+// converters that are most likely responsible.
 
 pub module
 
 import ./src/disagreements { Evidence }
+import ./src/loops
 import ./src/report
 import ./src/routes { Link, Reach }
 import ./src/suspects
 import ./src/trials { Comparison, Feature, Trial }
 
+pub type DegradingLoop = loops.DegradingLoop
 pub type Disagreement = disagreements.Disagreement
 pub type Explanation = suspects.Explanation
 pub type Rejection = routes.Rejection
@@ -127,19 +130,22 @@ pub fn Network.check(
 
   links = @converters.map(converter => converter.link)
   reach = Reach { max_length, search_length: search_length else max_length }
-  var evidence = Evidence.new()
+  var evidence = Evidence.new(), degrading = List<DegradingLoop>()
   for sample in @samples {
     tree = routes.explore(links, sample.format, sample.value, reach, (converter, value) => {
       @converters[converter].convert(value)
     })
 
     for feature in @features {
-      evidence.gather(sample.name, Trial { links, outcomes: tree.outcomes, feature })
+      trial = Trial { links, outcomes: tree.outcomes, feature }
+      evidence.gather(sample.name, trial)
+      degrading.append(loops.degrading(sample.name, trial, tree.round_trips))
     }
   }
 
   Report {
     disagreements: evidence.disagreements,
+    loops: degrading,
     explanations: suspects.explain(evidence.disagreements, evidence.agreements, max_suspects),
     untested: links.map(link => link.name).filter(name => not evidence.tested.has(name)),
     compared_pairs: evidence.compared_pairs,

@@ -1,12 +1,16 @@
 // What a check found.
 
 import ./disagreements { Disagreement }
+import ./loops { DegradingLoop }
 import ./suspects { Explanation }
 
 pub data Report {
   // For each sample and feature, the narrowest disagreements. One is left out only if it involves
   // every converter that a listed one does.
   disagreements: List<Disagreement>,
+
+  // For each sample and feature, the narrowest loops that keep degrading it.
+  loops: List<DegradingLoop>,
 
   // The sets of converters that would explain all of the disagreements, likeliest first.
   explanations: List<Explanation>,
