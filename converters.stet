@@ -1,11 +1,12 @@
 // Checks that a set of converters agree with each other. It sends samples along every route through
-// them, and reports the routes that disagree, the loops that keep degrading a value and the
-// converters that are most likely responsible.
+// them, and reports the routes that disagree, the loops that keep degrading a value, the
+// converters that are most likely responsible and the routes that best preserved each feature.
 
 pub module
 
 import ./src/disagreements { Evidence }
 import ./src/loops
+import ./src/rankings { Ratings }
 import ./src/report
 import ./src/routes { Link, Reach }
 import ./src/suspects
@@ -14,6 +15,9 @@ import ./src/trials { Comparison, Feature, Trial }
 pub type DegradingLoop = loops.DegradingLoop
 pub type Disagreement = disagreements.Disagreement
 pub type Explanation = suspects.Explanation
+pub type Preservation = rankings.Preservation
+pub type Ranking = rankings.Ranking
+pub type RatedRoute = rankings.RatedRoute
 pub type Rejection = routes.Rejection
 pub type Report = report.Report
 pub type Suspect = suspects.Suspect
@@ -130,7 +134,7 @@ pub fn Network.check(
 
   links = @converters.map(converter => converter.link)
   reach = Reach { max_length, search_length: search_length else max_length }
-  var evidence = Evidence.new(), degrading = List<DegradingLoop>()
+  var evidence = Evidence.new(), ratings = Ratings.new(), degrading = List<DegradingLoop>()
   for sample in @samples {
     tree = routes.explore(links, sample.format, sample.value, reach, (converter, value) => {
       @converters[converter].convert(value)
@@ -139,6 +143,7 @@ pub fn Network.check(
     for feature in @features {
       trial = Trial { links, outcomes: tree.outcomes, feature }
       evidence.gather(sample.name, trial)
+      ratings.gather(trial)
       degrading.append(loops.degrading(sample.name, trial, tree.round_trips))
     }
   }
@@ -147,6 +152,7 @@ pub fn Network.check(
     disagreements: evidence.disagreements,
     loops: degrading,
     explanations: suspects.explain(evidence.disagreements, evidence.agreements, max_suspects),
+    rankings: ratings.rankings(),
     untested: links.map(link => link.name).filter(name => not evidence.tested.has(name)),
     compared_pairs: evidence.compared_pairs,
     disagreeing_pairs: evidence.disagreeing_pairs,

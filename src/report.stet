@@ -2,6 +2,7 @@
 
 import ./disagreements { Disagreement }
 import ./loops { DegradingLoop }
+import ./rankings { Ranking, RatedRoute }
 import ./suspects { Explanation }
 
 pub data Report {
@@ -15,6 +16,9 @@ pub data Report {
   // The sets of converters that would explain all of the disagreements, likeliest first.
   explanations: List<Explanation>,
 
+  // For each feature, the routes from a sample's format to each format that they reached.
+  rankings: List<Ranking>,
+
   // The converters that no comparison said anything about. They need another route to be compared
   // with, a sample that reaches them, or a longer limit.
   untested: List<Text>,
@@ -23,4 +27,16 @@ pub data Report {
   // counts once for each sample and feature.
   compared_pairs: Int,
   disagreeing_pairs: Int,
+}
+
+// Returns the routes between two formats that promise a feature, with the one that preserved it
+// best first. It's empty if no sample in `source` reached `target` by such a route.
+pub fn Report.ranked_routes(self, feature: Str, source: Str, target: Str) -> [RatedRoute] {
+  from self
+
+  ranking = @rankings.first_where(each => {
+    each.feature == feature and each.source == source and each.target == target
+  }) else return []
+
+  ranking.routes
 }

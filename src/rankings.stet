@@ -1,0 +1,108 @@
+// Ranks the routes between two formats by how well they preserved a feature.
+
+import ./routes { Route }
+import ./trials { Gap, Trial }
+
+// How near to the sample a route's result came when it was converted back, by the best way that was
+// tried. It's `unknown` if no way back that promises the feature was both short enough and worked.
+pub type Preservation = kept(F64) | unknown | changed(F64)
+
+// A route known to be bad comes after one that couldn't be measured.
+fn Preservation.badness(self) -> (Int, F64) {
+  match self {
+    :kept(distance) => (0, distance)
+    :unknown => (1, 0.0)
+    :changed(distance) => (2, distance)
+  }
+}
+
+pub data RatedRoute {
+  converters: List<Text>,
+
+  // How it did on its worst sample.
+  preservation: Preservation = :kept(0.0),
+
+  // How many samples it converted without a rejection.
+  samples: Int = 0,
+
+  // How many times another route in its ranking disagreed with it.
+  dissent: Int = 0,
+}
+
+// The routes from one format to another that promise a feature and visit no format twice, best
+// first. If the two formats are the same, the routes are round trips.
+pub data Ranking { feature: Text, source: Text, target: Text, routes: List<RatedRoute> }
+
+data Journey { feature: Text, source: Text, target: Text }
+
+// How the routes have done on the samples so far.
+pub type Ratings { by_journey: Map<Journey, Map<Route, RatedRoute>> = Map() }
+
+pub fn Ratings.new() -> Ratings { Ratings {} }
+
+pub fn Ratings.gather<Value: Owned>(edit self, trial: Trial<Value>) {
+  homecomings = best_homecomings(trial)
+  for point in trial.meeting_points() {
+    rivals = point.filter(at => is_direct(trial, at))
+    for at in rivals {
+      outcome = trial.outcomes[at]
+      journey = Journey {
+        feature: trial.feature.name,
+        source: trial.outcomes[0].format,
+        target: outcome.format,
+      }
+
+      edit rated = @by_journey.get_or_insert(journey, Map()).get_or_insert_by(outcome.route, () => {
+        RatedRoute { converters: routes.names(trial.links, outcome.route) }
+      })
+
+      preservation = preservation_of(homecomings[at])
+      if preservation.badness() > rated.preservation.badness() { rated.preservation = preservation }
+      rated.samples += 1
+      rated.dissent += rivals.count(other => other != at and not trial.compare(at, other).agrees)
+    }
+  }
+}
+
+// For each outcome, how near to the sample it can come when it next reaches the sample's format.
+fn best_homecomings<Value: Owned>(trial: Trial<Value>) -> List<Gap?> {
+  var best = List<Gap?>.filled(trial.outcomes.size, none)
+
+  // An outcome comes after its parent, so this has seen all of its continuations by then.
+  for at, outcome in reverse trial.outcomes {
+    parent = outcome.parent else continue
+    if not trial.is_promised(at) { continue }
+    if outcome.format == trial.outcomes[0].format { best[at] = trial.compare(0, at) }
+
+    gap = best[at] else continue
+    if best[parent] is some(known) and known.distance <= gap.distance { continue }
+    best[parent] = gap
+  }
+
+  best
+}
+
+fn preservation_of(homecoming: Gap?) -> Preservation {
+  gap = homecoming else return :unknown
+  if gap.agrees { :kept(gap.distance) } else { :changed(gap.distance) }
+}
+
+// Whether a route goes somewhere and visits no format twice, unless by ending where it began.
+fn is_direct<Value: Owned>(trial: Trial<Value>, at: Size) -> Bool {
+  route = trial.outcomes[at].route
+  not route.is_empty()
+    and Set.of(route.map(converter => trial.links[converter].source[..])).size == route.size
+    and Set.of(route.map(converter => trial.links[converter].target[..])).size == route.size
+}
+
+pub fn Ratings.rankings(self) -> List<Ranking> {
+  @by_journey.map((journey, rated) => Ranking {
+    feature: journey.feature,
+    source: journey.source,
+    target: journey.target,
+    routes: rated.values().sorted_by(route => {
+      (standing, distance) = route.preservation.badness()
+      (standing, -route.samples, distance, route.dissent, route.converters.size)
+    }),
+  })
+}

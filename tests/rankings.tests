@@ -1,0 +1,66 @@
+import converters { Rejection, Report }
+
+import ./parcels { Parcel, add_grams, faithful, parcel_network, relabel, tea }
+
+fn ranked(report: Report, feature: Str, source: Str, target: Str) -> List<Text> {
+  report.ranked_routes(feature, source, target)
+    .map(route => "{route.converters.join(" ")} {route.preservation}")
+}
+
+test "each feature has its own best route, among those that promise it" {
+  var network = parcel_network()
+  network.add_converter("rough", "a", "b", add_grams(_, 2))
+  network.add_converter("bare", "a", "b", relabel(_, ""), may_lose: ["label"])
+  network.add_converter("broken", "a", "b", add_grams(_, 9))
+  network.add_converter("back", "b", "a", faithful)
+  network.add_sample("tea", "a", tea)
+
+  report = network.check(4)
+  expect ranked(report, "weight", "a", "b")
+    == ["bare kept(0)", "rough kept(2)", "broken changed(9)"]
+  expect ranked(report, "label", "a", "b") == ["rough kept(0)", "broken kept(0)"]
+  expect ranked(report, "label", "a", "a") == ["rough back kept(0)", "broken back kept(0)"]
+  expect ranked(report, "label", "b", "a") == []
+}
+
+test "a route isn't blamed for a bad way back, and the shorter of two equals wins" {
+  var network = parcel_network()
+  network.add_converter("ac", "a", "c", faithful)
+  network.add_converter("cb", "c", "b", faithful)
+  network.add_converter("ab", "a", "b", faithful)
+  network.add_converter("bad back", "b", "a", add_grams(_, 9))
+  network.add_converter("good back", "b", "a", faithful)
+  network.add_sample("tea", "a", tea)
+  expect ranked(network.check(3), "weight", "a", "b") == ["ab kept(0)", "ac cb kept(0)"]
+}
+
+test "with no way back, the route that the others agree with wins" {
+  var network = parcel_network()
+  network.add_converter("odd", "a", "b", relabel(_, "?"))
+  network.add_converter("one", "a", "b", faithful)
+  network.add_converter("two", "a", "b", faithful)
+  network.add_sample("tea", "a", tea)
+
+  report = network.check(3)
+  expect ranked(report, "label", "a", "b") == ["one unknown", "two unknown", "odd unknown"]
+  expect report.ranked_routes("label", "a", "b").map(route => route.dissent) == [1, 1, 2]
+}
+
+fn cap(parcel: Parcel) -> Parcel { Parcel { ..parcel, grams: min(parcel.grams, 500) } }
+
+fn light_only(parcel: Parcel) -> Parcel {
+  if parcel.grams > 500 { fail Rejection { reason: "too heavy" } }
+  parcel
+}
+
+test "a route is judged by its worst sample, and rejecting one is better than spoiling it" {
+  var network = parcel_network()
+  network.add_converter("cap", "a", "b", cap)
+  network.add_converter("picky", "a", "b", light_only)
+  network.add_converter("rough", "a", "b", add_grams(_, 1))
+  network.add_converter("back", "b", "a", faithful)
+  network.add_sample("crate", "a", add_grams(tea, 500))
+  network.add_sample("tea", "a", tea)
+  expect ranked(network.check(2), "weight", "a", "b")
+    == ["rough kept(1)", "picky kept(0)", "cap changed(100)"]
+}
