@@ -18,6 +18,7 @@ pub type Explanation = suspects.Explanation
 pub type Preservation = rankings.Preservation
 pub type Ranking = rankings.Ranking
 pub type RatedRoute = rankings.RatedRoute
+pub type RejectedRoute = report.RejectedRoute
 pub type Rejection = routes.Rejection
 pub type Report = report.Report
 pub type Suspect = suspects.Suspect
@@ -25,10 +26,13 @@ pub type Suspect = suspects.Suspect
 // The most that there may be of something, such as the converters in a route.
 pub type Limit = Int where it >= 1
 
-// A mistake in how a network was described. A call that fails with one changes nothing.
+// A mistake in how a network was described or used. A call that fails with one changes nothing.
 pub type Problem =
   | duplicate_name(Text)
   | unknown_feature(Text)
+  | unknown_converter(Text)
+  | unknown_sample(Text)
+  | wrong_format(Text)
   | bad_tolerance(Text)
   | no_converter_from(Text)
   | no_features
@@ -39,6 +43,9 @@ Problem is Shown {
     match self {
       :duplicate_name(name) => "the name {name} is already in use"
       :unknown_feature(name) => "no feature called {name} has been added"
+      :unknown_converter(name) => "no converter called {name} has been added"
+      :unknown_sample(name) => "no sample called {name} has been added"
+      :wrong_format(name) => "the route gives {name} a format that it doesn't read"
       :bad_tolerance(name) => "the tolerance for {name} has to be finite, and not negative"
       :no_converter_from(format) => "no converter that has been added reads the format {format}"
       :no_features => "there are no features to compare"
@@ -135,11 +142,13 @@ pub fn Network.check(
   links = @converters.map(converter => converter.link)
   reach = Reach { max_length, search_length: search_length else max_length }
   var evidence = Evidence.new(), ratings = Ratings.new(), degrading = List<DegradingLoop>()
+  var rejections = List<RejectedRoute>()
   for sample in @samples {
     tree = routes.explore(links, sample.format, sample.value, reach, (converter, value) => {
       @converters[converter].convert(value)
     })
 
+    rejections.append(report.rejected_routes(sample.name, links, tree.dead_ends))
     for feature in @features {
       trial = Trial { links, outcomes: tree.outcomes, feature }
       evidence.gather(sample.name, trial)
@@ -153,8 +162,24 @@ pub fn Network.check(
     loops: degrading,
     explanations: suspects.explain(evidence.disagreements, evidence.agreements, max_suspects),
     rankings: ratings.rankings(),
+    rejections,
     untested: links.map(link => link.name).filter(name => not evidence.tested.has(name)),
     compared_pairs: evidence.compared_pairs,
     disagreeing_pairs: evidence.disagreeing_pairs,
   }
+}
+
+// Sends a sample along one route, such as a disagreement's, so that you can look at the result.
+pub fn Network.replay(self, sample: Str, route: [Text]) -> Value fails Problem | Rejection {
+  start = @samples.first_where(each => each.name == sample) else fail :unknown_sample(sample)
+  var value = start.value, format = start.format
+  for name in route {
+    converter =
+      @converters.first_where(each => each.link.name == name) else fail :unknown_converter(name)
+    if converter.link.source != format { fail :wrong_format(name) }
+    value = converter.convert(value)
+    format = converter.link.target
+  }
+
+  value
 }

@@ -3,6 +3,7 @@
 import ./disagreements { Disagreement }
 import ./loops { DegradingLoop }
 import ./rankings { Ranking, RatedRoute }
+import ./routes { DeadEnd, Link }
 import ./suspects { Explanation }
 
 pub data Report {
@@ -19,6 +20,9 @@ pub data Report {
   // For each feature, the routes from a sample's format to each format that they reached.
   rankings: List<Ranking>,
 
+  // For each sample, the first route on which a converter rejected it for each reason.
+  rejections: List<RejectedRoute>,
+
   // The converters that no comparison said anything about. They need another route to be compared
   // with, a sample that reaches them, or a longer limit.
   untested: List<Text>,
@@ -27,6 +31,25 @@ pub data Report {
   // counts once for each sample and feature.
   compared_pairs: Int,
   disagreeing_pairs: Int,
+}
+
+// A route whose last converter rejected what it was given.
+pub data RejectedRoute { sample: Text, converters: List<Text>, reason: Text }
+
+pub fn rejected_routes(sample: Str, links: [Link], dead_ends: [DeadEnd]) -> List<RejectedRoute> {
+  dead_ends.group_by(end => (end.route[end.route.size - 1], end.reason)).map((_, alike) => {
+    RejectedRoute {
+      sample,
+      converters: routes.names(links, alike[0].route),
+      reason: alike[0].reason,
+    }
+  })
+}
+
+// Whether every converter was tested, and nothing disagreed or was rejected. A loop that degrades a
+// value always comes with a disagreement.
+pub fn Report.is_clean(self) -> Bool {
+  @disagreements.is_empty() and @rejections.is_empty() and @untested.is_empty()
 }
 
 // Returns the routes between two formats that promise a feature, with the one that preserved it

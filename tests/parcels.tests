@@ -1,6 +1,6 @@
 // A small value for the tests to convert, and converters that treat it well or badly.
 
-import converters { Network }
+import converters { Network, Rejection }
 
 pub data Parcel { label: Text, grams: Int }
 
@@ -13,6 +13,11 @@ pub fn add_grams(parcel: Parcel, more: Int) -> Parcel {
 }
 
 pub fn relabel(parcel: Parcel, label: Str) -> Parcel { Parcel { ..parcel, label } }
+
+pub fn light_only(parcel: Parcel) -> Parcel {
+  if parcel.grams > 500 { fail Rejection { reason: "too heavy" } }
+  parcel
+}
 
 pub fn same_label(a: Parcel, b: Parcel) -> Bool { a.label == b.label }
 pub fn grams_apart(a: Parcel, b: Parcel) -> F64 { F64(a.grams - b.grams) }

@@ -1,6 +1,6 @@
-import converters { Rejection, Report }
+import converters { Report }
 
-import ./parcels { Parcel, add_grams, faithful, parcel_network, relabel, tea }
+import ./parcels { Parcel, add_grams, faithful, light_only, parcel_network, relabel, tea }
 
 fn ranked(report: Report, feature: Str, source: Str, target: Str) -> List<Text> {
   report.ranked_routes(feature, source, target)
@@ -47,11 +47,6 @@ test "with no way back, the route that the others agree with wins" {
 }
 
 fn cap(parcel: Parcel) -> Parcel { Parcel { ..parcel, grams: min(parcel.grams, 500) } }
-
-fn light_only(parcel: Parcel) -> Parcel {
-  if parcel.grams > 500 { fail Rejection { reason: "too heavy" } }
-  parcel
-}
 
 test "a route is judged by its worst sample, and rejecting one is better than spoiling it" {
   var network = parcel_network()

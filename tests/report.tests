@@ -1,0 +1,44 @@
+import converters { Network, RejectedRoute, Rejection }
+
+import ./parcels { Parcel, add_grams, faithful, light_only, parcel_network, tea }
+
+fn there_and_back(take there: fn(Parcel) -> Parcel fails Rejection, grams: Int) -> Network<Parcel> {
+  var network = parcel_network()
+  network.add_converter("ab", "a", "b", there)
+  network.add_converter("ba", "b", "a", faithful)
+  network.add_sample("tea", "a", tea)
+  network.add_sample("crate", "a", Parcel { label: "crate", grams })
+  network
+}
+
+test "a report is clean only if every converter was tested, and nothing went wrong" {
+  expect there_and_back(faithful, 900).check(4).is_clean()
+  expect not there_and_back(faithful, 900).check(1).is_clean()
+  expect not there_and_back(add_grams(_, 9), 900).check(4).is_clean()
+  expect not there_and_back(light_only, 900).check(4).is_clean()
+}
+
+test "a rejection is reported once, by its shortest route, and makes nobody a suspect" {
+  var network = there_and_back(faithful, 900)
+  network.add_converter("post", "b", "a", light_only)
+
+  report = network.check(6)
+  expect report.rejections
+    == [RejectedRoute { sample: "crate", converters: ["ab", "post"], reason: "too heavy" }]
+  expect report.disagreements == [] and report.explanations == []
+}
+
+test "a disagreement's routes can be replayed, to see the two values" {
+  network = there_and_back(add_grams(_, 9), 900)
+  found = network.check(2).disagreements[0]
+  expect network.replay(found.sample, found.first) == tea
+  expect network.replay(found.sample, found.second) == Parcel { label: "tea", grams: 109 }
+}
+
+test "a route that can't be replayed says why" {
+  network = there_and_back(light_only, 900)
+  expect network.replay("rice", []) fails converters.Problem.unknown_sample("rice")
+  expect network.replay("tea", ["ac"]) fails converters.Problem.unknown_converter("ac")
+  expect network.replay("tea", ["ab", "ab"]) fails converters.Problem.wrong_format("ab")
+  expect network.replay("crate", ["ab"]) fails Rejection { reason: "too heavy" }
+}
