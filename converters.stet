@@ -33,6 +33,7 @@ pub type Problem =
   | unknown_converter(Text)
   | unknown_sample(Text)
   | wrong_format(Text)
+  | needs_runner(Text)
   | bad_tolerance(Text)
   | no_converter_from(Text)
   | no_features
@@ -46,6 +47,7 @@ Problem is Shown {
       :unknown_converter(name) => "no converter called {name} has been added"
       :unknown_sample(name) => "no sample called {name} has been added"
       :wrong_format(name) => "the route gives {name} a format that it doesn't read"
+      :needs_runner(name) => "{name} is an external converter, so only check_with can run it"
       :bad_tolerance(name) => "the tolerance for {name} has to be finite, and not negative"
       :no_converter_from(format) => "no converter that has been added reads the format {format}"
       :no_features => "there are no features to compare"
@@ -62,7 +64,8 @@ pub type Network<Value: Owned + Copy> {
   samples: List<Sample<Value>> = [],
 }
 
-type Converter<Value: Owned> { link: Link, convert: fn(Value) -> Value fails Rejection }
+type Converter<Value: Owned> { link: Link, code: Code<Value> }
+type Code<Value: Owned> = stored(fn(Value) -> Value fails Rejection) | external
 type Sample<Value: Owned> { name: Text, format: Text, value: Value }
 
 pub fn Network.new() -> Network<Value> { Network {} }
@@ -104,13 +107,36 @@ pub fn Network.add_converter(
   take convert: fn(Value) -> Value fails Rejection,
   may_lose: [Str] = [],
 ) fails Problem {
+  @add_link(name, source, target, :stored(convert), may_lose)
+}
+
+// Adds a converter that uses files, programs or other ports, which a stored function can't. The
+// closure that you give `check_with` runs it.
+pub fn Network.add_external_converter(
+  edit self,
+  name: Str,
+  source: Str,
+  target: Str,
+  may_lose: [Str] = [],
+) fails Problem {
+  @add_link(name, source, target, :external, may_lose)
+}
+
+fn Network.add_link(
+  edit self,
+  name: Str,
+  source: Str,
+  target: Str,
+  take code: Code<Value>,
+  may_lose: [Str],
+) fails Problem {
   if @converters.any(converter => converter.link.name == name) { fail :duplicate_name(name) }
   for feature in may_lose {
     if not @has_feature(feature) { fail :unknown_feature(feature) }
   }
 
   link = Link { name, source, target, may_lose: may_lose.map(Text) }
-  @converters.push(Converter { link, convert })
+  @converters.push(Converter { link, code })
 }
 
 pub fn Network.add_sample(edit self, name: Str, format: Str, take value: Value) fails Problem {
@@ -136,6 +162,22 @@ pub fn Network.check(
   search_length: Limit? = none,
   max_suspects: Limit = 3,
 ) -> Report fails Problem {
+  if @converters.first_where(converter => converter.code is :external) is some(converter) {
+    fail :needs_runner(converter.link.name)
+  }
+
+  @check_with(max_length, (_, _) => panic("no converter is external"), search_length, max_suspects)
+}
+
+// Does the same as `check`, and calls `run` with an external converter's name and its input. If
+// `run` fails with anything but a Rejection, the check stops and fails with that.
+pub fn Network.check_with<Value: Owned + Copy, E>(
+  self,
+  max_length: Limit,
+  run: fn(Str, Value) -> Value fails Rejection | E,
+  search_length: Limit? = none,
+  max_suspects: Limit = 3,
+) -> Report fails Problem | E {
   if @features.is_empty() { fail :no_features }
   if @samples.is_empty() { fail :no_samples }
 
@@ -145,7 +187,10 @@ pub fn Network.check(
   var rejections = List<RejectedRoute>()
   for sample in @samples {
     tree = routes.explore(links, sample.format, sample.value, reach, (converter, value) => {
-      @converters[converter].convert(value)
+      match @converters[converter].code {
+        :stored(convert) => convert(value)
+        :external => run(links[converter].name, value)
+      }
     })
 
     rejections.append(report.rejected_routes(sample.name, links, tree.dead_ends))
@@ -177,7 +222,8 @@ pub fn Network.replay(self, sample: Str, route: [Text]) -> Value fails Problem |
     converter =
       @converters.first_where(each => each.link.name == name) else fail :unknown_converter(name)
     if converter.link.source != format { fail :wrong_format(name) }
-    value = converter.convert(value)
+    :stored(convert) = converter.code else fail :needs_runner(name)
+    value = convert(value)
     format = converter.link.target
   }
 
