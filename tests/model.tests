@@ -1,0 +1,292 @@
+// Compares the package with a slow, plain version, on random networks. The plain version shares no
+// work, leaves out no disagreement, and finds suspects by trying every set of converters.
+
+import random
+
+import converters { Network, Rejection, Report }
+
+const scenario_count = 600
+const formats: List<Text> = ["a", "b", "c"]
+const features: List<Text> = ["label", "weight"]
+
+// A value remembers what its route may have lost, so a forbidden comparison can't go unnoticed.
+data Item { format: Text, label: Text, grams: Int, excused: List<Text> = [] }
+
+type Habit = faithful | blank | escape | add_one | add_nine | round_down | weigh_label | picky
+
+data Step { name: Text, source: Text, target: Text, may_lose: List<Text>, habit: Habit }
+data Scenario { steps: List<Step>, samples: List<Item>, max_length: Int, max_suspects: Int }
+
+fn apply(item: Item, step: Step) -> Item {
+  if item.format != step.source { panic("a converter got the wrong format") }
+  var out = Item { ..item, format: step.target, excused: item.excused + step.may_lose }
+  match step.habit {
+    :faithful => {}
+    :blank => out.label = ""
+    :escape => out.label = "&{item.label}"
+    :add_one => out.grams += 1
+    :add_nine => out.grams += 9
+    :round_down => out.grams -= item.grams % 10
+    :weigh_label => if item.label.is_empty() { out.grams = 0 }
+    :picky => if item.grams > 105 { fail Rejection { reason: "too heavy" } }
+  }
+
+  out
+}
+
+fn distance(a: Item, b: Item, feature: Str) -> F64 {
+  if a.format != b.format { panic("two formats were compared") }
+  if (a.excused + b.excused).has(feature) { panic("a feature that may be lost was compared") }
+  if feature == "weight" {
+    F64((a.grams - b.grams).abs())
+  } else if a.label == b.label {
+    0.0
+  } else {
+    1.0
+  }
+}
+
+fn agree(a: Item, b: Item, feature: Str) -> Bool {
+  distance(a, b, feature) <= if feature == "weight" { 2.0 } else { 0.0 }
+}
+
+fn random_scenario(seed: Int) -> Scenario {
+  var rng = random.new(u64(seed)), steps = List<Step>()
+  for at in 0..2 + rng.below(7) {
+    steps.push(Step {
+      name: "c{at}",
+      source: formats[rng.below(3)],
+      target: formats[rng.below(3)],
+      may_lose: features.filter(_ => rng.below(6) == 0),
+      habit: if rng.below(2) == 0 { :faithful } else { Habit.all[rng.below(Habit.all.size)] },
+    })
+  }
+
+  samples = List.filled_by(1 + rng.below(2), _ => Item {
+    format: steps[rng.below(steps.size)].source,
+    label: "tea",
+    grams: 100 + rng.below(8),
+  })
+
+  Scenario {
+    steps,
+    samples,
+    max_length: 1 + rng.below(if steps.size < 6 { 4 } else { 3 }),
+    max_suspects: 1 + rng.below(3),
+  }
+}
+
+fn Scenario.check(self) -> Report {
+  var network = Network<Item>.new()
+  network.add_feature("label", agree(_, _, "label"))
+  network.add_measured_feature("weight", distance(_, _, "weight"), tolerance: 2.0)
+  for step in @steps {
+    may_lose = step.may_lose.map(name => name[..])
+    network.add_converter(step.name, step.source, step.target, apply(_, step), may_lose)
+  }
+
+  for at, sample in @samples { network.add_sample("{at}", sample.format, sample) }
+  network.check(@max_length, max_suspects: @max_suspects)
+}
+
+// Returns none if the steps don't join up, or one of them rejects the value.
+fn Scenario.run(self, sample: Item, route: [Text]) -> Item? {
+  var item = sample
+  for name in route {
+    step = try @steps.first_where(step => step.name == name and step.source == item.format)
+    item = apply(item, step) catch _ { return none }
+  }
+
+  item
+}
+
+data Arrival { route: List<Text>, item: Item }
+
+fn Scenario.arrivals(self, sample: Item, feature: Str, route: [Text] = []) -> List<Arrival> {
+  item = @run(sample, route) else return []
+  if route.size > @max_length or item.excused.has(feature) { return [] }
+  [Arrival { route, item }]
+    + @steps.flat_map(step => @arrivals(sample, feature, route + [step.name]))
+}
+
+data Pair { sample: Text, feature: Text, first: List<Text>, second: List<Text>, agrees: Bool }
+
+fn Scenario.pairs(self) -> List<Pair> {
+  var pairs = List<Pair>()
+  for at, sample in @samples {
+    for feature in features {
+      arrivals = @arrivals(sample, feature)
+      for position, a in arrivals {
+        for b in arrivals[..position].filter(b => b.item.format == a.item.format) {
+          agrees = agree(a.item, b.item, feature)
+          pairs.push(Pair { sample: "{at}", feature, first: a.route, second: b.route, agrees })
+        }
+      }
+    }
+  }
+
+  pairs
+}
+
+fn parted(first: [Text], second: [Text]) -> Set<Text> {
+  if first.size > 0 and first.first() == second.first() { return parted(first[1..], second[1..]) }
+  Set.of(first + second)
+}
+
+fn explains(names: [Text], pairs: [Pair]) -> Bool {
+  pairs.all(pair => pair.agrees or parted(pair.first, pair.second).has_any(Set.of(names)))
+}
+
+fn is_minimal_explanation(names: [Text], pairs: [Pair]) -> Bool {
+  explains(names, pairs)
+    and not names.any(spare => explains(names.filter(name => name != spare), pairs))
+}
+
+// Every way of taking one name from each list, in order of their names.
+fn choices(lists: [List<Text>]) -> List<List<Text>> {
+  [names, ..] = lists else return [[]]
+  names.flat_map(name => choices(lists[1..]).map(rest => (rest + [name]).sorted()))
+}
+
+test "the listed disagreements are real and narrowest, and stand for all the others" {
+  scenario = random_scenario(each(0..scenario_count))
+  (report, pairs) = (scenario.check(), scenario.pairs())
+  bad_pairs = pairs.filter(pair => not pair.agrees)
+  expect report.compared_pairs == pairs.size and report.disagreeing_pairs == bad_pairs.size
+
+  for found in report.disagreements {
+    alike = bad_pairs.filter(pair => (pair.sample, pair.feature) == (found.sample, found.feature))
+    involved = Set.of(found.involved)
+    expect alike.any(
+      pair => Set.of([pair.first, pair.second]) == Set.of([found.first, found.second])
+    )
+    expect involved == parted(found.first, found.second) and found.first.size <= found.second.size
+    expect alike
+      .map(pair => parted(pair.first, pair.second))
+      .all(other => other == involved or not involved.has_all(other))
+  }
+
+  expect bad_pairs.all(pair => report.disagreements.any(found => {
+    (pair.sample, pair.feature) == (found.sample, found.feature)
+      and parted(pair.first, pair.second).has_all(Set.of(found.involved))
+  }))
+}
+
+test "the explanations are just the small sets that touch every disagreement with none to spare" {
+  scenario = random_scenario(each(0..scenario_count))
+  (report, pairs) = (scenario.check(), scenario.pairs())
+  subsets = choices(scenario.steps.map(step => ["", step.name]))
+    .map(names => names.filter(name => name != ""))
+  expected = subsets.filter(names => {
+    1 <= names.size <= scenario.max_suspects and is_minimal_explanation(names, pairs)
+  })
+
+  suggested = report.explanations.flat_map(each => choices(each.suspects.map(it => it.converters)))
+  if expected.is_empty() and pairs.any(pair => not pair.agrees) {
+    expect report.explanations.size == 1
+      and suggested.all(names => is_minimal_explanation(names, pairs))
+  } else {
+    expect suggested.sorted() == expected.sorted()
+  }
+
+  expect suggested.map(names => names.size).is_sorted()
+}
+
+// What a comparison says about a converter: that it may be at fault, or that it worked.
+fn Pair.bears_on(self, name: Text) -> Bool {
+  if not @agrees { return parted(@first, @second).has(name) }
+  @first.count(step => step == name) != @second.count(step => step == name)
+}
+
+test "converters that no comparison tells apart are in one suspect" {
+  scenario = random_scenario(each(0..scenario_count))
+  (report, pairs) = (scenario.check(), scenario.pairs())
+  for suspect in report.explanations.flat_map(explanation => explanation.suspects) {
+    for step in scenario.steps {
+      if pairs.all(pair => pair.bears_on(step.name) == pair.bears_on(suspect.converters[0])) {
+        expect suspect.converters.has(step.name)
+      }
+    }
+  }
+}
+
+test "a lone converter that spoils labels is always suggested by itself, and an honest network never" {
+  var scenario = random_scenario(each(0..scenario_count))
+  for edit step in scenario.steps {
+    step.habit = match step.may_lose.first() else "" {
+      "label" => :blank
+      "weight" => :add_nine
+      else => :faithful
+    }
+  }
+
+  honest = scenario.check()
+  expect honest.disagreements == [] and honest.loops == [] and honest.explanations == []
+
+  scenario.steps[0].habit = :escape
+  report = scenario.check()
+  expect report.disagreements.is_empty() or report.explanations.any(explanation => {
+    explanation.suspects is [only] and only.converters.has("c0")
+  })
+}
+
+test "a degrading loop really goes on doing harm after its first lap" {
+  scenario = random_scenario(each(0..scenario_count))
+  report = scenario.check()
+  for found in report.loops {
+    sample = scenario.samples[try found.sample.to_int()]
+    var laps = [try scenario.run(sample, found.entry)].list()
+    for _ in found.distances {
+      laps.push(try scenario.run(try laps.last(), found.converters))
+    }
+
+    (start, once, last) = (laps[0], laps[1], laps[laps.size - 1])
+    expect found.distances == laps[1..].map(item => distance(start, item, found.feature))
+    expect found.entry.size + found.distances.size * found.converters.size <= scenario.max_length
+    expect not agree(start, last, found.feature) and distance(once, last, found.feature) > 0.0
+    expect not report.is_clean()
+  }
+}
+
+test "a route's rating is its worst sample's best way home" {
+  scenario = random_scenario(each(0..scenario_count))
+  for ranking in scenario.check().rankings {
+    samples = scenario.samples.filter(sample => sample.format == ranking.source)
+    for rated in ranking.routes {
+      carried = samples.filter(sample => scenario.run(sample, rated.converters) is not none)
+      bests =
+        carried.map(sample => best_way_home(scenario, sample, ranking.feature, rated.converters))
+      worst = bests.filter_map(best => best).max() else 0.0
+      expect rated.samples == carried.size
+      expect rated.preservation
+        == if worst > if ranking.feature == "weight" { 2.0 } else { 0.0 } {
+          :changed(worst)
+        } else if bests.has(none) {
+          :unknown
+        } else {
+          :kept(worst)
+        }
+    }
+  }
+}
+
+fn best_way_home(scenario: Scenario, sample: Item, feature: Str, route: [Text]) -> F64? {
+  item = try scenario.run(sample, route)
+  if route.size > scenario.max_length or item.excused.has(feature) { return none }
+  if item.format == sample.format { return distance(sample, item, feature) }
+  scenario.steps
+    .filter_map(step => best_way_home(scenario, sample, feature, route + [step.name]))
+    .min()
+}
+
+test "the random networks have all the kinds of finding that these tests look at" {
+  reports = List.filled_by(scenario_count, seed => random_scenario(seed).check())
+  expect reports.count(report => report.is_clean()) >= 5
+  expect reports.count(report => report.loops.size > 0) >= 20
+  expect reports.count(report => report.rejections.size > 0) >= 5
+  expect reports.count(report => report.explanations.size > 1) >= 20
+  expect reports.count(report => report.explanations.any(each => each.suspects.size > 1)) >= 20
+  expect reports.count(report => {
+    report.explanations.any(each => each.suspects.any(suspect => suspect.converters.size > 1))
+  }) >= 10
+}
