@@ -61,12 +61,12 @@ Problem is Shown {
 pub type Network<Value: Owned + Copy> {
   features: List<Feature<Value>> = [],
   converters: List<Converter<Value>> = [],
-  samples: List<Sample<Value>> = [],
+  samples: Map<Text, Sample<Value>> = Map(),
 }
 
 type Converter<Value: Owned> { link: Link, code: Code<Value> }
 type Code<Value: Owned> = stored(fn(Value) -> Value fails Rejection) | external
-type Sample<Value: Owned> { name: Text, format: Text, value: Value }
+type Sample<Value: Owned> { format: Text, value: Value }
 
 pub fn Network.new() -> Network<Value> { Network {} }
 
@@ -140,14 +140,14 @@ fn Network.add_link(
 }
 
 pub fn Network.add_sample(edit self, name: Str, format: Str, take value: Value) fails Problem {
-  if @samples.any(sample => sample.name == name) { fail :duplicate_name(name) }
+  if @samples.has(name) { fail :duplicate_name(name) }
 
   // With a misspelled format the sample would go nowhere, and the report would look clean.
   if not @converters.any(converter => converter.link.source == format) {
     fail :no_converter_from(format)
   }
 
-  @samples.push(Sample { name, format, value })
+  @samples[name] = Sample { format, value }
 }
 
 // Sends each sample along every route of up to `max_length` converters, and compares the results.
@@ -185,7 +185,7 @@ pub fn Network.check_with<Value: Owned + Copy, E>(
   reach = Reach { max_length, search_length: search_length else max_length }
   var evidence = Evidence.new(), ratings = Ratings.new(), degrading = List<DegradingLoop>()
   var rejections = List<RejectedRoute>()
-  for sample in @samples {
+  for name, sample in @samples {
     tree = routes.explore(links, sample.format, sample.value, reach, (converter, value) => {
       match @converters[converter].code {
         :stored(convert) => convert(value)
@@ -193,12 +193,12 @@ pub fn Network.check_with<Value: Owned + Copy, E>(
       }
     })
 
-    rejections.append(report.rejected_routes(sample.name, links, tree.dead_ends))
+    rejections.append(report.rejected_routes(name, links, tree.dead_ends))
     for feature in @features {
       trial = Trial { links, outcomes: tree.outcomes, feature }
-      evidence.gather(sample.name, trial)
+      evidence.gather(name, trial)
       ratings.gather(trial)
-      degrading.append(loops.degrading(sample.name, trial, tree.round_trips))
+      degrading.append(loops.degrading(name, trial, tree.round_trips))
     }
   }
 
@@ -216,7 +216,7 @@ pub fn Network.check_with<Value: Owned + Copy, E>(
 
 // Sends a sample along one route, such as a disagreement's, so that you can look at the result.
 pub fn Network.replay(self, sample: Str, route: [Text]) -> Value fails Problem | Rejection {
-  start = @samples.first_where(each => each.name == sample) else fail :unknown_sample(sample)
+  start = @samples.get(sample) else fail :unknown_sample(sample)
   var value = start.value, format = start.format
   for name in route {
     converter =

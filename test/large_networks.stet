@@ -1,0 +1,50 @@
+// Times checks of large networks, each with two faulty converters, and fails if one isn't found.
+
+import converters { Network }
+
+fn shift(value: F64, by: F64) -> F64 { value + by }
+fn difference(a: F64, b: F64) -> F64 { a - b }
+
+data Shape { formats: Int, exits: Int, samples: Int, max_length: Int, search_length: Int }
+
+// Each format has converters to the next few around a ring, and one back to the format before.
+fn ring(shape: Shape) -> Network<F64> {
+  var network = Network<F64>.new()
+  network.add_measured_feature("position", difference, tolerance: 0.001)
+  for source in 0..shape.formats {
+    for exit in 0..shape.exits {
+      target = (source + if exit == 0 { -1 } else { exit }).floor_mod(shape.formats)
+      name = "{source} to {target}"
+      error = if name == "0 to 1" { 1.0 } else if name == "3 to 2" { 0.1 } else { 0.0 }
+      network.add_converter(name, "{source}", "{target}", shift(_, error))
+    }
+  }
+
+  for at in 0..shape.samples { network.add_sample("{at}", "{at % shape.formats}", F64(at)) }
+  network
+}
+
+fn main() -> u8 {
+  shapes = [
+    Shape { formats: 10, exits: 3, samples: 1000, max_length: 5, search_length: 5 },
+    Shape { formats: 10, exits: 3, samples: 2, max_length: 8, search_length: 8 },
+    Shape { formats: 10, exits: 3, samples: 10, max_length: 40, search_length: 4 },
+    Shape { formats: 8, exits: 7, samples: 8, max_length: 4, search_length: 4 },
+    Shape { formats: 200, exits: 5, samples: 200, max_length: 4, search_length: 4 },
+    Shape { formats: 4, exits: 2, samples: 100_000, max_length: 3, search_length: 3 },
+    Shape { formats: 4, exits: 2, samples: 1, max_length: 100, search_length: 5 },
+  ]
+
+  for shape in shapes {
+    start = Clock.monotonic()
+    report = ring(shape).check(shape.max_length, shape.search_length)
+    Console.print("{shape}: {report.compared_pairs} pairs in {Clock.monotonic() - start}")
+    blamed = report.explanations[0].suspects.flat_map(suspect => suspect.converters)
+    if blamed != ["0 to 1", "3 to 2"] {
+      Log.line("the wrong converters were blamed: {blamed}")
+      return 1
+    }
+  }
+
+  0
+}
