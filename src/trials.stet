@@ -37,14 +37,15 @@ pub fn Trial.is_promised(self, at: Size) -> Bool {
   @outcomes[at].route.all(converter => not @links[converter].may_lose.has(@feature.name))
 }
 
-// Returns the outcomes that may be compared with each other, as one list for each format.
+// Returns the outcomes that may be compared with each other, as one list for each format, with the
+// shortest routes first.
 pub fn Trial.meeting_points(self) -> List<List<Size>> {
   var by_format = Map<Str, List<Size>>()
   for at, outcome in @outcomes {
     if @is_promised(at) { by_format.get_or_insert(outcome.format, []).push(at) }
   }
 
-  by_format.values()
+  by_format.map((_, point) => point.sorted_by(at => @outcomes[at].route.size))
 }
 
 pub fn Trial.compare(self, first: Size, second: Size) -> Gap {

@@ -78,3 +78,25 @@ test "a drift that one lap hides shows up when the loop is repeated past the sea
   expect network.check(5, search_length: 2).disagreements == []
   expect network.check(6, search_length: 2).disagreements.map(found => found.second.size) == [6]
 }
+
+fn pad_second_time(parcel: Parcel) -> Parcel {
+  if parcel.label == "seen" {
+    Parcel { label: "done", grams: 102 }
+  } else {
+    relabel(parcel, "seen")
+  }
+}
+
+fn trim_third_time(parcel: Parcel) -> Parcel {
+  if parcel.label == "tea.." { add_grams(parcel, -2) } else { relabel(parcel, "{parcel.label}.") }
+}
+
+test "the shorter route comes first, even if it was tried later" {
+  var network = parcel_network()
+  network.add_converter("trim", "a", "a", trim_third_time, may_lose: ["label"])
+  network.add_converter("pad", "a", "a", pad_second_time, may_lose: ["label"])
+  network.add_sample("tea", "a", tea)
+
+  [found] = network.check(3, search_length: 1).disagreements else panic("expected one disagreement")
+  expect found.first == ["pad", "pad"] and found.second == ["trim", "trim", "trim"]
+}
