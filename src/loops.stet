@@ -32,7 +32,8 @@ pub fn degrading<Value: Owned>(
   for trip in trips.sorted_by(trip => (BitSet.of(trip.converters).count(), trip.converters.size)) {
     converters = BitSet.of(trip.converters)
     if listed.any(known => converters.has_all(known)) { continue }
-    if trip.laps.all(at => trial.is_promised(at)) and keeps_degrading(trial, trip.laps) {
+    if trip.laps.all(at => trial.can_compare(trip.laps[0], at))
+        and keeps_degrading(trial, trip.laps) {
       listed.push(converters)
       loops.push(describe(sample, trial, trip))
     }
@@ -44,6 +45,8 @@ pub fn degrading<Value: Owned>(
 // A loop that tidies a value once and then leaves it alone isn't degrading it, and nor is one that
 // flips it back and forth. Both are still reported as disagreements.
 fn keeps_degrading<Value: Owned>(trial: Trial<Value>, laps: [Size]) -> Bool {
+  proved require trial.may_compare_all(laps)
+
   if laps.size < 3 { return false }
   (start, once, last) = (laps[0], laps[1], laps[laps.size - 1])
 
@@ -58,6 +61,8 @@ fn keeps_degrading<Value: Owned>(trial: Trial<Value>, laps: [Size]) -> Bool {
 
 // Whether some lap brings back a value that the loop had moved away from.
 fn ever_returns<Value: Owned>(trial: Trial<Value>, laps: [Size]) -> Bool {
+  proved require trial.may_compare_all(laps)
+
   for position, earlier in laps {
     var has_left = false
     for later in laps[position + 1..] {
@@ -71,6 +76,8 @@ fn ever_returns<Value: Owned>(trial: Trial<Value>, laps: [Size]) -> Bool {
 }
 
 fn describe<Value: Owned>(sample: Str, trial: Trial<Value>, trip: RoundTrip) -> DegradingLoop {
+  proved require trial.may_compare_all(trip.laps)
+
   start = trip.laps[0]
   DegradingLoop {
     sample,

@@ -71,8 +71,7 @@ fn best_homecomings<Value: Owned>(trial: Trial<Value>) -> List<Gap?> {
   // An outcome comes after its parent, so this has seen all of its continuations by then.
   for at, outcome in reverse trial.outcomes {
     parent = outcome.parent else continue
-    if not trial.is_promised(at) { continue }
-    if outcome.format == trial.outcomes[0].format { best[at] = trial.compare(0, at) }
+    if trial.can_compare(0, at) { best[at] = trial.compare(0, at) }
 
     gap = best[at] else continue
     if best[parent] is some(known) and known.distance <= gap.distance { continue }

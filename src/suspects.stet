@@ -71,18 +71,23 @@ fn involving(conflicts: [List<Text>], name: Text) -> List<Size> {
 }
 
 // A cover is a choice of candidates that misses no conflict. Returns the small ones that begin with
-// `chosen`, use none of `tried` and have no candidate to spare.
-fn Search.covers_from(self, chosen: [Size], take tried: BitSet) -> List<List<Size>> {
+// `chosen`, use none of `ruled_out` and have no candidate to spare.
+fn Search.covers_from(self, chosen: [Size], ruled_out: BitSet) -> List<List<Size>> {
+  claim terminates
+  decreases @max_suspects - chosen.size
+
   missed = @first_missed(chosen) else return [copy chosen]
   if chosen.size >= @max_suspects { return [] }
 
-  var covers = List<List<Size>>()
+  var covers = List<List<Size>>(), tried = copy ruled_out
   for at, candidate in @candidates {
     if not candidate.conflicts.has(missed) or tried.has(at) { continue }
 
     // This pass finds every cover that has this candidate, so later ones mustn't find them again.
     tried.add(at)
     longer = chosen + [at]
+
+    // allow(deep-input): each level adds another converter, and stops at the caller's limit.
     if not @has_spare(longer) { covers.append(@covers_from(longer, tried)) }
   }
 

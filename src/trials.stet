@@ -32,25 +32,75 @@ pub data Trial<Value: Owned> {
   feature: read Feature<Value>,
 }
 
-// Whether every converter on the way to an outcome promises to keep the feature.
-pub fn Trial.is_promised(self, at: Size) -> Bool {
+// Whether an outcome exists, and no converter on the way to it may lose the feature.
+pub spec fn Trial.promises(self, at: Int) -> Bool {
+  0 <= at < @outcomes.size and every converter in @outcomes[at].route {
+    converter < @links.size and not @links[converter].may_lose.has(@feature.name)
+  }
+}
+
+pub spec fn Trial.may_compare(self, first: Int, second: Int) -> Bool {
+  @promises(first) and @promises(second) and @outcomes[first].format == @outcomes[second].format
+}
+
+pub spec fn Trial.may_compare_all(self, positions: [Size]) -> Bool {
+  every at in positions { @may_compare(positions[0], at) }
+}
+
+pub fn Trial.can_compare(self, first: Size, second: Size) -> Bool {
+  claim result == @may_compare(first, second)
+
+  @outcomes[first].format == @outcomes[second].format
+    and @is_promised(first)
+    and @is_promised(second)
+}
+
+fn Trial.is_promised(self, at: Size) -> Bool {
+  claim result == @promises(at)
+
   @outcomes[at].route.all(converter => not @links[converter].may_lose.has(@feature.name))
 }
 
 // Returns the outcomes that may be compared with each other, as one list for each format, with the
 // shortest routes first.
 pub fn Trial.meeting_points(self) -> List<List<Size>> {
-  var by_format = Map<Str, List<Size>>()
-  for at, outcome in @outcomes {
-    if @is_promised(at) { by_format.get_or_insert(outcome.format, []).push(at) }
+  claim every point in result { @may_compare_all(point) }
+
+  // Nothing but a declared loss of this very feature keeps two routes to one format apart.
+  claim every first in 0..@outcomes.size {
+    every second in 0..@outcomes.size {
+      if @may_compare(first, second) {
+        any point in result { point.has(first) and point.has(second) }
+      }
+    }
   }
 
-  by_format.map((_, point) => point.sorted_by(at => @outcomes[at].route.size))
+  var promised = List<Size>()
+  for at in 0..@outcomes.size {
+    invariant every earlier in promised { @promises(earlier) }
+    invariant every earlier in 0..at {
+      if @promises(earlier) { promised.has(earlier) }
+    }
+
+    if @is_promised(at) { promised.push(at) }
+  }
+
+  promised.sort_by(at => @outcomes[at].route.size)
+  by_format = promised.group_by(at => @outcomes[at].format[..])
+  points = by_format.values()
+  prove every at in 0..@outcomes.size {
+    if @promises(at) { promised.has(at) }
+  }
+
+  prove every at in promised {
+    by_format.get(@outcomes[at].format[..]) is some(point) and point.has(at) and points.has(point)
+  }
+
+  points
 }
 
 pub fn Trial.compare(self, first: Size, second: Size) -> Gap {
-  require @is_promised(first) and @is_promised(second)
-  require @outcomes[first].format == @outcomes[second].format
+  proved require @may_compare(first, second)
 
   distance = @feature.distance(@outcomes[first].value, @outcomes[second].value)
   Gap { distance, agrees: distance <= @feature.tolerance }
