@@ -162,6 +162,8 @@ pub fn Network.check(
   search_length: Limit? = none,
   max_suspects: Limit = 3,
 ) -> Report fails Problem {
+  claim if succeeds { result.is_explained() }
+
   if @converters.first_where(converter => converter.code is :external) is some(converter) {
     fail :needs_runner(converter.link.name)
   }
@@ -178,6 +180,8 @@ pub fn Network.check_with<Value: Owned + Copy, E>(
   search_length: Limit? = none,
   max_suspects: Limit = 3,
 ) -> Report fails Problem | E {
+  claim if succeeds { result.is_explained() }
+
   if @features.is_empty() { fail :no_features }
   if @samples.is_empty() { fail :no_samples }
 

@@ -33,6 +33,13 @@ pub data Report {
   disagreeing_pairs: Int,
 }
 
+// Whether there's an explanation just when there's a disagreement, and each touches all of them.
+pub spec fn Report.is_explained(self) -> Bool {
+  (@explanations.size == 0) == (@disagreements.size == 0) and every explanation in @explanations {
+    every disagreement in @disagreements { explanation.touches(disagreement.involved) }
+  }
+}
+
 // A route whose last converter rejected what it was given.
 pub data RejectedRoute { sample: Text, converters: List<Text>, reason: Text }
 

@@ -18,11 +18,21 @@ pub data Suspect {
 // so if a suspect is left out.
 pub data Explanation { suspects: List<Suspect> }
 
+// Whether whichever converter is picked from each suspect, one of the picks is among `involved`.
+pub spec fn Explanation.touches(self, involved: [Text]) -> Bool {
+  any suspect in @suspects { suspect.is_within(involved) }
+}
+
+spec fn Suspect.is_within(self, involved: [Text]) -> Bool {
+  @converters.size > 0 and every name in @converters { involved.has(name) }
+}
+
 // A suspect, and the conflicts that it's involved in, by their positions.
 data Candidate { suspect: Suspect, conflicts: BitSet }
 
 // The conflicts are the different sets of converters that disagreements involve.
-data Search { candidates: List<Candidate>, conflict_count: Size, max_suspects: Int }
+type Search { candidates: List<Candidate>, conflicts: List<List<Text>>, max_suspects: Int }
+  claim are_truthful(@candidates, @conflicts)
 
 // Returns every explanation with up to `max_suspects` suspects, or one larger explanation if that's
 // too few. The smallest come first, and among those the ones with the least in their defense.
@@ -31,25 +41,40 @@ pub fn explain(
   agreements: Map<Text, Int>,
   max_suspects: Int,
 ) -> List<Explanation> {
+  claim result.is_empty() == found.is_empty()
+  claim every explanation in result {
+    every disagreement in found { explanation.touches(disagreement.involved) }
+  }
+
   if found.is_empty() { return [] }
 
   // The search branches least if it starts with the narrowest conflicts.
   conflicts = Set.of(found.map(each => each.involved)).keys().sorted_by(conflict => conflict.size)
-  search = Search {
-    candidates: candidates(conflicts, agreements),
-    conflict_count: conflicts.size,
-    max_suspects,
-  }
+  search = Search { candidates: candidates(conflicts, agreements), conflicts, max_suspects }
 
   var covers = search.covers_from([], BitSet.new())
   if covers.is_empty() { covers.push(search.any_cover()) }
-  covers.map(cover => search.describe(cover)).sorted_by(explanation => {
+
+  explanations = covers.map(cover => search.describe(cover))
+  prove every disagreement in found { search.conflicts.has(disagreement.involved) }
+  explanations.sorted_by(explanation => {
     (explanation.suspects.size, explanation.suspects.sum(suspect => suspect.agreements))
   })
 }
 
+// Whether each candidate's converters really are in the conflicts that it lists.
+spec fn are_truthful(candidates: [Candidate], conflicts: [List<Text>]) -> Bool {
+  every candidate in candidates {
+    every at, conflict in conflicts {
+      if candidate.conflicts.has(at) { candidate.suspect.is_within(conflict) }
+    }
+  }
+}
+
 // Puts converters together if they're in the same conflicts, and as many agreements speak for each.
 fn candidates(conflicts: [List<Text>], agreements: Map<Text, Int>) -> List<Candidate> {
+  claim are_truthful(result, conflicts)
+
   var converters = Set<Text>()
   for conflict in conflicts { converters.extend(conflict) }
 
@@ -62,6 +87,8 @@ fn candidates(conflicts: [List<Text>], agreements: Map<Text, Int>) -> List<Candi
 }
 
 fn involving(conflicts: [List<Text>], name: Text) -> List<Size> {
+  claim every at in result { at < conflicts.size and conflicts[at].has(name) }
+
   var positions = List<Size>()
   for at, conflict in conflicts {
     if conflict.has(name) { positions.push(at) }
@@ -70,9 +97,21 @@ fn involving(conflicts: [List<Text>], name: Text) -> List<Size> {
   positions
 }
 
-// A cover is a choice of candidates that misses no conflict. Returns the small ones that begin with
+// A cover is a choice of candidates that misses no conflict.
+spec fn Search.is_cover(self, chosen: [Size]) -> Bool {
+  every conflict in 0..@conflicts.size { @reaches(chosen, conflict) }
+}
+
+spec fn Search.reaches(self, chosen: [Size], conflict: Int) -> Bool {
+  any at in chosen {
+    at < @candidates.size and @candidates[at].conflicts.has(conflict)
+  }
+}
+
+// Returns the small covers that begin with
 // `chosen`, use none of `ruled_out` and have no candidate to spare.
 fn Search.covers_from(self, chosen: [Size], ruled_out: BitSet) -> List<List<Size>> {
+  claim every cover in result { @is_cover(cover) }
   claim terminates
   decreases @max_suspects - chosen.size
 
@@ -81,6 +120,8 @@ fn Search.covers_from(self, chosen: [Size], ruled_out: BitSet) -> List<List<Size
 
   var covers = List<List<Size>>(), tried = copy ruled_out
   for at, candidate in @candidates {
+    invariant every cover in covers { @is_cover(cover) }
+
     if not candidate.conflicts.has(missed) or tried.has(at) { continue }
 
     // This pass finds every cover that has this candidate, so later ones mustn't find them again.
@@ -97,9 +138,15 @@ fn Search.covers_from(self, chosen: [Size], ruled_out: BitSet) -> List<List<Size
 // Finds one cover with no candidate to spare, in little time however large it has to be. It starts
 // with all of the candidates, and tries to do without those that explain least.
 fn Search.any_cover(self) -> List<Size> {
+  claim @is_cover(result)
+
   everyone = List<Size>.filled_by(@candidates.size, at => at)
+  if @first_missed(everyone) is not none { panic("two different routes involve some converter") }
+
   var chosen = copy everyone
   for dropped in everyone.sorted_by(at => @candidates[at].conflicts.count()) {
+    invariant @is_cover(chosen)
+
     fewer = chosen.filter(at => at != dropped)
     if @first_missed(fewer) is none { chosen = fewer }
   }
@@ -108,7 +155,11 @@ fn Search.any_cover(self) -> List<Size> {
 }
 
 fn Search.first_missed(self, chosen: [Size]) -> Size? {
-  for conflict in 0..@conflict_count {
+  claim if result is none { @is_cover(chosen) }
+
+  for conflict in 0..@conflicts.size {
+    invariant every earlier in 0..conflict { @reaches(chosen, earlier) }
+
     if not chosen.any(at => @candidates[at].conflicts.has(conflict)) { return conflict }
   }
 
@@ -128,6 +179,14 @@ fn Search.has_spare(self, chosen: [Size]) -> Bool {
 }
 
 fn Search.describe(self, cover: [Size]) -> Explanation {
-  suspects = cover.map(at => @candidates[at].suspect)
-  Explanation { suspects: suspects.sorted_by(suspect => suspect.converters[..]) }
+  proved require @is_cover(cover)
+  claim every conflict in @conflicts { result.touches(conflict) }
+
+  suspects = cover.map(at => @candidates[at].suspect).sorted_by(suspect => suspect.converters[..])
+  prove every at in cover { suspects.has(@candidates[at].suspect) }
+  prove every position, conflict in @conflicts {
+    @reaches(cover, position) and any at in cover { @candidates[at].suspect.is_within(conflict) }
+  }
+
+  Explanation { suspects }
 }
