@@ -113,9 +113,22 @@ fn after_parting(first: [Size], second: [Size]) -> BitSet {
 // One fault spoils every longer route that goes through it. A conflict that involves all of another
 // one's converters adds nothing, since whatever explains the narrow one explains it too.
 fn keep_narrowest(edit conflicts: List<Conflict>, take found: Conflict) {
+  claim stand_for(conflicts, old conflicts) and stand_for(conflicts, [old found])
+
   if conflicts.any(known => found.involved.has_all(known.involved)) { return }
   conflicts.retain(known => not known.involved.has_all(found.involved))
   conflicts.push(found)
+}
+
+// Whether any converters that touch all of the conflicts in `kept` must touch all in `seen` too.
+spec fn stand_for(kept: [Conflict], seen: [Conflict]) -> Bool {
+  every wide in seen {
+    any narrow in kept {
+      every converter: Int {
+        if narrow.involved.has(converter) { wide.involved.has(converter) }
+      }
+    }
+  }
 }
 
 fn describe<Value: Owned>(sample: Str, trial: Trial<Value>, conflict: Conflict) -> Disagreement {

@@ -27,12 +27,32 @@ spec fn Suspect.is_within(self, involved: [Text]) -> Bool {
   @converters.size > 0 and every name in @converters { involved.has(name) }
 }
 
+// Whether two converters are in just the same conflicts, and as many agreements speak for each.
+spec fn are_alike(a: Text, b: Text, conflicts: [List<Text>], agreements: Map<Text, Int>) -> Bool {
+  agreements.get(a) == agreements.get(b)
+    and every conflict in conflicts { conflict.has(a) == conflict.has(b) }
+}
+
+spec fn Suspect.has_all_alike(self, conflicts: [List<Text>], agreements: Map<Text, Int>) -> Bool {
+  every name in @converters {
+    every other: Text {
+      if are_alike(name, other, conflicts, agreements) { @converters.has(other) }
+    }
+  }
+}
+
 // A suspect, and the conflicts that it's involved in, by their positions.
 data Candidate { suspect: Suspect, conflicts: BitSet }
 
+spec fn Candidate.is_truthful(self, conflicts: [List<Text>]) -> Bool {
+  every at, conflict in conflicts {
+    if @conflicts.has(at) { @suspect.is_within(conflict) }
+  }
+}
+
 // The conflicts are the different sets of converters that disagreements involve.
 type Search { candidates: List<Candidate>, conflicts: List<List<Text>>, max_suspects: Int }
-  claim are_truthful(@candidates, @conflicts)
+  claim every candidate in @candidates { candidate.is_truthful(@conflicts) }
 
 // Returns every explanation with up to `max_suspects` suspects, or one larger explanation if that's
 // too few. The smallest come first, and among those the ones with the least in their defense.
@@ -50,7 +70,8 @@ pub fn explain(
 
   // The search branches least if it starts with the narrowest conflicts.
   conflicts = Set.of(found.map(each => each.involved)).keys().sorted_by(conflict => conflict.size)
-  search = Search { candidates: candidates(conflicts, agreements), conflicts, max_suspects }
+  candidates = group_alike(conflicts, agreements).map(suspect => Candidate.new(suspect, conflicts))
+  search = Search { candidates, conflicts, max_suspects }
 
   var covers = search.covers_from([], BitSet.new())
   if covers.is_empty() { covers.push(search.any_cover()) }
@@ -62,39 +83,55 @@ pub fn explain(
   })
 }
 
-// Whether each candidate's converters really are in the conflicts that it lists.
-spec fn are_truthful(candidates: [Candidate], conflicts: [List<Text>]) -> Bool {
-  every candidate in candidates {
-    every at, conflict in conflicts {
-      if candidate.conflicts.has(at) { candidate.suspect.is_within(conflict) }
+// Puts converters together if they're in the same conflicts, and as many agreements speak for each.
+fn group_alike(conflicts: [List<Text>], agreements: Map<Text, Int>) -> List<Suspect> {
+  claim every suspect in result {
+    suspect.converters.size > 0 and suspect.has_all_alike(conflicts, agreements)
+  }
+
+  converters = Set.of(conflicts.flat_map(conflict => conflict)).keys()
+  alike = converters.group_by(name => record_of(name, conflicts, agreements))
+  prove every record, names in alike {
+    every other: Text {
+      names.has(other)
+        == (converters.has(other) and record_of(other, conflicts, agreements) == record)
     }
   }
-}
 
-// Puts converters together if they're in the same conflicts, and as many agreements speak for each.
-fn candidates(conflicts: [List<Text>], agreements: Map<Text, Int>) -> List<Candidate> {
-  claim are_truthful(result, conflicts)
-
-  var converters = Set<Text>()
-  for conflict in conflicts { converters.extend(conflict) }
-
-  alike =
-    converters.keys().group_by(name => (involving(conflicts, name), agreements.get(name) else 0))
-  alike.map(((positions, count), names) => {
-    suspect = Suspect { converters: names, agreements: count }
-    Candidate { suspect, conflicts: BitSet.of(positions) }
-  })
-}
-
-fn involving(conflicts: [List<Text>], name: Text) -> List<Size> {
-  claim every at in result { at < conflicts.size and conflicts[at].has(name) }
-
-  var positions = List<Size>()
-  for at, conflict in conflicts {
-    if conflict.has(name) { positions.push(at) }
+  prove every name in converters {
+    every other: Text {
+      if are_alike(name, other, conflicts, agreements) {
+        converters.has(other)
+          and record_of(other, conflicts, agreements) == record_of(name, conflicts, agreements)
+      }
+    }
   }
 
-  positions
+  alike.map((record, names) => Suspect { converters: names, agreements: record.agreements })
+}
+
+// What the comparisons say about a converter: which conflicts it's in, and what speaks for it.
+data Record { is_involved: List<Bool>, agreements: Int }
+
+fn record_of(name: Text, conflicts: [List<Text>], agreements: Map<Text, Int>) -> Record {
+  Record {
+    is_involved: conflicts.map(conflict => conflict.has(name)),
+    agreements: agreements.get(name) else 0,
+  }
+}
+
+fn Candidate.new(suspect: Suspect, conflicts: [List<Text>]) -> Candidate {
+  proved require suspect.converters.size > 0
+  claim result.suspect == suspect and result.is_truthful(conflicts)
+
+  var candidate = Candidate { suspect, conflicts: BitSet.new() }
+  for at, conflict in conflicts {
+    invariant candidate.suspect == suspect and candidate.is_truthful(conflicts)
+
+    if suspect.converters.all(name => conflict.has(name)) { candidate.conflicts.add(at) }
+  }
+
+  candidate
 }
 
 // A cover is a choice of candidates that misses no conflict.
