@@ -4,6 +4,7 @@ import ./disagreements { Disagreement }
 import ./loops { DegradingLoop }
 import ./rankings { Ranking, RatedRoute }
 import ./routes { DeadEnd, Link }
+import ./summary { summarize }
 import ./suspects { Explanation }
 
 pub data Report {
@@ -70,3 +71,7 @@ pub fn Report.ranked_routes(self, feature: Str, source: Str, target: Str) -> [Ra
 
   ranking.routes
 }
+
+// Returns lines for a person to read, with the first `max_items` of each kind of finding and a
+// count of the rest.
+pub fn Report.summary(self, max_items: Size = 5) -> Text { summarize(self, max_items) }

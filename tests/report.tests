@@ -42,3 +42,33 @@ test "a route that can't be replayed says why" {
   expect network.replay("tea", ["ab", "ab"]) fails converters.Problem.wrong_format("ab")
   expect network.replay("crate", ["ab"]) fails Rejection { reason: "too heavy" }
 }
+
+test "a summary shows each kind of finding, and counts what it leaves out" {
+  var network = there_and_back(add_grams(_, 9), 900)
+  network.add_converter("post", "b", "c", light_only)
+  expect network.check(4).summary(max_items: 1) == """
+    Compared 18 pairs of routes, and 9 disagreed.
+
+    Suspects, likeliest first:
+      (ab or ba)
+
+    Disagreements:
+      tea, weight: the sample and [ab, ba] differ by 9
+      ... and 1 more
+
+    Loops that keep degrading a value:
+      tea, weight: [ab, ba] is off by 9 after one lap, and 18 after 2
+      ... and 1 more
+
+    Rejections:
+      crate: [ab, post] failed: too heavy
+
+    Untested converters:
+      post
+
+    Best routes:
+      label, a to a: [ab, ba] kept it, to within 0
+      ... and 5 more
+
+    """
+}
