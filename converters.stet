@@ -213,6 +213,9 @@ pub fn Network.check_with<Value: Owned + Copy, E>(
     rankings: ratings.rankings(),
     rejections,
     untested: links.map(link => link.name).filter(name => not evidence.tested.has(name)),
+    measured_features: @features
+      .filter(feature => feature.is_measured())
+      .map(feature => feature.name),
     compared_pairs: evidence.compared_pairs,
     disagreeing_pairs: evidence.disagreeing_pairs,
   }

@@ -28,6 +28,9 @@ pub data Report {
   // with, a sample that reaches them, or a longer limit.
   untested: List<Text>,
 
+  // The features that have a distance. For any other, a distance is 0 for the same and 1 otherwise.
+  measured_features: List<Text>,
+
   // How many pairs of routes were compared, and how many of them disagreed, listed or not. A pair
   // counts once for each sample and feature.
   compared_pairs: Int,

@@ -13,11 +13,17 @@ pub fn summarize(report: Report, max_items: Size) -> Text {
   [
     "Compared {pairs} of routes, and {report.disagreeing_pairs.with_commas()} disagreed.\n",
     section("Suspects, likeliest first", report.explanations, max_items, explanation_line),
-    section("Disagreements", report.disagreements, max_items, disagreement_line),
-    section("Loops that keep degrading a value", report.loops, max_items, loop_line),
+    section("Disagreements", report.disagreements, max_items, found => {
+      disagreement_line(found, report.measured_features.has(found.feature))
+    }),
+    section("Loops that keep degrading a value", report.loops, max_items, found => {
+      loop_line(found, report.measured_features.has(found.feature))
+    }),
     section("Rejections", report.rejections, max_items, rejection_line),
     section("Untested converters", report.untested, max_items, name => name),
-    section("Best routes", report.rankings, max_items, ranking_line),
+    section("Best routes", report.rankings, max_items, ranking => {
+      ranking_line(ranking, report.measured_features.has(ranking.feature))
+    }),
   ].join("")
 }
 
@@ -37,7 +43,7 @@ fn route_text(converters: [Text]) -> Text {
   if converters.is_empty() { "the sample" } else { "[{converters.join(", ")}]" }
 }
 
-fn number_text(distance: F64) -> Text { printf.format_double(distance, 'g', 3) }
+fn number_text(distance: F64) -> Text { printf.format_double(distance, 'g', 4) }
 
 fn explanation_line(explanation: Explanation) -> Text {
   explanation.suspects
@@ -47,28 +53,37 @@ fn explanation_line(explanation: Explanation) -> Text {
     .join(" and ")
 }
 
-fn disagreement_line(found: Disagreement) -> Text {
+fn disagreement_line(found: Disagreement, is_measured: Bool) -> Text {
   routes = "{route_text(found.first)} and {route_text(found.second)}"
-  "{found.sample}, {found.feature}: {routes} differ by {number_text(found.distance)}"
+  amount = if is_measured { " by {number_text(found.distance)}" } else { "" }
+  "{found.sample}, {found.feature}: {routes} differ{amount}"
 }
 
-fn loop_line(found: DegradingLoop) -> Text {
+fn loop_line(found: DegradingLoop, is_measured: Bool) -> Text {
   entry = if found.entry.is_empty() { "" } else { " after {route_text(found.entry)}" }
-  (first, last) = (found.distances[0], found.distances[found.distances.size - 1])
-  harm = "{number_text(first)} after one lap, and {number_text(last)} after {found.distances.size}"
-  "{found.sample}, {found.feature}: {route_text(found.converters)}{entry} is off by {harm}"
+  laps = found.distances.size
+  (first, last) = (number_text(found.distances[0]), number_text(found.distances[laps - 1]))
+  harm = if is_measured {
+    "is off by {first} after one lap, and by {last} after {laps}"
+  } else {
+    "goes on changing it after the first of {laps} laps"
+  }
+
+  "{found.sample}, {found.feature}: {route_text(found.converters)}{entry} {harm}"
 }
 
 fn rejection_line(found: RejectedRoute) -> Text {
   "{found.sample}: {route_text(found.converters)} failed: {found.reason}"
 }
 
-fn ranking_line(ranking: Ranking) -> Text {
+fn ranking_line(ranking: Ranking, is_measured: Bool) -> Text {
   best = ranking.routes[0]
   verdict: Text = match best.preservation {
-    :kept(distance) => "kept it, to within {number_text(distance)}"
+    :kept(distance) if distance > 0.0 => "kept it, to within {number_text(distance)}"
+    :kept(_) => "kept it"
     :unknown => "couldn't be measured"
-    :changed(distance) => "came back off by {number_text(distance)}"
+    :changed(distance) if is_measured => "came back off by {number_text(distance)}"
+    :changed(_) => "came back changed"
   }
 
   "{ranking.feature}, {ranking.source} to {ranking.target}: {route_text(best.converters)} {verdict}"

@@ -22,6 +22,8 @@ pub fn Feature.new(
   Feature { name, comparison, tolerance }
 }
 
+pub fn Feature.is_measured(self) -> Bool { @comparison is :measured(_) }
+
 // How far apart two values are in one feature, and whether that's near enough.
 pub data Gap { distance: F64, agrees: Bool }
 

@@ -57,7 +57,7 @@ test "a summary shows each kind of finding, and counts what it leaves out" {
       ... and 1 more
 
     Loops that keep degrading a value:
-      tea, weight: [ab, ba] is off by 9 after one lap, and 18 after 2
+      tea, weight: [ab, ba] is off by 9 after one lap, and by 18 after 2
       ... and 1 more
 
     Rejections:
@@ -67,7 +67,7 @@ test "a summary shows each kind of finding, and counts what it leaves out" {
       post
 
     Best routes:
-      label, a to a: [ab, ba] kept it, to within 0
+      label, a to a: [ab, ba] kept it
       ... and 5 more
 
     """
