@@ -145,8 +145,8 @@ spec fn Search.reaches(self, chosen: [Size], conflict: Int) -> Bool {
   }
 }
 
-// Returns the small covers that begin with
-// `chosen`, use none of `ruled_out` and have no candidate to spare.
+// Returns the small covers that begin with `chosen`, use none of `ruled_out` and have no candidate
+// to spare.
 fn Search.covers_from(self, chosen: [Size], ruled_out: BitSet) -> List<List<Size>> {
   claim every cover in result { @is_cover(cover) }
   claim terminates
