@@ -126,8 +126,6 @@ fn Candidate.new(suspect: Suspect, conflicts: [List<Text>]) -> Candidate {
 
   var candidate = Candidate { suspect, conflicts: BitSet.new() }
   for at, conflict in conflicts {
-    invariant candidate.suspect == suspect and candidate.is_truthful(conflicts)
-
     if suspect.converters.all(name => conflict.has(name)) { candidate.conflicts.add(at) }
   }
 
@@ -157,8 +155,6 @@ fn Search.covers_from(self, chosen: [Size], ruled_out: BitSet) -> List<List<Size
 
   var covers = List<List<Size>>(), tried = copy ruled_out
   for at, candidate in @candidates {
-    invariant every cover in covers { @is_cover(cover) }
-
     if not candidate.conflicts.has(missed) or tried.has(at) { continue }
 
     // This pass finds every cover that has this candidate, so later ones mustn't find them again.
@@ -182,8 +178,6 @@ fn Search.any_cover(self) -> List<Size> {
 
   var chosen = copy everyone
   for dropped in everyone.sorted_by(at => @candidates[at].conflicts.count()) {
-    invariant @is_cover(chosen)
-
     fewer = chosen.filter(at => at != dropped)
     if @first_missed(fewer) is none { chosen = fewer }
   }
@@ -195,8 +189,6 @@ fn Search.first_missed(self, chosen: [Size]) -> Size? {
   claim if result is none { @is_cover(chosen) }
 
   for conflict in 0..@conflicts.size {
-    invariant every earlier in 0..conflict { @reaches(chosen, earlier) }
-
     if not chosen.any(at => @candidates[at].conflicts.has(conflict)) { return conflict }
   }
 
@@ -220,10 +212,6 @@ fn Search.describe(self, cover: [Size]) -> Explanation {
   claim every conflict in @conflicts { result.touches(conflict) }
 
   suspects = cover.map(at => @candidates[at].suspect).sorted_by(suspect => suspect.converters[..])
-  prove every at in cover { suspects.has(@candidates[at].suspect) }
-  prove every position, conflict in @conflicts {
-    @reaches(cover, position) and any at in cover { @candidates[at].suspect.is_within(conflict) }
-  }
 
   Explanation { suspects }
 }

@@ -90,6 +90,8 @@ pub fn Trial.meeting_points(self) -> List<List<Size>> {
   promised.sort_by(at => @outcomes[at].route.size)
   by_format = promised.group_by(at => @outcomes[at].format[..])
   points = by_format.values()
+
+  // Sorting loses no outcome, and then each is in the list for its format.
   prove every at in 0..@outcomes.size {
     if @promises(at) { promised.has(at) }
   }
