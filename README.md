@@ -96,4 +96,4 @@ Proved, with F64 as the type of the values, which the package never looks inside
 - The step that leaves a disagreement out always keeps one whose converters are all among its own. Working out a disagreement's converters, and copying the kept ones into the report, are only tested.
 - The step that forms suspects puts converters together if they're in the same listed disagreements and as many agreements speak for each. Counting the agreements is only tested.
 
-The rest is only tested: that all routes are tried and share their work, that no small explanation is missed or has a suspect to spare, the order of explanations, loops, rankings and rejections. Besides examples, the disagreements, explanations, loops and routes' ratings are checked against a plain version on 600 random networks. Indexes and counts are checked at run time.
+The rest is only tested: that all routes are tried and share their work, that no small explanation is missed or has a suspect to spare, the order of explanations, loops, rankings and rejections. Besides examples, the disagreements, explanations and routes' ratings are checked against a plain version on 600 random networks, and each loop that's reported there is replayed. Indexes and counts are checked at run time.
