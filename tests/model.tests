@@ -3,9 +3,10 @@
 
 import random
 
-import converters { Network, Rejection, Report }
+import converters { Limit, Network, Rejection, Report }
 
-const scenario_count = 600
+// The first half search up to their length limit, and the rest have a `search_length`.
+const scenario_count = 1200
 const formats: List<Text> = ["a", "b", "c"]
 const features: List<Text> = ["label", "weight"]
 
@@ -15,7 +16,14 @@ data Item { format: Text, label: Text, grams: Int, excused: List<Text> = [] }
 type Habit = faithful | blank | escape | add_one | add_nine | round_down | weigh_label | picky
 
 data Step { name: Text, source: Text, target: Text, may_lose: List<Text>, habit: Habit }
-data Scenario { steps: List<Step>, samples: List<Item>, max_length: Int, max_suspects: Int }
+
+data Scenario {
+  steps: List<Step>,
+  samples: List<Item>,
+  max_length: Int,
+  search_length: Limit? = none,
+  max_suspects: Int,
+}
 
 fn apply(item: Item, step: Step) -> Item {
   if item.format != step.source { panic("a converter got the wrong format") }
@@ -68,12 +76,21 @@ fn random_scenario(seed: Int) -> Scenario {
     grams: 100 + rng.below(8),
   })
 
-  Scenario {
+  var scenario = Scenario {
     steps,
     samples,
     max_length: 1 + rng.below(if steps.size < 6 { 4 } else { 3 }),
     max_suspects: 1 + rng.below(3),
   }
+
+  if seed >= scenario_count / 2 {
+    // Now and then this is more than the limit.
+    search_length = 1 + rng.below(if steps.size < 6 { 3 } else { 2 })
+    scenario.search_length = search_length
+    scenario.max_length = max(search_length - 1 + rng.below(7), 1)
+  }
+
+  scenario
 }
 
 fn Scenario.check(self) -> Report {
@@ -86,7 +103,7 @@ fn Scenario.check(self) -> Report {
   }
 
   for at, sample in @samples { network.add_sample("{at}", sample.format, sample) }
-  network.check(@max_length, max_suspects: @max_suspects)
+  network.check(@max_length, @search_length, @max_suspects)
 }
 
 // Returns none if the steps don't join up, or one of them rejects the value.
@@ -100,13 +117,49 @@ fn Scenario.run(self, sample: Item, route: [Text]) -> Item? {
   item
 }
 
+fn Scenario.step(self, name: Str) -> Step {
+  @steps.first_where(step => step.name == name) else panic("no converter is called {name}")
+}
+
+fn Scenario.searched_length(self) -> Int { min(@search_length else @max_length, @max_length) }
+
+fn Scenario.is_loop(self, lap: [Text]) -> Bool {
+  @step(lap[0]).source == @step(lap[lap.size - 1]).target
+}
+
+// A route is asked for if it's within the search, or if it only goes on round a loop that is, on a
+// lap that will fit.
+fn Scenario.asks_for(self, route: [Text]) -> Bool {
+  if route.size <= @searched_length() { return true }
+  for end in 1..=@searched_length() {
+    for start in 0..end {
+      lap = route[start..end]
+      laps = route[start..].chunks(lap.size).list()
+      if @is_loop(lap)
+          and laps.all(each => each == lap[..each.size])
+          and start + laps.size * lap.size <= @max_length {
+        return true
+      }
+    }
+  }
+
+  false
+}
+
+// Returns the routes that should be tried, with those that a rejection ends but not what follows.
+fn Scenario.routes(self, sample: Item, route: [Text] = []) -> List<List<Text>> {
+  if not @asks_for(route) { return [] }
+  item = @run(sample, route) else return [copy route]
+  exits = @steps.filter(step => step.source == item.format)
+  [copy route] + exits.flat_map(step => @routes(sample, route + [step.name]))
+}
+
 data Arrival { route: List<Text>, item: Item }
 
-fn Scenario.arrivals(self, sample: Item, feature: Str, route: [Text] = []) -> List<Arrival> {
-  item = @run(sample, route) else return []
-  if route.size > @max_length or item.excused.has(feature) { return [] }
-  [Arrival { route, item }]
-    + @steps.flat_map(step => @arrivals(sample, feature, route + [step.name]))
+fn Scenario.arrivals(self, sample: Item, feature: Str) -> List<Arrival> {
+  @routes(sample)
+    .filter_map(route => Arrival { route, item: try @run(sample, route) })
+    .filter(arrival => not arrival.item.excused.has(feature))
 }
 
 data Pair { sample: Text, feature: Text, first: List<Text>, second: List<Text>, agrees: Bool }
@@ -146,6 +199,38 @@ fn is_minimal_explanation(names: [Text], pairs: [Pair]) -> Bool {
 fn choices(lists: [List<Text>]) -> List<List<Text>> {
   [names, ..] = lists else return [[]]
   names.flat_map(name => choices(lists[1..]).map(rest => (rest + [name]).sorted()))
+}
+
+// A value that says which sample it came from, and by what route.
+data Tracked { sample: Size, route: List<Text> }
+
+fn always_alike(_a: Tracked, _b: Tracked) -> Bool { true }
+
+test "each route that's asked for costs one conversion, and no other route is tried" {
+  scenario = random_scenario(each(0..scenario_count))
+  var network = Network<Tracked>.new()
+  network.add_feature("label", always_alike)
+  for step in scenario.steps {
+    may_lose = step.may_lose.filter(name => name == "label")
+    network.add_external_converter(step.name, step.source, step.target, may_lose.map(it => it[..]))
+  }
+
+  for at, sample in scenario.samples {
+    network.add_sample("{at}", sample.format, Tracked { sample: at, route: [] })
+  }
+
+  var tried = scenario.samples.map(_ => [List<Text>()].list())
+  _ = network.check_with(scenario.max_length, (name, value) => {
+    route = value.route + [name]
+    tried[value.sample].push(route)
+    if scenario.run(scenario.samples[value.sample], route) is none { fail Rejection { reason: "" } }
+    Tracked { ..value, route }
+  }, scenario.search_length)
+
+  for at, sample in scenario.samples {
+    expect tried[at].sorted() == scenario.routes(sample).sorted()
+    expect tried[at].all(route => route.size <= scenario.max_length)
+  }
 }
 
 test "the listed disagreements are real and narrowest, and stand for all the others" {
@@ -272,7 +357,7 @@ test "a route's rating is its worst sample's best way home" {
 
 fn best_way_home(scenario: Scenario, sample: Item, feature: Str, route: [Text]) -> F64? {
   item = try scenario.run(sample, route)
-  if route.size > scenario.max_length or item.excused.has(feature) { return none }
+  if not scenario.asks_for(route) or item.excused.has(feature) { return none }
   if item.format == sample.format { return distance(sample, item, feature) }
   scenario.steps
     .filter_map(step => best_way_home(scenario, sample, feature, route + [step.name]))
@@ -289,4 +374,12 @@ test "the random networks have all the kinds of finding that these tests look at
   expect reports.count(report => {
     report.explanations.any(each => each.suspects.any(suspect => suspect.converters.size > 1))
   }) >= 10
+}
+
+test "the random networks go past their search length, and some would go past their limit" {
+  scenarios = List.filled_by(scenario_count, random_scenario)
+  expect scenarios.count(scenario => (scenario.search_length else 0) > scenario.max_length) >= 20
+  expect scenarios.count(scenario => {
+    scenario.routes(scenario.samples[0]).any(route => route.size > scenario.searched_length())
+  }) >= 200
 }
