@@ -21,6 +21,7 @@
 - An agreement speaks for a converter only if one of the two routes uses it more often than the other. In ranking suspects, it only counts for a sample and feature that the converter is suspected of spoiling.
 - A converter is tested if it's in a listed disagreement or some agreement speaks for it, in any one feature. That doesn't mean that each of its promises was tested.
 - A loop isn't called degrading if a lap brings back a value that it had left, or if its last lap ends nearer to the start than its first. This is judged on the laps that fit, so a loop that would come back later can be reported.
+- A loop is judged from where a route first goes round it. It isn't judged again from a later lap, or with several laps taken as one.
 - A loop is left out if it has all the converters of one that's listed for the same sample and feature.
 - Routes are ranked by standing (`kept`, `unknown`, `changed`), then by most samples converted, least distance, fewest rivals that disagree, and shortest length. A route that visits a format twice isn't ranked, unless it's a round trip that does so only at its end.
 - A rejection is listed once for each sample, converter and reason.

@@ -76,3 +76,29 @@ test "a loop that declares a loss is excused for that feature alone" {
   network.add_sample("tea", "a", tea)
   expect network.check(6).loops.map(found => found.feature) == ["weight"]
 }
+
+test "two loops that share a converter are both reported" {
+  var network = parcel_network()
+  network.add_converter("ab", "a", "b", faithful)
+  network.add_converter("heavy", "b", "a", add_grams(_, 5))
+  network.add_converter("light", "b", "a", add_grams(_, -5))
+  network.add_sample("tea", "a", tea)
+  expect network.check(4).loops.map(found => found.converters.join(" ")) == ["ab heavy", "ab light"]
+}
+
+// Adds a letter to the label, and some weight each time that this spells "abc" or "bbc".
+fn spell(parcel: Parcel, letter: Str) -> Parcel {
+  label = parcel.label + letter
+  grams = if label.ends_with("abc") or label.ends_with("bbc") { 5 } else { 0 }
+  add_grams(relabel(parcel, label), grams)
+}
+
+test "a loop with fewer converters is listed in place of one that's as long and was found first" {
+  var network = parcel_network()
+  for name in ["a", "b", "c"] {
+    network.add_converter(name, "x", "x", spell(_, name), may_lose: ["label"])
+  }
+
+  network.add_sample("tea", "x", tea)
+  expect network.check(6, search_length: 3).loops.map(found => found.converters.join("")) == ["bbc"]
+}

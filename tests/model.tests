@@ -3,19 +3,36 @@
 
 import random
 
-import converters { Limit, Network, Rejection, Report }
+import converters { DegradingLoop, Limit, Network, Rejection, Report }
 
-// The first half search up to their length limit, and the rest have a `search_length`.
-const scenario_count = 1200
+// There are as many networks of each kind. All but the plain ones have a `search_length`.
+type Kind =
+  | plain
+  | searched
+  | crossing  // Each converter changes the format, since a loop of one often hides all longer ones.
+  | chaotic   // Each converter scrambles the weight, so a long loop may degrade where no part does.
+
+const scenario_count = 2400
 const formats: List<Text> = ["a", "b", "c"]
 const features: List<Text> = ["label", "weight"]
 
 // A value remembers what its route may have lost, so a forbidden comparison can't go unnoticed.
 data Item { format: Text, label: Text, grams: Int, excused: List<Text> = [] }
 
-type Habit = faithful | blank | escape | add_one | add_nine | round_down | weigh_label | picky
+type Habit =
+  | faithful
+  | blank
+  | escape
+  | rotate
+  | add_one
+  | add_nine
+  | recover
+  | scramble
+  | round_down
+  | weigh_label
+  | picky
 
-data Step { name: Text, source: Text, target: Text, may_lose: List<Text>, habit: Habit }
+data Step { name: Text, source: Text, target: Text, may_lose: List<Text>, habit: Habit, salt: Int }
 
 data Scenario {
   steps: List<Step>,
@@ -32,8 +49,11 @@ fn apply(item: Item, step: Step) -> Item {
     :faithful => {}
     :blank => out.label = ""
     :escape => out.label = "&{item.label}"
+    :rotate => if not item.label.is_empty() { out.label = item.label[1..] + item.label[..1] }
     :add_one => out.grams += 1
     :add_nine => out.grams += 9
+    :recover => out.grams += if item.grams < 108 { 20 } else { -3 }
+    :scramble => out.grams = 100 + (item.grams + step.salt).pow(3) % 1009 % 12
     :round_down => out.grams -= item.grams % 10
     :weigh_label => if item.label.is_empty() { out.grams = 0 }
     :picky => if item.grams > 105 { fail Rejection { reason: "too heavy" } }
@@ -59,14 +79,30 @@ fn agree(a: Item, b: Item, feature: Str) -> Bool {
 }
 
 fn random_scenario(seed: Int) -> Scenario {
+  kind = Kind.all[Kind.all.size * seed / scenario_count]
   var rng = random.new(u64(seed)), steps = List<Step>()
-  for at in 0..2 + rng.below(7) {
+  (most_steps, format_count) = if kind == :chaotic { (3, 1) } else { (8, 3) }
+  for at in 0..2 + rng.below(most_steps - 1) {
+    source = rng.below(format_count)
+    target = if kind == :crossing {
+      (source + 1 + rng.below(2)) % 3
+    } else {
+      rng.below(format_count)
+    }
+
     steps.push(Step {
       name: "c{at}",
-      source: formats[rng.below(3)],
-      target: formats[rng.below(3)],
+      source: formats[source],
+      target: formats[target],
       may_lose: features.filter(_ => rng.below(6) == 0),
-      habit: if rng.below(2) == 0 { :faithful } else { Habit.all[rng.below(Habit.all.size)] },
+      habit: if kind == :chaotic {
+        :scramble
+      } else if rng.below(2) == 0 {
+        :faithful
+      } else {
+        Habit.all[rng.below(Habit.all.size)]
+      },
+      salt: rng.below(1000),
     })
   }
 
@@ -83,9 +119,10 @@ fn random_scenario(seed: Int) -> Scenario {
     max_suspects: 1 + rng.below(3),
   }
 
-  if seed >= scenario_count / 2 {
+  if kind != :plain {
     // Now and then this is more than the limit.
-    search_length = 1 + rng.below(if steps.size < 6 { 3 } else { 2 })
+    shortest = if kind == :crossing { 2 } else { 1 }
+    search_length = shortest + rng.below(if steps.size < 6 { 3 } else { 2 })
     scenario.search_length = search_length
     scenario.max_length = max(search_length - 1 + rng.below(7), 1)
   }
@@ -333,6 +370,84 @@ test "a degrading loop really goes on doing harm after its first lap" {
   }
 }
 
+// Returns the value that enters a loop, and then the one after each lap that fits and works.
+fn Scenario.laps(self, sample: Item, entry: [Text], lap: [Text]) -> List<Item> {
+  if entry.size > @max_length { return [] }
+  item = @run(sample, entry) else return []
+  [item] + @laps(sample, entry + lap, lap)
+}
+
+fn degrades(laps: [Item], feature: Str) -> Bool {
+  if laps.size < 3 or laps.any(item => item.excused.has(feature)) { return false }
+  for back in 0..laps.size {
+    for away in 0..back {
+      if laps[..away].any(left => {
+        agree(left, laps[back], feature) and not agree(left, laps[away], feature)
+      }) {
+        return false
+      }
+    }
+  }
+
+  (start, once, last) = (laps[0], laps[1], laps[laps.size - 1])
+  not agree(start, last, feature)
+    and distance(start, last, feature) >= distance(start, once, feature)
+    and (agree(start, once, feature) or not agree(once, last, feature))
+}
+
+// Returns every loop that degrades a feature, however many others have the same converters.
+fn Scenario.degrading_loops(self) -> List<DegradingLoop> {
+  var loops = List<DegradingLoop>()
+  for at, sample in @samples {
+    for route in @routes(sample).filter(route => route.size <= @searched_length()) {
+      for start in 0..route.size {
+        (entry, lap) = (route[..start], route[start..])
+        is_later_lap = entry.last_items(lap.size) == lap
+        is_several_laps = List
+          .filled_by(lap.size - 1, last => lap[..=last].list())
+          .any(part => lap.chunks(part.size).all(each => each == part))
+        if not @is_loop(lap) or is_later_lap or is_several_laps { continue }
+
+        laps = @laps(sample, entry, lap)
+        for feature in features.filter(feature => degrades(laps, feature)) {
+          loops.push(DegradingLoop {
+            sample: "{at}",
+            feature,
+            entry,
+            format: laps[0].format,
+            converters: lap,
+            distances: laps[1..].map(item => distance(laps[0], item, feature)),
+          })
+        }
+      }
+    }
+  }
+
+  loops
+}
+
+fn stands_for(narrow: DegradingLoop, wide: DegradingLoop) -> Bool {
+  (narrow.sample, narrow.feature) == (wide.sample, wide.feature)
+    and narrow.converters.all(name => wide.converters.has(name))
+}
+
+test "the listed loops degrade a value, and stand for all the others that do" {
+  scenario = random_scenario(each(0..scenario_count))
+  (listed, all_loops) = (scenario.check().loops, scenario.degrading_loops())
+  expect all_loops.all(missed => listed.any(found => stands_for(found, missed)))
+  for found in listed {
+    expect all_loops.has(found)
+    expect listed.count(other => stands_for(other, found)) == 1
+
+    // Of the loops with just these converters, it has the shortest lap.
+    expect all_loops.all(other => {
+      not stands_for(other, found)
+        or not stands_for(found, other)
+        or found.converters.size <= other.converters.size
+    })
+  }
+}
+
 test "a route's rating is its worst sample's best way home" {
   scenario = random_scenario(each(0..scenario_count))
   for ranking in scenario.check().rankings {
@@ -368,6 +483,12 @@ test "the random networks have all the kinds of finding that these tests look at
   reports = List.filled_by(scenario_count, seed => random_scenario(seed).check())
   expect reports.count(report => report.is_clean()) >= 5
   expect reports.count(report => report.loops.size > 0) >= 20
+  expect reports.count(report => report.loops.any(a => report.loops.any(b => {
+    (a.sample, a.feature) == (b.sample, b.feature)
+      and a != b
+      and a.converters.any(name => b.converters.has(name))
+  }))) >= 10
+
   expect reports.count(report => report.rejections.size > 0) >= 5
   expect reports.count(report => report.explanations.size > 1) >= 20
   expect reports.count(report => report.explanations.any(each => each.suspects.size > 1)) >= 20
