@@ -1,6 +1,6 @@
 import converters { Disagreement }
 
-import ./parcels { Parcel, add_grams, faithful, parcel_network, relabel, tea }
+import ./parcels { Parcel, add_grams, faithful, parcel_network, relabel, spoil_both, tea }
 
 test "two routes that disagree are reported, without blaming the steps that they share" {
   var network = parcel_network()
@@ -35,8 +35,6 @@ test "a round trip is compared with the sample, and the longer routes that it sp
   expect found.feature == "label" and found.first == [] and found.second == ["ab", "ba"]
   expect report.compared_pairs == 8 and report.disagreeing_pairs == 3
 }
-
-fn spoil_both(parcel: Parcel) -> Parcel { add_grams(relabel(parcel, ""), 50) }
 
 test "a declared loss excuses that feature, and no other" {
   (may_lose, reported) = each(

@@ -332,6 +332,52 @@ test "converters that no comparison tells apart are in one suspect" {
   }
 }
 
+// Counts the agreements that speak for a converter, on the samples and features that it's
+// suspected of spoiling.
+fn agreements_for(name: Text, report: Report, pairs: [Pair]) -> Int {
+  suspected = report.disagreements.filter(found => found.involved.has(name))
+  pairs.count(pair => {
+    pair.agrees
+      and pair.bears_on(name)
+      and suspected.any(found => (found.sample, found.feature) == (pair.sample, pair.feature))
+  })
+}
+
+test "a suspect's agreements are those of each of its converters, and order the explanations" {
+  scenario = random_scenario(each(0..scenario_count))
+  (report, pairs) = (scenario.check(), scenario.pairs())
+  counts = Map.of(scenario.steps, step => (step.name, agreements_for(step.name, report, pairs)))
+  for suspect in report.explanations.flat_map(explanation => explanation.suspects) {
+    // It has just the converters that are in the same disagreements and were as often seen to work.
+    member = suspect.converters[0]
+    alike = counts.keys().filter(name => {
+      counts[name] == suspect.agreements
+        and report.disagreements.all(
+          found => found.involved.has(name) == found.involved.has(member)
+        )
+    })
+
+    expect suspect.converters.sorted() == alike
+  }
+
+  expect report.explanations
+    .map(each => (each.suspects.size, each.suspects.sum(suspect => counts[suspect.converters[0]])))
+    .is_sorted()
+}
+
+test "a converter is untested if it's in no listed disagreement, and no agreement speaks for it" {
+  scenario = random_scenario(each(0..scenario_count))
+  (report, pairs) = (scenario.check(), scenario.pairs())
+  untested = scenario.steps.map(step => step.name).filter(name => {
+    not report.disagreements.any(found => found.involved.has(name))
+      and not pairs.any(pair => pair.agrees and pair.bears_on(name))
+  })
+
+  expect report.untested == untested
+  expect report.is_clean()
+    == (untested.is_empty() and pairs.all(pair => pair.agrees) and report.rejections.is_empty())
+}
+
 test "a lone converter that spoils labels is always suggested by itself, and an honest network never" {
   var scenario = random_scenario(each(0..scenario_count))
   for edit step in scenario.steps {
@@ -495,6 +541,10 @@ test "the random networks have all the kinds of finding that these tests look at
   expect reports.count(report => {
     report.explanations.any(each => each.suspects.any(suspect => suspect.converters.size > 1))
   }) >= 10
+
+  expect reports.count(report => report.explanations.any(each => {
+    each.suspects.any(suspect => suspect.converters.size > 1 and suspect.agreements > 0)
+  })) >= 10
 }
 
 test "the random networks go past their search length, and some would go past their limit" {

@@ -14,6 +14,8 @@ pub fn add_grams(parcel: Parcel, more: Int) -> Parcel {
 
 pub fn relabel(parcel: Parcel, label: Str) -> Parcel { Parcel { ..parcel, label } }
 
+pub fn spoil_both(parcel: Parcel) -> Parcel { add_grams(relabel(parcel, ""), 50) }
+
 pub fn light_only(parcel: Parcel) -> Parcel {
   if parcel.grams > 500 { fail Rejection { reason: "too heavy" } }
   parcel

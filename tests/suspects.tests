@@ -1,6 +1,6 @@
 import converters { Report }
 
-import ./parcels { add_grams, faithful, parcel_network, relabel, tea }
+import ./parcels { add_grams, faithful, parcel_network, relabel, spoil_both, tea }
 
 fn explanations(report: Report) -> List<Text> {
   report.explanations.map(explanation => {
@@ -53,6 +53,21 @@ test "a suspect that was seen to work comes after one that wasn't" {
 
   // Only its agreements about the weight count, since that's what it's suspected of spoiling.
   expect report.explanations.map(explanation => explanation.suspects[0].agreements) == [0, 2]
+}
+
+test "a suspect's agreements add up over samples and features, but not over its converters" {
+  var network = parcel_network()
+  network.add_converter("ab", "a", "b", faithful)
+  network.add_converter("bc", "b", "c", faithful)
+  network.add_converter("ac", "a", "c", faithful)
+  network.add_converter("bad", "a", "c", spoil_both)
+  network.add_sample("tea", "a", tea)
+  network.add_sample("crate", "a", add_grams(tea, 500))
+
+  // For each of two samples and two features, [ab, bc] agrees with [ac].
+  report = network.check(2)
+  expect explanations(report) == ["bad", "ab or bc, and ac"]
+  expect report.explanations.flat_map(each => each.suspects).map(it => it.agreements) == [0, 4, 4]
 }
 
 test "a converter that nothing could be compared with is called untested" {
