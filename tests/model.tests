@@ -3,7 +3,7 @@
 
 import random
 
-import converters { DegradingLoop, Limit, Network, Rejection, Report }
+import converters { DegradingLoop, Limit, Network, Preservation, RejectedRoute, Rejection, Report }
 
 // There are as many networks of each kind. All but the plain ones have a `search_length`.
 type Kind =
@@ -42,6 +42,10 @@ data Scenario {
   max_suspects: Int,
 }
 
+fn refusal(item: Item) -> Text? {
+  if item.grams > 105 { "too heavy" } else if item.label != "tea" { "not tea" } else { none }
+}
+
 fn apply(item: Item, step: Step) -> Item {
   if item.format != step.source { panic("a converter got the wrong format") }
   var out = Item { ..item, format: step.target, excused: item.excused + step.may_lose }
@@ -56,7 +60,7 @@ fn apply(item: Item, step: Step) -> Item {
     :scramble => out.grams = 100 + (item.grams + step.salt).pow(3) % 1009 % 12
     :round_down => out.grams -= item.grams % 10
     :weigh_label => if item.label.is_empty() { out.grams = 0 }
-    :picky => if item.grams > 105 { fail Rejection { reason: "too heavy" } }
+    :picky => if refusal(item) is some(reason) { fail Rejection { reason } }
   }
 
   out
@@ -525,6 +529,98 @@ fn best_way_home(scenario: Scenario, sample: Item, feature: Str, route: [Text]) 
     .min()
 }
 
+// Whether a route visits no format twice, unless it ends where it began.
+fn Scenario.is_direct(self, route: [Text]) -> Bool {
+  if route.is_empty() { return false }
+  visited = [@step(route[0]).source] + route.map(name => @step(name).target)
+  is_round_trip = visited.first() == visited.last()
+  Set.of(visited).size == if is_round_trip { route.size } else { route.size + 1 }
+}
+
+test "each direct route that promises a feature is ranked once, with its rivals' dissent" {
+  scenario = random_scenario(each(0..scenario_count))
+  (report, pairs) = (scenario.check(), scenario.pairs())
+  disputes = pairs.filter(pair => {
+    not pair.agrees and scenario.is_direct(pair.first) and scenario.is_direct(pair.second)
+  })
+
+  var expected = Set<(Text, Text, Text, List<Text>, Int)>()
+  for sample in scenario.samples {
+    for feature in features {
+      for arrival in scenario.arrivals(sample, feature).filter(it => scenario.is_direct(it.route)) {
+        dissent = disputes.count(pair => {
+          pair.feature == feature and (pair.first == arrival.route or pair.second == arrival.route)
+        })
+
+        expected.add((feature, sample.format, arrival.item.format, arrival.route, dissent))
+      }
+    }
+  }
+
+  ranked = report.rankings.flat_map(ranking => {
+    report.ranked_routes(ranking.feature, ranking.source, ranking.target).map(rated => {
+      (ranking.feature, ranking.source, ranking.target, rated.converters, rated.dissent)
+    })
+  })
+
+  expect ranked.sorted() == expected.keys().sorted()
+}
+
+test "routes are ranked by standing, samples converted, distance, dissent and then length" {
+  for ranking in random_scenario(each(0..scenario_count)).check().rankings {
+    expect ranking.routes
+      .map(rated => {
+        (standing, grams) = standing_of(rated.preservation)
+        (standing, -rated.samples, grams, rated.dissent, rated.converters.size)
+      })
+      .is_sorted()
+  }
+}
+
+fn standing_of(preservation: Preservation) -> (Int, F64) {
+  match preservation {
+    :kept(grams) => (1, grams)
+    :unknown => (2, 0.0)
+    :changed(grams) => (3, grams)
+  }
+}
+
+// Returns every route that a rejection ends.
+fn Scenario.rejected_routes(self) -> List<RejectedRoute> {
+  var rejected = List<RejectedRoute>()
+  for at, sample in @samples {
+    for route in @routes(sample).filter(route => @run(sample, route) is none) {
+      reason = @run(sample, route[..route.size - 1]).map(refusal) else none
+      rejected.push(RejectedRoute {
+        sample: "{at}",
+        converters: route,
+        reason: reason else panic("only a picky converter rejects a value"),
+      })
+    }
+  }
+
+  rejected
+}
+
+fn cause_of(rejected: RejectedRoute) -> (Text, Text, Text) {
+  (rejected.sample, rejected.converters[rejected.converters.size - 1], rejected.reason)
+}
+
+test "a rejection is listed once for each sample, converter and reason" {
+  scenario = random_scenario(each(0..scenario_count))
+  (listed, all_rejected) = (scenario.check().rejections, scenario.rejected_routes())
+  expect listed.map(cause_of).sorted() == Set.of(all_rejected.map(cause_of)).keys().sorted()
+  for found in listed {
+    expect all_rejected.has(found)
+
+    // The search tries short routes first. The laps that follow it are in no such order.
+    expect all_rejected.all(other => {
+      cause_of(other) != cause_of(found)
+        or other.converters.size >= min(found.converters.size, scenario.searched_length() + 1)
+    })
+  }
+}
+
 test "the random networks have all the kinds of finding that these tests look at" {
   reports = List.filled_by(scenario_count, seed => random_scenario(seed).check())
   expect reports.count(report => report.is_clean()) >= 5
@@ -536,6 +632,14 @@ test "the random networks have all the kinds of finding that these tests look at
   }))) >= 10
 
   expect reports.count(report => report.rejections.size > 0) >= 5
+  expect reports.count(report => report.rejections.any(a => report.rejections.any(b => {
+    (a.sample, a.converters.last()) == (b.sample, b.converters.last()) and a.reason != b.reason
+  }))) >= 5
+
+  expect reports.count(report => report.rankings.any(ranking => {
+    ranking.routes.any(rated => rated.samples > 1 and rated.dissent > 0)
+  })) >= 20
+
   expect reports.count(report => report.explanations.size > 1) >= 20
   expect reports.count(report => report.explanations.any(each => each.suspects.size > 1)) >= 20
   expect reports.count(report => {

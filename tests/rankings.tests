@@ -1,4 +1,4 @@
-import converters { Report }
+import converters { Rejection, Report }
 
 import ./parcels { Parcel, add_grams, faithful, light_only, parcel_network, relabel, tea }
 
@@ -46,6 +46,15 @@ test "with no way back, the route that the others agree with wins" {
   expect report.ranked_routes("label", "a", "b").map(route => route.dissent) == [1, 1, 2]
 }
 
+test "dissent adds up over the samples" {
+  var network = parcel_network()
+  network.add_converter("tidy", "a", "b", relabel(_, "tea"))
+  network.add_converter("one", "a", "b", faithful)
+  network.add_converter("two", "a", "b", faithful)
+  for label in ["rice", "salt", "tea"] { network.add_sample(label, "a", relabel(tea, label)) }
+  expect network.check(1).ranked_routes("label", "a", "b").map(route => route.dissent) == [2, 2, 4]
+}
+
 fn cap(parcel: Parcel) -> Parcel { Parcel { ..parcel, grams: min(parcel.grams, 500) } }
 
 test "a route is judged by its worst sample, and rejecting one is better than spoiling it" {
@@ -58,4 +67,19 @@ test "a route is judged by its worst sample, and rejecting one is better than sp
   network.add_sample("tea", "a", tea)
   expect ranked(network.check(2), "weight", "a", "b")
     == ["rough kept(1)", "picky kept(0)", "cap changed(100)"]
+}
+
+fn heavy_only(parcel: Parcel) -> Parcel {
+  if parcel.grams <= 500 { fail Rejection { reason: "too light" } }
+  parcel
+}
+
+test "the shorter of two equals wins, even if an earlier sample only got through the longer" {
+  var network = parcel_network()
+  network.add_converter("ab", "a", "b", light_only)
+  network.add_converter("ac", "a", "c", heavy_only)
+  network.add_converter("cb", "c", "b", faithful)
+  network.add_sample("crate", "a", add_grams(tea, 500))
+  network.add_sample("tea", "a", tea)
+  expect ranked(network.check(2), "weight", "a", "b") == ["ab unknown", "ac cb unknown"]
 }

@@ -28,6 +28,21 @@ test "a rejection is reported once, by its shortest route, and makes nobody a su
   expect report.disagreements == [] and report.explanations == []
 }
 
+fn weigh_exactly(parcel: Parcel) -> Parcel {
+  fail Rejection { reason: if parcel.grams > 100 { "too heavy" } else { "too light" } }
+}
+
+test "one converter's rejections of a sample for two reasons are both reported" {
+  var network = parcel_network()
+  network.add_converter("pad", "a", "a", add_grams(_, 1))
+  network.add_converter("post", "a", "b", weigh_exactly)
+  network.add_sample("tea", "a", tea)
+  expect network.check(3).rejections == [
+    RejectedRoute { sample: "tea", converters: ["post"], reason: "too light" },
+    RejectedRoute { sample: "tea", converters: ["pad", "post"], reason: "too heavy" },
+  ]
+}
+
 test "a disagreement's routes can be replayed, to see the two values" {
   network = there_and_back(add_grams(_, 9), 900)
   found = network.check(2).disagreements[0]
