@@ -18,6 +18,7 @@
 - Names of features, of converters and of samples each have to be unique. An unknown feature in `may_lose`, a sample in a format that no converter reads, and a negative, infinite or NaN tolerance are refused. So is a check with no features or no samples.
 - A distance that equals the tolerance agrees. Its sign is ignored, and NaN counts as infinitely far.
 - Each pair of routes is compared in one order only, so a comparison has to be symmetric. It needn't be transitive.
+- Disagreements are listed by sample and then by feature, in the order that those were added, and then with the fewest converters first.
 - An agreement speaks for a converter only if one of the two routes uses it more often than the other. In ranking suspects, it only counts for a sample and feature that the converter is suspected of spoiling.
 - A converter is tested if it's in a listed disagreement or some agreement speaks for it, in any one feature. That doesn't mean that each of its promises was tested.
 - A loop isn't called degrading if a lap brings back a value that it had left, or if its last lap ends nearer to the start than its first. This is judged on the laps that fit, so a loop that would come back later can be reported.

@@ -298,6 +298,23 @@ test "the listed disagreements are real and narrowest, and stand for all the oth
   }))
 }
 
+test "a disagreement has its routes' format and distance, and comes after any narrower one" {
+  scenario = random_scenario(each(0..scenario_count))
+  listed = scenario.check().disagreements
+  for found in listed {
+    sample = scenario.samples[try found.sample.to_int()]
+    (first, second) =
+      (try scenario.run(sample, found.first), try scenario.run(sample, found.second))
+    expect found.format == first.format and found.distance == distance(first, second, found.feature)
+    expect found.involved.is_sorted()
+  }
+
+  keys = listed.map(found => (found.sample, found.feature, found.involved.size))
+  expect keys.is_sorted()
+  expect Set.of(listed.map(found => (found.sample, found.feature, found.involved))).size
+    == listed.size
+}
+
 test "the explanations are just the small sets that touch every disagreement with none to spare" {
   scenario = random_scenario(each(0..scenario_count))
   (report, pairs) = (scenario.check(), scenario.pairs())
