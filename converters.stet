@@ -8,7 +8,7 @@ import ./src/disagreements { Evidence }
 import ./src/loops
 import ./src/rankings { Ratings }
 import ./src/report
-import ./src/routes { Link, Reach }
+import ./src/routes { Link, Reach, Tree }
 import ./src/suspects
 import ./src/trials { Comparison, Feature, Trial }
 
@@ -162,7 +162,12 @@ pub fn Network.check(
   search_length: Limit? = none,
   max_suspects: Limit = 3,
 ) -> Report fails Problem {
-  claim if succeeds { result.is_explained() }
+  claim fails
+    == (@features.is_empty()
+      or @samples.is_empty()
+      or @converters.any(converter => converter.code is :external))
+  claim if succeeds { @sent_every_sample() }
+  claim if succeeds { result.is_explained() and @explains_all_observed(result) }
 
   if @converters.first_where(converter => converter.code is :external) is some(converter) {
     fail :needs_runner(converter.link.name)
@@ -180,7 +185,8 @@ pub fn Network.check_with<Value: Owned + Copy, E>(
   search_length: Limit? = none,
   max_suspects: Limit = 3,
 ) -> Report fails Problem | E {
-  claim if succeeds { result.is_explained() }
+  claim if succeeds { @sent_every_sample() }
+  claim if succeeds { result.is_explained() and @explains_all_observed(result) }
 
   if @features.is_empty() { fail :no_features }
   if @samples.is_empty() { fail :no_samples }
@@ -189,16 +195,18 @@ pub fn Network.check_with<Value: Owned + Copy, E>(
   reach = Reach { max_length, search_length: search_length else max_length }
   var evidence = Evidence.new(), ratings = Ratings.new(), degrading = List<DegradingLoop>()
   var rejections = List<RejectedRoute>()
-  for name, sample in @samples {
-    tree = routes.explore(links, sample.format, sample.value, reach, (converter, value) => {
-      match @converters[converter].code {
-        :stored(convert) => convert(value)
-        :external => run(links[converter].name, value)
-      }
-    })
+  for name, _ in @samples {
+    invariant @lists_all_observed(evidence.disagreements)
 
+    spec earlier = evidence.disagreements
+    tree = @send(name, links, reach, run)
     rejections.append(report.rejected_routes(name, links, tree.dead_ends))
-    for feature in @features {
+    for at, feature in @features {
+      invariant earlier.is_prefix_of(evidence.disagreements)
+      invariant every done in @features[..at] {
+        disagreements.account_for(evidence.disagreements, name, @trial(tree, done))
+      }
+
       trial = Trial { links, outcomes: tree.outcomes, feature }
       evidence.gather(name, trial)
       ratings.gather(trial)
@@ -206,7 +214,7 @@ pub fn Network.check_with<Value: Owned + Copy, E>(
     }
   }
 
-  Report {
+  found = Report {
     disagreements: evidence.disagreements,
     loops: degrading,
     explanations: suspects.explain(evidence.disagreements, evidence.agreements, max_suspects),
@@ -218,6 +226,48 @@ pub fn Network.check_with<Value: Owned + Copy, E>(
       .map(feature => feature.name),
     compared_pairs: evidence.compared_pairs,
     disagreeing_pairs: evidence.disagreeing_pairs,
+  }
+
+  prove found.is_explained()
+  found
+}
+
+// The claims on a check are about the trees that this returns, which are all that it observes.
+fn Network.send<Value: Owned + Copy, E>(
+  self,
+  sample: Text,
+  links: [Link],
+  reach: Reach,
+  run: fn(Str, Value) -> Value fails Rejection | E,
+) -> Tree<Value> fails E {
+  start = @samples[sample]
+  routes.explore(links, start.format, start.value, reach, (converter, value) => {
+    match @converters[converter].code {
+      :stored(convert) => convert(value)
+      :external => run(links[converter].name, value)
+    }
+  })
+}
+
+spec fn Network.trial(self, tree: Tree<Value>, feature: Feature<Value>) -> Trial<Value> {
+  Trial { links: @converters.map(converter => converter.link), outcomes: tree.outcomes, feature }
+}
+
+spec fn Network.sent_every_sample(self) -> Bool {
+  every name, _ in @samples { Network.send(sample: name) returned _ }
+}
+
+spec fn Network.lists_all_observed(self, listed: [Disagreement]) -> Bool {
+  every Network<Value>.send(_, sample) returned tree {
+    every feature in @features {
+      disagreements.account_for(listed, sample, @trial(tree, feature))
+    }
+  }
+}
+
+spec fn Network.explains_all_observed(self, found: Report) -> Bool {
+  every Network<Value>.send(_, sample) returned tree {
+    every feature in @features { report.accounts_for(found, sample, @trial(tree, feature)) }
   }
 }
 

@@ -21,6 +21,38 @@ pub data Disagreement {
   involved: List<Text>,
 }
 
+// Whether each disagreement in a trial is listed, or one is that involves no other converters.
+pub spec fn account_for<Value: Owned>(
+  listed: [Disagreement],
+  sample: Str,
+  trial: Trial<Value>,
+) -> Bool {
+  opaque
+  every first in 0..trial.outcomes.size {
+    every second in 0..trial.outcomes.size {
+      if trial.disagree(first, second) {
+        any found in listed {
+          found.sample == sample
+            and found.feature == trial.feature.name
+            and trial.involves_all(first, second, found.involved)
+        }
+      }
+    }
+  }
+}
+
+pub proof fn still_account_for<Value: Owned>(
+  listed: [Disagreement],
+  more: [Disagreement],
+  sample: Str,
+  trial: Trial<Value>,
+) {
+  about account_for(listed, sample, trial), listed.is_prefix_of(more)
+  claim if account_for(listed, sample, trial) and listed.is_prefix_of(more) {
+    account_for(more, sample, trial)
+  }
+}
+
 // What comparing routes has shown so far.
 pub type Evidence {
   pub readonly disagreements: List<Disagreement> = [],
@@ -41,34 +73,13 @@ pub fn Evidence.new() -> Evidence { Evidence {} }
 data Conflict { first: Size, second: Size, distance: F64, involved: BitSet }
 
 pub fn Evidence.gather<Value: Owned>(edit self, sample: Str, trial: Trial<Value>) {
-  var conflicts = List<Conflict>(), tally = Tally.new(trial.links.size)
+  claim account_for(@disagreements, sample, trial)
+  claim (old @disagreements).is_prefix_of(@disagreements)
 
-  // Agreement within a tolerance isn't transitive, so no pair can be inferred from the others.
-  for point in trial.meeting_points() {
-    for position, second in point {
-      for first in point[..position] {
-        first_route = trial.outcomes[first].route
-        second_route = trial.outcomes[second].route
-        gap = trial.compare(first, second)
-        @compared_pairs += 1
-        if gap.agrees {
-          tally.add_agreement(first_route, second_route)
-        } else {
-          @disagreeing_pairs += 1
-          involved = after_parting(first_route, second_route)
-          keep_narrowest(edit conflicts, Conflict {
-            first,
-            second,
-            distance: gap.distance,
-            involved,
-          })
-        }
-      }
-    }
-  }
-
-  conflicts.sort_by(conflict => conflict.involved.count())
-  for conflict in conflicts { @disagreements.push(describe(sample, trial, conflict)) }
+  Comparisons { conflicts, tally, pairs, disagreeing_pairs } = compare_all(trial)
+  @compared_pairs += pairs
+  @disagreeing_pairs += disagreeing_pairs
+  @disagreements.append(describe_all(sample, trial, conflicts))
 
   for converter, link in trial.links {
     agreements = tally.agreements[converter]
@@ -77,6 +88,98 @@ pub fn Evidence.gather<Value: Owned>(edit self, sample: Str, trial: Trial<Value>
 
     // A fault may only show on some values, so working on other samples is no defense.
     if is_involved { @agreements.get_or_insert(link.name, 0) += agreements }
+  }
+}
+
+// What the pairs of one trial's outcomes have shown.
+data Comparisons {
+  conflicts: List<Conflict> = [],
+  tally: Tally,
+  pairs: Int = 0,
+  disagreeing_pairs: Int = 0,
+}
+
+spec fn Conflict.is_within<Value: Owned>(
+  self,
+  trial: Trial<Value>,
+  first: Int,
+  second: Int,
+) -> Bool {
+  every converter: Int {
+    if @involved.has(converter) { trial.involves(first, second, converter) }
+  }
+}
+
+// Whether two outcomes agree, or one of the conflicts stands for their disagreement.
+spec fn cover<Value: Owned>(
+  conflicts: [Conflict],
+  trial: Trial<Value>,
+  first: Int,
+  second: Int,
+) -> Bool {
+  not trial.disagree(first, second)
+    or any conflict in conflicts { conflict.is_within(trial, first, second) }
+}
+
+spec fn cover_all<Value: Owned>(conflicts: [Conflict], trial: Trial<Value>, point: [Size]) -> Bool {
+  every first in point {
+    every second in point { cover(conflicts, trial, first, second) }
+  }
+}
+
+fn compare_all<Value: Owned>(trial: Trial<Value>) -> Comparisons {
+  claim every first in 0..trial.outcomes.size {
+    every second in 0..trial.outcomes.size { cover(result.conflicts, trial, first, second) }
+  }
+
+  var comparisons = Comparisons { tally: Tally.new(trial.links.size) }
+  points = trial.meeting_points()
+  for at, point in points {
+    invariant every done in points[..at] { cover_all(comparisons.conflicts, trial, done) }
+
+    comparisons.add_point(trial, point)
+  }
+
+  comparisons
+}
+
+// Agreement within a tolerance isn't transitive, so no pair can be inferred from the others.
+fn Comparisons.add_point<Value: Owned>(edit self, trial: Trial<Value>, point: [Size]) {
+  proved require trial.may_compare_all(point)
+  claim cover_all(@conflicts, trial, point)
+  claim stand_for(@conflicts, old @conflicts)
+
+  for position, second in point {
+    invariant stand_for(@conflicts, old @conflicts)
+    invariant cover_all(@conflicts, trial, point[..position])
+
+    for earlier, first in point[..position] {
+      invariant stand_for(@conflicts, old @conflicts)
+      invariant cover_all(@conflicts, trial, point[..position])
+      invariant every done in point[..earlier] {
+        cover(@conflicts, trial, done, second) and cover(@conflicts, trial, second, done)
+      }
+
+      @add_pair(trial, first, second)
+    }
+  }
+}
+
+fn Comparisons.add_pair<Value: Owned>(edit self, trial: Trial<Value>, first: Size, second: Size) {
+  proved require trial.may_compare(first, second)
+  claim cover(@conflicts, trial, first, second) and cover(@conflicts, trial, second, first)
+  claim stand_for(@conflicts, old @conflicts)
+
+  first_route = trial.outcomes[first].route
+  second_route = trial.outcomes[second].route
+  gap = trial.compare(first, second)
+  @pairs += 1
+  if gap.agrees {
+    @tally.add_agreement(first_route, second_route)
+  } else {
+    @disagreeing_pairs += 1
+    involved = after_parting(first_route, second_route)
+    keep_narrowest(edit @conflicts, Conflict { first, second, distance: gap.distance, involved })
   }
 }
 
@@ -102,6 +205,10 @@ fn Tally.add_agreement(edit self, first: [Size], second: [Size]) {
 
 // Returns the converters of both routes, apart from the steps that they share at the start.
 fn after_parting(first: [Size], second: [Size]) -> BitSet {
+  claim every converter: Int {
+    result.has(converter) == routes.involves(first, second, converter)
+  }
+
   var common = 0
   while common < min(first.size, second.size) and first[common] == second[common] { common += 1 }
 
@@ -131,7 +238,35 @@ spec fn stand_for(kept: [Conflict], seen: [Conflict]) -> Bool {
   }
 }
 
+// Returns the conflicts as a user sees them, narrowest first.
+fn describe_all<Value: Owned>(
+  sample: Str,
+  trial: Trial<Value>,
+  conflicts: [Conflict],
+) -> List<Disagreement> {
+  claim every conflict in conflicts {
+    any found in result { found.describes(sample, trial, conflict) }
+  }
+
+  conflicts
+    .sorted_by(conflict => conflict.involved.count())
+    .map(conflict => describe(sample, trial, conflict))
+}
+
+spec fn Disagreement.describes<Value: Owned>(
+  self,
+  sample: Str,
+  trial: Trial<Value>,
+  conflict: Conflict,
+) -> Bool {
+  @sample == sample and @feature == trial.feature.name and every name in @involved {
+    any converter, link in trial.links { link.name == name and conflict.involved.has(converter) }
+  }
+}
+
 fn describe<Value: Owned>(sample: Str, trial: Trial<Value>, conflict: Conflict) -> Disagreement {
+  claim result.describes(sample, trial, conflict)
+
   Disagreement {
     sample,
     feature: trial.feature.name,

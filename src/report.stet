@@ -6,6 +6,7 @@ import ./rankings { Ranking, RatedRoute }
 import ./routes { DeadEnd, Link }
 import ./summary { summarize }
 import ./suspects { Explanation }
+import ./trials { Trial }
 
 pub data Report {
   // For each sample and feature, the narrowest disagreements. One is left out only if it involves
@@ -41,6 +42,33 @@ pub data Report {
 pub spec fn Report.is_explained(self) -> Bool {
   (@explanations.size == 0) == (@disagreements.size == 0) and every explanation in @explanations {
     every disagreement in @disagreements { explanation.touches(disagreement.involved) }
+  }
+}
+
+// Whether each disagreement in a trial is listed or has a narrower one listed for it, and every
+// explanation touches it.
+pub spec fn accounts_for<Value: Owned>(report: Report, sample: Str, trial: Trial<Value>) -> Bool {
+  opaque
+  disagreements.account_for(report.disagreements, sample, trial)
+    and every first in 0..trial.outcomes.size {
+      every second in 0..trial.outcomes.size {
+        if trial.disagree(first, second) {
+          report.explanations.size > 0 and every explanation in report.explanations {
+            any suspect in explanation.suspects {
+              suspect.converters.size > 0 and trial.involves_all(first, second, suspect.converters)
+            }
+          }
+        }
+      }
+    }
+}
+
+// Whatever touches a listed disagreement touches all those that it stands for.
+pub proof fn explained_by_listed<Value: Owned>(report: Report, sample: Str, trial: Trial<Value>) {
+  about accounts_for
+  claim if report.is_explained()
+      and disagreements.account_for(report.disagreements, sample, trial) {
+    accounts_for(report, sample, trial)
   }
 }
 

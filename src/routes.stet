@@ -6,6 +6,18 @@ pub data Link { name: Text, source: Text, target: Text, may_lose: List<Text> = [
 // The converters that a value goes through, in order, by their positions in the list of links.
 pub type Route = List<Size>
 
+// Whether a converter ran on either of two routes after they had parted.
+pub spec fn involves(first: [Size], second: [Size], converter: Int) -> Bool {
+  runs_alone(first, second, converter) or runs_alone(second, first, converter)
+}
+
+spec fn runs_alone(route: [Size], other: [Size], converter: Int) -> Bool {
+  any at, step in route {
+    step == converter
+      and any earlier in 0..=at { earlier >= other.size or other[earlier] != route[earlier] }
+  }
+}
+
 // What a converter fails with when it can't convert a value.
 pub data Rejection { reason: Text }
 
@@ -145,5 +157,10 @@ fn Tree.follow<Value: Owned, E>(
 }
 
 pub fn names(links: [Link], route: [Size]) -> List<Text> {
+  claim result.size == route.size
+  claim every at, converter in route {
+    converter < links.size and result[at] == links[converter].name
+  }
+
   route.map(converter => links[converter].name)
 }

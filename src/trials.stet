@@ -49,6 +49,31 @@ pub spec fn Trial.may_compare_all(self, positions: [Size]) -> Bool {
   every at in positions { @may_compare(positions[0], at) }
 }
 
+// Whether two outcomes may be compared, and differ when they're compared in this order.
+pub spec fn Trial.differs(self, first: Int, second: Int) -> Bool {
+  @may_compare(first, second)
+    and @compare(first, second) returns _
+    and not @compare(first, second).agrees
+}
+
+// A comparison should be symmetric. If it isn't, only one order is sure to be tried.
+pub spec fn Trial.disagree(self, first: Int, second: Int) -> Bool {
+  first != second and @differs(first, second) and @differs(second, first)
+}
+
+pub spec fn Trial.involves(self, first: Int, second: Int, converter: Int) -> Bool {
+  0 <= first < @outcomes.size
+    and 0 <= second < @outcomes.size
+    and routes.involves(@outcomes[first].route, @outcomes[second].route, converter)
+}
+
+// Whether each of the named converters ran on the way to one of two outcomes, after they parted.
+pub spec fn Trial.involves_all(self, first: Int, second: Int, names: [Text]) -> Bool {
+  every name in names {
+    any converter, link in @links { link.name == name and @involves(first, second, converter) }
+  }
+}
+
 pub fn Trial.can_compare(self, first: Size, second: Size) -> Bool {
   claim result == @may_compare(first, second)
 
