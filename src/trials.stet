@@ -12,7 +12,7 @@ pub type Feature<Value: Owned> {
   pub readonly name: Text,
   comparison: Comparison<Value>,
   tolerance: F64,
-}
+} where tolerance.is_finite() and (comparison is :measured(_) or tolerance == 0.0)
 
 pub fn Feature.new(
   name: Str,
@@ -23,6 +23,14 @@ pub fn Feature.new(
 }
 
 pub fn Feature.is_measured(self) -> Bool { @comparison is :measured(_) }
+
+// Whether the user's comparison says that two values agree.
+pub spec fn Feature.accepts(self, a: Value, b: Value) -> Bool {
+  match @comparison {
+    :exact(is_same) => is_same(a, b)
+    :measured(measure) => -@tolerance <= measure(a, b) <= @tolerance
+  }
+}
 
 // How far apart two values are in one feature, and whether that's near enough.
 pub data Gap { distance: F64, agrees: Bool }
@@ -130,6 +138,7 @@ pub fn Trial.meeting_points(self) -> List<List<Size>> {
 
 pub fn Trial.compare(self, first: Size, second: Size) -> Gap {
   proved require @may_compare(first, second)
+  claim result.agrees == @feature.accepts(@outcomes[first].value, @outcomes[second].value)
 
   distance = @feature.distance(@outcomes[first].value, @outcomes[second].value)
   Gap { distance, agrees: distance <= @feature.tolerance }
