@@ -63,6 +63,7 @@ pub type Network<Value: Owned + Copy> {
   converters: List<Converter<Value>> = [],
   samples: Map<Text, Sample<Value>> = Map(),
 }
+  claim routes.have_unique_names(@converters.map(converter => converter.link))
 
 type Converter<Value: Owned> { link: Link, code: Code<Value> }
 type Code<Value: Owned> = stored(fn(Value) -> Value fails Rejection) | external
@@ -168,6 +169,7 @@ pub fn Network.check(
       or @converters.any(converter => converter.code is :external))
   claim if succeeds { @sent_every_sample() }
   claim if succeeds { result.is_explained() and @explains_all_observed(result) }
+  claim if succeeds { @groups_all_confounded(result) }
 
   if @converters.first_where(converter => converter.code is :external) is some(converter) {
     fail :needs_runner(converter.link.name)
@@ -187,6 +189,7 @@ pub fn Network.check_with<Value: Owned + Copy, E>(
 ) -> Report fails Problem | E {
   claim if succeeds { @sent_every_sample() }
   claim if succeeds { result.is_explained() and @explains_all_observed(result) }
+  claim if succeeds { @groups_all_confounded(result) }
 
   if @features.is_empty() { fail :no_features }
   if @samples.is_empty() { fail :no_samples }
@@ -197,12 +200,22 @@ pub fn Network.check_with<Value: Owned + Copy, E>(
   var rejections = List<RejectedRoute>()
   for name, _ in @samples {
     invariant @lists_all_observed(evidence.disagreements)
+    invariant @is_even_handed(evidence)
 
-    spec earlier = evidence.disagreements
+    spec earlier = evidence
     tree = @send(name, links, reach, run)
     rejections.append(report.rejected_routes(name, links, tree.dead_ends))
     for at, feature in @features {
-      invariant earlier.is_prefix_of(evidence.disagreements)
+      invariant earlier.disagreements.is_prefix_of(evidence.disagreements)
+      invariant every a, first in links {
+        every b, second in links {
+          if earlier.treats_alike(first.name, second.name)
+              and every done in @features[..at] { @trial(tree, done).confounds(a, b) } {
+            evidence.treats_alike(first.name, second.name)
+          }
+        }
+      }
+
       invariant every done in @features[..at] {
         disagreements.account_for(evidence.disagreements, name, @trial(tree, done))
       }
@@ -268,6 +281,30 @@ spec fn Network.lists_all_observed(self, listed: [Disagreement]) -> Bool {
 spec fn Network.explains_all_observed(self, found: Report) -> Bool {
   every Network<Value>.send(_, sample) returned tree {
     every feature in @features { report.accounts_for(found, sample, @trial(tree, feature)) }
+  }
+}
+
+// Whether each comparison, in any sample and feature, said the same about two converters.
+spec fn Network.confounded(self, a: Int, b: Int) -> Bool {
+  every Network<Value>.send returned tree {
+    every feature in @features { @trial(tree, feature).confounds(a, b) }
+  }
+}
+
+spec fn Network.is_even_handed(self, evidence: Evidence) -> Bool {
+  every a, first in @converters {
+    every b, second in @converters {
+      not @confounded(a, b) or evidence.treats_alike(first.link.name, second.link.name)
+    }
+  }
+}
+
+spec fn Network.groups_all_confounded(self, found: Report) -> Bool {
+  every a, first in @converters {
+    every b, second in @converters {
+      not @confounded(a, b)
+        or suspects.keep_together(found.explanations, first.link.name, second.link.name)
+    }
   }
 }
 

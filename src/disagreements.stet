@@ -67,21 +67,45 @@ pub type Evidence {
   pub readonly disagreeing_pairs: Int = 0,
 }
 
+// Whether two converters are in just the same disagreements, and as many agreements speak for each.
+pub spec fn Evidence.treats_alike(self, a: Text, b: Text) -> Bool {
+  @agreements.get(a) == @agreements.get(b)
+    and every found in @disagreements { found.involved.has(a) == found.involved.has(b) }
+}
+
 pub fn Evidence.new() -> Evidence { Evidence {} }
 
 // A disagreement between two of a trial's outcomes.
 data Conflict { first: Size, second: Size, distance: F64, involved: BitSet }
 
 pub fn Evidence.gather<Value: Owned>(edit self, sample: Str, trial: Trial<Value>) {
+  proved require routes.have_unique_names(trial.links)
   claim account_for(@disagreements, sample, trial)
   claim (old @disagreements).is_prefix_of(@disagreements)
+  claim every a, first in trial.links {
+    every b, second in trial.links {
+      if trial.confounds(a, b) and (old self).treats_alike(first.name, second.name) {
+        @treats_alike(first.name, second.name)
+      }
+    }
+  }
 
   Comparisons { conflicts, tally, pairs, disagreeing_pairs } = compare_all(trial)
   @compared_pairs += pairs
   @disagreeing_pairs += disagreeing_pairs
   @disagreements.append(describe_all(sample, trial, conflicts))
+  proof listed_by_conflicts(@disagreements, sample, trial, conflicts)
 
   for converter, link in trial.links {
+    invariant every at, other in trial.links {
+      if at < converter and conflicts.any(conflict => conflict.involved.has(at)) {
+        @agreements.get(other.name) is some(total)
+          and total == ((old @agreements).get(other.name) else 0) + tally.agreements[at]
+      } else {
+        @agreements.get(other.name) == (old @agreements).get(other.name)
+      }
+    }
+
     agreements = tally.agreements[converter]
     is_involved = conflicts.any(conflict => conflict.involved.has(converter))
     if is_involved or agreements > 0 { @tested.add(link.name) }
@@ -97,6 +121,18 @@ data Comparisons {
   tally: Tally,
   pairs: Int = 0,
   disagreeing_pairs: Int = 0,
+}
+
+// Whether converters that the trial can't tell apart have been treated alike.
+spec fn Comparisons.is_even_handed<Value: Owned>(self, trial: Trial<Value>) -> Bool {
+  @tally.agreements.size == trial.links.size and every a in 0..trial.links.size {
+    every b in 0..trial.links.size {
+      if trial.confounds(a, b) {
+        @tally.agreements[a] == @tally.agreements[b]
+          and every conflict in @conflicts { conflict.involved.has(a) == conflict.involved.has(b) }
+      }
+    }
+  }
 }
 
 spec fn Conflict.is_within<Value: Owned>(
@@ -127,7 +163,25 @@ spec fn cover_all<Value: Owned>(conflicts: [Conflict], trial: Trial<Value>, poin
   }
 }
 
+proof fn listed_by_conflicts<Value: Owned>(
+  listed: [Disagreement],
+  sample: Str,
+  trial: Trial<Value>,
+  conflicts: [Conflict],
+) {
+  require every conflict in conflicts {
+    any found in listed { found.describes(sample, trial, conflict) }
+  }
+
+  require every first in 0..trial.outcomes.size {
+    every second in 0..trial.outcomes.size { cover(conflicts, trial, first, second) }
+  }
+
+  claim account_for(listed, sample, trial)
+}
+
 fn compare_all<Value: Owned>(trial: Trial<Value>) -> Comparisons {
+  claim result.is_even_handed(trial)
   claim every first in 0..trial.outcomes.size {
     every second in 0..trial.outcomes.size { cover(result.conflicts, trial, first, second) }
   }
@@ -135,6 +189,7 @@ fn compare_all<Value: Owned>(trial: Trial<Value>) -> Comparisons {
   var comparisons = Comparisons { tally: Tally.new(trial.links.size) }
   points = trial.meeting_points()
   for at, point in points {
+    invariant comparisons.is_even_handed(trial)
     invariant every done in points[..at] { cover_all(comparisons.conflicts, trial, done) }
 
     comparisons.add_point(trial, point)
@@ -145,15 +200,18 @@ fn compare_all<Value: Owned>(trial: Trial<Value>) -> Comparisons {
 
 // Agreement within a tolerance isn't transitive, so no pair can be inferred from the others.
 fn Comparisons.add_point<Value: Owned>(edit self, trial: Trial<Value>, point: [Size]) {
-  proved require trial.may_compare_all(point)
+  proved require trial.may_compare_all(point), @is_even_handed(trial)
+  claim @is_even_handed(trial)
   claim cover_all(@conflicts, trial, point)
   claim stand_for(@conflicts, old @conflicts)
 
   for position, second in point {
+    invariant @is_even_handed(trial)
     invariant stand_for(@conflicts, old @conflicts)
     invariant cover_all(@conflicts, trial, point[..position])
 
     for earlier, first in point[..position] {
+      invariant @is_even_handed(trial)
       invariant stand_for(@conflicts, old @conflicts)
       invariant cover_all(@conflicts, trial, point[..position])
       invariant every done in point[..earlier] {
@@ -166,7 +224,8 @@ fn Comparisons.add_point<Value: Owned>(edit self, trial: Trial<Value>, point: [S
 }
 
 fn Comparisons.add_pair<Value: Owned>(edit self, trial: Trial<Value>, first: Size, second: Size) {
-  proved require trial.may_compare(first, second)
+  proved require trial.may_compare(first, second), @is_even_handed(trial)
+  claim @is_even_handed(trial)
   claim cover(@conflicts, trial, first, second) and cover(@conflicts, trial, second, first)
   claim stand_for(@conflicts, old @conflicts)
 
@@ -186,6 +245,7 @@ fn Comparisons.add_pair<Value: Owned>(edit self, trial: Trial<Value>, first: Siz
 // Counts the agreements that speak for each converter. `surplus` is all zeros between calls, and is
 // only kept so that each of millions of pairs needn't allocate it.
 type Tally { agreements: List<Int>, surplus: List<Int> }
+  claim @surplus.size == @agreements.size and every extra in @surplus { extra == 0 }
 
 fn Tally.new(converter_count: Size) -> Tally {
   Tally { agreements: List.filled(converter_count, 0), surplus: List.filled(converter_count, 0) }
@@ -194,12 +254,40 @@ fn Tally.new(converter_count: Size) -> Tally {
 // An agreement speaks for a converter if one route uses it more often than the other. If they use
 // it equally, it may have made the same mistake on both.
 fn Tally.add_agreement(edit self, first: [Size], second: [Size]) {
-  for converter in first { @surplus[converter] += 1 }
-  for converter in second { @surplus[converter] -= 1 }
-  for route in [first, second] {
-    for converter in route {
-      if replace(edit @surplus[converter], 0) != 0 { @agreements[converter] += 1 }
+  claim @agreements.size == old @agreements.size and every converter, count in old @agreements {
+    is_uneven = first.count(step => step == converter) != second.count(step => step == converter)
+    @agreements[converter] == count + if is_uneven { 1 } else { 0 }
+  }
+
+  add_uses(edit @surplus, first, 1)
+  add_uses(edit @surplus, second, -1)
+  credit_surplus(edit @agreements, edit @surplus, first)
+  credit_surplus(edit @agreements, edit @surplus, second)
+}
+
+inline fn add_uses(edit surplus: List<Int>, route: [Size], sign: Int) {
+  for at, converter in route {
+    invariant surplus.size == old surplus.size and every other, extra in old surplus {
+      surplus[other] == extra + sign * route[..at].count(step => step == other)
     }
+
+    surplus[converter] += sign
+  }
+}
+
+// Counts an agreement for each of a route's converters that has a surplus, and clears that.
+inline fn credit_surplus(edit agreements: List<Int>, edit surplus: List<Int>, route: [Size]) {
+  proved require agreements.size == surplus.size
+
+  for at, converter in route {
+    invariant surplus.size == old surplus.size and agreements.size == surplus.size
+    invariant every other, extra in old surplus {
+      is_cleared = extra != 0 and route[..at].count(step => step == other) > 0
+      surplus[other] == (if is_cleared { 0 } else { extra })
+        and agreements[other] == (old agreements)[other] + if is_cleared { 1 } else { 0 }
+    }
+
+    if replace(edit surplus[converter], 0) != 0 { agreements[converter] += 1 }
   }
 }
 
@@ -221,6 +309,9 @@ fn after_parting(first: [Size], second: [Size]) -> BitSet {
 // one's converters adds nothing, since whatever explains the narrow one explains it too.
 fn keep_narrowest(edit conflicts: List<Conflict>, take found: Conflict) {
   claim stand_for(conflicts, old conflicts) and stand_for(conflicts, [old found])
+  claim every kept in conflicts {
+    identical(kept, old found) or any known in old conflicts { identical(kept, known) }
+  }
 
   if conflicts.any(known => found.involved.has_all(known.involved)) { return }
   conflicts.retain(known => not known.involved.has_all(found.involved))
@@ -244,6 +335,10 @@ fn describe_all<Value: Owned>(
   trial: Trial<Value>,
   conflicts: [Conflict],
 ) -> List<Disagreement> {
+  claim every found in result {
+    any conflict in conflicts { found.describes(sample, trial, conflict) }
+  }
+
   claim every conflict in conflicts {
     any found in result { found.describes(sample, trial, conflict) }
   }
@@ -259,9 +354,14 @@ spec fn Disagreement.describes<Value: Owned>(
   trial: Trial<Value>,
   conflict: Conflict,
 ) -> Bool {
-  @sample == sample and @feature == trial.feature.name and every name in @involved {
-    any converter, link in trial.links { link.name == name and conflict.involved.has(converter) }
-  }
+  @sample == sample
+    and @feature == trial.feature.name
+    and (every name in @involved {
+      any converter, link in trial.links { link.name == name and conflict.involved.has(converter) }
+    })
+    and every converter, link in trial.links {
+      if conflict.involved.has(converter) { @involved.has(link.name) }
+    }
 }
 
 fn describe<Value: Owned>(sample: Str, trial: Trial<Value>, conflict: Conflict) -> Disagreement {

@@ -3,6 +3,12 @@
 // What the user declared about a converter.
 pub data Link { name: Text, source: Text, target: Text, may_lose: List<Text> = [] }
 
+pub spec fn have_unique_names(links: [Link]) -> Bool {
+  every a, first in links {
+    every b, second in links { a == b or first.name != second.name }
+  }
+}
+
 // The converters that a value goes through, in order, by their positions in the list of links.
 pub type Route = List<Size>
 

@@ -23,6 +23,13 @@ pub spec fn Explanation.touches(self, involved: [Text]) -> Bool {
   any suspect in @suspects { suspect.is_within(involved) }
 }
 
+// Whether each suspect has both of two converters, or neither.
+pub spec fn keep_together(explanations: [Explanation], a: Text, b: Text) -> Bool {
+  every explanation in explanations {
+    every suspect in explanation.suspects { suspect.converters.has(a) == suspect.converters.has(b) }
+  }
+}
+
 spec fn Suspect.is_within(self, involved: [Text]) -> Bool {
   @converters.size > 0 and every name in @converters { involved.has(name) }
 }
@@ -66,6 +73,15 @@ pub fn explain(
     every disagreement in found { explanation.touches(disagreement.involved) }
   }
 
+  claim every a: Text {
+    every b: Text {
+      if agreements.get(a) == agreements.get(b)
+          and every each in found { each.involved.has(a) == each.involved.has(b) } {
+        keep_together(result, a, b)
+      }
+    }
+  }
+
   if found.is_empty() { return [] }
 
   // The search branches least if it starts with the narrowest conflicts.
@@ -78,9 +94,39 @@ pub fn explain(
 
   explanations = covers.map(cover => search.describe(cover))
   prove every disagreement in found { search.conflicts.has(disagreement.involved) }
-  explanations.sorted_by(explanation => {
+  prove every conflict in search.conflicts {
+    any disagreement in found { disagreement.involved == conflict }
+  }
+
+  prove every candidate in search.candidates {
+    candidate.suspect.has_all_alike(search.conflicts, agreements)
+  }
+
+  prove every explanation in explanations {
+    every suspect in explanation.suspects { suspect.has_all_alike(search.conflicts, agreements) }
+  }
+
+  ranked = explanations.sorted_by(explanation => {
     (explanation.suspects.size, explanation.suspects.sum(suspect => suspect.agreements))
   })
+
+  prove every explanation in ranked {
+    every suspect in explanation.suspects { suspect.has_all_alike(search.conflicts, agreements) }
+  }
+
+  prove every a: Text {
+    every b: Text {
+      if agreements.get(a) == agreements.get(b)
+          and every each in found { each.involved.has(a) == each.involved.has(b) } {
+        keep_together(ranked, a, b)
+      }
+    }
+  } by {
+    prove are_alike(a, b, search.conflicts, agreements)
+      and are_alike(b, a, search.conflicts, agreements)
+  }
+
+  ranked
 }
 
 // Puts converters together if they're in the same conflicts, and as many agreements speak for each.
@@ -210,6 +256,9 @@ fn Search.has_spare(self, chosen: [Size]) -> Bool {
 fn Search.describe(self, cover: [Size]) -> Explanation {
   proved require @is_cover(cover)
   claim every conflict in @conflicts { result.touches(conflict) }
+  claim every suspect in result.suspects {
+    any candidate in @candidates { candidate.suspect == suspect }
+  }
 
   suspects = cover.map(at => @candidates[at].suspect).sorted_by(suspect => suspect.converters[..])
 

@@ -82,6 +82,26 @@ pub spec fn Trial.involves_all(self, first: Int, second: Int, names: [Text]) -> 
   }
 }
 
+// Whether comparing two outcomes says something about a converter. If they agree, it speaks for one
+// that the two routes use a different number of times. If not, it casts doubt on those involved.
+pub spec fn Trial.bears_on(self, first: Int, second: Int, converter: Int) -> Bool {
+  @may_compare(first, second)
+    and if @differs(first, second) {
+      @involves(first, second, converter)
+    } else {
+      @outcomes[first].route.count(step => step == converter)
+        != @outcomes[second].route.count(step => step == converter)
+    }
+}
+
+// Whether each comparison says the same about two converters.
+pub spec fn Trial.confounds(self, a: Int, b: Int) -> Bool {
+  opaque
+  every first in 0..@outcomes.size {
+    every second in 0..@outcomes.size { @bears_on(first, second, a) == @bears_on(first, second, b) }
+  }
+}
+
 pub fn Trial.can_compare(self, first: Size, second: Size) -> Bool {
   claim result == @may_compare(first, second)
 
