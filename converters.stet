@@ -167,7 +167,10 @@ pub fn Network.check(
     == (@features.is_empty()
       or @samples.is_empty()
       or @converters.any(converter => converter.code is :external))
-  claim if succeeds { @sent_every_sample() }
+  claim if succeeds {
+    @sent_every_sample(max_length, search_length else max_length)
+  }
+
   claim if succeeds { result.is_explained() and @explains_all_observed(result) }
   claim if succeeds { @groups_all_confounded(result) }
 
@@ -187,7 +190,10 @@ pub fn Network.check_with<Value: Owned + Copy, E>(
   search_length: Limit? = none,
   max_suspects: Limit = 3,
 ) -> Report fails Problem | E {
-  claim if succeeds { @sent_every_sample() }
+  claim if succeeds {
+    @sent_every_sample(max_length, search_length else max_length)
+  }
+
   claim if succeeds { result.is_explained() and @explains_all_observed(result) }
   claim if succeeds { @groups_all_confounded(result) }
 
@@ -199,6 +205,7 @@ pub fn Network.check_with<Value: Owned + Copy, E>(
   var evidence = Evidence.new(), ratings = Ratings.new(), degrading = List<DegradingLoop>()
   var rejections = List<RejectedRoute>()
   for name, _ in @samples {
+    invariant @sent_within(max_length, search_length else max_length)
     invariant @lists_all_observed(evidence.disagreements)
     invariant @is_even_handed(evidence)
 
@@ -266,8 +273,20 @@ spec fn Network.trial(self, tree: Tree<Value>, feature: Feature<Value>) -> Trial
   Trial { links: @converters.map(converter => converter.link), outcomes: tree.outcomes, feature }
 }
 
-spec fn Network.sent_every_sample(self) -> Bool {
-  every name, _ in @samples { Network.send(sample: name) returned _ }
+// Whether each sample was sent along every route within the search, and none beyond the limit.
+spec fn Network.sent_every_sample(self, max_length: Int, search_length: Int) -> Bool {
+  (every name, _ in @samples { Network.send(sample: name) returned _ })
+    and @sent_within(max_length, search_length)
+}
+
+spec fn Network.sent_within(self, max_length: Int, search_length: Int) -> Bool {
+  links = @converters.map(converter => converter.link)
+  every Network<Value>.send(_, name) returned tree {
+    @samples.get(name) is some(sample)
+      and tree.follows(links, sample.format)
+      and tree.has_tried_all(links, sample.format, min(search_length, max_length))
+      and tree.fits(max_length)
+  }
 }
 
 spec fn Network.lists_all_observed(self, listed: [Disagreement]) -> Bool {

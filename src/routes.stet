@@ -1,5 +1,7 @@
 // Sends one sample along the routes of a network, and keeps what arrives at the end of each.
 
+part proofs/routes
+
 // What the user declared about a converter.
 pub data Link { name: Text, source: Text, target: Text, may_lose: List<Text> = [] }
 
@@ -24,6 +26,17 @@ spec fn runs_alone(route: [Size], other: [Size], converter: Int) -> Bool {
   }
 }
 
+// Whether each converter in a route reads what the one before it wrote, starting from a format.
+pub spec fn joins_up(links: [Link], format: Str, route: [Size]) -> Bool {
+  every at, converter in route {
+    converter < links.size and links[converter].source == format_after(links, format, route[..at])
+  }
+}
+
+spec fn format_after(links: [Link], format: Str, route: [Size]) -> Str {
+  if route.last() is some(last) and last < links.size { links[last].target } else { format }
+}
+
 // What a converter fails with when it can't convert a value.
 pub data Rejection { reason: Text }
 
@@ -43,7 +56,7 @@ pub data RoundTrip { converters: Route, laps: List<Size> }
 
 // No route is longer than `max_length`. Every route is tried up to `search_length`, and a route
 // only gets longer than that by going round its last loop again.
-pub data Reach { max_length: Int, search_length: Int }
+pub data Reach { max_length: Int, search_length: Int } where max_length >= 0
 
 pub fn Reach.up_to(max_length: Int) -> Reach { Reach { max_length, search_length: max_length } }
 
@@ -57,6 +70,48 @@ pub type Tree<Value: Owned> {
   // Where an outcome and a converter led, or none if the converter rejected it.
   steps: Map<(Size, Size), Size?> = Map(),
 }
+  claim every key, end in @steps {
+    key.0 < @outcomes.size
+      and if end is some(at) {
+        at < @outcomes.size and @outcomes[at].route == @outcomes[key.0].route + [key.1]
+      } else {
+        any dead_end in @dead_ends { dead_end.route == @outcomes[key.0].route + [key.1] }
+      }
+  }
+
+  claim every at, outcome in @outcomes {
+    if outcome.parent is some(parent) {
+      parent < at and @outcomes[parent].route.is_prefix_of(outcome.route)
+    }
+  }
+
+// Whether each route joins up from the sample's format, and its result is filed under its own.
+pub spec fn Tree.follows(self, links: [Link], format: Str) -> Bool {
+  @outcomes.size > 0
+    and @outcomes[0].route == []
+    and @outcomes[0].format == format
+    and every outcome in @outcomes {
+      joins_up(links, format, outcome.route)
+        and outcome.format == format_after(links, format, outcome.route)
+    }
+}
+
+pub spec fn Tree.fits(self, max_length: Int) -> Bool {
+  (every outcome in @outcomes { outcome.route.size <= max_length })
+    and every end in @dead_ends { end.route.size <= max_length }
+}
+
+// Whether a route delivered a value, or was cut short by a rejection.
+spec fn Tree.has_tried(self, route: [Size]) -> Bool {
+  (any outcome in @outcomes { outcome.route == route })
+    or any end in @dead_ends { end.route.is_prefix_of(route) }
+}
+
+pub spec fn Tree.has_tried_all(self, links: [Link], format: Str, length: Int) -> Bool {
+  every route: Route {
+    if route.size <= length and joins_up(links, format, route) { @has_tried(route) }
+  }
+}
 
 pub fn explore<Value: Owned, E>(
   links: [Link],
@@ -65,19 +120,92 @@ pub fn explore<Value: Owned, E>(
   reach: Reach,
   convert: fn(Size, Value) -> Value fails Rejection | E,
 ) -> Tree<Value> fails E {
+  claim if succeeds {
+    result.follows(links, format) and result.fits(reach.max_length)
+  }
+
+  claim if succeeds {
+    result.has_tried_all(links, format, min(reach.search_length, reach.max_length))
+  }
+
   var tree = Tree<Value> { outcomes: [Outcome { route: [], format, value: sample, parent: none }] }
   search_length = min(reach.search_length, reach.max_length)
   var at = 0
   while at < tree.outcomes.size and tree.outcomes[at].route.size < search_length {
-    for converter, link in links {
-      if link.source == tree.outcomes[at].format { _ = tree.step(links, at, converter, convert) }
+    invariant at <= tree.outcomes.size
+    invariant tree.follows(links, format) and tree.fits(reach.max_length)
+    invariant every done in 0..at { tree.has_expanded(links, done) }
+    invariant every later in at..tree.outcomes.size {
+      every earlier in at..later {
+        0 <= tree.outcomes[later].route.size - tree.outcomes[earlier].route.size <= 1
+      }
     }
 
+    tree.expand(links, at, convert)
     at += 1
   }
 
-  for trip in take tree.first_laps() { tree.repeat(links, trip, reach.max_length, convert) }
+  prove tree.has_tried_all(links, format, search_length) by {
+    prove every route: Route {
+      if route.size <= search_length and joins_up(links, format, route) { tree.has_tried(route) }
+    } by {
+      tree.tries(links, format, search_length, route)
+    }
+  }
+
+  spec searched = tree
+  for trip in take tree.first_laps() {
+    invariant tree.extends(searched) and tree.follows(links, format) and tree.fits(reach.max_length)
+
+    proof searched.first_lap_repeats(links, trip)
+    tree.repeat(links, trip, reach.max_length, convert)
+  }
+
   tree
+}
+
+// Puts the outcome at `start` through each converter that reads its format.
+fn Tree.expand<Value: Owned, E>(
+  edit self,
+  links: [Link],
+  start: Size,
+  convert: fn(Size, Value) -> Value fails Rejection | E,
+) fails E {
+  proved require @is_sound(links), start < @outcomes.size
+  claim if succeeds { @is_sound(links) and @extends(old self) }
+  claim if succeeds {
+    every limit: Int {
+      if (old self).fits(limit) and old @outcomes[start].route.size + 1 <= limit { @fits(limit) }
+    }
+  }
+
+  claim if succeeds {
+    @has_expanded(links, start) and every key, _ in old @steps { @steps.has(key) }
+  }
+
+  claim if succeeds {
+    every at in old @outcomes.size..@outcomes.size {
+      @outcomes[at].route.size == @outcomes[start].route.size + 1
+    }
+  }
+
+  for converter, link in links {
+    invariant @is_sound(links) and @extends(old self)
+    invariant every limit: Int {
+      if (old self).fits(limit) and @outcomes[start].route.size + 1 <= limit { @fits(limit) }
+    }
+
+    invariant every key, _ in old @steps { @steps.has(key) }
+    invariant every at in old @outcomes.size..@outcomes.size {
+      @outcomes[at].route.size == @outcomes[start].route.size + 1
+    }
+
+    invariant every done, other in links[..converter] {
+      if other.source == @outcomes[start].format { @steps.has((start, done)) }
+    }
+
+    if link.source == @outcomes[start].format { _ = @step(links, start, converter, convert) }
+  }
 }
 
 // Puts the outcome at `start` through one more converter, unless that's been done already.
@@ -88,6 +216,29 @@ fn Tree.step<Value: Owned, E>(
   converter: Size,
   convert: fn(Size, Value) -> Value fails Rejection | E,
 ) -> Size? fails E {
+  proved require @is_sound(links), start < @outcomes.size, converter < links.size
+  proved require links[converter].source == @outcomes[start].format
+  claim if succeeds { @is_sound(links) and @extends(old self) }
+  claim if succeeds {
+    every limit: Int {
+      if (old self).fits(limit) and old @outcomes[start].route.size + 1 <= limit { @fits(limit) }
+    }
+  }
+
+  claim if succeeds {
+    @steps.has((start, converter)) and every key, _ in old @steps { @steps.has(key) }
+  }
+
+  claim if succeeds {
+    every at in old @outcomes.size..@outcomes.size {
+      @outcomes[at].route.size == @outcomes[start].route.size + 1
+    }
+  }
+
+  claim if succeeds and result is some(end) {
+    end < @outcomes.size and @outcomes[end].route == @outcomes[start].route + [converter]
+  }
+
   if @steps.get((start, converter)) is some(known) { return known }
 
   route = @outcomes[start].route + [converter]
@@ -105,10 +256,16 @@ fn Tree.step<Value: Owned, E>(
 
 // Finds each place where a route has just been round a loop for the first time.
 fn Tree.first_laps(self) -> List<RoundTrip> {
+  claim every trip in result { @is_first_lap_of(trip) }
+
   var trips = List<RoundTrip>()
   for end, outcome in @outcomes {
     var earlier = outcome.parent
     while earlier is some(start) {
+      invariant if earlier is some(at) {
+        at < @outcomes.size and @outcomes[at].route.is_prefix_of(outcome.route)
+      }
+
       entry = @outcomes[start]
       if entry.format == outcome.format and is_first_lap(outcome.route, entry.route.size) {
         trips.push(RoundTrip { converters: outcome.route[entry.route.size..], laps: [start, end] })
@@ -140,9 +297,17 @@ fn Tree.repeat<Value: Owned, E>(
   max_length: Int,
   convert: fn(Size, Value) -> Value fails Rejection | E,
 ) fails E {
+  proved require @is_sound(links), @fits(max_length), @can_repeat(links, trip)
+  claim if succeeds { @is_sound(links) and @extends(old self) }
+  claim if succeeds { @fits(max_length) }
+
+  spec lap = trip.converters
   var laps = take trip.laps
   var at = laps[laps.size - 1]
   while @outcomes[at].route.size + trip.converters.size <= max_length {
+    invariant @is_sound(links) and @extends(old self) and @fits(max_length)
+    invariant at < @outcomes.size and is_loop(links, @outcomes[at].format, lap)
+
     at = @follow(links, at, trip.converters, convert) else break
     laps.push(at)
   }
@@ -157,8 +322,38 @@ fn Tree.follow<Value: Owned, E>(
   converters: [Size],
   convert: fn(Size, Value) -> Value fails Rejection | E,
 ) -> Size? fails E {
+  proved require @is_sound(links),
+    start < @outcomes.size,
+    joins_up(links, @outcomes[start].format, converters)
+  claim if succeeds { @is_sound(links) and @extends(old self) }
+  claim if succeeds {
+    every limit: Int {
+      if (old self).fits(limit) and old @outcomes[start].route.size + converters.size <= limit {
+        @fits(limit)
+      }
+    }
+  }
+
+  claim if succeeds and result is some(end) {
+    end < @outcomes.size
+      and @outcomes[end].format == format_after(links, @outcomes[start].format, converters)
+  }
+
   var at = start
-  for converter in converters { at = try @step(links, at, converter, convert) }
+  for done, converter in converters {
+    invariant @is_sound(links) and @extends(old self) and at < @outcomes.size
+    invariant @outcomes[at].route.size == @outcomes[start].route.size + done
+    invariant @outcomes[at].format
+      == format_after(links, @outcomes[start].format, converters[..done])
+    invariant every limit: Int {
+      if (old self).fits(limit) and @outcomes[start].route.size + converters.size <= limit {
+        @fits(limit)
+      }
+    }
+
+    at = try @step(links, at, converter, convert)
+  }
+
   at
 }
 

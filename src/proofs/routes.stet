@@ -1,0 +1,77 @@
+// The terms and lemmas that only the proofs about exploring need.
+
+part of routes
+
+spec fn Tree.is_sound(self, links: [Link]) -> Bool {
+  @outcomes.size > 0 and @follows(links, @outcomes[0].format)
+}
+
+// Whether a tree still has all that an earlier one did, in the same places.
+spec fn Tree.extends(self, earlier: Tree<Value>) -> Bool {
+  earlier.outcomes.size <= @outcomes.size
+    and (every at, outcome in earlier.outcomes {
+      @outcomes[at].route == outcome.route and @outcomes[at].format == outcome.format
+    })
+    and earlier.dead_ends.is_prefix_of(@dead_ends)
+}
+
+// Whether an outcome has been given to each converter that reads its format.
+spec fn Tree.has_expanded(self, links: [Link], at: Int) -> Bool {
+  0 <= at < @outcomes.size and every converter, link in links {
+    if link.source == @outcomes[at].format { @steps.has((at, converter)) }
+  }
+}
+
+// If every short outcome has been expanded, then each short route has been tried.
+proof fn Tree.tries(self, links: [Link], format: Str, length: Int, route: [Size]) {
+  require @follows(links, format)
+  require every at, outcome in @outcomes {
+    if outcome.route.size < length { @has_expanded(links, at) }
+  }
+
+  require route.size <= length and joins_up(links, format, route)
+  claim @has_tried(route)
+
+  if route.size > 0 { @tries(links, format, length, route[..route.size - 1]) }
+}
+
+// Whether a trip is the part of a route between two visits to one format.
+spec fn Tree.is_first_lap_of(self, trip: RoundTrip) -> Bool {
+  trip.laps is [start, end]
+    and start < @outcomes.size
+    and end < @outcomes.size
+    and @outcomes[start].format == @outcomes[end].format
+    and @outcomes[start].route.is_prefix_of(@outcomes[end].route)
+    and trip.converters == @outcomes[end].route[@outcomes[start].route.size..]
+}
+
+// Whether a trip's converters go from where its last lap ended back to that format.
+spec fn Tree.can_repeat(self, links: [Link], trip: RoundTrip) -> Bool {
+  trip.laps.last() is some(at)
+    and at < @outcomes.size
+    and is_loop(links, @outcomes[at].format, trip.converters)
+}
+
+spec fn is_loop(links: [Link], format: Str, lap: [Size]) -> Bool {
+  joins_up(links, format, lap) and format_after(links, format, lap) == format
+}
+
+proof fn Tree.first_lap_repeats(self, links: [Link], trip: RoundTrip) {
+  require @is_sound(links), @is_first_lap_of(trip)
+  claim @can_repeat(links, trip)
+
+  rest_joins_up(
+    links,
+    @outcomes[0].format,
+    @outcomes[trip.laps[0]].route,
+    @outcomes[trip.laps[1]].route,
+  )
+}
+
+proof fn rest_joins_up(links: [Link], format: Str, start: [Size], route: [Size]) {
+  require joins_up(links, format, route), start.is_prefix_of(route)
+
+  spec middle = format_after(links, format, start)
+  claim joins_up(links, middle, route[start.size..])
+  claim format_after(links, middle, route[start.size..]) == format_after(links, format, route)
+}
