@@ -173,6 +173,7 @@ pub fn Network.check(
 
   claim if succeeds { result.is_explained() and @explains_all_observed(result) }
   claim if succeeds { @groups_all_confounded(result) }
+  claim if succeeds { @lists_just_degrading(result.loops) }
 
   if @converters.first_where(converter => converter.code is :external) is some(converter) {
     fail :needs_runner(converter.link.name)
@@ -196,6 +197,7 @@ pub fn Network.check_with<Value: Owned + Copy, E>(
 
   claim if succeeds { result.is_explained() and @explains_all_observed(result) }
   claim if succeeds { @groups_all_confounded(result) }
+  claim if succeeds { @lists_just_degrading(result.loops) }
 
   if @features.is_empty() { fail :no_features }
   if @samples.is_empty() { fail :no_samples }
@@ -208,8 +210,10 @@ pub fn Network.check_with<Value: Owned + Copy, E>(
     invariant @sent_within(max_length, search_length else max_length)
     invariant @lists_all_observed(evidence.disagreements)
     invariant @is_even_handed(evidence)
+    invariant @lists_just_degrading(degrading)
 
     spec earlier = evidence
+    spec earlier_loops = degrading
     tree = @send(name, links, reach, run)
     rejections.append(report.rejected_routes(name, links, tree.dead_ends))
     for at, feature in @features {
@@ -225,6 +229,12 @@ pub fn Network.check_with<Value: Owned + Copy, E>(
 
       invariant every done in @features[..at] {
         disagreements.account_for(evidence.disagreements, name, @trial(tree, done))
+      }
+
+      invariant earlier_loops.is_prefix_of(degrading)
+        and every each in degrading { each.does_not_recover() }
+      invariant every done in @features[..at] {
+        loops.account_for(degrading, name, @trial(tree, done), tree.round_trips)
       }
 
       trial = Trial { links, outcomes: tree.outcomes, feature }
@@ -325,6 +335,15 @@ spec fn Network.groups_all_confounded(self, found: Report) -> Bool {
         or suspects.keep_together(found.explanations, first.link.name, second.link.name)
     }
   }
+}
+
+spec fn Network.lists_just_degrading(self, listed: [DegradingLoop]) -> Bool {
+  (every found in listed { found.does_not_recover() })
+    and every Network<Value>.send(_, sample) returned tree {
+      every feature in @features {
+        loops.account_for(listed, sample, @trial(tree, feature), tree.round_trips)
+      }
+    }
 }
 
 // Sends a sample along one route, such as a disagreement's, so that you can look at the result.

@@ -21,6 +21,82 @@ pub data DegradingLoop {
   distances: List<F64>,
 }
 
+// Whether it went round at least twice, and ended away from the start and no nearer than at first.
+pub spec fn DegradingLoop.does_not_recover(self) -> Bool {
+  @distances.size >= 2
+    and @distances[@distances.size - 1] > 0.0
+    and @distances[@distances.size - 1] >= @distances[0]
+}
+
+// Whether a value ends up beyond its tolerance, by harm that the first lap doesn't account for, and
+// no lap brings back a value that it had left.
+spec fn degrades<Value: Owned>(trial: Trial<Value>, laps: [Size]) -> Bool {
+  if laps.size < 3 or not trial.may_compare_all(laps) { return false }
+  (start, once, last) = (laps[0], laps[1], laps[laps.size - 1])
+  trial.differs(start, last)
+    and (not trial.differs(start, once)
+      or (trial.differs(once, last)
+        and trial.compare(start, last).distance >= trial.compare(start, once).distance))
+    and never_returns(trial, laps)
+}
+
+spec fn never_returns<Value: Owned>(trial: Trial<Value>, laps: [Size]) -> Bool {
+  every left in 0..laps.size { stays_away(trial, laps, left, laps.size) }
+}
+
+// Whether no lap before `end` brings back the value at `left`, once it has been left.
+spec fn stays_away<Value: Owned>(trial: Trial<Value>, laps: [Size], left: Int, end: Int) -> Bool {
+  0 <= left < laps.size and end <= laps.size and every away in left + 1..end {
+    every later in away + 1..end {
+      if trial.differs(laps[left], laps[away]) { trial.differs(laps[left], laps[later]) }
+    }
+  }
+}
+
+// Whether each trip that degrades the feature is listed, or a loop is that has no other converters.
+pub spec fn account_for<Value: Owned>(
+  listed: [DegradingLoop],
+  sample: Str,
+  trial: Trial<Value>,
+  trips: [RoundTrip],
+) -> Bool {
+  opaque
+  every trip in trips {
+    if degrades(trial, trip.laps) {
+      any found in listed { found.stands_for(sample, trial, trip) }
+    }
+  }
+}
+
+spec fn DegradingLoop.stands_for<Value: Owned>(
+  self,
+  sample: Str,
+  trial: Trial<Value>,
+  trip: RoundTrip,
+) -> Bool {
+  @sample == sample and @feature == trial.feature.name and every name in @converters {
+    any converter in trip.converters {
+      converter < trial.links.size and trial.links[converter].name == name
+    }
+  }
+}
+
+// Listing more loops loses none.
+pub proof fn still_account_for<Value: Owned>(
+  listed: [DegradingLoop],
+  more: [DegradingLoop],
+  sample: Str,
+  trial: Trial<Value>,
+  trips: [RoundTrip],
+) {
+  about account_for(listed, sample, trial, trips), account_for(more, sample, trial, trips)
+  claim if account_for(listed, sample, trial, trips) and every found in listed {
+    any kept in more { identical(kept, found) }
+  } {
+    account_for(more, sample, trial, trips)
+  }
+}
+
 // Returns the narrowest loops that degrade the trial's feature. One is left out if it has all of a
 // listed one's converters, as when it's the same loop entered somewhere else.
 pub fn degrading<Value: Owned>(
@@ -28,8 +104,27 @@ pub fn degrading<Value: Owned>(
   trial: Trial<Value>,
   trips: [RoundTrip],
 ) -> List<DegradingLoop> {
+  claim account_for(result, sample, trial, trips)
+  claim every found in result { found.does_not_recover() }
+
   var loops = List<DegradingLoop>(), listed = List<BitSet>()
-  for trip in trips.sorted_by(trip => (BitSet.of(trip.converters).count(), trip.converters.size)) {
+  narrowest_first =
+    trips.sorted_by(trip => (BitSet.of(trip.converters).count(), trip.converters.size))
+  for position, trip in narrowest_first {
+    invariant listed.size == loops.size and every at, found in loops {
+      found.sample == sample
+        and found.feature == trial.feature.name
+        and every name in found.converters {
+          any converter, link in trial.links { link.name == name and listed[at].has(converter) }
+        }
+    }
+
+    invariant every done in narrowest_first[..position] {
+      if degrades(trial, done.laps) {
+        any found in loops { found.stands_for(sample, trial, done) }
+      }
+    }
+
     converters = BitSet.of(trip.converters)
     if listed.any(known => converters.has_all(known)) { continue }
     if trip.laps.all(at => trial.can_compare(trip.laps[0], at))
@@ -46,6 +141,7 @@ pub fn degrading<Value: Owned>(
 // flips it back and forth. Both are still reported as disagreements.
 fn keeps_degrading<Value: Owned>(trial: Trial<Value>, laps: [Size]) -> Bool {
   proved require trial.may_compare_all(laps)
+  claim result == degrades(trial, laps)
 
   if laps.size < 3 { return false }
   (start, once, last) = (laps[0], laps[1], laps[laps.size - 1])
@@ -62,11 +158,17 @@ fn keeps_degrading<Value: Owned>(trial: Trial<Value>, laps: [Size]) -> Bool {
 // Whether some lap brings back a value that the loop had moved away from.
 fn ever_returns<Value: Owned>(trial: Trial<Value>, laps: [Size]) -> Bool {
   proved require trial.may_compare_all(laps)
+  claim result == not never_returns(trial, laps)
 
   for position, earlier in laps {
+    invariant every left in 0..position { stays_away(trial, laps, left, laps.size) }
+
     var has_left = false
-    for later in laps[position + 1..] {
-      agrees = trial.compare(earlier, later).agrees
+    for later in position + 1..laps.size {
+      invariant stays_away(trial, laps, position, later)
+      invariant has_left == any away in position + 1..later { trial.differs(earlier, laps[away]) }
+
+      agrees = trial.compare(earlier, laps[later]).agrees
       if agrees and has_left { return true }
       if not agrees { has_left = true }
     }
@@ -77,6 +179,7 @@ fn ever_returns<Value: Owned>(trial: Trial<Value>, laps: [Size]) -> Bool {
 
 fn describe<Value: Owned>(sample: Str, trial: Trial<Value>, trip: RoundTrip) -> DegradingLoop {
   proved require trial.may_compare_all(trip.laps)
+  claim if degrades(trial, trip.laps) { result.does_not_recover() }
 
   start = trip.laps[0]
   DegradingLoop {

@@ -12,7 +12,10 @@ pub type Feature<Value: Owned> {
   pub readonly name: Text,
   comparison: Comparison<Value>,
   tolerance: F64,
-} where tolerance.is_finite() and (comparison is :measured(_) or tolerance == 0.0)
+}
+  where tolerance.is_finite()
+    and tolerance >= 0.0
+    and (comparison is :measured(_) or tolerance == 0.0)
 
 pub fn Feature.new(
   name: Str,
