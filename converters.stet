@@ -75,6 +75,8 @@ pub fn Network.new() -> Network<Value> { Network {} }
 // same format, and the order in which it gets them shouldn't matter.
 pub fn Network.add_feature(edit self, name: Str, take is_same: fn(Value, Value) -> Bool)
     fails Problem {
+  claim if fails { identical(self, old self) }
+
   @add_comparison(name, :exact(is_same), 0.0)
 }
 
@@ -86,6 +88,8 @@ pub fn Network.add_measured_feature(
   take distance: fn(Value, Value) -> F64,
   tolerance: F64,
 ) fails Problem {
+  claim if fails { identical(self, old self) }
+
   if not (tolerance.is_finite() and tolerance >= 0.0) { fail :bad_tolerance(name) }
   @add_comparison(name, :measured(distance), tolerance)
 }
@@ -108,6 +112,9 @@ pub fn Network.add_converter(
   take convert: fn(Value) -> Value fails Rejection,
   may_lose: [Str] = [],
 ) fails Problem {
+  claim if fails { identical(self, old self) }
+  claim if succeeds { @has_added(old self, name, source, target, may_lose) }
+
   @add_link(name, source, target, :stored(convert), may_lose)
 }
 
@@ -120,7 +127,28 @@ pub fn Network.add_external_converter(
   target: Str,
   may_lose: [Str] = [],
 ) fails Problem {
+  claim if fails { identical(self, old self) }
+  claim if succeeds { @has_added(old self, name, source, target, may_lose) }
+
   @add_link(name, source, target, :external, may_lose)
+}
+
+// Whether there's one more converter, which may lose just the features that it declared.
+spec fn Network.has_added(
+  self,
+  before: Network<Value>,
+  name: Str,
+  source: Str,
+  target: Str,
+  may_lose: [Str],
+) -> Bool {
+  @converters.last() is some(added)
+    and identical(@converters[..@converters.size - 1], before.converters)
+    and added.link.name == name
+    and added.link.source == source
+    and added.link.target == target
+    and added.link.may_lose.size == may_lose.size
+    and every at, feature in may_lose { added.link.may_lose[at] == feature }
 }
 
 fn Network.add_link(
@@ -141,6 +169,8 @@ fn Network.add_link(
 }
 
 pub fn Network.add_sample(edit self, name: Str, format: Str, take value: Value) fails Problem {
+  claim if fails { identical(self, old self) }
+
   if @samples.has(name) { fail :duplicate_name(name) }
 
   // With a misspelled format the sample would go nowhere, and the report would look clean.
