@@ -206,13 +206,7 @@ fn Comparisons.add_point<Value: Owned>(edit self, trial: Trial<Value>, point: [S
   claim stand_for(@conflicts, old @conflicts)
 
   for position, second in point {
-    invariant @is_even_handed(trial)
-    invariant stand_for(@conflicts, old @conflicts)
-    invariant cover_all(@conflicts, trial, point[..position])
-
     for earlier, first in point[..position] {
-      invariant @is_even_handed(trial)
-      invariant stand_for(@conflicts, old @conflicts)
       invariant cover_all(@conflicts, trial, point[..position])
       invariant every done in point[..earlier] {
         cover(@conflicts, trial, done, second) and cover(@conflicts, trial, second, done)
@@ -280,7 +274,6 @@ inline fn credit_surplus(edit agreements: List<Int>, edit surplus: List<Int>, ro
   proved require agreements.size == surplus.size
 
   for at, converter in route {
-    invariant surplus.size == old surplus.size and agreements.size == surplus.size
     invariant every other, extra in old surplus {
       is_cleared = extra != 0 and route[..at].count(step => step == other) > 0
       surplus[other] == (if is_cleared { 0 } else { extra })

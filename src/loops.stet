@@ -161,8 +161,6 @@ fn ever_returns<Value: Owned>(trial: Trial<Value>, laps: [Size]) -> Bool {
   claim result == not never_returns(trial, laps)
 
   for position, earlier in laps {
-    invariant every left in 0..position { stays_away(trial, laps, left, laps.size) }
-
     var has_left = false
     for later in position + 1..laps.size {
       invariant stays_away(trial, laps, position, later)

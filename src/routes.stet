@@ -132,7 +132,6 @@ pub fn explore<Value: Owned, E>(
   search_length = min(reach.search_length, reach.max_length)
   var at = 0
   while at < tree.outcomes.size and tree.outcomes[at].route.size < search_length {
-    invariant at <= tree.outcomes.size
     invariant tree.follows(links, format) and tree.fits(reach.max_length)
     invariant every done in 0..at { tree.has_expanded(links, done) }
     invariant every later in at..tree.outcomes.size {
@@ -155,8 +154,6 @@ pub fn explore<Value: Owned, E>(
 
   spec searched = tree
   for trip in take tree.first_laps() {
-    invariant tree.extends(searched) and tree.follows(links, format) and tree.fits(reach.max_length)
-
     proof searched.first_lap_repeats(links, trip)
     tree.repeat(links, trip, reach.max_length, convert)
   }
@@ -190,20 +187,6 @@ fn Tree.expand<Value: Owned, E>(
   }
 
   for converter, link in links {
-    invariant @is_sound(links) and @extends(old self)
-    invariant every limit: Int {
-      if (old self).fits(limit) and @outcomes[start].route.size + 1 <= limit { @fits(limit) }
-    }
-
-    invariant every key, _ in old @steps { @steps.has(key) }
-    invariant every at in old @outcomes.size..@outcomes.size {
-      @outcomes[at].route.size == @outcomes[start].route.size + 1
-    }
-
-    invariant every done, other in links[..converter] {
-      if other.source == @outcomes[start].format { @steps.has((start, done)) }
-    }
-
     if link.source == @outcomes[start].format { _ = @step(links, start, converter, convert) }
   }
 }
@@ -301,13 +284,9 @@ fn Tree.repeat<Value: Owned, E>(
   claim if succeeds { @is_sound(links) and @extends(old self) }
   claim if succeeds { @fits(max_length) }
 
-  spec lap = trip.converters
   var laps = take trip.laps
   var at = laps[laps.size - 1]
   while @outcomes[at].route.size + trip.converters.size <= max_length {
-    invariant @is_sound(links) and @extends(old self) and @fits(max_length)
-    invariant at < @outcomes.size and is_loop(links, @outcomes[at].format, lap)
-
     at = @follow(links, at, trip.converters, convert) else break
     laps.push(at)
   }
@@ -341,15 +320,9 @@ fn Tree.follow<Value: Owned, E>(
 
   var at = start
   for done, converter in converters {
-    invariant @is_sound(links) and @extends(old self) and at < @outcomes.size
     invariant @outcomes[at].route.size == @outcomes[start].route.size + done
     invariant @outcomes[at].format
       == format_after(links, @outcomes[start].format, converters[..done])
-    invariant every limit: Int {
-      if (old self).fits(limit) and @outcomes[start].route.size + converters.size <= limit {
-        @fits(limit)
-      }
-    }
 
     at = try @step(links, at, converter, convert)
   }

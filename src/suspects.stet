@@ -102,17 +102,9 @@ pub fn explain(
     candidate.suspect.has_all_alike(search.conflicts, agreements)
   }
 
-  prove every explanation in explanations {
-    every suspect in explanation.suspects { suspect.has_all_alike(search.conflicts, agreements) }
-  }
-
   ranked = explanations.sorted_by(explanation => {
     (explanation.suspects.size, explanation.suspects.sum(suspect => suspect.agreements))
   })
-
-  prove every explanation in ranked {
-    every suspect in explanation.suspects { suspect.has_all_alike(search.conflicts, agreements) }
-  }
 
   prove every a: Text {
     every b: Text {

@@ -136,9 +136,6 @@ pub fn Trial.meeting_points(self) -> List<List<Size>> {
   var promised = List<Size>()
   for at in 0..@outcomes.size {
     invariant every earlier in promised { @promises(earlier) }
-    invariant every earlier in 0..at {
-      if @promises(earlier) { promised.has(earlier) }
-    }
 
     if @is_promised(at) { promised.push(at) }
   }

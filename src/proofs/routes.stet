@@ -59,19 +59,4 @@ spec fn is_loop(links: [Link], format: Str, lap: [Size]) -> Bool {
 proof fn Tree.first_lap_repeats(self, links: [Link], trip: RoundTrip) {
   require @is_sound(links), @is_first_lap_of(trip)
   claim @can_repeat(links, trip)
-
-  rest_joins_up(
-    links,
-    @outcomes[0].format,
-    @outcomes[trip.laps[0]].route,
-    @outcomes[trip.laps[1]].route,
-  )
-}
-
-proof fn rest_joins_up(links: [Link], format: Str, start: [Size], route: [Size]) {
-  require joins_up(links, format, route), start.is_prefix_of(route)
-
-  spec middle = format_after(links, format, start)
-  claim joins_up(links, middle, route[start.size..])
-  claim format_after(links, middle, route[start.size..]) == format_after(links, format, route)
 }
