@@ -203,7 +203,7 @@ pub fn Network.check(
 
   claim if succeeds { result.is_explained() and @explains_all_observed(result) }
   claim if succeeds { @groups_all_confounded(result) }
-  claim if succeeds { @lists_just_degrading(result.loops) }
+  claim if succeeds { @lists_all_degrading(result.loops) }
 
   if @converters.first_where(converter => converter.code is :external) is some(converter) {
     fail :needs_runner(converter.link.name)
@@ -227,7 +227,7 @@ pub fn Network.check_with<Value: Owned + Copy, E>(
 
   claim if succeeds { result.is_explained() and @explains_all_observed(result) }
   claim if succeeds { @groups_all_confounded(result) }
-  claim if succeeds { @lists_just_degrading(result.loops) }
+  claim if succeeds { @lists_all_degrading(result.loops) }
 
   if @features.is_empty() { fail :no_features }
   if @samples.is_empty() { fail :no_samples }
@@ -240,7 +240,7 @@ pub fn Network.check_with<Value: Owned + Copy, E>(
     invariant @sent_within(max_length, search_length else max_length)
     invariant @lists_all_observed(evidence.disagreements)
     invariant @is_even_handed(evidence)
-    invariant @lists_just_degrading(degrading)
+    invariant @lists_all_degrading(degrading)
 
     spec earlier = evidence
     spec earlier_loops = degrading
@@ -309,6 +309,24 @@ fn Network.send<Value: Owned + Copy, E>(
   })
 }
 
+// Sends a sample along one route, such as a disagreement's, so that you can look at the result.
+pub fn Network.replay(self, sample: Str, route: [Text]) -> Value fails Problem | Rejection {
+  start = @samples.get(sample) else fail :unknown_sample(sample)
+  var value = start.value, format = start.format
+  for name in route {
+    converter =
+      @converters.first_where(each => each.link.name == name) else fail :unknown_converter(name)
+    if converter.link.source != format { fail :wrong_format(name) }
+    :stored(convert) = converter.code else fail :needs_runner(name)
+    value = convert(value)
+    format = converter.link.target
+  }
+
+  value
+}
+
+// The rest of this file defines the terms in the claims on a check.
+
 spec fn Network.trial(self, tree: Tree<Value>, feature: Feature<Value>) -> Trial<Value> {
   Trial { links: @converters.map(converter => converter.link), outcomes: tree.outcomes, feature }
 }
@@ -337,6 +355,7 @@ spec fn Network.lists_all_observed(self, listed: [Disagreement]) -> Bool {
   }
 }
 
+// Whether the report accounts for every two results that disagreed, whether or not it lists them.
 spec fn Network.explains_all_observed(self, found: Report) -> Bool {
   every Network<Value>.send(_, sample) returned tree {
     every feature in @features { report.accounts_for(found, sample, @trial(tree, feature)) }
@@ -358,6 +377,7 @@ spec fn Network.is_even_handed(self, evidence: Evidence) -> Bool {
   }
 }
 
+// Whether no suspect has just one of two converters that no comparison told apart.
 spec fn Network.groups_all_confounded(self, found: Report) -> Bool {
   every a, first in @converters {
     every b, second in @converters {
@@ -367,27 +387,13 @@ spec fn Network.groups_all_confounded(self, found: Report) -> Bool {
   }
 }
 
-spec fn Network.lists_just_degrading(self, listed: [DegradingLoop]) -> Bool {
+// Whether no listed loop recovers, and the list accounts for every round trip that degraded a
+// value.
+spec fn Network.lists_all_degrading(self, listed: [DegradingLoop]) -> Bool {
   (every found in listed { found.does_not_recover() })
     and every Network<Value>.send(_, sample) returned tree {
       every feature in @features {
         loops.account_for(listed, sample, @trial(tree, feature), tree.round_trips)
       }
     }
-}
-
-// Sends a sample along one route, such as a disagreement's, so that you can look at the result.
-pub fn Network.replay(self, sample: Str, route: [Text]) -> Value fails Problem | Rejection {
-  start = @samples.get(sample) else fail :unknown_sample(sample)
-  var value = start.value, format = start.format
-  for name in route {
-    converter =
-      @converters.first_where(each => each.link.name == name) else fail :unknown_converter(name)
-    if converter.link.source != format { fail :wrong_format(name) }
-    :stored(convert) = converter.code else fail :needs_runner(name)
-    value = convert(value)
-    format = converter.link.target
-  }
-
-  value
 }

@@ -1,5 +1,7 @@
 // Compares every two routes that meet, and keeps the disagreements that say something new.
 
+part proofs/disagreements
+
 import bitset { BitSet }
 
 import ./routes
@@ -38,18 +40,6 @@ pub spec fn account_for<Value: Owned>(
         }
       }
     }
-  }
-}
-
-pub proof fn still_account_for<Value: Owned>(
-  listed: [Disagreement],
-  more: [Disagreement],
-  sample: Str,
-  trial: Trial<Value>,
-) {
-  about account_for(listed, sample, trial), listed.is_prefix_of(more)
-  claim if account_for(listed, sample, trial) and listed.is_prefix_of(more) {
-    account_for(more, sample, trial)
   }
 }
 
@@ -121,63 +111,6 @@ data Comparisons {
   tally: Tally,
   pairs: Int = 0,
   disagreeing_pairs: Int = 0,
-}
-
-// Whether converters that the trial can't tell apart have been treated alike.
-spec fn Comparisons.is_even_handed<Value: Owned>(self, trial: Trial<Value>) -> Bool {
-  @tally.agreements.size == trial.links.size and every a in 0..trial.links.size {
-    every b in 0..trial.links.size {
-      if trial.confounds(a, b) {
-        @tally.agreements[a] == @tally.agreements[b]
-          and every conflict in @conflicts { conflict.involved.has(a) == conflict.involved.has(b) }
-      }
-    }
-  }
-}
-
-spec fn Conflict.is_within<Value: Owned>(
-  self,
-  trial: Trial<Value>,
-  first: Int,
-  second: Int,
-) -> Bool {
-  every converter: Int {
-    if @involved.has(converter) { trial.involves(first, second, converter) }
-  }
-}
-
-// Whether two outcomes agree, or one of the conflicts stands for their disagreement.
-spec fn cover<Value: Owned>(
-  conflicts: [Conflict],
-  trial: Trial<Value>,
-  first: Int,
-  second: Int,
-) -> Bool {
-  not trial.disagree(first, second)
-    or any conflict in conflicts { conflict.is_within(trial, first, second) }
-}
-
-spec fn cover_all<Value: Owned>(conflicts: [Conflict], trial: Trial<Value>, point: [Size]) -> Bool {
-  every first in point {
-    every second in point { cover(conflicts, trial, first, second) }
-  }
-}
-
-proof fn listed_by_conflicts<Value: Owned>(
-  listed: [Disagreement],
-  sample: Str,
-  trial: Trial<Value>,
-  conflicts: [Conflict],
-) {
-  require every conflict in conflicts {
-    any found in listed { found.describes(sample, trial, conflict) }
-  }
-
-  require every first in 0..trial.outcomes.size {
-    every second in 0..trial.outcomes.size { cover(conflicts, trial, first, second) }
-  }
-
-  claim account_for(listed, sample, trial)
 }
 
 fn compare_all<Value: Owned>(trial: Trial<Value>) -> Comparisons {
@@ -311,17 +244,6 @@ fn keep_narrowest(edit conflicts: List<Conflict>, take found: Conflict) {
   conflicts.push(found)
 }
 
-// Whether any converters that touch all of the conflicts in `kept` must touch all in `seen` too.
-spec fn stand_for(kept: [Conflict], seen: [Conflict]) -> Bool {
-  every wide in seen {
-    any narrow in kept {
-      every converter: Int {
-        if narrow.involved.has(converter) { wide.involved.has(converter) }
-      }
-    }
-  }
-}
-
 // Returns the conflicts as a user sees them, narrowest first.
 fn describe_all<Value: Owned>(
   sample: Str,
@@ -339,22 +261,6 @@ fn describe_all<Value: Owned>(
   conflicts
     .sorted_by(conflict => conflict.involved.count())
     .map(conflict => describe(sample, trial, conflict))
-}
-
-spec fn Disagreement.describes<Value: Owned>(
-  self,
-  sample: Str,
-  trial: Trial<Value>,
-  conflict: Conflict,
-) -> Bool {
-  @sample == sample
-    and @feature == trial.feature.name
-    and (every name in @involved {
-      any converter, link in trial.links { link.name == name and conflict.involved.has(converter) }
-    })
-    and every converter, link in trial.links {
-      if conflict.involved.has(converter) { @involved.has(link.name) }
-    }
 }
 
 fn describe<Value: Owned>(sample: Str, trial: Trial<Value>, conflict: Conflict) -> Disagreement {

@@ -1,5 +1,7 @@
 // Finds the loops that go on harming a value after its first time round.
 
+part proofs/loops
+
 import bitset { BitSet }
 
 import ./routes { RoundTrip }
@@ -78,22 +80,6 @@ spec fn DegradingLoop.stands_for<Value: Owned>(
     any converter in trip.converters {
       converter < trial.links.size and trial.links[converter].name == name
     }
-  }
-}
-
-// Listing more loops loses none.
-pub proof fn still_account_for<Value: Owned>(
-  listed: [DegradingLoop],
-  more: [DegradingLoop],
-  sample: Str,
-  trial: Trial<Value>,
-  trips: [RoundTrip],
-) {
-  about account_for(listed, sample, trial, trips), account_for(more, sample, trial, trips)
-  claim if account_for(listed, sample, trial, trips) and every found in listed {
-    any kept in more { identical(kept, found) }
-  } {
-    account_for(more, sample, trial, trips)
   }
 }
 

@@ -169,21 +169,9 @@ fn Tree.expand<Value: Owned, E>(
   convert: fn(Size, Value) -> Value fails Rejection | E,
 ) fails E {
   proved require @is_sound(links), start < @outcomes.size
-  claim if succeeds { @is_sound(links) and @extends(old self) }
+  claim if succeeds { @is_sound(links) and @has_grown(old self, start, 1) }
   claim if succeeds {
-    every limit: Int {
-      if (old self).fits(limit) and old @outcomes[start].route.size + 1 <= limit { @fits(limit) }
-    }
-  }
-
-  claim if succeeds {
-    @has_expanded(links, start) and every key, _ in old @steps { @steps.has(key) }
-  }
-
-  claim if succeeds {
-    every at in old @outcomes.size..@outcomes.size {
-      @outcomes[at].route.size == @outcomes[start].route.size + 1
-    }
+    @has_expanded(links, start) and @has_branched(old self, start)
   }
 
   for converter, link in links {
@@ -201,21 +189,9 @@ fn Tree.step<Value: Owned, E>(
 ) -> Size? fails E {
   proved require @is_sound(links), start < @outcomes.size, converter < links.size
   proved require links[converter].source == @outcomes[start].format
-  claim if succeeds { @is_sound(links) and @extends(old self) }
+  claim if succeeds { @is_sound(links) and @has_grown(old self, start, 1) }
   claim if succeeds {
-    every limit: Int {
-      if (old self).fits(limit) and old @outcomes[start].route.size + 1 <= limit { @fits(limit) }
-    }
-  }
-
-  claim if succeeds {
-    @steps.has((start, converter)) and every key, _ in old @steps { @steps.has(key) }
-  }
-
-  claim if succeeds {
-    every at in old @outcomes.size..@outcomes.size {
-      @outcomes[at].route.size == @outcomes[start].route.size + 1
-    }
+    @steps.has((start, converter)) and @has_branched(old self, start)
   }
 
   claim if succeeds and result is some(end) {
@@ -304,13 +280,8 @@ fn Tree.follow<Value: Owned, E>(
   proved require @is_sound(links),
     start < @outcomes.size,
     joins_up(links, @outcomes[start].format, converters)
-  claim if succeeds { @is_sound(links) and @extends(old self) }
   claim if succeeds {
-    every limit: Int {
-      if (old self).fits(limit) and old @outcomes[start].route.size + converters.size <= limit {
-        @fits(limit)
-      }
-    }
+    @is_sound(links) and @has_grown(old self, start, converters.size)
   }
 
   claim if succeeds and result is some(end) {

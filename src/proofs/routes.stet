@@ -15,6 +15,22 @@ spec fn Tree.extends(self, earlier: Tree<Value>) -> Bool {
     and earlier.dead_ends.is_prefix_of(@dead_ends)
 }
 
+// Whether it has only gained routes that are at most `steps` longer than the one at `start`.
+spec fn Tree.has_grown(self, earlier: Tree<Value>, start: Size, steps: Int) -> Bool {
+  start < earlier.outcomes.size and @extends(earlier) and every limit: Int {
+    if earlier.fits(limit) and earlier.outcomes[start].route.size + steps <= limit { @fits(limit) }
+  }
+}
+
+// Whether it has forgotten no step, and each new outcome is one step further than that at `start`.
+spec fn Tree.has_branched(self, earlier: Tree<Value>, start: Size) -> Bool {
+  start < @outcomes.size
+    and (every key, _ in earlier.steps { @steps.has(key) })
+    and every at in earlier.outcomes.size..@outcomes.size {
+      @outcomes[at].route.size == @outcomes[start].route.size + 1
+    }
+}
+
 // Whether an outcome has been given to each converter that reads its format.
 spec fn Tree.has_expanded(self, links: [Link], at: Int) -> Bool {
   0 <= at < @outcomes.size and every converter, link in links {

@@ -1,0 +1,102 @@
+// The terms and lemmas that only the proofs about comparing routes need.
+
+part of disagreements
+
+// Listing more disagreements loses none.
+pub proof fn still_account_for<Value: Owned>(
+  listed: [Disagreement],
+  more: [Disagreement],
+  sample: Str,
+  trial: Trial<Value>,
+) {
+  about account_for(listed, sample, trial), listed.is_prefix_of(more)
+  claim if account_for(listed, sample, trial) and listed.is_prefix_of(more) {
+    account_for(more, sample, trial)
+  }
+}
+
+// Whether any converters that touch all of the conflicts in `kept` must touch all in `seen` too.
+spec fn stand_for(kept: [Conflict], seen: [Conflict]) -> Bool {
+  every wide in seen {
+    any narrow in kept {
+      every converter: Int {
+        if narrow.involved.has(converter) { wide.involved.has(converter) }
+      }
+    }
+  }
+}
+
+// Whether each of its converters ran on the way to one of two outcomes, after they parted.
+spec fn Conflict.is_within<Value: Owned>(
+  self,
+  trial: Trial<Value>,
+  first: Int,
+  second: Int,
+) -> Bool {
+  every converter: Int {
+    if @involved.has(converter) { trial.involves(first, second, converter) }
+  }
+}
+
+// Whether two outcomes agree, or one of the conflicts stands for their disagreement.
+spec fn cover<Value: Owned>(
+  conflicts: [Conflict],
+  trial: Trial<Value>,
+  first: Int,
+  second: Int,
+) -> Bool {
+  not trial.disagree(first, second)
+    or any conflict in conflicts { conflict.is_within(trial, first, second) }
+}
+
+spec fn cover_all<Value: Owned>(conflicts: [Conflict], trial: Trial<Value>, point: [Size]) -> Bool {
+  every first in point {
+    every second in point { cover(conflicts, trial, first, second) }
+  }
+}
+
+// Whether converters that the trial can't tell apart have been treated alike.
+spec fn Comparisons.is_even_handed<Value: Owned>(self, trial: Trial<Value>) -> Bool {
+  @tally.agreements.size == trial.links.size and every a in 0..trial.links.size {
+    every b in 0..trial.links.size {
+      if trial.confounds(a, b) {
+        @tally.agreements[a] == @tally.agreements[b]
+          and every conflict in @conflicts { conflict.involved.has(a) == conflict.involved.has(b) }
+      }
+    }
+  }
+}
+
+// Whether it names this sample and feature, and just the conflict's converters.
+spec fn Disagreement.describes<Value: Owned>(
+  self,
+  sample: Str,
+  trial: Trial<Value>,
+  conflict: Conflict,
+) -> Bool {
+  @sample == sample
+    and @feature == trial.feature.name
+    and (every name in @involved {
+      any converter, link in trial.links { link.name == name and conflict.involved.has(converter) }
+    })
+    and every converter, link in trial.links {
+      if conflict.involved.has(converter) { @involved.has(link.name) }
+    }
+}
+
+proof fn listed_by_conflicts<Value: Owned>(
+  listed: [Disagreement],
+  sample: Str,
+  trial: Trial<Value>,
+  conflicts: [Conflict],
+) {
+  require every conflict in conflicts {
+    any found in listed { found.describes(sample, trial, conflict) }
+  }
+
+  require every first in 0..trial.outcomes.size {
+    every second in 0..trial.outcomes.size { cover(conflicts, trial, first, second) }
+  }
+
+  claim account_for(listed, sample, trial)
+}
