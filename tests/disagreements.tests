@@ -1,4 +1,4 @@
-import converters { Disagreement }
+import converters { Disagreement, Network }
 
 import ./parcels { Parcel, add_grams, faithful, parcel_network, relabel, spoil_both, tea }
 
@@ -97,4 +97,18 @@ test "the shorter route comes first, even if it was tried later" {
 
   [found] = network.check(3, search_length: 1).disagreements else panic("expected one disagreement")
   expect found.first == ["pad", "pad"] and found.second == ["trim", "trim", "trim"]
+}
+
+fn shift(value: F64, by: F64) -> F64 { value + by }
+fn difference(a: F64, b: F64) -> F64 { a - b }
+
+test "a check allows just the tolerance that was given" {
+  tolerance = each(0.0, 0.001, 2.0, 1e12)
+  for (error, count) in [(tolerance, 0), (F64.from_bits(tolerance.bits() + 1), 1)] {
+    var network = Network<F64>.new()
+    network.add_measured_feature("size", difference, tolerance)
+    network.add_converter("shift", "a", "a", shift(_, error))
+    network.add_sample("zero", "a", 0.0)
+    expect network.check(1).disagreeing_pairs == count
+  }
 }

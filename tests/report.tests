@@ -87,3 +87,18 @@ test "a summary shows each kind of finding, and counts what it leaves out" {
 
     """
 }
+
+test "a summary says how a loop was reached, and when the best route is bad or unmeasured" {
+  var network = parcel_network()
+  network.add_converter("ab", "a", "b", add_grams(_, 9))
+  network.add_converter("ba", "b", "a", faithful)
+  network.add_converter("ac", "a", "c", faithful)
+  network.add_converter("cc", "c", "c", add_grams(_, 5))
+  network.add_sample("tea", "a", tea)
+
+  summary = network.check(3).summary(max_items: 9)
+  lines = summary.lines()
+  expect lines.has("  tea, weight: [cc] after [ac] is off by 5 after one lap, and by 10 after 2")
+  expect lines.has("  weight, a to b: [ab] came back off by 9")
+  expect lines.has("  weight, a to c: [ac] couldn't be measured")
+}

@@ -32,3 +32,9 @@ test "a check with nothing to go on fails, and doesn't look clean" {
   expect Network<Parcel>.new().check(3) fails :no_features
   expect parcel_network().check(3) fails :no_samples
 }
+
+test "a sample in a format that's written but never read is refused" {
+  var network = parcel_network()
+  network.add_converter("ab", "a", "b", faithful)
+  expect network.add_sample("tea", "b", tea) fails :no_converter_from("b")
+}

@@ -91,3 +91,13 @@ test "a converter that's at the end of both routes isn't tested by their agreein
   report = network.check(2)
   expect report.disagreements == [] and report.untested == ["bc"]
 }
+
+test "explanations have up to three suspects unless the caller says otherwise" {
+  (others, expected) = each((3, "bad; 0, and 1, and 2"), (4, "bad"))
+  var network = parcel_network()
+  network.add_converter("bad", "a", "b", add_grams(_, 9))
+  for at in 0..others { network.add_converter("{at}", "a", "b", faithful) }
+  network.add_sample("tea", "a", tea)
+  expect explanations(network.check(1)).join("; ") == expected
+  expect explanations(network.check_with(1, (_, parcel) => parcel)).join("; ") == expected
+}
