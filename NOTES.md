@@ -17,13 +17,14 @@
 - A route may visit a format or a converter more than once, and a converter may go from a format to itself.
 - Names of features, of converters and of samples each have to be unique. An unknown feature in `may_lose`, a sample in a format that no converter reads, and a negative, infinite or NaN tolerance are refused. So is a check with no features or no samples.
 - A distance that equals the tolerance agrees. Its sign is ignored, and NaN counts as infinitely far.
-- Each pair of routes is compared in one order only, so a comparison has to be symmetric. It needn't be transitive.
+- A disagreement is looked for in one order only of each pair of routes, so a comparison has to be symmetric. It needn't be transitive.
 - Disagreements are listed by sample and then by feature, in the order that those were added, and then with the fewest converters first.
 - An agreement speaks for a converter only if one of the two routes uses it more often than the other. In ranking suspects, it only counts for a sample and feature that the converter is suspected of spoiling.
 - A converter is tested if it's in a listed disagreement or some agreement speaks for it, in any one feature. That doesn't mean that each of its promises was tested.
-- A loop isn't called degrading if a lap brings back a value that it had left, or if its last lap ends nearer to the start than its first. This is judged on the laps that fit, so a loop that would come back later can be reported.
+- A loop degrades a feature if its last lap ends beyond the tolerance from the start, and either the first lap didn't, or the last also differs from the first. So a value that goes on changing counts even if it gets no further from the start, which is all that an exact feature can show.
+- But a loop isn't called degrading if a lap brings back a value that it had left, or if its last lap ends nearer to the start than its first. This is judged on the laps that fit, so a loop that would come back later can be reported.
 - A loop is judged from where a route first goes round it. It isn't judged again from a later lap, or with several laps taken as one.
 - A loop is left out if it has all the converters of one that's listed for the same sample and feature.
 - Routes are ranked by standing (`kept`, `unknown`, `changed`), then by most samples converted, least distance, fewest rivals that disagree, and shortest length. A route that visits a format twice isn't ranked, unless it's a round trip that does so only at its end.
-- A rejection is listed once for each sample, converter and reason.
+- A rejection is listed once for each sample, converter and reason, by the first route that met it. That's a shortest one, unless only laps past the search length did.
 - A panic in a converter or a comparison isn't caught, and ends the check.

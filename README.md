@@ -90,10 +90,15 @@ With 30 trivial converters among 10 formats, and one feature:
 | 10 | 40 | 4 | 1 million | 0.1 s |
 
 ## What's proved, and what's tested
-Proved, with F64 as the type of the values, which the package never looks inside:
-- A comparison is only made between two results in the same format whose routes both promise the feature. Any two such results are put in one list to be compared, whatever other features their routes may lose. That each pair in a list is then compared, and that a result is labeled with the route that it took, are only tested.
-- A report has an explanation exactly when it lists a disagreement, and every explanation touches every listed disagreement, whichever converter you pick from each suspect.
-- The step that leaves a disagreement out always keeps one whose converters are all among its own. Working out a disagreement's converters, and copying the kept ones into the report, are only tested.
-- The step that forms suspects puts converters together if they're in the same listed disagreements and as many agreements speak for each. Counting the agreements is only tested.
+These are proved of each report that `check` or `check_with` returns, whatever the converters, the comparisons and `run` answer. The proofs use Int for the values, which the package never looks inside.
 
-The rest is only tested: that all routes are tried and share their work, that no small explanation is missed or has a suspect to spare, the order of explanations, loops, rankings and rejections. Besides examples, the disagreements, explanations and routes' ratings are checked against a plain version on 600 random networks, and each loop that's reported there is replayed. Indexes and counts are checked at run time.
+- **Routes.** Each sample is sent along every route up to the search length, unless a rejection is recorded on the way, and along none that's longer than `max_length`. Each result is filed under the format that its route ends in. Only tested: that a result or a rejection is what the route's converters really made of the sample, that each route costs one conversion, and which laps are tried past the search length.
+- **Promises.** A comparison is only made between two results in the same format whose routes both promise the feature. A converter's `may_lose` is stored as you gave it. Two results agree just when your comparison says so, or their distance is within the tolerance. That a feature is stored with the comparison and tolerance that you gave is only tested.
+- **No disagreement is missed.** If two such results differ, whatever other features their routes may lose, then the report lists a disagreement for that sample and feature, whose converters all ran after those two routes parted. If your comparison isn't symmetric, this covers the pairs that differ in both orders. That each listed disagreement is real and narrowest, and has the right routes and distance, is only tested.
+- **Every explanation touches every disagreement,** listed or not, whichever converter you pick from each suspect. A report has an explanation exactly when it lists a disagreement. Only tested: that no small explanation is missed or has a suspect to spare, and their order.
+- **Converters that can't be told apart stay together.** Say that each pair of routes that disagreed involves both of two converters or neither, and each pair that agreed speaks for both or neither. Then a suspect has both or neither. That other converters are kept apart, and the number in a suspect's `agreements`, are only tested.
+- **Loops.** If a round trip that was made degrades a feature, by the rule in NOTES.md, then a loop is listed for that sample and feature that has none but its converters. Each listed loop has at least two distances, and the last is above zero and no less than the first. Only tested: finding the round trips and their laps, and that a listed loop meets the rest of that rule.
+
+It's also proved that `check` fails just when there's no feature, no sample or an external converter, and that adding something changes nothing if it's refused. No proof says that a check ends, or doesn't panic. Indexes and counts are checked at run time, and so is that the suspects together touch every disagreement when no small set does.
+
+Rankings, rejections, `untested`, the counts of pairs, `replay` and the summary are only tested. Besides examples, the routes that are tried and all of a report's findings are checked against a plain version on 2,400 random networks, three quarters of which have a `search_length`.
