@@ -144,6 +144,15 @@ pub fn Trial.meeting_points(self) -> List<List<Size>> {
   by_format = promised.group_by(at => @outcomes[at].format[..])
   points = by_format.values()
 
+  // Each list has only promised outcomes of one format. Without this the proof takes a longer
+  // search than an importer's `stet prove` makes.
+  prove every format, point in by_format {
+    point.size > 0 and every at in point { promised.has(at) and @outcomes[at].format == format }
+  }
+
+  // So any of them may be compared with the first.
+  prove every _, point in by_format { @may_compare_all(point) }
+
   // Sorting loses no outcome, and then each is in the list for its format.
   prove every at in 0..@outcomes.size {
     if @promises(at) { promised.has(at) }
