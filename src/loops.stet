@@ -120,6 +120,9 @@ pub fn degrading<Value: Owned>(
     }
   }
 
+  // This saves the prover a long search.
+  proof accounts_in_any_order(loops, sample, trial, narrowest_first, trips)
+
   loops
 }
 

@@ -1,4 +1,4 @@
-// The lemma that only the proofs about loops need.
+// The lemmas that only the proofs about loops need.
 
 part of loops
 
@@ -16,4 +16,16 @@ pub proof fn still_account_for<Value: Owned>(
   } {
     account_for(more, sample, trial, trips)
   }
+}
+
+proof fn accounts_in_any_order<Value: Owned>(
+  listed: [DegradingLoop],
+  sample: Str,
+  trial: Trial<Value>,
+  sorted: [RoundTrip],
+  trips: [RoundTrip],
+) {
+  require every trip in trips { sorted.has(trip) }
+  require account_for(listed, sample, trial, sorted)
+  claim account_for(listed, sample, trial, trips)
 }
