@@ -99,6 +99,6 @@ These are proved of each report that `check` or `check_with` returns, whatever t
 - **Converters that can't be told apart stay together.** Say that each pair of routes that disagreed involves both of two converters or neither, and each pair that agreed speaks for both or neither. Then a suspect has both or neither. That other converters are kept apart, and the number in a suspect's `agreements`, are only tested.
 - **Loops.** If a round trip that was made degrades a feature, by the rule in NOTES.md, then a loop is listed for that sample and feature that has none but its converters. Each listed loop has at least two distances, and the last is above zero and no less than the first. Only tested: finding the round trips and their laps, and that a listed loop meets the rest of that rule.
 
-It's also proved that `check` fails just when there's no feature, no sample or an external converter, and that adding something changes nothing if it's refused. No proof says that a check ends, or doesn't panic. Indexes and counts are checked at run time, and so is that the suspects together touch every disagreement when no small set does.
+It's also proved that `check` fails just when the network lacks features or samples or has an external converter, and that adding something changes nothing if it's refused. No proof says that a check ends, or doesn't panic. Indexes and counts are checked at run time, and so is that the suspects together touch every disagreement when no small set does.
 
 Rankings, rejections, `untested`, the counts of pairs, `replay` and the summary are only tested. Besides examples, the routes that are tried and all of a report's findings are checked against a plain version on 2,400 random networks, three quarters of which have a `search_length`.
