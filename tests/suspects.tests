@@ -1,5 +1,6 @@
 import converters { Report }
 
+import ./numbers { keep, number_network }
 import ./parcels { add_grams, faithful, parcel_network, relabel, spoil_both, tea }
 
 fn explanations(report: Report) -> List<Text> {
@@ -100,4 +101,17 @@ test "explanations have up to three suspects unless the caller says otherwise" {
   network.add_sample("tea", "a", tea)
   expect explanations(network.check(1)).join("; ") == expected
   expect explanations(network.check_with(1, (_, parcel) => parcel)).join("; ") == expected
+}
+
+fn root(value: F64) -> F64 { value.sqrt() }
+
+test "a converter that makes NaN is blamed, and not those that only pass it on" {
+  var network = number_network(0.001)
+  network.add_converter("bad", "a", "b", root)
+  for name in ["ab", "ba", "bc", "cb"] { network.add_converter(name, name[..1], name[1..], keep) }
+  network.add_sample("frost", "a", -4.0)
+
+  report = network.check(5)
+  expect explanations(report)[0] == "bad"
+  expect report.loops == []
 }
