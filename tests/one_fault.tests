@@ -1,0 +1,81 @@
+// Plants one faulty converter in a random network of honest ones. The right answer is then known
+// without any of the package's rules, so these tests can show that a rule itself is wrong.
+
+import random
+
+import converters { Network, Report }
+
+import ./numbers { difference, keep }
+
+type Fault = offset | doubled | flipped | truncated | zeroed | infinite | not_a_number
+
+// Ordinary ways to compare numbers. By each of them, some value differs from itself.
+type Yardstick = equality | absolute | relative
+
+const seed_count = 60
+const culprit = "c0"
+
+fn spoil(value: F64, fault: Fault) -> F64 {
+  match fault {
+    :offset => value + 1.0
+    :doubled => value * 2.0
+    :flipped => -value
+    :truncated => value.floor()
+    :zeroed => 0.0
+    :infinite => F64.infinity()
+    :not_a_number => (-1.0).sqrt()
+  }
+}
+
+fn are_equal(a: F64, b: F64) -> Bool { a == b }
+fn relative_difference(a: F64, b: F64) -> F64 { (a - b) / (a.abs() + b.abs()) }
+
+fn check_with_fault(seed: Int, fault: Fault, yardstick: Yardstick) -> Report {
+  var network = Network<F64>.new()
+  match yardstick {
+    :equality => network.add_feature("size", are_equal)
+    :absolute => network.add_measured_feature("size", difference, tolerance: 0.001)
+    :relative => network.add_measured_feature("size", relative_difference, tolerance: 0.001)
+  }
+
+  var rng = random.new(u64(seed))
+  sources = List.filled_by(4 + rng.below(5), _ => rng.below(4))
+  for at, source in sources {
+    (name, target) = ("c{at}", (source + 1 + rng.below(3)) % 4)
+    if name == culprit {
+      network.add_converter(name, "{source}", "{target}", spoil(_, fault))
+    } else {
+      network.add_converter(name, "{source}", "{target}", keep)
+    }
+  }
+
+  network.add_sample("sample", "{sources[rng.below(sources.size)]}", 4.5)
+  network.check(4 + rng.below(3))
+}
+
+fn each_report() -> Report {
+  check_with_fault(each(0..seed_count), each(Fault.all), each(Yardstick.all))
+}
+
+test "the faulty converter is in every disagreement, and is suggested by itself" {
+  report = each_report()
+  expect report.disagreements.all(found => found.involved.has(culprit))
+  expect report.disagreements.is_empty() or report.explanations.any(explanation => {
+    explanation.suspects is [only] and only.converters.has(culprit)
+  })
+}
+
+test "no loop of honest converters is called degrading" {
+  expect each_report().loops.all(found => found.converters.has(culprit))
+}
+
+test "a fault that has done all its harm in one lap makes no loop degrading" {
+  fault = each(Fault.truncated, :zeroed, :infinite, :not_a_number)
+  expect check_with_fault(each(0..seed_count), fault, each(Yardstick.all)).loops == []
+}
+
+test "each kind of fault is found in many of the networks" {
+  (fault, yardstick) = (each(Fault.all), each(Yardstick.all))
+  reports = List.filled_by(seed_count, seed => check_with_fault(seed, fault, yardstick))
+  expect reports.count(report => report.disagreements.size > 0) >= seed_count / 2
+}
