@@ -21,7 +21,7 @@
 - Disagreements are listed by sample and then by feature, in the order that those were added, and then with the fewest converters first.
 - An agreement speaks for a converter only if one of the two routes uses it more often than the other. In ranking suspects, it only counts for a sample and feature that the converter is suspected of spoiling.
 - A converter is tested if it's in a listed disagreement or some agreement speaks for it, in any one feature. That doesn't mean that each of its promises was tested.
-- A loop degrades a feature if its last lap ends beyond the tolerance from the start, and either the first lap didn't, or the last also differs from the first. So a value that goes on changing counts even if it gets no further from the start, which is all that an exact feature can show.
+- A loop degrades a feature if its last lap ends beyond the tolerance from the start, and either the first lap didn't, or the last also differs from the first. So a value that goes on changing counts even if it gets no further from the start, which is all that an exact feature can show. A first lap whose result differs even from itself, as NaN does, has done all the harm that can be seen.
 - But a loop isn't called degrading if a lap brings back a value that it had left, or if its last lap ends nearer to the start than its first. This is judged on the laps that fit, so a loop that would come back later can be reported.
 - A loop is judged from where a route first goes round it. It isn't judged again from a later lap, or with several laps taken as one.
 - A loop is left out if it has all the converters of one that's listed for the same sample and feature.

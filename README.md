@@ -72,7 +72,7 @@ demo/main.stet is a longer example, with a variant for its values and converters
 ## Reading a report
 `is_clean()` says that every converter was tested and that nothing disagreed or was rejected. `summary()` words the report for a person, and these fields have the details.
 
-- **`disagreements`** are pairs of routes that took a sample to the same format, both promised a feature, and differ in it. A round trip is compared with the sample too. Each lists the converters `involved`, which are those that ran after the two routes parted. One fault spoils many routes, so a disagreement is left out if it involves all the converters of one that's listed for the same sample and feature. `disagreeing_pairs` counts them all.
+- **`disagreements`** are pairs of routes that took a sample to the same format, both promised a feature, and differ in it. A round trip is compared with the sample too. Each lists the converters `involved`, which are those that ran after the two routes parted. If each result differs even from itself, as NaN does, the harm may have been done before that, so all of their converters are involved. One fault spoils many routes, so a disagreement is left out if it involves all the converters of one that's listed for the same sample and feature. `disagreeing_pairs` counts them all.
 - **`explanations`** are all the sets of up to `max_suspects` suspects (3 by default) that touch every disagreement with no suspect to spare. The smallest come first, and then those least often seen to work. If no set that small will do, there's one larger set. A suspect is one converter, or several that the tested routes can't tell apart, such as a reader and a writer that are only ever tested together. Another route or sample may separate them.
 - **`loops`** are round trips that, when repeated, take a value beyond its tolerance and do harm that the first lap doesn't account for. At least two laps have to fit in `max_length`.
 - **`rankings`** order the routes from a sample's format to each other format, for each feature, and `ranked_routes(feature, source, target)` looks one up. A route is judged by how near its result can come to the sample when it's converted back, on its worst sample. So if every way back is faulty, a good route shows as `changed`, and with no way back it's `unknown`.
@@ -94,7 +94,7 @@ These are proved of each report that `check` or `check_with` returns, whatever t
 
 - **Routes.** Each sample is sent along every route up to the search length, unless a rejection is recorded on the way, and along none that's longer than `max_length`. Each result is filed under the format that its route ends in. Only tested: that a result or a rejection is what the route's converters really made of the sample, that each route costs one conversion, and which laps are tried past the search length.
 - **Promises.** A comparison is only made between two results in the same format whose routes both promise the feature. A converter's `may_lose` is stored as you gave it. Two results agree just when your comparison says so, or their distance is within the tolerance. That a feature is stored with the comparison and tolerance that you gave is only tested.
-- **No disagreement is missed.** If two such results differ, whatever other features their routes may lose, then the report lists a disagreement for that sample and feature, whose converters all ran after those two routes parted. If your comparison isn't symmetric, this covers the pairs that differ in both orders. That each listed disagreement is real and narrowest, and has the right routes and distance, is only tested.
+- **No disagreement is missed.** If two such results differ, whatever other features their routes may lose, then the report lists a disagreement for that sample and feature, whose converters are all involved in theirs. If your comparison isn't symmetric, this covers the pairs that differ in both orders. That each listed disagreement is real and narrowest, and has the right routes and distance, is only tested.
 - **Every explanation touches every disagreement,** listed or not, whichever converter you pick from each suspect. A report has an explanation exactly when it lists a disagreement. Only tested: that no small explanation is missed or has a suspect to spare, and their order.
 - **Converters that can't be told apart stay together.** Say that each pair of routes that disagreed involves both of two converters or neither, and each pair that agreed speaks for both or neither. Then a suspect has both or neither. That other converters are kept apart, and the number in a suspect's `agreements`, are only tested.
 - **Loops.** If a round trip that was made degrades a feature, by the rule in NOTES.md, then a loop is listed for that sample and feature that has none but its converters. Each listed loop has at least two distances, and the last is above zero and no less than the first. Only tested: finding the round trips and their laps, and that a listed loop meets the rest of that rule.

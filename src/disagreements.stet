@@ -19,7 +19,8 @@ pub data Disagreement {
   distance: F64,
 
   // The converters that ran after the two routes parted, in the order that they were added. Both
-  // routes had the same value until then, so one of these broke its promise.
+  // routes had the same value until then, so one of these broke its promise. If each result differs
+  // even from itself, as NaN does, the harm may be older, so it's all of both routes' converters.
   involved: List<Text>,
 }
 
@@ -164,7 +165,7 @@ fn Comparisons.add_pair<Value: Owned>(edit self, trial: Trial<Value>, first: Siz
     @tally.add_agreement(first_route, second_route)
   } else {
     @disagreeing_pairs += 1
-    involved = after_parting(first_route, second_route)
+    involved = involved_in(trial, first, second)
     keep_narrowest(edit @conflicts, Conflict { first, second, distance: gap.distance, involved })
   }
 }
@@ -215,6 +216,24 @@ inline fn credit_surplus(edit agreements: List<Int>, edit surplus: List<Int>, ro
 
     if replace(edit surplus[converter], 0) != 0 { agreements[converter] += 1 }
   }
+}
+
+// Returns the converters that could be why two outcomes differ.
+fn involved_in<Value: Owned>(trial: Trial<Value>, first: Size, second: Size) -> BitSet {
+  proved require trial.may_compare(first, second)
+  claim every converter: Int {
+    result.has(converter) == trial.involves(first, second, converter)
+  }
+
+  first_route = trial.outcomes[first].route
+  second_route = trial.outcomes[second].route
+
+  // Two routes may only be passing on a NaN that was made before they parted.
+  if trial.differs_from_itself(first) and trial.differs_from_itself(second) {
+    return BitSet.of(first_route + second_route)
+  }
+
+  after_parting(first_route, second_route)
 }
 
 // Returns the converters of both routes, apart from the steps that they share at the start.

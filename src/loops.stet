@@ -38,6 +38,7 @@ spec fn degrades<Value: Owned>(trial: Trial<Value>, laps: [Size]) -> Bool {
   trial.differs(start, last)
     and (not trial.differs(start, once)
       or (trial.differs(once, last)
+        and not trial.differs(once, once)
         and trial.compare(start, last).distance >= trial.compare(start, once).distance))
     and never_returns(trial, laps)
 }
@@ -139,8 +140,8 @@ fn keeps_degrading<Value: Owned>(trial: Trial<Value>, laps: [Size]) -> Bool {
   if in_all.agrees { return false }
 
   at_first = trial.compare(start, once)
-  got_worse = at_first.agrees
-    or (in_all.distance >= at_first.distance and not trial.compare(once, last).agrees)
+  went_on_changing = not trial.compare(once, last).agrees and not trial.differs_from_itself(once)
+  got_worse = at_first.agrees or (went_on_changing and in_all.distance >= at_first.distance)
   got_worse and not ever_returns(trial, laps)
 }
 

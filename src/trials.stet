@@ -72,13 +72,19 @@ pub spec fn Trial.disagree(self, first: Int, second: Int) -> Bool {
   first != second and @differs(first, second) and @differs(second, first)
 }
 
+// Whether a converter could be why two outcomes differ. It ran after their routes parted, or
+// anywhere on them if each outcome differs even from itself.
 pub spec fn Trial.involves(self, first: Int, second: Int, converter: Int) -> Bool {
   0 <= first < @outcomes.size
     and 0 <= second < @outcomes.size
-    and routes.involves(@outcomes[first].route, @outcomes[second].route, converter)
+    and if @differs(first, first) and @differs(second, second) {
+      any step in @outcomes[first].route + @outcomes[second].route { step == converter }
+    } else {
+      routes.involves(@outcomes[first].route, @outcomes[second].route, converter)
+    }
 }
 
-// Whether each of the named converters ran on the way to one of two outcomes, after they parted.
+// Whether each of the named converters could be why two outcomes differ.
 pub spec fn Trial.involves_all(self, first: Int, second: Int, names: [Text]) -> Bool {
   every name in names {
     any converter, link in @links { link.name == name and @involves(first, second, converter) }
@@ -171,6 +177,15 @@ pub fn Trial.compare(self, first: Size, second: Size) -> Gap {
 
   distance = @feature.distance(@outcomes[first].value, @outcomes[second].value)
   Gap { distance, agrees: distance <= @feature.tolerance }
+}
+
+// Whether a value differs even from itself, as NaN does. Then its differing from a later value
+// doesn't show that anything changed it.
+pub fn Trial.differs_from_itself(self, at: Size) -> Bool {
+  proved require @promises(at)
+  claim result == @differs(at, at)
+
+  not @compare(at, at).agrees
 }
 
 fn Feature.distance(self, a: Value, b: Value) -> F64 {

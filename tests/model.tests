@@ -17,7 +17,7 @@ const formats: List<Text> = ["a", "b", "c"]
 const features: List<Text> = ["label", "weight"]
 
 // A value remembers what its route may have lost, so a forbidden comparison can't go unnoticed.
-data Item { format: Text, label: Text, grams: Int, excused: List<Text> = [] }
+data Item { format: Text, label: Text, grams: Int, is_nan: Bool = false, excused: List<Text> = [] }
 
 type Habit =
   | faithful
@@ -30,6 +30,7 @@ type Habit =
   | scramble
   | round_down
   | weigh_label
+  | make_nan
   | picky
 
 data Step { name: Text, source: Text, target: Text, may_lose: List<Text>, habit: Habit, salt: Int }
@@ -60,6 +61,7 @@ fn apply(item: Item, step: Step) -> Item {
     :scramble => out.grams = 100 + (item.grams + step.salt).pow(3) % 1009 % 12
     :round_down => out.grams -= item.grams % 10
     :weigh_label => if item.label.is_empty() { out.grams = 0 }
+    :make_nan => out.is_nan = true
     :picky => if refusal(item) is some(reason) { fail Rejection { reason } }
   }
 
@@ -70,7 +72,7 @@ fn distance(a: Item, b: Item, feature: Str) -> F64 {
   if a.format != b.format { panic("two formats were compared") }
   if (a.excused + b.excused).has(feature) { panic("a feature that may be lost was compared") }
   if feature == "weight" {
-    F64((a.grams - b.grams).abs())
+    if a.is_nan or b.is_nan { F64.infinity() } else { F64((a.grams - b.grams).abs()) }
   } else if a.label == b.label {
     0.0
   } else {
@@ -203,7 +205,14 @@ fn Scenario.arrivals(self, sample: Item, feature: Str) -> List<Arrival> {
     .filter(arrival => not arrival.item.excused.has(feature))
 }
 
-data Pair { sample: Text, feature: Text, first: List<Text>, second: List<Text>, agrees: Bool }
+data Pair {
+  sample: Text,
+  feature: Text,
+  first: List<Text>,
+  second: List<Text>,
+  agrees: Bool,
+  involved: Set<Text>,
+}
 
 fn Scenario.pairs(self) -> List<Pair> {
   var pairs = List<Pair>()
@@ -213,7 +222,16 @@ fn Scenario.pairs(self) -> List<Pair> {
       for position, a in arrivals {
         for b in arrivals[..position].filter(b => b.item.format == a.item.format) {
           agrees = agree(a.item, b.item, feature)
-          pairs.push(Pair { sample: "{at}", feature, first: a.route, second: b.route, agrees })
+          are_nan = feature == "weight" and a.item.is_nan and b.item.is_nan
+          involved = if are_nan { Set.of(a.route + b.route) } else { parted(a.route, b.route) }
+          pairs.push(Pair {
+            sample: "{at}",
+            feature,
+            first: a.route,
+            second: b.route,
+            agrees,
+            involved,
+          })
         }
       }
     }
@@ -228,7 +246,7 @@ fn parted(first: [Text], second: [Text]) -> Set<Text> {
 }
 
 fn explains(names: [Text], pairs: [Pair]) -> Bool {
-  pairs.all(pair => pair.agrees or parted(pair.first, pair.second).has_any(Set.of(names)))
+  pairs.all(pair => pair.agrees or pair.involved.has_any(Set.of(names)))
 }
 
 fn is_minimal_explanation(names: [Text], pairs: [Pair]) -> Bool {
@@ -283,18 +301,20 @@ test "the listed disagreements are real and narrowest, and stand for all the oth
   for found in report.disagreements {
     alike = bad_pairs.filter(pair => (pair.sample, pair.feature) == (found.sample, found.feature))
     involved = Set.of(found.involved)
-    expect alike.any(
-      pair => Set.of([pair.first, pair.second]) == Set.of([found.first, found.second])
-    )
-    expect involved == parted(found.first, found.second) and found.first.size <= found.second.size
+    expect alike.any(pair => {
+      Set.of([pair.first, pair.second]) == Set.of([found.first, found.second])
+        and pair.involved == involved
+    })
+
+    expect found.first.size <= found.second.size
     expect alike
-      .map(pair => parted(pair.first, pair.second))
+      .map(pair => pair.involved)
       .all(other => other == involved or not involved.has_all(other))
   }
 
   expect bad_pairs.all(pair => report.disagreements.any(found => {
     (pair.sample, pair.feature) == (found.sample, found.feature)
-      and parted(pair.first, pair.second).has_all(Set.of(found.involved))
+      and pair.involved.has_all(Set.of(found.involved))
   }))
 }
 
@@ -337,7 +357,7 @@ test "the explanations are just the small sets that touch every disagreement wit
 
 // What a comparison says about a converter: that it may be at fault, or that it worked.
 fn Pair.bears_on(self, name: Text) -> Bool {
-  if not @agrees { return parted(@first, @second).has(name) }
+  if not @agrees { return @involved.has(name) }
   @first.count(step => step == name) != @second.count(step => step == name)
 }
 
@@ -459,7 +479,8 @@ fn degrades(laps: [Item], feature: Str) -> Bool {
   (start, once, last) = (laps[0], laps[1], laps[laps.size - 1])
   not agree(start, last, feature)
     and distance(start, last, feature) >= distance(start, once, feature)
-    and (agree(start, once, feature) or not agree(once, last, feature))
+    and (agree(start, once, feature)
+      or (agree(once, once, feature) and not agree(once, last, feature)))
 }
 
 // Returns every loop that degrades a feature, however many others have the same converters.
@@ -641,6 +662,10 @@ test "a rejection is listed once for each sample, converter and reason" {
 test "the random networks have all the kinds of finding that these tests look at" {
   reports = List.filled_by(scenario_count, seed => random_scenario(seed).check())
   expect reports.count(report => report.is_clean()) >= 5
+  expect reports.count(report => report.disagreements.any(found => {
+    Set.of(found.involved) != parted(found.first, found.second)
+  })) >= 5
+
   expect reports.count(report => report.loops.size > 0) >= 20
   expect reports.count(report => report.loops.any(a => report.loops.any(b => {
     (a.sample, a.feature) == (b.sample, b.feature)

@@ -26,7 +26,7 @@ spec fn stand_for(kept: [Conflict], seen: [Conflict]) -> Bool {
   }
 }
 
-// Whether each of its converters ran on the way to one of two outcomes, after they parted.
+// Whether each of its converters could be why two outcomes differ.
 spec fn Conflict.is_within<Value: Owned>(
   self,
   trial: Trial<Value>,
