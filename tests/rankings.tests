@@ -1,5 +1,6 @@
 import converters { Rejection, Report }
 
+import ./numbers { keep, number_network, scale }
 import ./parcels { Parcel, add_grams, faithful, light_only, parcel_network, relabel, tea }
 
 fn ranked(report: Report, feature: Str, source: Str, target: Str) -> List<Text> {
@@ -82,4 +83,16 @@ test "the shorter of two equals wins, even if an earlier sample only got through
   network.add_sample("crate", "a", add_grams(tea, 500))
   network.add_sample("tea", "a", tea)
   expect ranked(network.check(2), "weight", "a", "b") == ["ab unknown", "ac cb unknown"]
+}
+
+test "a route that flips a sign isn't cleared by flipping it again on the way back" {
+  var network = number_network(0.001)
+  network.add_converter("flip", "b", "c", scale(_, -1.0, 0.0))
+  for name in ["ab", "ad", "de", "ec", "ca", "cb"] {
+    network.add_converter(name, name[..1], name[1..], keep)
+  }
+
+  network.add_sample("four", "a", 4.0)
+  expect ranked(network.check(each(4..=7)), "size", "a", "c")
+    == ["ad de ec kept(0)", "ab flip changed(8)"]
 }
