@@ -74,6 +74,28 @@ test "a fault that has done all its harm in one lap makes no loop degrading" {
   expect check_with_fault(each(0..seed_count), fault, each(Yardstick.all)).loops == []
 }
 
+test "a route through the faulty converter is never said to have kept the feature" {
+  for ranking in each_report().rankings {
+    expect not ranking.routes.any(route => {
+      route.converters.has(culprit) and route.preservation is :kept(_)
+    })
+  }
+}
+
+test "an honest route with an honest way back that fits has kept the feature" {
+  report = each_report()
+  for ranking in report.rankings {
+    // Each start of an honest round trip has the rest as its way back.
+    trips = report.ranked_routes("size", ranking.source, ranking.source)
+      .filter(trip => not trip.converters.has(culprit))
+    for route in ranking.routes {
+      if trips.any(trip => trip.converters.first_items(route.converters.size) == route.converters) {
+        expect route.preservation == :kept(0.0)
+      }
+    }
+  }
+}
+
 test "each kind of fault is found in many of the networks" {
   (fault, yardstick) = (each(Fault.all), each(Yardstick.all))
   reports = List.filled_by(seed_count, seed => check_with_fault(seed, fault, yardstick))
