@@ -75,7 +75,7 @@ demo/main.stet is a longer example, with a variant for its values and converters
 - **`disagreements`** are pairs of routes that took a sample to the same format, both promised a feature, and differ in it. A round trip is compared with the sample too. Each lists the converters `involved`, which are those that ran after the two routes parted. If each result differs even from itself, as NaN does, the harm may have been done before that, so all of their converters are involved. One fault spoils many routes, so a disagreement is left out if it involves all the converters of one that's listed for the same sample and feature. `disagreeing_pairs` counts them all.
 - **`explanations`** are all the sets of up to `max_suspects` suspects (3 by default) that touch every disagreement with no suspect to spare. The smallest come first, and then those least often seen to work. If no set that small will do, there's one larger set. A suspect is one converter, or several that the tested routes can't tell apart, such as a reader and a writer that are only ever tested together. Another route or sample may separate them.
 - **`loops`** are round trips that, when repeated, take a value beyond its tolerance and do harm that the first lap doesn't account for. At least two laps have to fit in `max_length`.
-- **`rankings`** order the routes from a sample's format to each other format, for each feature, and `ranked_routes(feature, source, target)` looks one up. A route is judged by how near its result can come to the sample when it's converted back, on its worst sample. So if every way back is faulty, a good route shows as `changed`, and with no way back it's `unknown`.
+- **`rankings`** order the routes from a sample's format to each other format, for each feature, and `ranked_routes(feature, source, target)` looks one up. A route is judged by how near its result can come to the sample when other converters take it back, on its worst sample. So if every way back is faulty, a good route shows as `changed`, and with no way back it's `unknown`.
 - **`rejections`** are the routes on which a converter refused a value, and **`untested`** names the converters that no comparison said anything about.
 
 ## What it costs

@@ -4,7 +4,8 @@ import ./routes { Route }
 import ./trials { Gap, Trial }
 
 // How near to the sample a route's result came when it was converted back, by the best way that was
-// tried. It's `unknown` if no way back that promises the feature was both short enough and worked.
+// tried. A way back has to promise the feature, and use none of the route's own converters. It's
+// `unknown` if no such way was both short enough and worked.
 pub type Preservation = kept(F64) | unknown | changed(F64)
 
 // A route known to be bad comes after one that couldn't be measured.
@@ -68,17 +69,30 @@ pub fn Ratings.gather<Value: Owned>(edit self, trial: Trial<Value>) {
 fn best_homecomings<Value: Owned>(trial: Trial<Value>) -> List<Gap?> {
   var best = List<Gap?>.filled(trial.outcomes.size, none)
 
-  // An outcome comes after its parent, so this has seen all of its continuations by then.
-  for at, outcome in reverse trial.outcomes {
-    parent = outcome.parent else continue
-    if trial.can_compare(0, at) { best[at] = trial.compare(0, at) }
+  for home in 1..trial.outcomes.size {
+    if not trial.can_compare(0, home) { continue }
+    gap = trial.compare(0, home)
 
-    gap = best[at] else continue
-    if best[parent] is some(known) and known.distance <= gap.distance { continue }
-    best[parent] = gap
+    // This is a way back for each outcome on its route since the sample's format was last left.
+    var at = home
+    loop {
+      is_nearer = best[at] is not some(known) or gap.distance < known.distance
+      if is_nearer and is_independent(trial.outcomes[home].route, trial.outcomes[at].route.size) {
+        best[at] = gap
+      }
+
+      at = trial.outcomes[at].parent else break
+      if trial.outcomes[at].format == trial.outcomes[home].format { break }
+    }
   }
 
   best
+}
+
+// Whether a round trip's way back, which starts at `turn`, uses no converter of its way out. One
+// that does could undo its own fault, as a second flip or swap undoes the first.
+fn is_independent(round_trip: [Size], turn: Size) -> Bool {
+  not round_trip[turn..].any(converter => round_trip[..turn].has(converter))
 }
 
 fn preservation_of(homecoming: Gap?) -> Preservation {

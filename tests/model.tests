@@ -558,12 +558,20 @@ test "a route's rating is its worst sample's best way home" {
   }
 }
 
-fn best_way_home(scenario: Scenario, sample: Item, feature: Str, route: [Text]) -> F64? {
+fn best_way_home(
+  scenario: Scenario,
+  sample: Item,
+  feature: Str,
+  out: [Text],
+  back: [Text] = [],
+) -> F64? {
+  route = out + back
   item = try scenario.run(sample, route)
   if not scenario.asks_for(route) or item.excused.has(feature) { return none }
   if item.format == sample.format { return distance(sample, item, feature) }
   scenario.steps
-    .filter_map(step => best_way_home(scenario, sample, feature, route + [step.name]))
+    .filter(step => not out.has(step.name))
+    .filter_map(step => best_way_home(scenario, sample, feature, out, back + [step.name]))
     .min()
 }
 

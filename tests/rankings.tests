@@ -96,3 +96,11 @@ test "a route that flips a sign isn't cleared by flipping it again on the way ba
   expect ranked(network.check(each(4..=7)), "size", "a", "c")
     == ["ad de ec kept(0)", "ab flip changed(8)"]
 }
+
+test "a route can't be measured if the only way back uses one of its own converters" {
+  var network = number_network(0.001)
+  network.add_converter("flip", "b", "c", scale(_, -1.0, 0.0))
+  for name in ["ab", "cd", "db", "ca"] { network.add_converter(name, name[..1], name[1..], keep) }
+  network.add_sample("four", "a", 4.0)
+  expect ranked(network.check(6), "size", "a", "d") == ["ab flip cd unknown"]
+}
