@@ -57,6 +57,15 @@ test "a loop that settles, cycles or recovers is a disagreement, but isn't degra
   expect report.loops == [] and report.disagreements.size == 1
 }
 
+// Gains two grams in every two laps, by going up three and down one.
+fn wobble(parcel: Parcel) -> Parcel {
+  add_grams(parcel, if parcel.grams % 2 == 0 { 3 } else { -1 })
+}
+
+test "a drift is reported even if it sometimes takes a step back" {
+  expect check_loop(wobble, 20).loops.map(found => found.distances[19]) == [20.0]
+}
+
 test "a loop is found away from the sample's format, and not again with a detour added" {
   var network = parcel_network()
   network.add_converter("ab", "a", "b", faithful)
