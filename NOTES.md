@@ -22,7 +22,7 @@
 - An agreement speaks for a converter only if one of the two routes uses it more often than the other. In ranking suspects, it only counts for a sample and feature that the converter is suspected of spoiling.
 - A converter is tested if it's in a listed disagreement or some agreement speaks for it, in any one feature. That doesn't mean that each of its promises was tested.
 - A loop degrades a feature if its last lap ends beyond the tolerance from the start, and either the first lap didn't, or the last also differs from the first. So a value that goes on changing counts even if it gets no further from the start, which is all that an exact feature can show. A first lap whose result differs even from itself, as NaN does, has done all the harm that can be seen.
-- But a loop isn't called degrading if a lap brings back a value that it had left, or if its last lap ends nearer to the start than its first. This is judged on the laps that fit, so a loop that would come back later can be reported.
+- But a loop isn't called degrading if its last lap ends nearer to the start than its first, or if it cycles. It cycles if, having reached the value that it ends with, it comes back to the start or to its first lap's value, after leaving that. This is judged on the laps that fit, so a loop that would come back later can be reported.
 - A loop is judged from where a route first goes round it. It isn't judged again from a later lap, or with several laps taken as one.
 - A loop is left out if it has all the converters of one that's listed for the same sample and feature.
 - Routes are ranked by standing (`kept`, `unknown`, `changed`), then by most samples converted, least distance, fewest rivals that disagree, and shortest length. A route that visits a format twice isn't ranked, unless it's a round trip that does so only at its end.

@@ -31,7 +31,7 @@ pub spec fn DegradingLoop.does_not_recover(self) -> Bool {
 }
 
 // Whether a value ends up beyond its tolerance, by harm that the first lap doesn't account for, and
-// no lap brings back a value that it had left.
+// isn't just going round in a cycle.
 spec fn degrades<Value: Owned>(trial: Trial<Value>, laps: [Size]) -> Bool {
   if laps.size < 3 or not trial.may_compare_all(laps) { return false }
   (start, once, last) = (laps[0], laps[1], laps[laps.size - 1])
@@ -40,20 +40,24 @@ spec fn degrades<Value: Owned>(trial: Trial<Value>, laps: [Size]) -> Bool {
       or (trial.differs(once, last)
         and not trial.differs(once, once)
         and trial.compare(start, last).distance >= trial.compare(start, once).distance))
-    and never_returns(trial, laps)
+    and not is_cycle(trial, laps)
 }
 
-spec fn never_returns<Value: Owned>(trial: Trial<Value>, laps: [Size]) -> Bool {
-  every left in 0..laps.size { stays_away(trial, laps, left, laps.size) }
-}
-
-// Whether no lap before `end` brings back the value at `left`, once it has been left.
-spec fn stays_away<Value: Owned>(trial: Trial<Value>, laps: [Size], left: Int, end: Int) -> Bool {
-  0 <= left < laps.size and end <= laps.size and every away in left + 1..end {
-    every later in away + 1..end {
-      if trial.differs(laps[left], laps[away]) { trial.differs(laps[left], laps[later]) }
+// Whether the loop, having reached the value that it ends with, comes back to its start or to its
+// first lap's value.
+spec fn is_cycle<Value: Owned>(trial: Trial<Value>, laps: [Size]) -> Bool {
+  any reached, at in laps {
+    not trial.differs(at, laps[laps.size - 1]) and any back in reached..laps.size {
+      brings_back(trial, laps, 0, back) or brings_back(trial, laps, 1, back)
     }
   }
+}
+
+// Whether the lap at `back` has the value at `left` again, and some lap between them didn't.
+spec fn brings_back<Value: Owned>(trial: Trial<Value>, laps: [Size], left: Int, back: Int) -> Bool {
+  0 <= left < back < laps.size
+    and not trial.differs(laps[left], laps[back])
+    and any away in left + 1..back { trial.differs(laps[left], laps[away]) }
 }
 
 // Whether each trip that degrades the feature is listed, or a loop is that has no other converters.
@@ -142,24 +146,32 @@ fn keeps_degrading<Value: Owned>(trial: Trial<Value>, laps: [Size]) -> Bool {
   at_first = trial.compare(start, once)
   went_on_changing = not trial.compare(once, last).agrees and not trial.differs_from_itself(once)
   got_worse = at_first.agrees or (went_on_changing and in_all.distance >= at_first.distance)
-  got_worse and not ever_returns(trial, laps)
+  got_worse and not only_cycles(trial, laps)
 }
 
-// Whether some lap brings back a value that the loop had moved away from.
-fn ever_returns<Value: Owned>(trial: Trial<Value>, laps: [Size]) -> Bool {
-  proved require trial.may_compare_all(laps)
-  claim result == not never_returns(trial, laps)
+// A noisy drift may come back near its start too, but then it goes on to end somewhere new.
+fn only_cycles<Value: Owned>(trial: Trial<Value>, laps: [Size]) -> Bool {
+  proved require trial.may_compare_all(laps), laps.size >= 2
+  claim result == is_cycle(trial, laps)
 
-  for position, earlier in laps {
-    var has_left = false
-    for later in position + 1..laps.size {
-      invariant stays_away(trial, laps, position, later)
-      invariant has_left == any away in position + 1..later { trial.differs(earlier, laps[away]) }
+  last = laps[laps.size - 1]
+  reached = laps.find_where(at => trial.compare(at, last).agrees) else return false
+  comes_back(trial, laps, 0, reached) or comes_back(trial, laps, 1, reached)
+}
 
-      agrees = trial.compare(earlier, laps[later]).agrees
-      if agrees and has_left { return true }
-      if not agrees { has_left = true }
-    }
+// Whether some lap from `earliest` on brings back the value at `left`, after moving away from it.
+fn comes_back<Value: Owned>(trial: Trial<Value>, laps: [Size], left: Size, earliest: Size) -> Bool {
+  proved require trial.may_compare_all(laps), left < laps.size
+  claim result == any back in earliest..laps.size { brings_back(trial, laps, left, back) }
+
+  var has_left = false
+  for later in left + 1..laps.size {
+    invariant every back in earliest..later { not brings_back(trial, laps, left, back) }
+    invariant has_left == any away in left + 1..later { trial.differs(laps[left], laps[away]) }
+
+    agrees = trial.compare(laps[left], laps[later]).agrees
+    if agrees and has_left and later >= earliest { return true }
+    if not agrees { has_left = true }
   }
 
   false

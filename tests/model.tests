@@ -467,8 +467,9 @@ fn Scenario.laps(self, sample: Item, entry: [Text], lap: [Text]) -> List<Item> {
 fn degrades(laps: [Item], feature: Str) -> Bool {
   if laps.size < 3 or laps.any(item => item.excused.has(feature)) { return false }
   for back in 0..laps.size {
+    if not laps[..=back].any(seen => agree(seen, laps[laps.size - 1], feature)) { continue }
     for away in 0..back {
-      if laps[..away].any(left => {
+      if laps[..away].first_items(2).any(left => {
         agree(left, laps[back], feature) and not agree(left, laps[away], feature)
       }) {
         return false
