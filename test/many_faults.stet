@@ -1,0 +1,45 @@
+// Fails if faults make a check far slower than that of the same network without them. The two
+// compare just as many pairs, and one time is only judged against the other, to suit any machine.
+
+import converters { Network }
+
+// A disagreement costs up to some 30 times what an agreement does. The rest allows for noise.
+const most_slowdown = 200
+
+fn shift(value: F64, by: F64) -> F64 { value + by }
+fn difference(a: F64, b: F64) -> F64 { a - b }
+
+// One converter in every `fault_spacing` is faulty.
+data Shape { formats: Int, exits: Int, samples: Int, max_length: Int, fault_spacing: Int }
+
+// Each format has converters to the next few around a ring, and one back to the format before.
+fn time_check(shape: Shape, has_faults: Bool) -> Duration {
+  var network = Network<F64>.new()
+  network.add_measured_feature("position", difference, tolerance: 0.001)
+  for at in 0..shape.formats * shape.exits {
+    (source, exit) = (at / shape.exits, at % shape.exits)
+    target = (source + if exit == 0 { -1 } else { exit }).floor_mod(shape.formats)
+    error = if has_faults and at % shape.fault_spacing == 0 { F64(at + 1).sqrt() } else { 0.0 }
+    network.add_converter("{at}", "{source}", "{target}", shift(_, error))
+  }
+
+  for at in 0..shape.samples { network.add_sample("{at}", "{at}", 1.0) }
+
+  start = Clock.monotonic()
+  report = network.check(shape.max_length)
+  if report.explanations.is_empty() == has_faults { panic("just the faults should be found") }
+  Clock.monotonic() - start
+}
+
+fn main() -> u8 {
+  shapes = [Shape { formats: 10, exits: 9, samples: 1, max_length: 4, fault_spacing: 7 }]
+
+  var status: u8 = 0
+  for shape in shapes {
+    (honest, faulty) = (time_check(shape, false), time_check(shape, true))
+    Console.print("{shape}: {honest} without faults, and {faulty} with them")
+    if faulty > honest * most_slowdown { status = 1 }
+  }
+
+  status
+}
