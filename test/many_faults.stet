@@ -32,7 +32,13 @@ fn time_check(shape: Shape, has_faults: Bool) -> Duration {
 }
 
 fn main() -> u8 {
-  shapes = [Shape { formats: 10, exits: 9, samples: 1, max_length: 4, fault_spacing: 7 }]
+  shapes = [
+    Shape { formats: 10, exits: 9, samples: 1, max_length: 4, fault_spacing: 7 },
+    Shape { formats: 7, exits: 6, samples: 7, max_length: 4, fault_spacing: 1 },
+    Shape { formats: 200, exits: 5, samples: 200, max_length: 4, fault_spacing: 7 },
+    Shape { formats: 400, exits: 3, samples: 400, max_length: 4, fault_spacing: 1 },
+    Shape { formats: 10, exits: 3, samples: 1, max_length: 8, fault_spacing: 1 },
+  ]
 
   var status: u8 = 0
   for shape in shapes {
