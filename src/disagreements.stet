@@ -5,6 +5,7 @@ part proofs/disagreements
 import bitset { BitSet }
 
 import ./routes
+import ./subsets { SubsetIndex }
 import ./trials { Trial }
 
 // Two routes took one sample to the same format, both promised to keep a feature, and their results
@@ -81,7 +82,8 @@ pub fn Evidence.gather<Value: Owned>(edit self, sample: Str, trial: Trial<Value>
     }
   }
 
-  Comparisons { conflicts, tally, pairs, disagreeing_pairs } = compare_all(trial)
+  Comparisons { conflicts: seen, tally, pairs, disagreeing_pairs, .. } = compare_all(trial)
+  conflicts = narrowest(seen)
   @compared_pairs += pairs
   @disagreeing_pairs += disagreeing_pairs
   @disagreements.append(describe_all(sample, trial, conflicts))
@@ -109,6 +111,7 @@ pub fn Evidence.gather<Value: Owned>(edit self, sample: Str, trial: Trial<Value>
 // What the pairs of one trial's outcomes have shown.
 data Comparisons {
   conflicts: List<Conflict> = [],
+  index: SubsetIndex = SubsetIndex.new(),
   tally: Tally,
   pairs: Int = 0,
   disagreeing_pairs: Int = 0,
@@ -166,7 +169,12 @@ fn Comparisons.add_pair<Value: Owned>(edit self, trial: Trial<Value>, first: Siz
   } else {
     @disagreeing_pairs += 1
     involved = involved_in(trial, first, second)
-    keep_narrowest(edit @conflicts, Conflict { first, second, distance: gap.distance, involved })
+    keep_if_new(edit @conflicts, edit @index, Conflict {
+      first,
+      second,
+      distance: gap.distance,
+      involved,
+    })
   }
 }
 
@@ -252,18 +260,38 @@ fn after_parting(first: [Size], second: [Size]) -> BitSet {
 
 // One fault spoils every longer route that goes through it. A conflict that involves all of another
 // one's converters adds nothing, since whatever explains the narrow one explains it too.
-fn keep_narrowest(edit conflicts: List<Conflict>, take found: Conflict) {
+fn keep_if_new(edit conflicts: List<Conflict>, edit index: SubsetIndex, take found: Conflict) {
   claim stand_for(conflicts, old conflicts) and stand_for(conflicts, [old found])
   claim every kept in conflicts {
     identical(kept, old found) or any known in old conflicts { identical(kept, known) }
   }
 
-  if conflicts.any(known => found.involved.has_all(known.involved)) { return }
-  conflicts.retain(known => not known.involved.has_all(found.involved))
+  // The index only proposes a narrower conflict, so no slip in it could lose this one.
+  converters = found.involved.list()
+  if index.find_within(converters) is some(at) and found.involved.has_all(conflicts[at].involved) {
+    return
+  }
+
+  index.add(converters, conflicts.size)
   conflicts.push(found)
 }
 
-// Returns the conflicts as a user sees them, narrowest first.
+// Leaves out the conflicts that a later one made needless, and puts the narrowest first.
+fn narrowest(conflicts: [Conflict]) -> List<Conflict> {
+  claim stand_for(result, conflicts)
+  claim every kept in result {
+    any known in conflicts { identical(kept, known) }
+  }
+
+  var kept = List<Conflict>(), index = SubsetIndex.new()
+  for conflict in conflicts.sorted_by(conflict => conflict.involved.count()) {
+    keep_if_new(edit kept, edit index, conflict)
+  }
+
+  kept
+}
+
+// Returns the conflicts as a user sees them.
 fn describe_all<Value: Owned>(
   sample: Str,
   trial: Trial<Value>,
@@ -277,9 +305,7 @@ fn describe_all<Value: Owned>(
     any found in result { found.describes(sample, trial, conflict) }
   }
 
-  conflicts
-    .sorted_by(conflict => conflict.involved.count())
-    .map(conflict => describe(sample, trial, conflict))
+  conflicts.map(conflict => describe(sample, trial, conflict))
 }
 
 fn describe<Value: Owned>(sample: Str, trial: Trial<Value>, conflict: Conflict) -> Disagreement {
