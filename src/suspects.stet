@@ -86,8 +86,7 @@ pub fn explain(
 
   // The search branches least if it starts with the narrowest conflicts.
   conflicts = Set.of(found.map(each => each.involved)).keys().sorted_by(conflict => conflict.size)
-  candidates = group_alike(conflicts, agreements).map(suspect => Candidate.new(suspect, conflicts))
-  search = Search { candidates, conflicts, max_suspects }
+  search = Search { candidates: group_alike(conflicts, agreements), conflicts, max_suspects }
 
   var covers = search.covers_from([], BitSet.new())
   if covers.is_empty() { covers.push(search.any_cover()) }
@@ -122,17 +121,18 @@ pub fn explain(
 }
 
 // Puts converters together if they're in the same conflicts, and as many agreements speak for each.
-fn group_alike(conflicts: [List<Text>], agreements: Map<Text, Int>) -> List<Suspect> {
-  claim every suspect in result {
-    suspect.converters.size > 0 and suspect.has_all_alike(conflicts, agreements)
+fn group_alike(conflicts: [List<Text>], agreements: Map<Text, Int>) -> List<Candidate> {
+  claim every candidate in result {
+    candidate.is_truthful(conflicts) and candidate.suspect.has_all_alike(conflicts, agreements)
   }
 
-  converters = Set.of(conflicts.flat_map(conflict => conflict)).keys()
-  alike = converters.group_by(name => record_of(name, conflicts, agreements))
+  positions = positions_by_converter(conflicts)
+  converters = positions.keys()
+  alike = converters.group_by(name => record_of(name, positions, agreements))
   prove every record, names in alike {
     every other: Text {
       names.has(other)
-        == (converters.has(other) and record_of(other, conflicts, agreements) == record)
+        == (converters.has(other) and record_of(other, positions, agreements) == record)
     }
   }
 
@@ -140,34 +140,75 @@ fn group_alike(conflicts: [List<Text>], agreements: Map<Text, Int>) -> List<Susp
     every other: Text {
       if are_alike(name, other, conflicts, agreements) {
         converters.has(other)
-          and record_of(other, conflicts, agreements) == record_of(name, conflicts, agreements)
+          and record_of(other, positions, agreements) == record_of(name, positions, agreements)
       }
     }
   }
 
-  alike.map((record, names) => Suspect { converters: names, agreements: record.agreements })
+  alike.map((record, names) => Candidate {
+    suspect: Suspect { converters: names, agreements: record.agreements },
+    conflicts: BitSet.of(record.conflicts),
+  })
+}
+
+// For each converter, the positions of the conflicts that it's in.
+fn positions_by_converter(conflicts: [List<Text>]) -> Map<Text, List<Size>> {
+  claim every name, positions in result {
+    every at in positions { at < conflicts.size and conflicts[at].has(name) }
+  }
+
+  claim every a: Text {
+    every b: Text {
+      if every conflict in conflicts { conflict.has(a) == conflict.has(b) } {
+        result.get(a) == result.get(b)
+      }
+    }
+  }
+
+  var positions = Map<Text, List<Size>>()
+  for at, conflict in conflicts {
+    invariant every a: Text {
+      every b: Text {
+        if every done in conflicts[..at] { done.has(a) == done.has(b) } {
+          positions.get(a) == positions.get(b)
+        }
+      }
+    }
+
+    add_position(edit positions, conflict, at)
+  }
+
+  positions
+}
+
+// Adds `at` once to the list of each converter in a conflict.
+fn add_position(edit positions: Map<Text, List<Size>>, conflict: [Text], at: Size) {
+  claim every name: Text {
+    if conflict.has(name) {
+      positions.get(name) is some(now) and now == ((old positions).get(name) else []) + [at]
+    } else {
+      positions.get(name) == (old positions).get(name)
+    }
+  }
+
+  for done, converter in conflict {
+    invariant every name: Text {
+      if conflict[..done].has(name) {
+        positions.get(name) is some(now) and now == ((old positions).get(name) else []) + [at]
+      } else {
+        positions.get(name) == (old positions).get(name)
+      }
+    }
+
+    if not conflict[..done].has(converter) { positions.get_or_insert(converter, []).push(at) }
+  }
 }
 
 // What the comparisons say about a converter: which conflicts it's in, and what speaks for it.
-data Record { is_involved: List<Bool>, agreements: Int }
+data Record { conflicts: List<Size>, agreements: Int }
 
-fn record_of(name: Text, conflicts: [List<Text>], agreements: Map<Text, Int>) -> Record {
-  Record {
-    is_involved: conflicts.map(conflict => conflict.has(name)),
-    agreements: agreements.get(name) else 0,
-  }
-}
-
-fn Candidate.new(suspect: Suspect, conflicts: [List<Text>]) -> Candidate {
-  proved require suspect.converters.size > 0
-  claim result.suspect == suspect and result.is_truthful(conflicts)
-
-  var candidate = Candidate { suspect, conflicts: BitSet.new() }
-  for at, conflict in conflicts {
-    if suspect.converters.all(name => conflict.has(name)) { candidate.conflicts.add(at) }
-  }
-
-  candidate
+fn record_of(name: Text, positions: Map<Text, List<Size>>, agreements: Map<Text, Int>) -> Record {
+  Record { conflicts: positions.get(name) else [], agreements: agreements.get(name) else 0 }
 }
 
 // A cover is a choice of candidates that misses no conflict.
@@ -211,15 +252,24 @@ fn Search.covers_from(self, chosen: [Size], ruled_out: BitSet) -> List<List<Size
 fn Search.any_cover(self) -> List<Size> {
   claim @is_cover(result)
 
-  everyone = List<Size>.filled_by(@candidates.size, at => at)
-  if @first_missed(everyone) is not none { panic("two different routes involve some converter") }
-
-  var chosen = copy everyone
-  for dropped in everyone.sorted_by(at => @candidates[at].conflicts.count()) {
-    fewer = chosen.filter(at => at != dropped)
-    if @first_missed(fewer) is none { chosen = fewer }
+  // For each conflict, how many of its candidates are left.
+  var left = List<Int>.filled(@conflicts.size, 0)
+  for candidate in @candidates {
+    for conflict in candidate.conflicts.iter() { left[conflict] += 1 }
   }
 
+  everyone = List<Size>.filled_by(@candidates.size, at => at)
+  var chosen = List<Size>()
+  for at in everyone.sorted_by(at => @candidates[at].conflicts.count()) {
+    conflicts = @candidates[at].conflicts.list()
+    if conflicts.any(conflict => left[conflict] == 1) {
+      chosen.push(at)
+    } else {
+      for conflict in conflicts { left[conflict] -= 1 }
+    }
+  }
+
+  if @first_missed(chosen) is not none { panic("each conflict keeps its last candidate") }
   chosen
 }
 
