@@ -3,7 +3,12 @@
 ## Open questions about the spec
 - **Should a loop be reported when it keeps degrading a feature that it declared it may lose,** as saving a JPEG over and over does? It isn't, since the spec compares a feature only across routes that all promise to keep it. To watch such a loop, promise the feature and give it a tolerance.
 - **Can a comparison function compare values in two different formats?** We assume not, so it only ever gets two values in one format. How well a route preserved a feature is therefore judged by converting its result back to the sample's format.
-- **Is it a disagreement when a converter rejects a value?** We say no, as there's nothing to compare. It's reported separately, and doesn't make the converter a suspect.
+- **Is it a disagreement when a converter rejects a value?** We say no, as there's nothing to compare. It's reported separately, and doesn't make the converter a suspect. So a writer whose output every reader rejects isn't suspected either.
+- **Should a report be clean if one of a converter's promises was never tested?** It is, if another was. A writer that promises the name and drops it passes, when the only reader may lose the name. The alternative is to list what's untested by converter and feature, and then such a network could never be clean.
+- **Should a route count as best when a second fault undoes its own?** It does. If a writer and its reader share a wrong constant, the writer's route has `kept` the feature and can come first, though the two are the top suspects. The alternative is to rank by rivals that disagree before distance, which lets many routes through one fault outvote a good one.
+- **Should a comparison be tried in both orders?** It isn't, so a one-sided one, such as "how much smaller", finds a fault or misses it by the order in which converters were added. Trying both would double the comparisons.
+- **Should a sample that differs from itself be refused,** as one with a NaN for a missing reading does? It isn't, so every route disagrees on it and honest converters are suspected. Refusing it would mean calling the comparison on formats that it may not handle.
+- **Is a measured value degrading if it goes on changing but gets no further from the start,** as with +9 and then -9? We count that as more harm, since a distance may have a ceiling. The alternative is to ask that the distance grows.
 
 ## Rules that must always hold
 1. A feature is compared only across routes that all promise to keep it.
@@ -12,6 +17,7 @@
 4. Converters that the tested routes can't tell apart are reported together.
 5. Every route that I asked for is tried, none is longer than my limit, and routes that begin alike share that work.
 6. A loop is called degrading only if going round again does more harm than going round once.
+7. A faulty converter can't clear a route by undoing its own fault on the way back.
 
 ## Other rules
 - A route may visit a format or a converter more than once, and a converter may go from a format to itself.

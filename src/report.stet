@@ -25,8 +25,8 @@ pub data Report {
   // For each sample, the first route on which a converter rejected it for each reason.
   rejections: List<RejectedRoute>,
 
-  // The converters that no comparison said anything about. They need another route to be compared
-  // with, a sample that reaches them, or a longer limit.
+  // The converters that are in no listed disagreement, and were never seen to work. They need
+  // another route to be compared with, a sample that reaches them unspoiled, or a longer limit.
   untested: List<Text>,
 
   // The features that have a distance. For any other, a distance is 0 for the same and 1 otherwise.
