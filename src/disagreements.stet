@@ -126,7 +126,6 @@ fn compare_all<Value: Owned>(trial: Trial<Value>) -> Comparisons {
   var comparisons = Comparisons { tally: Tally.new(trial.links.size) }
   points = trial.meeting_points()
   for at, point in points {
-    invariant comparisons.is_even_handed(trial)
     invariant every done in points[..at] { cover_all(comparisons.conflicts, trial, done) }
 
     comparisons.add_point(trial, point)
@@ -144,7 +143,6 @@ fn Comparisons.add_point<Value: Owned>(edit self, trial: Trial<Value>, point: [S
 
   for position, second in point {
     for earlier, first in point[..position] {
-      invariant cover_all(@conflicts, trial, point[..position])
       invariant every done in point[..earlier] {
         cover(@conflicts, trial, done, second) and cover(@conflicts, trial, second, done)
       }

@@ -166,7 +166,6 @@ fn comes_back<Value: Owned>(trial: Trial<Value>, laps: [Size], left: Size, earli
 
   var has_left = false
   for later in left + 1..laps.size {
-    invariant every back in earliest..later { not brings_back(trial, laps, left, back) }
     invariant has_left == any away in left + 1..later { trial.differs(laps[left], laps[away]) }
 
     agrees = trial.compare(laps[left], laps[later]).agrees

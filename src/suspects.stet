@@ -166,17 +166,7 @@ fn positions_by_converter(conflicts: [List<Text>]) -> Map<Text, List<Size>> {
   }
 
   var positions = Map<Text, List<Size>>()
-  for at, conflict in conflicts {
-    invariant every a: Text {
-      every b: Text {
-        if every done in conflicts[..at] { done.has(a) == done.has(b) } {
-          positions.get(a) == positions.get(b)
-        }
-      }
-    }
-
-    add_position(edit positions, conflict, at)
-  }
+  for at, conflict in conflicts { add_position(edit positions, conflict, at) }
 
   positions
 }
