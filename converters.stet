@@ -204,6 +204,7 @@ pub fn Network.check(
   claim if succeeds { result.is_explained() and @explains_all_observed(result) }
   claim if succeeds { @groups_all_confounded(result) }
   claim if succeeds { @lists_all_degrading(result.loops) }
+  claim if succeeds and result.is_clean() { @saw_every_promise_kept() }
 
   if @converters.first_where(converter => converter.code is :external) is some(converter) {
     fail :needs_runner(converter.link.name)
@@ -228,6 +229,7 @@ pub fn Network.check_with<Value: Owned + Copy, E>(
   claim if succeeds { result.is_explained() and @explains_all_observed(result) }
   claim if succeeds { @groups_all_confounded(result) }
   claim if succeeds { @lists_all_degrading(result.loops) }
+  claim if succeeds and result.is_clean() { @saw_every_promise_kept() }
 
   if @features.is_empty() { fail :no_features }
   if @samples.is_empty() { fail :no_samples }
@@ -396,4 +398,17 @@ spec fn Network.lists_all_degrading(self, listed: [DegradingLoop]) -> Bool {
         loops.account_for(listed, sample, @trial(tree, feature), tree.round_trips)
       }
     }
+}
+
+// Whether an agreement, on some sample, spoke for a converter in this very feature.
+spec fn Network.saw_kept(self, converter: Int, feature: Feature<Value>) -> Bool {
+  any Network<Value>.send returned tree { @trial(tree, feature).speaks_for(converter) }
+}
+
+spec fn Network.saw_every_promise_kept(self) -> Bool {
+  every at, converter in @converters {
+    every feature in @features {
+      converter.link.may_lose.has(feature.name) or @saw_kept(at, feature)
+    }
+  }
 }

@@ -103,6 +103,15 @@ pub spec fn Trial.bears_on(self, first: Int, second: Int, converter: Int) -> Boo
     }
 }
 
+// Whether two outcomes agree, though their routes use a converter a different number of times.
+pub spec fn Trial.speaks_for(self, converter: Int) -> Bool {
+  any first in 0..@outcomes.size {
+    any second in 0..@outcomes.size {
+      @bears_on(first, second, converter) and not @differs(first, second)
+    }
+  }
+}
+
 // Whether each comparison says the same about two converters.
 pub spec fn Trial.confounds(self, a: Int, b: Int) -> Bool {
   opaque

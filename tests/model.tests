@@ -439,6 +439,17 @@ test "a lone converter that spoils labels is always suggested by itself, and an 
   })
 }
 
+test "a report is never clean if a lone converter breaks a promise, whatever the others may lose" {
+  var scenario = random_scenario(each(0..scenario_count))
+  for edit step in scenario.steps { step.habit = :faithful }
+
+  (feature, habit) = each(("label", Habit.blank), ("weight", :add_nine))
+  edit culprit = scenario.steps[0]
+  culprit.may_lose.retain(name => name != feature)
+  culprit.habit = habit
+  expect not scenario.check().is_clean()
+}
+
 test "a degrading loop really goes on doing harm after its first lap" {
   scenario = random_scenario(each(0..scenario_count))
   report = scenario.check()
