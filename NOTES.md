@@ -4,7 +4,6 @@
 - **Should a loop be reported when it keeps degrading a feature that it declared it may lose,** as saving a JPEG over and over does? It isn't, since the spec compares a feature only across routes that all promise to keep it. To watch such a loop, promise the feature and give it a tolerance.
 - **Can a comparison function compare values in two different formats?** We assume not, so it only ever gets two values in one format. How well a route preserved a feature is therefore judged by converting its result back to the sample's format.
 - **Is it a disagreement when a converter rejects a value?** We say no, as there's nothing to compare. It's reported separately, and doesn't make the converter a suspect. So a writer whose output every reader rejects isn't suspected either.
-- **Should a report be clean if one of a converter's promises was never tested?** It is, if another was. A writer that promises the name and drops it passes, when the only reader may lose the name. The alternative is to list what's untested by converter and feature, and then such a network could never be clean.
 - **Should a route count as best when a second fault undoes its own?** It does. If a writer and its reader share a wrong constant, the writer's route has `kept` the feature and can come first, though the two are the top suspects. The alternative is to rank by rivals that disagree before distance, which lets many routes through one fault outvote a good one.
 - **Should a comparison be tried in both orders?** It isn't, so a one-sided one, such as "how much smaller", finds a fault or misses it by the order in which converters were added. Trying both would double the comparisons.
 - **Should a sample that differs from itself be refused,** as one with a NaN for a missing reading does? It isn't, so every route disagrees on it and honest converters are suspected. Refusing it would mean calling the comparison on formats that it may not handle.
@@ -18,6 +17,7 @@
 5. Every route that I asked for is tried, none is longer than my limit, and routes that begin alike share that work.
 6. A loop is called degrading only if going round again does more harm than going round once.
 7. A faulty converter can't clear a route by undoing its own fault on the way back.
+8. A report is clean only if every promise of every converter was tested.
 
 ## Other rules
 - A route may visit a format or a converter more than once, and a converter may go from a format to itself.
@@ -26,7 +26,7 @@
 - A disagreement is looked for in one order only of each pair of routes, so a comparison has to be symmetric. It needn't be transitive.
 - Disagreements are listed by sample and then by feature, in the order that those were added, and then with the fewest converters first.
 - An agreement speaks for a converter only if one of the two routes uses it more often than the other. In ranking suspects, it only counts for a sample and feature that the converter is suspected of spoiling.
-- A converter is tested if it's in a listed disagreement or some agreement speaks for it, in any one feature. That doesn't mean that each of its promises was tested.
+- A converter is tested if it's in a listed disagreement or some agreement speaks for it, in any one feature. So one that promises nothing is always untested, and its report isn't clean.
 - A loop degrades a feature if its last lap ends beyond the tolerance from the start, and either the first lap didn't, or the last also differs from the first. So a value that goes on changing counts even if it gets no further from the start, which is all that an exact feature can show. A first lap whose result differs even from itself, as NaN does, has done all the harm that can be seen.
 - But a loop isn't called degrading if its last lap ends nearer to the start than its first, or if it cycles. It cycles if, having reached the value that it ends with, it comes back to the start or to its first lap's value, after leaving that. This is judged on the laps that fit, so a loop that would come back later can be reported.
 - A loop is judged from where a route first goes round it. It isn't judged again from a later lap, or with several laps taken as one.

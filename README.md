@@ -53,6 +53,10 @@ Disagreements:
 Loops that keep degrading a value:
   mild, temperature: [c_to_k, k_to_f, f_to_c] is off by 0.1833 after one lap, and by 0.3667 after 2
 
+Untested promises:
+  k_to_c: station
+  ... and 1 more
+
 Best routes:
   temperature, C to C: [c_to_f, f_to_c] kept it
   ... and 4 more
@@ -70,13 +74,14 @@ demo/main.stet is a longer example, with a variant for its values and converters
 | `add_external_converter(name, source, target, may_lose)` and `check_with(max_length, run)` | For converters that use files or other programs. Your closure `run` gets the converter's name and the value. |
 
 ## Reading a report
-`is_clean()` says that every converter was tested and that nothing disagreed or was rejected. A converter counts as tested after one feature, so some of its promises may not have been. `summary()` words the report for a person, and these fields have the details.
+`is_clean()` says that every converter and each of its promises was tested, and that nothing disagreed or was rejected. `summary()` words the report for a person, and these fields have the details.
 
 - **`disagreements`** are pairs of routes that took a sample to the same format, both promised a feature, and differ in it. A round trip is compared with the sample too. Each lists the converters `involved`, which are those that ran after the two routes parted. If each result differs even from itself, as NaN does, the harm may have been done before that, so all of their converters are involved. One fault spoils many routes, so a disagreement is left out if it involves all the converters of one that's listed for the same sample and feature. `disagreeing_pairs` counts them all.
 - **`explanations`** are all the sets of up to `max_suspects` suspects (3 by default) that touch every disagreement with no suspect to spare. The smallest come first, and then those least often seen to work. If no set that small will do, there's one larger set. A suspect is one converter, or several that the tested routes can't tell apart, such as a reader and a writer that are only ever tested together. Another route or sample may separate them.
 - **`loops`** are round trips that, when repeated, take a value beyond its tolerance and do harm that the first lap doesn't account for. At least two laps have to fit in `max_length`.
 - **`rankings`** order the routes from a sample's format to each other format, for each feature, and `ranked_routes(feature, source, target)` looks one up. A route is judged by how near its result can come to the sample when other converters take it back, on its worst sample. So if every way back is faulty, a good route shows as `changed`, and with no way back it's `unknown`. A bad route shows as `kept` if another converter's fault undoes its own.
 - **`rejections`** are the routes on which a converter refused a value, and **`untested`** names the converters that are in no listed disagreement, and were never seen to work.
+- **`untested_promises`** says the same of each feature. A promise is a converter and a feature that isn't in its `may_lose`. It's tested if, for that feature and some sample, the converter is in a listed disagreement or was seen to work. They're listed by converter and then by feature, in the order added, and the summary leaves out those of untested converters. To clear one, add a route or a sample, raise the limit, or declare the loss. In the example, the only way to K may lose the station, so the converters from K need a sample in K.
 
 ## What it costs
 Each route costs one conversion, since routes that begin alike share their results, and all of one sample's results are in memory at once. Every two routes that meet are compared, so time grows exponentially with the length. Start with 4 to 6. To look for slow drift, add a short `search_length`: every route is tried up to that length, and only the loops among them are repeated up to `max_length`. Laps are compared in pairs too, so keep them to hundreds: 500 laps of one loop take half a second, and 2,000 take 20 s. A pair that disagrees costs up to 30 times as much as one that agrees.
@@ -97,6 +102,7 @@ These are proved of each report that `check` or `check_with` returns, whatever t
 - **No disagreement is missed.** If two such results differ, whatever other features their routes may lose, then the report lists a disagreement for that sample and feature, whose converters are all involved in theirs. If your comparison isn't symmetric, this covers the pairs that differ in both orders. That each listed disagreement is real and narrowest, and has the right routes and distance, is only tested.
 - **Every explanation touches every disagreement,** listed or not, whichever converter you pick from each suspect. A report has an explanation exactly when it lists a disagreement. Only tested: that no small explanation is missed or has a suspect to spare, and their order.
 - **Converters that can't be told apart stay together.** Say that each pair of routes that disagreed involves both of two converters or neither, and each pair that agreed speaks for both or neither. Then a suspect has both or neither. That other converters are kept apart, and the number in a suspect's `agreements`, are only tested.
+- **A clean report has tested every promise.** For each converter and each feature that it promises, two routes that use it a different number of times agreed in that feature. Only tested: that a report is clean when it should be, and just what `untested_promises` lists.
 - **Loops.** If a round trip that was made degrades a feature, by the rule in NOTES.md, then a loop is listed for that sample and feature that has none but its converters. Each listed loop has at least two distances, and the last is above zero and no less than the first. Only tested: finding the round trips and their laps, the distances themselves, and that a listed loop meets the rest of that rule.
 
 It's also proved that `check` fails just when the network lacks features or samples or has an external converter, and that adding something changes nothing if it's refused. No proof says that a check ends, or doesn't panic. Indexes and counts are checked at run time, and so is that the suspects together touch every disagreement when no small set does.

@@ -16,6 +16,7 @@ pub type DegradingLoop = loops.DegradingLoop
 pub type Disagreement = disagreements.Disagreement
 pub type Explanation = suspects.Explanation
 pub type Preservation = rankings.Preservation
+pub type Promise = disagreements.Promise
 pub type Ranking = rankings.Ranking
 pub type RatedRoute = rankings.RatedRoute
 pub type RejectedRoute = report.RejectedRoute
@@ -64,6 +65,9 @@ pub type Network<Value: Owned + Copy> {
   samples: Map<Text, Sample<Value>> = Map(),
 }
   claim routes.have_unique_names(@converters.map(converter => converter.link))
+  claim every a, first in @features {
+    every b, second in @features { a == b or first.name != second.name }
+  }
 
 type Converter<Value: Owned> { link: Link, code: Code<Value> }
 type Code<Value: Owned> = stored(fn(Value) -> Value fails Rejection) | external
@@ -243,6 +247,7 @@ pub fn Network.check_with<Value: Owned + Copy, E>(
     invariant @lists_all_observed(evidence.disagreements)
     invariant @is_even_handed(evidence)
     invariant @lists_all_degrading(degrading)
+    invariant @clears_only_kept(evidence)
 
     spec earlier = evidence
     spec earlier_loops = degrading
@@ -250,6 +255,7 @@ pub fn Network.check_with<Value: Owned + Copy, E>(
     rejections.append(report.rejected_routes(name, links, tree.dead_ends))
     for at, feature in @features {
       invariant earlier.disagreements.is_prefix_of(evidence.disagreements)
+      invariant @clears_only_kept(evidence)
       invariant every a, first in links {
         every b, second in links {
           if earlier.treats_alike(first.name, second.name)
@@ -282,7 +288,10 @@ pub fn Network.check_with<Value: Owned + Copy, E>(
     explanations: suspects.explain(evidence.disagreements, evidence.agreements, max_suspects),
     rankings: ratings.rankings(),
     rejections,
-    untested: links.map(link => link.name).filter(name => not evidence.tested.has(name)),
+    untested: links
+      .filter(link => not @promises_of(link).any(promise => evidence.tested.has(promise)))
+      .map(link => link.name),
+    untested_promises: @untested_promises(evidence.tested),
     measured_features: @features
       .filter(feature => feature.is_measured())
       .map(feature => feature.name),
@@ -292,6 +301,30 @@ pub fn Network.check_with<Value: Owned + Copy, E>(
 
   prove found.is_explained()
   found
+}
+
+fn Network.untested_promises(self, tested: Set<Promise>) -> List<Promise> {
+  claim every converter in @converters {
+    every feature in @features {
+      promise = Promise { converter: converter.link.name, feature: feature.name }
+      converter.link.may_lose.has(feature.name) or tested.has(promise) or result.has(promise)
+    }
+  }
+
+  @converters
+    .flat_map(converter => @promises_of(converter.link))
+    .filter(promise => not tested.has(promise))
+}
+
+fn Network.promises_of(self, link: Link) -> List<Promise> {
+  claim every feature in @features {
+    link.may_lose.has(feature.name)
+      or result.has(Promise { converter: link.name, feature: feature.name })
+  }
+
+  @features
+    .filter(feature => not link.may_lose.has(feature.name))
+    .map(feature => Promise { converter: link.name, feature: feature.name })
 }
 
 // The claims on a check are about the trees that this returns, which are all that it observes.
@@ -409,6 +442,14 @@ spec fn Network.saw_every_promise_kept(self) -> Bool {
   every at, converter in @converters {
     every feature in @features {
       converter.link.may_lose.has(feature.name) or @saw_kept(at, feature)
+    }
+  }
+}
+
+spec fn Network.clears_only_kept(self, evidence: Evidence) -> Bool {
+  every at, converter in @converters {
+    every feature in @features {
+      not evidence.clears(converter.link.name, feature.name) or @saw_kept(at, feature)
     }
   }
 }

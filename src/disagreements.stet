@@ -45,6 +45,9 @@ pub spec fn account_for<Value: Owned>(
   }
 }
 
+// A converter, and a feature that it didn't declare it may lose.
+pub data Promise { converter: Text, feature: Text }
+
 // What comparing routes has shown so far.
 pub type Evidence {
   pub readonly disagreements: List<Disagreement> = [],
@@ -52,8 +55,8 @@ pub type Evidence {
   // For each converter in a disagreement, how often it was seen to work on that sample and feature.
   pub readonly agreements: Map<Text, Int> = Map(),
 
-  // The converters that are in a disagreement, or were ever seen to work.
-  pub readonly tested: Set<Text> = Set(),
+  // The promises that are in a disagreement, or were ever seen to be kept.
+  pub readonly tested: Set<Promise> = Set(),
 
   pub readonly compared_pairs: Int = 0,
   pub readonly disagreeing_pairs: Int = 0,
@@ -63,6 +66,11 @@ pub type Evidence {
 pub spec fn Evidence.treats_alike(self, a: Text, b: Text) -> Bool {
   @agreements.get(a) == @agreements.get(b)
     and every found in @disagreements { found.involved.has(a) == found.involved.has(b) }
+}
+
+// Whether a promise counts as tested, though nothing has disagreed.
+pub spec fn Evidence.clears(self, converter: Text, feature: Text) -> Bool {
+  @disagreements.size == 0 and @tested.has(Promise { converter, feature })
 }
 
 pub fn Evidence.new() -> Evidence { Evidence {} }
@@ -78,6 +86,14 @@ pub fn Evidence.gather<Value: Owned>(edit self, sample: Str, trial: Trial<Value>
     every b, second in trial.links {
       if trial.confounds(a, b) and (old self).treats_alike(first.name, second.name) {
         @treats_alike(first.name, second.name)
+      }
+    }
+  }
+
+  claim every converter, link in trial.links {
+    every feature: Text {
+      if @clears(link.name, feature) and not (old self).clears(link.name, feature) {
+        feature == trial.feature.name and trial.speaks_for(converter)
       }
     }
   }
@@ -99,9 +115,19 @@ pub fn Evidence.gather<Value: Owned>(edit self, sample: Str, trial: Trial<Value>
       }
     }
 
+    invariant every at, other in trial.links {
+      every feature: Text {
+        if @clears(other.name, feature) and not (old self).clears(other.name, feature) {
+          feature == trial.feature.name and trial.speaks_for(at)
+        }
+      }
+    }
+
     agreements = tally.agreements[converter]
     is_involved = conflicts.any(conflict => conflict.involved.has(converter))
-    if is_involved or agreements > 0 { @tested.add(link.name) }
+    if is_involved or agreements > 0 {
+      @tested.add(Promise { converter: link.name, feature: trial.feature.name })
+    }
 
     // A fault may only show on some values, so working on other samples is no defense.
     if is_involved { @agreements.get_or_insert(link.name, 0) += agreements }
@@ -118,7 +144,7 @@ data Comparisons {
 }
 
 fn compare_all<Value: Owned>(trial: Trial<Value>) -> Comparisons {
-  claim result.is_even_handed(trial)
+  claim result.is_even_handed(trial) and result.tally.is_earned(trial)
   claim every first in 0..trial.outcomes.size {
     every second in 0..trial.outcomes.size { cover(result.conflicts, trial, first, second) }
   }
@@ -136,8 +162,8 @@ fn compare_all<Value: Owned>(trial: Trial<Value>) -> Comparisons {
 
 // Agreement within a tolerance isn't transitive, so no pair can be inferred from the others.
 fn Comparisons.add_point<Value: Owned>(edit self, trial: Trial<Value>, point: [Size]) {
-  proved require trial.may_compare_all(point), @is_even_handed(trial)
-  claim @is_even_handed(trial)
+  proved require trial.may_compare_all(point), @is_even_handed(trial), @tally.is_earned(trial)
+  claim @is_even_handed(trial) and @tally.is_earned(trial)
   claim cover_all(@conflicts, trial, point)
   claim stand_for(@conflicts, old @conflicts)
 
@@ -153,8 +179,8 @@ fn Comparisons.add_point<Value: Owned>(edit self, trial: Trial<Value>, point: [S
 }
 
 fn Comparisons.add_pair<Value: Owned>(edit self, trial: Trial<Value>, first: Size, second: Size) {
-  proved require trial.may_compare(first, second), @is_even_handed(trial)
-  claim @is_even_handed(trial)
+  proved require trial.may_compare(first, second), @is_even_handed(trial), @tally.is_earned(trial)
+  claim @is_even_handed(trial) and @tally.is_earned(trial)
   claim cover(@conflicts, trial, first, second) and cover(@conflicts, trial, second, first)
   claim stand_for(@conflicts, old @conflicts)
 

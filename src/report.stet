@@ -1,6 +1,6 @@
 // What a check found.
 
-import ./disagreements { Disagreement }
+import ./disagreements { Disagreement, Promise }
 import ./loops { DegradingLoop }
 import ./rankings { Ranking, RatedRoute }
 import ./routes { DeadEnd, Link }
@@ -28,6 +28,9 @@ pub data Report {
   // The converters that are in no listed disagreement, and were never seen to work. They need
   // another route to be compared with, a sample that reaches them unspoiled, or a longer limit.
   untested: List<Text>,
+
+  // The promises for which that's so in their own feature, by converter and then by feature.
+  untested_promises: List<Promise>,
 
   // The features that have a distance. For any other, a distance is 0 for the same and 1 otherwise.
   measured_features: List<Text>,
@@ -85,10 +88,13 @@ pub fn rejected_routes(sample: Str, links: [Link], dead_ends: [DeadEnd]) -> List
   })
 }
 
-// Whether every converter was tested, and nothing disagreed or was rejected. A loop that degrades a
-// value always comes with a disagreement.
+// Whether every converter and every promise was tested, and nothing disagreed or was rejected. A
+// loop that degrades a value always comes with a disagreement.
 pub fn Report.is_clean(self) -> Bool {
-  @disagreements.is_empty() and @rejections.is_empty() and @untested.is_empty()
+  @disagreements.is_empty()
+    and @rejections.is_empty()
+    and @untested.is_empty()
+    and @untested_promises.is_empty()
 }
 
 // Returns the routes between two formats that promise a feature, with the one that preserved it

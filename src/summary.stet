@@ -2,7 +2,7 @@
 
 import printf
 
-import ./disagreements { Disagreement }
+import ./disagreements { Disagreement, Promise }
 import ./loops { DegradingLoop }
 import ./rankings { Ranking }
 import ./report { RejectedRoute, Report }
@@ -21,6 +21,7 @@ pub fn summarize(report: Report, max_items: Size) -> Text {
     }),
     section("Rejections", report.rejections, max_items, rejection_line),
     section("Untested converters", report.untested, max_items, name => name),
+    section("Untested promises", overlooked_promises(report), max_items, promise_line),
     section("Best routes", report.rankings, max_items, ranking => {
       ranking_line(ranking, report.measured_features.has(ranking.feature))
     }),
@@ -37,6 +38,12 @@ fn section<Item>(title: Str, items: [Item], max_items: Size, line: fn(Item) -> T
   }
 
   text
+}
+
+// An untested converter has its own line, which goes for all of its promises.
+fn overlooked_promises(report: Report) -> List<Promise> {
+  untested = Set.of(report.untested)
+  report.untested_promises.filter(promise => not untested.has(promise.converter))
 }
 
 fn route_text(converters: [Text]) -> Text {
@@ -75,6 +82,8 @@ fn loop_line(found: DegradingLoop, is_measured: Bool) -> Text {
 fn rejection_line(found: RejectedRoute) -> Text {
   "{found.sample}: {route_text(found.converters)} failed: {found.reason}"
 }
+
+fn promise_line(promise: Promise) -> Text { "{promise.converter}: {promise.feature}" }
 
 fn ranking_line(ranking: Ranking, is_measured: Bool) -> Text {
   best = ranking.routes[0]

@@ -3,7 +3,9 @@
 
 import random
 
-import converters { DegradingLoop, Limit, Network, Preservation, RejectedRoute, Rejection, Report }
+import converters {
+  DegradingLoop, Limit, Network, Preservation, Promise, RejectedRoute, Rejection, Report,
+}
 
 // There are as many networks of each kind. All but the plain ones have a `search_length`.
 type Kind =
@@ -416,7 +418,34 @@ test "a converter is untested if it's in no listed disagreement, and no agreemen
 
   expect report.untested == untested
   expect report.is_clean()
-    == (untested.is_empty() and pairs.all(pair => pair.agrees) and report.rejections.is_empty())
+    == (untested.is_empty()
+      and scenario.untested_promises(report, pairs).is_empty()
+      and pairs.all(pair => pair.agrees)
+      and report.rejections.is_empty())
+}
+
+fn Scenario.untested_promises(self, report: Report, pairs: [Pair]) -> List<Promise> {
+  var untested = List<Promise>()
+  for step in @steps {
+    for feature in features.filter(feature => not step.may_lose.has(feature)) {
+      is_listed = report.disagreements.any(
+        found => found.feature == feature and found.involved.has(step.name)
+      )
+      is_spoken_for =
+        pairs.any(pair => pair.feature == feature and pair.agrees and pair.bears_on(step.name))
+      if not is_listed and not is_spoken_for {
+        untested.push(Promise { converter: step.name, feature })
+      }
+    }
+  }
+
+  untested
+}
+
+test "a promise is untested if that's so of its converter in its own feature" {
+  scenario = random_scenario(each(0..scenario_count))
+  report = scenario.check()
+  expect report.untested_promises == scenario.untested_promises(report, scenario.pairs())
 }
 
 test "a lone converter that spoils labels is always suggested by itself, and an honest network never" {
@@ -682,6 +711,10 @@ test "a rejection is listed once for each sample, converter and reason" {
 test "the random networks have all the kinds of finding that these tests look at" {
   reports = List.filled_by(scenario_count, seed => random_scenario(seed).check())
   expect reports.count(report => report.is_clean()) >= 5
+  expect reports.count(report => {
+    report.untested_promises.any(promise => not report.untested.has(promise.converter))
+  }) >= 20
+
   expect reports.count(report => report.disagreements.any(found => {
     Set.of(found.involved) != parted(found.first, found.second)
   })) >= 5

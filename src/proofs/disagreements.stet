@@ -67,6 +67,11 @@ spec fn Comparisons.is_even_handed<Value: Owned>(self, trial: Trial<Value>) -> B
   }
 }
 
+// Whether no converter is credited with an agreement unless one speaks for it.
+spec fn Tally.is_earned<Value: Owned>(self, trial: Trial<Value>) -> Bool {
+  every converter, count in @agreements { count <= 0 or trial.speaks_for(converter) }
+}
+
 // Whether it names this sample and feature, and just the conflict's converters.
 spec fn Disagreement.describes<Value: Owned>(
   self,
