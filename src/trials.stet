@@ -67,9 +67,9 @@ pub spec fn Trial.differs(self, first: Int, second: Int) -> Bool {
     and not @compare(first, second).agrees
 }
 
-// A comparison should be symmetric. If it isn't, only one order is sure to be tried.
+// Whether two different outcomes may be compared, and the user's comparison objects in some order.
 pub spec fn Trial.disagree(self, first: Int, second: Int) -> Bool {
-  first != second and @differs(first, second) and @differs(second, first)
+  first != second and (@differs(first, second) or @differs(second, first))
 }
 
 // Whether a converter could be why two outcomes differ. It ran after their routes parted, or
@@ -186,6 +186,12 @@ pub fn Trial.compare(self, first: Size, second: Size) -> Gap {
 
   distance = @feature.distance(@outcomes[first].value, @outcomes[second].value)
   Gap { distance, agrees: distance <= @feature.tolerance }
+}
+
+// Neither whether two outcomes agree nor how far apart they are depends on which comes first.
+pub proof fn order_is_ignored<Value: Owned>(trial: Trial<Value>, first: Size, second: Size) {
+  require trial.may_compare(first, second)
+  claim identical(trial.compare(first, second), trial.compare(second, first))
 }
 
 // Whether a value differs even from itself, as NaN does. Then its differing from a later value

@@ -10,7 +10,9 @@ pub fn unchanged(goods: Goods) -> Goods { goods }
 
 pub fn blank_name(goods: Goods) -> Goods { Goods { ..goods, name: "" } }
 
-pub fn add_weight(goods: Goods, more: F64) -> Goods { Goods { ..goods, weight: goods.weight + more } }
+pub fn add_weight(goods: Goods, more: F64) -> Goods {
+  Goods { ..goods, weight: goods.weight + more }
+}
 
 pub fn same_name(a: Goods, b: Goods) -> Bool { a.name == b.name }
 pub fn subtract(a: Goods, b: Goods) -> F64 { a.weight - b.weight }

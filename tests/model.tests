@@ -138,10 +138,33 @@ fn random_scenario(seed: Int) -> Scenario {
   scenario
 }
 
-fn Scenario.check(self) -> Report {
+// The order in which a comparison sees all of a difference. In the other it sees less, or none.
+type Side = both | rising | falling | mixed
+
+fn is_blind(a: Item, b: Item, side: Side) -> Bool {
+  first = (a.is_nan, a.grams, a.label)
+  second = (b.is_nan, b.grams, b.label)
+  match side {
+    :both => false
+    :rising => first > second
+    :falling => first < second
+    :mixed => if (a.grams + b.grams) % 2 == 0 { first > second } else { first < second }
+  }
+}
+
+fn same_label_from(a: Item, b: Item, side: Side) -> Bool {
+  agree(a, b, "label") or is_blind(a, b, side)
+}
+
+fn grams_apart_from(a: Item, b: Item, side: Side) -> F64 {
+  grams = distance(a, b, "weight")
+  if not is_blind(a, b, side) { grams } else if side == :mixed { grams / 2.0 } else { 0.0 }
+}
+
+fn Scenario.check(self, side: Side = :both) -> Report {
   var network = Network<Item>.new()
-  network.add_feature("label", agree(_, _, "label"))
-  network.add_measured_feature("weight", distance(_, _, "weight"), tolerance: 2.0)
+  network.add_feature("label", same_label_from(_, _, side))
+  network.add_measured_feature("weight", grams_apart_from(_, _, side), tolerance: 2.0)
   for step in @steps {
     may_lose = step.may_lose.map(name => name[..])
     network.add_converter(step.name, step.source, step.target, apply(_, step), may_lose)
@@ -335,6 +358,12 @@ test "a disagreement has its routes' format and distance, and comes after any na
   expect keys.is_sorted()
   expect Set.of(listed.map(found => (found.sample, found.feature, found.involved))).size
     == listed.size
+}
+
+test "a comparison that sees a difference in only one order gives the very same report" {
+  scenario = random_scenario(each(0..scenario_count))
+  report = scenario.check()
+  for side in [Side.rising, :falling, :mixed] { expect scenario.check(side) == report }
 }
 
 test "the explanations are just the small sets that touch every disagreement with none to spare" {
