@@ -65,8 +65,8 @@ demo/main.stet is a longer example, with a variant for its values and converters
 
 | Call | What it does |
 |-|-|
-| `add_feature(name, is_same)` | Adds a feature that two values share or don't. A comparison only ever gets two values in the same format. It has to give the same answer in either order, and to say that each sample agrees with itself. |
-| `add_measured_feature(name, distance, tolerance)` | Adds one that can be more or less wrong. |
+| `add_feature(name, is_same)` | Adds a feature that two values share or don't. A comparison only ever gets two values in the same format. They agree only if it accepts them in both orders. It has to say that each sample agrees with itself. |
+| `add_measured_feature(name, distance, tolerance)` | Adds one that can be more or less wrong. The distance is the larger of the two orders', so yours may be one-sided. |
 | `add_converter(name, source, target, convert, may_lose)` | Adds a converter, which promises to keep every feature that isn't in `may_lose`. It can refuse a value by failing with `Rejection { reason }`. |
 | `add_sample(name, format, value)` | Adds a sample. Add features first, then converters, then samples. |
 | `check(max_length, search_length, max_suspects)` | Runs the check, and returns a Report. Only `max_length` is required. |
@@ -98,8 +98,9 @@ With 30 trivial converters among 10 formats, and one feature:
 These are proved of each report that `check` or `check_with` returns, whatever the converters, the comparisons and `run` answer. The proofs use Int for the values, which the package never looks inside. They start from what the network holds: that your samples, comparisons, tolerances and converters' functions are stored as you gave them is only tested.
 
 - **Routes.** Each sample is sent along every route up to the search length, unless a rejection is recorded on the way, and along none that's longer than `max_length`. Each result is filed under the format that its route ends in. Only tested: that a result or a rejection is what the route's converters really made of the sample, that each route costs one conversion, and which laps are tried past the search length.
-- **Promises.** A comparison is only made between two results in the same format whose routes both promise the feature. A converter's `may_lose` is stored as you gave it. Two results agree just when your comparison says so, or their distance is within the tolerance.
-- **No disagreement is missed.** If two such results differ, whatever other features their routes may lose, then the report lists a disagreement for that sample and feature, whose converters are all involved in theirs. If your comparison isn't symmetric, this covers the pairs that differ in both orders. That each listed disagreement is real and narrowest, and has the right routes and distance, is only tested.
+- **Promises.** A comparison is only made between two results in the same format whose routes both promise the feature. A converter's `may_lose` is stored as you gave it. Two results agree just when your comparison says so, or their distance is within the tolerance, in both orders.
+- **Order doesn't matter.** Whether two results agree, and how far apart they are, is the same whichever comes first. That it's the larger of the two distances is only tested.
+- **No disagreement is missed.** If two such results differ, whatever other features their routes may lose, then the report lists a disagreement for that sample and feature, whose converters are all involved in theirs. That each listed disagreement is real and narrowest, and has the right routes and distance, is only tested.
 - **Every explanation touches every disagreement,** listed or not, whichever converter you pick from each suspect. A report has an explanation exactly when it lists a disagreement. Only tested: that no small explanation is missed or has a suspect to spare, and their order.
 - **Converters that can't be told apart stay together.** Say that each pair of routes that disagreed involves both of two converters or neither, and each pair that agreed speaks for both or neither. Then a suspect has both or neither. That other converters are kept apart, and the number in a suspect's `agreements`, are only tested.
 - **A clean report has tested every promise.** For each converter and each feature that it promises, two routes that use it a different number of times agreed in that feature. Only tested: that a report is clean when it should be, and just what `untested_promises` lists.

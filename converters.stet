@@ -76,7 +76,7 @@ type Sample<Value: Owned> { format: Text, value: Value }
 pub fn Network.new() -> Network<Value> { Network {} }
 
 // Adds a feature that two values either share or don't. `is_same` is only given two values in the
-// same format, and the order in which it gets them shouldn't matter.
+// same format, and they agree only if it accepts them in both orders.
 pub fn Network.add_feature(edit self, name: Str, take is_same: fn(Value, Value) -> Bool)
     fails Problem {
   claim if fails { identical(self, old self) }
@@ -85,7 +85,8 @@ pub fn Network.add_feature(edit self, name: Str, take is_same: fn(Value, Value) 
 }
 
 // Adds a feature that can be more or less wrong. Two values agree if the distance between them is
-// no more than the tolerance. A distance's sign is ignored, and NaN counts as infinitely far.
+// no more than the tolerance. It's measured in both orders, and the larger counts. A distance's
+// sign is ignored, and NaN counts as infinitely far.
 pub fn Network.add_measured_feature(
   edit self,
   name: Str,

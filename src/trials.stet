@@ -27,11 +27,12 @@ pub fn Feature.new(
 
 pub fn Feature.is_measured(self) -> Bool { @comparison is :measured(_) }
 
-// Whether the user's comparison says that two values agree.
+// Whether the user's comparison says that two values agree, in both orders.
 pub spec fn Feature.accepts(self, a: Value, b: Value) -> Bool {
   match @comparison {
-    :exact(is_same) => is_same(a, b)
-    :measured(measure) => -@tolerance <= measure(a, b) <= @tolerance
+    :exact(is_same) => is_same(a, b) and is_same(b, a)
+    :measured(measure) =>
+      -@tolerance <= measure(a, b) <= @tolerance and -@tolerance <= measure(b, a) <= @tolerance
   }
 }
 
@@ -60,16 +61,15 @@ pub spec fn Trial.may_compare_all(self, positions: [Size]) -> Bool {
   every at in positions { @may_compare(positions[0], at) }
 }
 
-// Whether two outcomes may be compared, and differ when they're compared in this order.
+// Whether two outcomes may be compared, and differ.
 pub spec fn Trial.differs(self, first: Int, second: Int) -> Bool {
   @may_compare(first, second)
     and @compare(first, second) returns _
     and not @compare(first, second).agrees
 }
 
-// Whether two different outcomes may be compared, and the user's comparison objects in some order.
 pub spec fn Trial.disagree(self, first: Int, second: Int) -> Bool {
-  first != second and (@differs(first, second) or @differs(second, first))
+  first != second and @differs(first, second)
 }
 
 // Whether a converter could be why two outcomes differ. It ran after their routes parted, or
@@ -203,14 +203,16 @@ pub fn Trial.differs_from_itself(self, at: Size) -> Bool {
   not @compare(at, at).agrees
 }
 
+// A comparison may be one-sided, as "how much smaller" is, so the worse of the two orders counts.
 fn Feature.distance(self, a: Value, b: Value) -> F64 {
   match @comparison {
-    :exact(is_same) => if is_same(a, b) { 0.0 } else { 1.0 }
-    :measured(measure) => {
-      // A broken converter often makes NaN, and a plain subtraction is negative half of the time.
-      // Neither may pass for a small distance.
-      distance = measure(a, b)
-      if distance.is_nan() { F64.infinity() } else { distance.abs() }
-    }
+    :exact(is_same) => if is_same(a, b) and is_same(b, a) { 0.0 } else { 1.0 }
+    :measured(measure) => max(magnitude(measure(a, b)), magnitude(measure(b, a)))
   }
+}
+
+// A broken converter often makes NaN, and a plain subtraction is negative half of the time. Neither
+// may pass for a small distance.
+fn magnitude(distance: F64) -> F64 {
+  if distance.is_nan() { F64.infinity() } else { distance.abs() }
 }

@@ -47,3 +47,12 @@ test "neither a negative distance nor NaN passes for a small one" {
   expect gap_between(:measured(difference), 0.5, 1.0, 0.0 / 0.0)
     == Gap { distance: F64.infinity(), agrees: false }
 }
+
+// It answers with its first value, so a test can choose what it says in each order.
+fn first_of(a: F64, _b: F64) -> F64 { a }
+
+test "the distance is the larger of the two orders', even if just one is negative or NaN" {
+  (far, distance) = each((3.0, 3.0), (-3.0, 3.0), (0.0 / 0.0, F64.infinity()))
+  expect gap_between(:measured(first_of), 0.5, far, 0.25) == Gap { distance, agrees: false }
+  expect gap_between(:measured(first_of), 0.5, 0.25, far) == Gap { distance, agrees: false }
+}
