@@ -210,6 +210,7 @@ pub fn Network.check(
   claim if succeeds { @groups_all_confounded(result) }
   claim if succeeds { @lists_all_degrading(result.loops) }
   claim if succeeds and result.is_clean() { @saw_every_promise_kept() }
+  claim if succeeds { @has_sound_samples() }
 
   if @converters.first_where(converter => converter.code is :external) is some(converter) {
     fail :needs_runner(converter.link.name)
@@ -235,6 +236,7 @@ pub fn Network.check_with<Value: Owned + Copy, E>(
   claim if succeeds { @groups_all_confounded(result) }
   claim if succeeds { @lists_all_degrading(result.loops) }
   claim if succeeds and result.is_clean() { @saw_every_promise_kept() }
+  claim if succeeds { @has_sound_samples() }
 
   if @features.is_empty() { fail :no_features }
   if @samples.is_empty() { fail :no_samples }
@@ -362,6 +364,13 @@ pub fn Network.replay(self, sample: Str, route: [Text]) -> Value fails Problem |
 }
 
 // The rest of this file defines the terms in the claims on a check.
+
+// Whether each sample agrees with itself in every feature.
+spec fn Network.has_sound_samples(self) -> Bool {
+  every _, sample in @samples {
+    every feature in @features { feature.accepts(sample.value, sample.value) }
+  }
+}
 
 spec fn Network.trial(self, tree: Tree<Value>, feature: Feature<Value>) -> Trial<Value> {
   Trial { links: @converters.map(converter => converter.link), outcomes: tree.outcomes, feature }

@@ -30,7 +30,7 @@ fn spoil(value: F64, fault: Fault) -> F64 {
 fn are_equal(a: F64, b: F64) -> Bool { a == b }
 fn relative_difference(a: F64, b: F64) -> F64 { (a - b) / (a.abs() + b.abs()) }
 
-fn check_with_fault(seed: Int, fault: Fault, yardstick: Yardstick) -> Report {
+fn network_measured_by(yardstick: Yardstick) -> Network<F64> {
   var network = Network<F64>.new()
   match yardstick {
     :equality => network.add_feature("size", are_equal)
@@ -38,7 +38,11 @@ fn check_with_fault(seed: Int, fault: Fault, yardstick: Yardstick) -> Report {
     :relative => network.add_measured_feature("size", relative_difference, tolerance: 0.001)
   }
 
-  var rng = random.new(u64(seed))
+  network
+}
+
+fn check_with_fault(seed: Int, fault: Fault, yardstick: Yardstick) -> Report {
+  var network = network_measured_by(yardstick), rng = random.new(u64(seed))
   sources = List.filled_by(4 + rng.below(5), _ => rng.below(4))
   for at, source in sources {
     (name, target) = ("c{at}", (source + 1 + rng.below(3)) % 4)
@@ -100,4 +104,29 @@ test "each kind of fault is found in many of the networks" {
   (fault, yardstick) = (each(Fault.all), each(Yardstick.all))
   reports = List.filled_by(seed_count, seed => check_with_fault(seed, fault, yardstick))
   expect reports.count(report => report.disagreements.size > 0) >= seed_count / 2
+}
+
+fn differs_from_itself(value: F64, yardstick: Yardstick) -> Bool {
+  match yardstick {
+    :equality => value.is_nan()
+    :absolute => not value.is_finite()
+    :relative => not value.is_finite() or value == 0.0
+  }
+}
+
+test "whatever the samples, honest converters get a clean report or the check is refused" {
+  yardstick = each(Yardstick.all)
+  var network = network_measured_by(yardstick)
+  network.add_converter("save", "a", "b", keep)
+  network.add_converter("load", "b", "a", keep)
+
+  // The odd values are those that a fault could make.
+  values = List.filled_by(2, _ => spoil(4.5, each(Fault.all)))
+  for at, value in values { network.add_sample("{at}", each("a", "b"), value) }
+
+  if values.any(value => differs_from_itself(value, yardstick)) {
+    expect network.check(4) fails _
+  } else {
+    expect network.check(4).is_clean()
+  }
 }
