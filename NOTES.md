@@ -5,7 +5,6 @@
 - **Can a comparison function compare values in two different formats?** We assume not, so it only ever gets two values in one format. How well a route preserved a feature is therefore judged by converting its result back to the sample's format.
 - **Is it a disagreement when a converter rejects a value?** We say no, as there's nothing to compare. It's reported separately, and doesn't make the converter a suspect. So a writer whose output every reader rejects isn't suspected either.
 - **Should a route count as best when a second fault undoes its own?** It does. If a writer and its reader share a wrong constant, the writer's route has `kept` the feature and can come first, though the two are the top suspects. The alternative is to rank by rivals that disagree before distance, which lets many routes through one fault outvote a good one.
-- **Should a sample that differs from itself be refused,** as one with a NaN for a missing reading does? It isn't, so every route disagrees on it and honest converters are suspected. Refusing it would mean calling the comparison on formats that it may not handle.
 - **Is a measured value degrading if it goes on changing but gets no further from the start,** as with +9 and then -9? We count that as more harm, since a distance may have a ceiling. The alternative is to ask that the distance grows.
 
 ## Rules that must always hold
@@ -18,10 +17,11 @@
 7. A faulty converter can't clear a route by undoing its own fault on the way back.
 8. A report is clean only if every promise of every converter was tested.
 9. Whether two results agree, and how far apart they are, never depends on which came first.
+10. A report is only ever made from samples that agree with themselves.
 
 ## Other rules
 - A route may visit a format or a converter more than once, and a converter may go from a format to itself.
-- Names of features, of converters and of samples each have to be unique. An unknown feature in `may_lose`, a sample in a format that no converter reads, and a negative, infinite or NaN tolerance are refused. So is a check with no features or no samples.
+- Names of features, of converters and of samples each have to be unique. An unknown feature in `may_lose`, a sample in a format that no converter reads, and a negative, infinite or NaN tolerance are refused. So is a check with no features or no samples. That, and an external converter given to `check`, is refused before any sample is compared with itself.
 - A distance that equals the tolerance agrees. Its sign is ignored, and NaN counts as infinitely far.
 - A comparison needn't be symmetric or transitive. A pair counts once, though it's compared in both orders.
 - Disagreements are listed by sample and then by feature, in the order that those were added, and then with the fewest converters first.

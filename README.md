@@ -65,11 +65,11 @@ demo/main.stet is a longer example, with a variant for its values and converters
 
 | Call | What it does |
 |-|-|
-| `add_feature(name, is_same)` | Adds a feature that two values share or don't. A comparison only ever gets two values in the same format. They agree only if it accepts them in both orders. It has to say that each sample agrees with itself. |
+| `add_feature(name, is_same)` | Adds a feature that two values share or don't. A comparison only ever gets two values in the same format. They agree only if it accepts them in both orders. |
 | `add_measured_feature(name, distance, tolerance)` | Adds one that can be more or less wrong. The distance is the larger of the two orders', so yours may be one-sided. |
 | `add_converter(name, source, target, convert, may_lose)` | Adds a converter, which promises to keep every feature that isn't in `may_lose`. It can refuse a value by failing with `Rejection { reason }`. |
-| `add_sample(name, format, value)` | Adds a sample. Add features first, then converters, then samples. |
-| `check(max_length, search_length, max_suspects)` | Runs the check, and returns a Report. Only `max_length` is required. |
+| `add_sample(name, format, value)` | Adds a sample. Add features first, then converters, then samples. Each comparison has to handle the format of every sample, even if all converters from that format may lose the feature. |
+| `check(max_length, search_length, max_suspects)` | Runs the check, and returns a Report. Only `max_length` is required. If a sample doesn't agree with itself in some feature, as when a subtraction meets NaN, the check is refused before any converter runs. The problem, `differs_from_itself(sample, feature)`, names the first by sample and then by feature. Mend the sample, or have the comparison say that two missing readings agree. |
 | `replay(sample, route)` | Returns what one route makes of a sample, so that you can look at it. |
 | `add_external_converter(name, source, target, may_lose)` and `check_with(max_length, run)` | For converters that use files or other programs. Your closure `run` gets the converter's name and the value. |
 
@@ -97,6 +97,7 @@ With 30 trivial converters among 10 formats, and one feature:
 ## What's proved, and what's tested
 These are proved of each report that `check` or `check_with` returns, whatever the converters, the comparisons and `run` answer. The proofs use Int for the values, which the package never looks inside. They start from what the network holds: that your samples, comparisons, tolerances and converters' functions are stored as you gave them is only tested.
 
+- **Samples.** Each sample agrees with itself in every feature, and none is sent anywhere unless all do. Which sample and feature a refusal names is only tested.
 - **Routes.** Each sample is sent along every route up to the search length, unless a rejection is recorded on the way, and along none that's longer than `max_length`. Each result is filed under the format that its route ends in. Only tested: that a result or a rejection is what the route's converters really made of the sample, that each route costs one conversion, and which laps are tried past the search length.
 - **Promises.** A comparison is only made between two results in the same format whose routes both promise the feature. A converter's `may_lose` is stored as you gave it. Two results agree just when your comparison says so, or their distance is within the tolerance, in both orders.
 - **Order doesn't matter.** Whether two results agree, and how far apart they are, is the same whichever comes first. That it's the larger of the two distances is only tested.
@@ -106,6 +107,6 @@ These are proved of each report that `check` or `check_with` returns, whatever t
 - **A clean report has tested every promise.** For each converter and each feature that it promises, two routes that use it a different number of times agreed in that feature. Only tested: that a report is clean when it should be, and just what `untested_promises` lists.
 - **Loops.** If a round trip that was made degrades a feature, by the rule in NOTES.md, then a loop is listed for that sample and feature that has none but its converters. Each listed loop has at least two distances, and the last is above zero and no less than the first. Only tested: finding the round trips and their laps, the distances themselves, and that a listed loop meets the rest of that rule.
 
-It's also proved that `check` fails just when the network lacks features or samples or has an external converter, and that adding something changes nothing if it's refused. No proof says that a check ends, or doesn't panic. Indexes and counts are checked at run time, and so is that the suspects together touch every disagreement when no small set does.
+It's also proved that `check` fails just when the network lacks features or samples, or has an external converter or a sample that differs from itself, and that adding something changes nothing if it's refused. No proof says that a check ends, or doesn't panic. Indexes and counts are checked at run time, and so is that the suspects together touch every disagreement when no small set does.
 
 Rankings, rejections, `untested`, the counts of pairs, `replay` and the summary are only tested. Besides examples, the routes that are tried and all of a report's findings are checked against a plain version on 2,400 random networks, three quarters of which have a `search_length`. Suspects, loops and rankings are also checked against known answers, on networks with one planted fault and on loops that are made to drift or to cycle.

@@ -39,6 +39,7 @@ pub type Problem =
   | no_converter_from(Text)
   | no_features
   | no_samples
+  | differs_from_itself(sample: Text, feature: Text)
 
 Problem is Shown {
   fn text(self) -> Text {
@@ -53,6 +54,8 @@ Problem is Shown {
       :no_converter_from(format) => "no converter that has been added reads the format {format}"
       :no_features => "there are no features to compare"
       :no_samples => "there are no samples to convert"
+      :differs_from_itself(sample, feature) =>
+        "the sample {sample} doesn't agree with itself in {feature}"
     }
   }
 }
@@ -187,7 +190,8 @@ pub fn Network.add_sample(edit self, name: Str, format: Str, take value: Value) 
 }
 
 // Sends each sample along every route of up to `max_length` converters, and compares the results.
-// The report has every explanation of up to `max_suspects` suspects.
+// The report has every explanation of up to `max_suspects` suspects. If a sample doesn't agree with
+// itself in some feature, the check is refused before any converter runs.
 //
 // The number of routes grows exponentially with their length. To look for slow drift in a large
 // network, give a long `max_length` and a short `search_length`. Every route is then tried up to
@@ -201,7 +205,8 @@ pub fn Network.check(
   claim fails
     == (@features.is_empty()
       or @samples.is_empty()
-      or @converters.any(converter => converter.code is :external))
+      or @converters.any(converter => converter.code is :external)
+      or not @has_sound_samples())
   claim if succeeds {
     @sent_every_sample(max_length, search_length else max_length)
   }
@@ -237,9 +242,11 @@ pub fn Network.check_with<Value: Owned + Copy, E>(
   claim if succeeds { @lists_all_degrading(result.loops) }
   claim if succeeds and result.is_clean() { @saw_every_promise_kept() }
   claim if succeeds { @has_sound_samples() }
+  claim before Network.send(_) { @has_sound_samples() }
 
   if @features.is_empty() { fail :no_features }
   if @samples.is_empty() { fail :no_samples }
+  @check_samples()
 
   links = @converters.map(converter => converter.link)
   reach = Reach { max_length, search_length: search_length else max_length }
@@ -304,6 +311,17 @@ pub fn Network.check_with<Value: Owned + Copy, E>(
 
   prove found.is_explained()
   found
+}
+
+// Every route would disagree on a sample that differs from itself, however honest its converters.
+fn Network.check_samples(self) fails Problem {
+  claim fails == not @has_sound_samples()
+
+  for name, sample in @samples {
+    for feature in @features {
+      if not feature.accepts_itself(sample.value) { fail :differs_from_itself(name, feature.name) }
+    }
+  }
 }
 
 fn Network.untested_promises(self, tested: Set<Promise>) -> List<Promise> {

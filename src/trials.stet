@@ -36,6 +36,13 @@ pub spec fn Feature.accepts(self, a: Value, b: Value) -> Bool {
   }
 }
 
+// A sample has been through no converter, so it may be compared with itself in any feature.
+pub fn Feature.accepts_itself(self, sample: Value) -> Bool {
+  claim result == @accepts(sample, sample)
+
+  @distance(sample, sample) <= @tolerance
+}
+
 // How far apart two values are in one feature, and whether that's near enough.
 pub data Gap { distance: F64, agrees: Bool }
 

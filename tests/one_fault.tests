@@ -124,8 +124,8 @@ test "whatever the samples, honest converters get a clean report or the check is
   values = List.filled_by(2, _ => spoil(4.5, each(Fault.all)))
   for at, value in values { network.add_sample("{at}", each("a", "b"), value) }
 
-  if values.any(value => differs_from_itself(value, yardstick)) {
-    expect network.check(4) fails _
+  if values.find_where(value => differs_from_itself(value, yardstick)) is some(first) {
+    expect network.check(4) fails :differs_from_itself("{first}", "size")
   } else {
     expect network.check(4).is_clean()
   }
