@@ -1,11 +1,7 @@
 # Notes
 
 ## Open questions about the spec
-- **Should a loop be reported when it keeps degrading a feature that it declared it may lose,** as saving a JPEG over and over does? It isn't, since the spec compares a feature only across routes that all promise to keep it. To watch such a loop, promise the feature and give it a tolerance.
-- **Can a comparison function compare values in two different formats?** We assume not, so it only ever gets two values in one format. How well a route preserved a feature is therefore judged by converting its result back to the sample's format.
-- **Is it a disagreement when a converter rejects a value?** We say no, as there's nothing to compare. It's reported separately, and doesn't make the converter a suspect. So a writer whose output every reader rejects isn't suspected either.
-- **Should a route count as best when a second fault undoes its own?** It does. If a writer and its reader share a wrong constant, the writer's route has `kept` the feature and can come first, though the two are the top suspects. The alternative is to rank by rivals that disagree before distance, which lets many routes through one fault outvote a good one.
-- **Is a measured value degrading if it goes on changing but gets no further from the start,** as with +9 and then -9? We count that as more harm, since a distance may have a ceiling. The alternative is to ask that the distance grows.
+None.
 
 ## Rules that must always hold
 1. A feature is compared only across routes that all promise to keep it.
@@ -27,10 +23,12 @@
 - Disagreements are listed by sample and then by feature, in the order that those were added, and then with the fewest converters first.
 - An agreement speaks for a converter only if one of the two routes uses it more often than the other. In ranking suspects, it only counts for a sample and feature that the converter is suspected of spoiling.
 - A converter is tested if it's in a listed disagreement or some agreement speaks for it, in any one feature. So one that promises nothing is always untested, and its report isn't clean.
-- A loop degrades a feature if its last lap ends beyond the tolerance from the start, and either the first lap didn't, or the last also differs from the first. So a value that goes on changing counts even if it gets no further from the start, which is all that an exact feature can show. A first lap whose result differs even from itself, as NaN does, has done all the harm that can be seen.
+- A loop isn't judged in a feature that it may lose, as saving a JPEG over and over does. To watch such a loop, promise the feature and give it a tolerance.
+- A loop degrades a feature if its last lap ends beyond the tolerance from the start, and either the first lap didn't, or the last also differs from the first. So a value that goes on changing counts as more harm even if it gets no further from the start, as with +9 and then -9, which is all that an exact feature can show. A first lap whose result differs even from itself, as NaN does, has done all the harm that can be seen.
 - But a loop isn't called degrading if its last lap ends nearer to the start than its first, or if it cycles. It cycles if, having reached the value that it ends with, it comes back to the start or to its first lap's value, after leaving that. This is judged on the laps that fit, so a loop that would come back later can be reported.
 - A loop is judged from where a route first goes round it. It isn't judged again from a later lap, or with several laps taken as one.
 - A loop is left out if it has all the converters of one that's listed for the same sample and feature.
 - Routes are ranked by standing (`kept`, `unknown`, `changed`), then by most samples converted, least distance, fewest rivals that disagree, and shortest length. A route that visits a format twice isn't ranked, unless it's a round trip that does so only at its end.
+- A rejection isn't a disagreement, and makes no suspect. So a writer whose output every reader rejects isn't suspected.
 - A rejection is listed once for each sample, converter and reason, by the first route that met it. That's a shortest one, unless only laps past the search length did.
 - A panic in a converter or a comparison isn't caught, and ends the check.

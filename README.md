@@ -79,12 +79,12 @@ demo/main.stet is a longer example, with a variant for its values and converters
 - **`disagreements`** are pairs of routes that took a sample to the same format, both promised a feature, and differ in it. A round trip is compared with the sample too. Each lists the converters `involved`, which are those that ran after the two routes parted. If each result differs even from itself, as NaN does, the harm may have been done before that, so all of their converters are involved. One fault spoils many routes, so a disagreement is left out if it involves all the converters of one that's listed for the same sample and feature. `disagreeing_pairs` counts them all.
 - **`explanations`** are all the sets of up to `max_suspects` suspects (3 by default) that touch every disagreement with no suspect to spare. The smallest come first, and then those least often seen to work. If no set that small will do, there's one larger set. A suspect is one converter, or several that the tested routes can't tell apart, such as a reader and a writer that are only ever tested together. Another route or sample may separate them.
 - **`loops`** are round trips that, when repeated, take a value beyond its tolerance and do harm that the first lap doesn't account for. At least two laps have to fit in `max_length`.
-- **`rankings`** order the routes from a sample's format to each other format, for each feature, and `ranked_routes(feature, source, target)` looks one up. A route is judged by how near its result can come to the sample when other converters take it back, on its worst sample. So if every way back is faulty, a good route shows as `changed`, and with no way back it's `unknown`. A bad route shows as `kept` if another converter's fault undoes its own.
+- **`rankings`** order the routes from a sample's format to each other format, for each feature, and `ranked_routes(feature, source, target)` looks one up. A route is judged by how near its result can come to the sample when other converters take it back, on its worst sample. So if every way back is faulty, a good route shows as `changed`, and with no way back it's `unknown`. A bad route shows as `kept` if another converter's fault undoes its own, and can then rank best.
 - **`rejections`** are the routes on which a converter refused a value, and **`untested`** names the converters that are in no listed disagreement, and were never seen to work.
 - **`untested_promises`** says the same of each feature. A promise is a converter and a feature that isn't in its `may_lose`. It's tested if, for that feature and some sample, the converter is in a listed disagreement or was seen to work. They're listed by converter and then by feature, in the order added, and the summary leaves out those of untested converters. To clear one, add a route or a sample, raise the limit, or declare the loss. In the example, the only way to K may lose the station, so the converters from K need a sample in K.
 
 ## What it costs
-Each route costs one conversion, since routes that begin alike share their results, and all of one sample's results are in memory at once. Every two routes that meet are compared, so time grows exponentially with the length. Start with 4 to 6. To look for slow drift, add a short `search_length`: every route is tried up to that length, and only the loops among them are repeated up to `max_length`. Laps are compared in pairs too, so keep them to hundreds: 500 laps of one loop take half a second, and 2,000 take 20 s. A pair that disagrees costs up to 30 times as much as one that agrees.
+Each route costs one conversion, since routes that begin alike share their results, and all of one sample's results are in memory at once. Every two routes that meet are compared, in both orders, so time grows exponentially with the length. Start with 4 to 6. To look for slow drift, add a short `search_length`: every route is tried up to that length, and only the loops among them are repeated up to `max_length`. Laps are compared in pairs too, so keep them to hundreds: 500 laps of one loop take half a second, and 2,000 take 20 s. A pair that disagrees costs up to 30 times as much as one that agrees.
 
 With 30 trivial converters among 10 formats, and one feature:
 
@@ -99,7 +99,7 @@ These are proved of each report that `check` or `check_with` returns, whatever t
 
 - **Samples.** Each sample agrees with itself in every feature, and none is sent anywhere unless all do. Which sample and feature a refusal names is only tested.
 - **Routes.** Each sample is sent along every route up to the search length, unless a rejection is recorded on the way, and along none that's longer than `max_length`. Each result is filed under the format that its route ends in. Only tested: that a result or a rejection is what the route's converters really made of the sample, that each route costs one conversion, and which laps are tried past the search length.
-- **Promises.** A comparison is only made between two results in the same format whose routes both promise the feature. A converter's `may_lose` is stored as you gave it. Two results agree just when your comparison says so, or their distance is within the tolerance, in both orders.
+- **Promises.** Apart from each sample with itself, a comparison is only made between two results in the same format whose routes both promise the feature. A converter's `may_lose` is stored as you gave it. Two results agree just when your comparison says so, or their distance is within the tolerance, in both orders.
 - **Order doesn't matter.** Whether two results agree, and how far apart they are, is the same whichever comes first. That it's the larger of the two distances is only tested.
 - **No disagreement is missed.** If two such results differ, whatever other features their routes may lose, then the report lists a disagreement for that sample and feature, whose converters are all involved in theirs. That each listed disagreement is real and narrowest, and has the right routes and distance, is only tested.
 - **Every explanation touches every disagreement,** listed or not, whichever converter you pick from each suspect. A report has an explanation exactly when it lists a disagreement. Only tested: that no small explanation is missed or has a suspect to spare, and their order.
@@ -109,4 +109,4 @@ These are proved of each report that `check` or `check_with` returns, whatever t
 
 It's also proved that `check` fails just when the network lacks features or samples, or has an external converter or a sample that differs from itself, and that adding something changes nothing if it's refused. No proof says that a check ends, or doesn't panic. Indexes and counts are checked at run time, and so is that the suspects together touch every disagreement when no small set does.
 
-Rankings, rejections, `untested`, the counts of pairs, `replay` and the summary are only tested. Besides examples, the routes that are tried and all of a report's findings are checked against a plain version on 2,400 random networks, three quarters of which have a `search_length`. Suspects, loops and rankings are also checked against known answers, on networks with one planted fault and on loops that are made to drift or to cycle.
+Rankings, rejections, `untested`, the counts of pairs, `replay` and the summary are only tested. Besides examples, the routes that are tried and all of a report's findings are checked against a plain version on 2,400 random networks, three quarters of which have a `search_length`. Each of those also has to give the same report with one-sided comparisons. Suspects, loops and rankings are also checked against known answers, on networks with one planted fault and on loops that are made to drift or to cycle.
