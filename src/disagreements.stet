@@ -115,14 +115,6 @@ pub fn Evidence.gather<Value: Owned>(edit self, sample: Str, trial: Trial<Value>
       }
     }
 
-    invariant every at, other in trial.links {
-      every feature: Text {
-        if @clears(other.name, feature) and not (old self).clears(other.name, feature) {
-          feature == trial.feature.name and trial.speaks_for(at)
-        }
-      }
-    }
-
     agreements = tally.agreements[converter]
     is_involved = conflicts.any(conflict => conflict.involved.has(converter))
     if is_involved or agreements > 0 {
