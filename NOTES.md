@@ -17,14 +17,14 @@ None.
 
 ## Other rules
 - A route may visit a format or a converter more than once, and a converter may go from a format to itself.
-- Names of features, of converters and of samples each have to be unique. An unknown feature in `may_lose`, a sample in a format that no converter reads, and a negative, infinite or NaN tolerance are refused. So is a check with no features or no samples. That, and an external converter given to `check`, is refused before any sample is compared with itself.
+- Names of features, of converters and of samples each have to be unique. An unknown feature in `may_lose`, a sample in a format that no converter reads, and a negative, infinite or NaN tolerance are refused. So is a check with no features or no samples. A check's other refusals come before that of a sample which differs from itself.
 - A distance that equals the tolerance agrees. Its sign is ignored, and NaN counts as infinitely far.
 - A comparison needn't be symmetric or transitive. A pair counts once, though it's compared in both orders.
 - Disagreements are listed by sample and then by feature, in the order that those were added, and then with the fewest converters first.
 - An agreement speaks for a converter only if one of the two routes uses it more often than the other. In ranking suspects, it only counts for a sample and feature that the converter is suspected of spoiling.
 - A converter is tested if it's in a listed disagreement or some agreement speaks for it, in any one feature. So one that promises nothing is always untested, and its report isn't clean.
-- A loop isn't judged in a feature that it may lose, as saving a JPEG over and over does. To watch such a loop, promise the feature and give it a tolerance.
-- A loop degrades a feature if its last lap ends beyond the tolerance from the start, and either the first lap didn't, or the last also differs from the first. So a value that goes on changing counts as more harm even if it gets no further from the start, as with +9 and then -9, which is all that an exact feature can show. A first lap whose result differs even from itself, as NaN does, has done all the harm that can be seen.
+- A loop isn't judged in a feature that it may lose, such as the quality of a JPEG that's saved over and over. To watch such a loop, promise the feature and give it a tolerance.
+- A loop degrades a feature if its last lap ends beyond the tolerance from the start, and either the first lap didn't, or the last also differs from the first. So a value that goes on changing counts as more harm even if it gets no further from the start, as with +9 and then -9. That's all that an exact feature can show. A first lap whose result differs even from itself, as NaN does, has done all the harm that can be seen.
 - But a loop isn't called degrading if its last lap ends nearer to the start than its first, or if it cycles. It cycles if, having reached the value that it ends with, it comes back to the start or to its first lap's value, after leaving that. This is judged on the laps that fit, so a loop that would come back later can be reported.
 - A loop is judged from where a route first goes round it. It isn't judged again from a later lap, or with several laps taken as one.
 - A loop is left out if it has all the converters of one that's listed for the same sample and feature.

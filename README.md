@@ -74,14 +74,14 @@ demo/main.stet is a longer example, with a variant for its values and converters
 | `add_external_converter(name, source, target, may_lose)` and `check_with(max_length, run)` | For converters that use files or other programs. Your closure `run` gets the converter's name and the value. |
 
 ## Reading a report
-`is_clean()` says that every converter and each of its promises was tested, and that nothing disagreed or was rejected. `summary()` words the report for a person, and these fields have the details.
+`is_clean()` says that every converter and each of its promises was tested, and that nothing disagreed or was rejected. Two converters that make the same mistake still agree, and so test each other. `summary()` words the report for a person, and these fields have the details.
 
 - **`disagreements`** are pairs of routes that took a sample to the same format, both promised a feature, and differ in it. A round trip is compared with the sample too. Each lists the converters `involved`, which are those that ran after the two routes parted. If each result differs even from itself, as NaN does, the harm may have been done before that, so all of their converters are involved. One fault spoils many routes, so a disagreement is left out if it involves all the converters of one that's listed for the same sample and feature. `disagreeing_pairs` counts them all.
 - **`explanations`** are all the sets of up to `max_suspects` suspects (3 by default) that touch every disagreement with no suspect to spare. The smallest come first, and then those least often seen to work. If no set that small will do, there's one larger set. A suspect is one converter, or several that the tested routes can't tell apart, such as a reader and a writer that are only ever tested together. Another route or sample may separate them.
 - **`loops`** are round trips that, when repeated, take a value beyond its tolerance and do harm that the first lap doesn't account for. At least two laps have to fit in `max_length`.
 - **`rankings`** order the routes from a sample's format to each other format, for each feature, and `ranked_routes(feature, source, target)` looks one up. A route is judged by how near its result can come to the sample when other converters take it back, on its worst sample. So if every way back is faulty, a good route shows as `changed`, and with no way back it's `unknown`. A bad route shows as `kept` if another converter's fault undoes its own, and can then rank best.
 - **`rejections`** are the routes on which a converter refused a value, and **`untested`** names the converters that are in no listed disagreement, and were never seen to work.
-- **`untested_promises`** says the same of each feature. A promise is a converter and a feature that isn't in its `may_lose`. It's tested if, for that feature and some sample, the converter is in a listed disagreement or was seen to work. They're listed by converter and then by feature, in the order added, and the summary leaves out those of untested converters. To clear one, add a route or a sample, raise the limit, or declare the loss. In the example, the only way to K may lose the station, so the converters from K need a sample in K.
+- **`untested_promises`** are the promises that nothing tested. A promise is a converter and a feature that isn't in its `may_lose`. It's tested if, for that feature and some sample, the converter is in a listed disagreement or was seen to work. The untested ones are listed by converter and then by feature, in the order added, and the summary leaves out those of untested converters. To clear one, add a route or a sample, raise the limit, or declare the loss. In the example, the only way to K may lose the station, so the converters from K need a sample in K.
 
 ## What it costs
 Each route costs one conversion, since routes that begin alike share their results, and all of one sample's results are in memory at once. Every two routes that meet are compared, in both orders, so time grows exponentially with the length. Start with 4 to 6. To look for slow drift, add a short `search_length`: every route is tried up to that length, and only the loops among them are repeated up to `max_length`. Laps are compared in pairs too, so keep them to hundreds: 500 laps of one loop take half a second, and 2,000 take 20 s. A pair that disagrees costs up to 30 times as much as one that agrees.

@@ -29,7 +29,7 @@ pub data Report {
   // another route to be compared with, a sample that reaches them unspoiled, or a longer limit.
   untested: List<Text>,
 
-  // The promises for which that's so in their own feature, by converter and then by feature.
+  // The promises whose converter is untested in that feature, by converter and then by feature.
   untested_promises: List<Promise>,
 
   // The features that have a distance. For any other, a distance is 0 for the same and 1 otherwise.
