@@ -10,7 +10,7 @@ import ./src/rankings { Ratings }
 import ./src/report
 import ./src/routes { Link, Reach, Tree }
 import ./src/suspects
-import ./src/trials { Comparison, Feature, Trial }
+import ./src/trials { Allowance, Comparison, Feature, Trial }
 
 pub type DegradingLoop = loops.DegradingLoop
 pub type Disagreement = disagreements.Disagreement
@@ -40,6 +40,10 @@ pub type Problem =
   | no_features
   | no_samples
   | differs_from_itself(sample: Text, feature: Text)
+  | not_measured(Text)
+  | not_promised(converter: Text, feature: Text)
+  | bad_allowance(converter: Text, feature: Text)
+  | duplicate_allowance(converter: Text, feature: Text)
 
 Problem is Shown {
   fn text(self) -> Text {
@@ -56,6 +60,13 @@ Problem is Shown {
       :no_samples => "there are no samples to convert"
       :differs_from_itself(sample, feature) =>
         "the sample {sample} doesn't agree with itself in {feature}"
+      :not_measured(name) => "{name} is an exact feature, so it can't have an allowance"
+      :not_promised(converter, feature) =>
+        "{converter} may lose {feature} outright, so it can't have an allowance in it"
+      :bad_allowance(converter, feature) =>
+        "the allowance for {converter} in {feature} has to be finite, and not negative"
+      :duplicate_allowance(converter, feature) =>
+        "{converter} already has an allowance in {feature}"
     }
   }
 }
@@ -174,6 +185,22 @@ fn Network.add_link(
 
   link = Link { name, source, target, may_lose: may_lose.map(Text) }
   @converters.push(Converter { link, code })
+}
+
+// Declares the most that one conversion may change a measured feature, as when it rounds. The
+// converter still promises the feature. An allowance of 0 acts as none.
+pub fn Network.add_allowance(edit self, converter: Str, feature: Str, amount: F64) fails Problem {
+  claim if fails { identical(self, old self) }
+
+  at = @converters.find_where(each => each.link.name == converter)
+    else fail :unknown_converter(converter)
+  edit allowed =
+    @features.first_where(each => each.name == feature) else fail :unknown_feature(feature)
+  if not allowed.is_measured() { fail :not_measured(feature) }
+  if @converters[at].link.may_lose.has(feature) { fail :not_promised(converter, feature) }
+  allowance = Allowance.of(amount) else fail :bad_allowance(converter, feature)
+  if allowed.allowance(at) > 0.0 { fail :duplicate_allowance(converter, feature) }
+  allowed.allow(at, allowance)
 }
 
 pub fn Network.add_sample(edit self, name: Str, format: Str, take value: Value) fails Problem {

@@ -12,10 +12,16 @@ pub type Feature<Value: Owned> {
   pub readonly name: Text,
   comparison: Comparison<Value>,
   tolerance: F64,
+
+  // The most that one conversion may change it, by the converter's position. The list ends at the
+  // last converter that declared an allowance.
+  allowances: List<Allowance> = [],
 }
   where tolerance.is_finite()
     and tolerance >= 0.0
-    and (comparison is :measured(_) or tolerance == 0.0)
+    and (comparison is :measured(_) or (tolerance == 0.0 and allowances.is_empty()))
+
+pub type Allowance = F64 where it.is_finite() and it >= 0.0
 
 pub fn Feature.new(
   name: Str,
@@ -26,6 +32,16 @@ pub fn Feature.new(
 }
 
 pub fn Feature.is_measured(self) -> Bool { @comparison is :measured(_) }
+
+// A converter that declared no allowance has one of 0.
+pub fn Feature.allowance(self, converter: Size) -> Allowance { @allowances.get(converter) else 0.0 }
+
+pub fn Feature.allow(edit self, converter: Size, allowance: Allowance) {
+  proved require @is_measured()
+
+  @allowances.grow_to(converter + 1, 0.0)
+  @allowances[converter] = allowance
+}
 
 // Whether the user's comparison says that two values agree, in both orders.
 pub spec fn Feature.accepts(self, a: Value, b: Value) -> Bool {

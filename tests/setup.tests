@@ -1,4 +1,4 @@
-import converters { Network }
+import converters { Network, Problem }
 
 import ./parcels { Parcel, faithful, grams_apart, parcel_network, same_label, tea }
 
@@ -37,4 +37,56 @@ test "a sample in a format that's written but never read is refused" {
   var network = parcel_network()
   network.add_converter("ab", "a", "b", faithful)
   expect network.add_sample("tea", "b", tea) fails :no_converter_from("b")
+}
+
+// Has a converter of each kind, the second of which may lose the weight.
+fn saving_network() -> Network<Parcel> {
+  var network = parcel_network()
+  network.add_converter("save", "a", "b", faithful)
+  network.add_external_converter("print", "a", "b", may_lose: ["weight"])
+  network.add_external_converter("load", "b", "a")
+  network
+}
+
+test "an allowance has to be in a measured feature that a known converter promises" {
+  var network = saving_network()
+  amount = each(1.0, 0.0)
+  expect network.add_allowance("svae", "weight", amount) fails :unknown_converter("svae")
+  expect network.add_allowance("save", "colour", amount) fails :unknown_feature("colour")
+  expect network.add_allowance("save", "label", amount) fails :not_measured("label")
+  expect network.add_allowance("print", "weight", amount) fails :not_promised("print", "weight")
+}
+
+test "an allowance that's negative, infinite or NaN is refused, and takes no other's place" {
+  var network = saving_network()
+  amount = each(-1.0, F64.infinity(), -F64.infinity(), F64.nan())
+  expect network.add_allowance("save", "weight", amount) fails :bad_allowance("save", "weight")
+  network.add_allowance("save", "weight", F64.max_value())
+}
+
+test "a converter has one allowance in each feature, and one of 0 doesn't count" {
+  var network = saving_network()
+  network.add_measured_feature("price", grams_apart, 0.0)
+  for name in each(["save", "load"], ["load", "save"]) {
+    for feature in ["weight", "price"] {
+      network.add_allowance(name, feature, 0.0)
+      network.add_allowance(name, feature, 9.0)
+      for amount in [0.0, 9.0, 20.0] {
+        expect network.add_allowance(name, feature, amount) fails :duplicate_allowance(
+          name, feature,
+        )
+      }
+    }
+  }
+}
+
+test "the problem with an allowance names its feature" {
+  expect "{Problem.not_measured("name")}"
+    == "name is an exact feature, so it can't have an allowance"
+  expect "{Problem.not_promised("save", "weight")}"
+    == "save may lose weight outright, so it can't have an allowance in it"
+  expect "{Problem.bad_allowance("save", "weight")}"
+    == "the allowance for save in weight has to be finite, and not negative"
+  expect "{Problem.duplicate_allowance("save", "weight")}"
+    == "save already has an allowance in weight"
 }
