@@ -99,8 +99,8 @@ pub fn Network.add_feature(edit self, name: Str, take is_same: fn(Value, Value) 
 }
 
 // Adds a feature that can be more or less wrong. Two values agree if the distance between them is
-// no more than the tolerance. It's measured in both orders, and the larger counts. A distance's
-// sign is ignored, and NaN counts as infinitely far.
+// no more than the tolerance, plus any allowances. It's measured in both orders, and the larger
+// counts. A distance's sign is ignored, and NaN counts as infinitely far.
 pub fn Network.add_measured_feature(
   edit self,
   name: Str,
@@ -413,7 +413,9 @@ pub fn Network.replay(self, sample: Str, route: [Text]) -> Value fails Problem |
 // Whether each sample agrees with itself in every feature.
 spec fn Network.has_sound_samples(self) -> Bool {
   every _, sample in @samples {
-    every feature in @features { feature.accepts(sample.value, sample.value) }
+    every feature in @features {
+      feature.accepts(sample.value, sample.value, feature.tolerance)
+    }
   }
 }
 

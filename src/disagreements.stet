@@ -19,6 +19,10 @@ pub data Disagreement {
   second: List<Text>,
   distance: F64,
 
+  // The most that the distance could have been: the tolerance, plus the allowance of each step that
+  // either route took after they parted. It's 0 in an exact feature.
+  margin: F64 = 0.0,
+
   // The converters that ran after the two routes parted, in the order that they were added. Both
   // routes had the same value until then, so one of these broke its promise. If each result differs
   // even from itself, as NaN does, the harm may be older, so it's all of both routes' converters.
@@ -266,11 +270,9 @@ fn after_parting(first: [Size], second: [Size]) -> BitSet {
     result.has(converter) == routes.involves(first, second, converter)
   }
 
-  var common = 0
-  while common < min(first.size, second.size) and first[common] == second[common] { common += 1 }
-
-  var involved = BitSet.of(first[common..])
-  for converter in second[common..] { involved.add(converter) }
+  shared = routes.shared_steps(first, second)
+  var involved = BitSet.of(first[shared..])
+  for converter in second[shared..] { involved.add(converter) }
   involved
 }
 
@@ -334,6 +336,7 @@ fn describe<Value: Owned>(sample: Str, trial: Trial<Value>, conflict: Conflict) 
     first: routes.names(trial.links, trial.outcomes[conflict.first].route),
     second: routes.names(trial.links, trial.outcomes[conflict.second].route),
     distance: conflict.distance,
+    margin: trial.margin(conflict.first, conflict.second),
     involved: routes.names(trial.links, conflict.involved.list()),
   }
 }

@@ -26,6 +26,14 @@ spec fn runs_alone(route: [Size], other: [Size], converter: Int) -> Bool {
   }
 }
 
+// Returns how many steps two routes take together before they part.
+pub fn shared_steps(first: [Size], second: [Size]) -> Size {
+  var shared = 0
+  while shared < min(first.size, second.size) and first[shared] == second[shared] { shared += 1 }
+
+  shared
+}
+
 // Whether each converter in a route reads what the one before it wrote, starting from a format.
 pub spec fn joins_up(links: [Link], format: Str, route: [Size]) -> Bool {
   every at, converter in route {

@@ -11,7 +11,7 @@ pub type Comparison<Value: Owned> =
 pub type Feature<Value: Owned> {
   pub readonly name: Text,
   comparison: Comparison<Value>,
-  tolerance: F64,
+  pub readonly tolerance: F64,
 
   // The most that one conversion may change it, by the converter's position. The list ends at the
   // last converter that declared an allowance.
@@ -43,18 +43,25 @@ pub fn Feature.allow(edit self, converter: Size, allowance: Allowance) {
   @allowances[converter] = allowance
 }
 
+fn Feature.total_allowance(self, steps: [Size]) -> F64 {
+  steps.sum(converter => @allowance(converter))
+}
+
 // Whether the user's comparison says that two values agree, in both orders.
-pub spec fn Feature.accepts(self, a: Value, b: Value) -> Bool {
+pub spec fn Feature.accepts(self, a: Value, b: Value, margin: F64) -> Bool {
   match @comparison {
     :exact(is_same) => is_same(a, b) and is_same(b, a)
-    :measured(measure) =>
-      -@tolerance <= measure(a, b) <= @tolerance and -@tolerance <= measure(b, a) <= @tolerance
+    :measured(measure) => is_within(measure(a, b), margin) and is_within(measure(b, a), margin)
   }
+}
+
+spec fn is_within(distance: F64, margin: F64) -> Bool {
+  distance.is_finite() and -margin <= distance <= margin
 }
 
 // A sample has been through no converter, so it may be compared with itself in any feature.
 pub fn Feature.accepts_itself(self, sample: Value) -> Bool {
-  claim result == @accepts(sample, sample)
+  claim result == @accepts(sample, sample, @tolerance)
 
   @distance(sample, sample) <= @tolerance
 }
@@ -203,12 +210,31 @@ pub fn Trial.meeting_points(self) -> List<List<Size>> {
   points
 }
 
+// Returns how far apart two outcomes may be. The steps that their routes share at the start don't
+// count, since both got the same value from them.
+pub fn Trial.margin(self, first: Size, second: Size) -> F64 {
+  if @feature.allowances.is_empty() { return @feature.tolerance }
+
+  first_route = @outcomes[first].route
+  second_route = @outcomes[second].route
+  shared = routes.shared_steps(first_route, second_route)
+
+  // Each route has its own total, so that the rounding is the same whichever comes first.
+  @feature.tolerance + (
+    @feature.total_allowance(first_route[shared..])
+      + @feature.total_allowance(second_route[shared..])
+  )
+}
+
 pub fn Trial.compare(self, first: Size, second: Size) -> Gap {
   proved require @may_compare(first, second)
-  claim result.agrees == @feature.accepts(@outcomes[first].value, @outcomes[second].value)
+  claim result.agrees
+    == @feature.accepts(@outcomes[first].value, @outcomes[second].value, @margin(first, second))
 
   distance = @feature.distance(@outcomes[first].value, @outcomes[second].value)
-  Gap { distance, agrees: distance <= @feature.tolerance }
+
+  // Large allowances can add up to infinity.
+  Gap { distance, agrees: distance <= @margin(first, second) and distance.is_finite() }
 }
 
 // Neither whether two outcomes agree nor how far apart they are depends on which comes first.

@@ -19,6 +19,7 @@ test "two routes that disagree are reported, without blaming the steps that they
       first: ["in", "ac"],
       second: ["in", "ab", "bc"],
       distance: 5.0,
+      margin: 2.0,
       involved: ["ab", "bc", "ac"],
     },
   ]

@@ -1,0 +1,180 @@
+// Converters that declare how much they may lose.
+
+import converters { Network, Report }
+
+import ./goods { Goods, add_weight, goods_network, subtract, unchanged }
+
+const tea = Goods { name: "tea", weight: 1057.0 }
+
+fn round_down(goods: Goods, grid: F64) -> Goods {
+  Goods { ..goods, weight: (goods.weight / grid).floor() * grid }
+}
+
+// A network in which `save` takes the tea from A to B, with an allowance in its weight.
+fn saving(
+  take save: fn(Goods) -> Goods fails converters.Rejection,
+  allowance: F64,
+) -> Network<Goods> {
+  var network = goods_network(subtract)
+  network.add_converter("save", "A", "B", save)
+  network.add_allowance("save", "weight", allowance)
+  network.add_sample("tea", "A", tea)
+  network
+}
+
+// The same, and `load` takes it back.
+fn round_trip(
+  take save: fn(Goods) -> Goods fails converters.Rejection,
+  allowance: F64,
+) -> Network<Goods> {
+  var network = saving(save, allowance)
+  network.add_converter("load", "B", "A", unchanged)
+  network
+}
+
+fn disagreements(report: Report) -> List<Text> {
+  report.disagreements.map(found => {
+    routes = "[{found.first.join(" ")}] [{found.second.join(" ")}]"
+    "{found.feature}: {routes} {found.distance} > {found.margin}"
+  })
+}
+
+fn ranked(report: Report, target: Str) -> List<Text> {
+  report.ranked_routes("weight", "A", target)
+    .map(route => "{route.converters.join(" ")} {route.preservation}")
+}
+
+test "a converter that rounds is honest if its allowance and the tolerance cover the loss" {
+  report = round_trip(round_down(_, 10.0), each(9.0, 5.0)).check(4)
+  expect report.is_clean()
+  expect ranked(report, "B") == ["save kept(7)"]
+}
+
+test "it's in a disagreement if they don't" {
+  report = round_trip(round_down(_, 10.0), 4.0).check(4)
+  expect disagreements(report) == ["weight: [] [save load] 7 > 6"]
+  expect report.loops == []
+}
+
+test "an external converter's allowance counts in just the same way" {
+  allowance = each(9.0, 5.0, 4.0)
+  var network = goods_network(subtract)
+  network.add_external_converter("save", "A", "B")
+  network.add_external_converter("load", "B", "A")
+  network.add_allowance("save", "weight", allowance)
+  network.add_sample("tea", "A", tea)
+
+  report = network.check_with(4, (name, goods) => if name == "save" {
+    round_down(goods, 10.0)
+  } else {
+    goods
+  })
+
+  expect report == round_trip(round_down(_, 10.0), allowance).check(4)
+}
+
+test "an allowance excuses nothing between routes that share its step, however large it is" {
+  var network = saving(round_down(_, 10.0), each(9.0, F64.max_value()))
+  network.add_converter("good", "B", "C", unchanged)
+  network.add_converter("short", "B", "C", add_weight(_, -5.0))
+
+  report = network.check(2)
+  expect disagreements(report) == ["weight: [save good] [save short] 5 > 2"]
+  expect report.explanations.map(each => each.suspects.map(suspect => suspect.converters))
+    == [[["good", "short"]]]
+}
+
+test "a converter that both routes use after they part counts for each" {
+  var network = goods_network(subtract)
+  network.add_converter("good", "A", "B", unchanged)
+  network.add_converter("short", "A", "B", add_weight(_, -25.0))
+  network.add_converter("save", "B", "C", round_down(_, 10.0))
+  network.add_allowance("save", "weight", 9.0)
+  network.add_sample("tea", "A", tea)
+
+  // The weights in C are 1050 and 1030, which is just what's allowed.
+  report = network.check(2)
+  expect disagreements(report) == ["weight: [good] [short] 25 > 2"]
+  expect report.disagreeing_pairs == 1
+}
+
+data Priced { goods: Goods, price: F64 }
+
+fn names_match(a: Priced, b: Priced) -> Bool { a.goods.name == b.goods.name }
+fn weights_apart(a: Priced, b: Priced) -> F64 { subtract(a.goods, b.goods) }
+fn prices_apart(a: Priced, b: Priced) -> F64 { a.price - b.price }
+fn keep_all(priced: Priced) -> Priced { priced }
+
+fn spoil_all(priced: Priced) -> Priced {
+  Priced {
+    goods: Goods { name: "", weight: priced.goods.weight - 500.0 },
+    price: priced.price + 1.0,
+  }
+}
+
+test "an allowance excuses nothing in another feature" {
+  var network = Network<Priced>.new()
+  network.add_feature("name", names_match)
+  network.add_measured_feature("weight", weights_apart, tolerance: 2.0)
+  network.add_measured_feature("price", prices_apart, tolerance: 0.0)
+  network.add_converter("save", "A", "B", spoil_all)
+  network.add_converter("load", "B", "A", keep_all)
+  network.add_allowance("save", "weight", 1000.0)
+  network.add_sample("tea", "A", Priced { goods: tea, price: 3.0 })
+
+  report = network.check(2)
+  expect disagreements(report) == ["name: [] [save load] 1 > 0", "price: [] [save load] 1 > 0"]
+}
+
+test "no allowance excuses NaN or infinity, even if the margin overflows" {
+  var network = round_trip(add_weight(_, each(F64.nan(), F64.infinity())), F64.max_value())
+  network.add_allowance("load", "weight", F64.max_value())
+
+  report = network.check(2)
+  expect disagreements(report) == ["weight: [] [save load] Infinity > Infinity"]
+  expect ranked(report, "B") == ["save changed(Infinity)"]
+}
+
+test "a margin that overflows allows any finite distance" {
+  var network = round_trip(add_weight(_, F64.max_value()), F64.max_value())
+  network.add_allowance("load", "weight", F64.max_value())
+  expect network.check(2).is_clean()
+}
+
+// It finds a weight that's below 1057 to be 5 away even from itself.
+fn unsteady_subtract(a: Goods, b: Goods) -> F64 {
+  subtract(a, b).abs() + if a.weight < 1057.0 or b.weight < 1057.0 { 5.0 } else { 0.0 }
+}
+
+test "whether a sample or a result differs from itself is judged by the tolerance alone" {
+  var network = goods_network(unsteady_subtract)
+  network.add_converter("save", "A", "B", round_down(_, 10.0))
+  network.add_converter("good", "B", "C", unchanged)
+  network.add_converter("short", "B", "C", add_weight(_, -50.0))
+  for name in ["save", "good", "short"] { network.add_allowance(name, "weight", 9.0) }
+
+  network.add_sample("tea", "A", tea)
+  expect network.check(2).disagreements.map(found => found.involved) == [["save", "good", "short"]]
+
+  network.add_sample("light", "A", add_weight(tea, -1.0))
+  expect network.check(2) fails :differs_from_itself("light", "weight")
+}
+
+test "a refused allowance leaves the report as it was" {
+  var network = round_trip(round_down(_, 10.0), 4.0)
+  network.add_converter("print", "A", "B", unchanged, may_lose: ["weight"])
+  before = network.check(4)
+
+  (converter, feature, amount) = each(
+    ("save", "colour", 1.0),
+    ("save", "name", 1.0),
+    ("load", "weight", -1.0),
+    ("load", "weight", F64.infinity()),
+    ("load", "weight", F64.nan()),
+    ("print", "weight", 1.0),
+    ("save", "weight", 9.0),
+  )
+
+  expect network.add_allowance(converter, feature, amount) fails _
+  expect network.check(4) == before
+}
