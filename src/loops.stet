@@ -21,6 +21,10 @@ pub data DegradingLoop {
 
   // How far the value was after each lap from the one that entered the loop.
   distances: List<F64>,
+
+  // The most that any two laps could have been apart: the tolerance, plus the allowances of one
+  // lap. It's 0 in an exact feature.
+  margin: F64 = 0.0,
 }
 
 // Whether it went round at least twice, and ended away from the start and no nearer than at first.
@@ -30,34 +34,43 @@ pub spec fn DegradingLoop.does_not_recover(self) -> Bool {
     and @distances[@distances.size - 1] >= @distances[0]
 }
 
-// Whether a value ends up beyond its tolerance, by harm that the first lap doesn't account for, and
-// isn't just going round in a cycle.
-spec fn degrades<Value: Owned>(trial: Trial<Value>, laps: [Size]) -> Bool {
+// Whether a value ends up beyond the loop's margin, by harm that the first lap doesn't account for,
+// and isn't just going round in a cycle.
+spec fn degrades<Value: Owned>(trial: Trial<Value>, trip: RoundTrip) -> Bool {
+  RoundTrip { converters: lap, laps } = trip
   if laps.size < 3 or not trial.may_compare_all(laps) { return false }
   (start, once, last) = (laps[0], laps[1], laps[laps.size - 1])
-  trial.differs(start, last)
-    and (not trial.differs(start, once)
-      or (trial.differs(once, last)
+  trial.laps_differ(lap, start, last)
+    and (not trial.laps_differ(lap, start, once)
+      or (trial.laps_differ(lap, once, last)
         and not trial.differs(once, once)
-        and trial.compare(start, last).distance >= trial.compare(start, once).distance))
-    and not is_cycle(trial, laps)
+        and trial.compare_laps(lap, start, last).distance
+          >= trial.compare_laps(lap, start, once).distance))
+    and not is_cycle(trial, trip)
 }
 
 // Whether the loop, having reached the value that it ends with, comes back to its start or to its
 // first lap's value.
-spec fn is_cycle<Value: Owned>(trial: Trial<Value>, laps: [Size]) -> Bool {
+spec fn is_cycle<Value: Owned>(trial: Trial<Value>, trip: RoundTrip) -> Bool {
+  RoundTrip { converters: lap, laps } = trip
   any reached, at in laps {
-    not trial.differs(at, laps[laps.size - 1]) and any back in reached..laps.size {
-      brings_back(trial, laps, 0, back) or brings_back(trial, laps, 1, back)
+    not trial.laps_differ(lap, at, laps[laps.size - 1]) and any back in reached..laps.size {
+      brings_back(trial, trip, 0, back) or brings_back(trial, trip, 1, back)
     }
   }
 }
 
 // Whether the lap at `back` has the value at `left` again, and some lap between them didn't.
-spec fn brings_back<Value: Owned>(trial: Trial<Value>, laps: [Size], left: Int, back: Int) -> Bool {
+spec fn brings_back<Value: Owned>(
+  trial: Trial<Value>,
+  trip: RoundTrip,
+  left: Int,
+  back: Int,
+) -> Bool {
+  RoundTrip { converters: lap, laps } = trip
   0 <= left < back < laps.size
-    and not trial.differs(laps[left], laps[back])
-    and any away in left + 1..back { trial.differs(laps[left], laps[away]) }
+    and not trial.laps_differ(lap, laps[left], laps[back])
+    and any away in left + 1..back { trial.laps_differ(lap, laps[left], laps[away]) }
 }
 
 // Whether each trip that degrades the feature is listed, or a loop is that has no other converters.
@@ -69,7 +82,7 @@ pub spec fn account_for<Value: Owned>(
 ) -> Bool {
   opaque
   every trip in trips {
-    if degrades(trial, trip.laps) {
+    if degrades(trial, trip) {
       any found in listed { found.stands_for(sample, trial, trip) }
     }
   }
@@ -111,15 +124,14 @@ pub fn degrading<Value: Owned>(
     }
 
     invariant every done in narrowest_first[..position] {
-      if degrades(trial, done.laps) {
+      if degrades(trial, done) {
         any found in loops { found.stands_for(sample, trial, done) }
       }
     }
 
     converters = BitSet.of(trip.converters)
     if listed.any(known => converters.has_all(known)) { continue }
-    if trip.laps.all(at => trial.can_compare(trip.laps[0], at))
-        and keeps_degrading(trial, trip.laps) {
+    if trip.laps.all(at => trial.can_compare(trip.laps[0], at)) and keeps_degrading(trial, trip) {
       listed.push(converters)
       loops.push(describe(sample, trial, trip))
     }
@@ -132,43 +144,53 @@ pub fn degrading<Value: Owned>(
 }
 
 // A loop that tidies a value once and then leaves it alone isn't degrading it, and nor is one that
-// flips it back and forth. Both are still reported as disagreements.
-fn keeps_degrading<Value: Owned>(trial: Trial<Value>, laps: [Size]) -> Bool {
-  proved require trial.may_compare_all(laps)
-  claim result == degrades(trial, laps)
+// flips it back and forth. Either can still be reported as a disagreement.
+fn keeps_degrading<Value: Owned>(trial: Trial<Value>, trip: RoundTrip) -> Bool {
+  proved require trial.may_compare_all(trip.laps)
+  claim result == degrades(trial, trip)
 
+  RoundTrip { converters: lap, laps } = trip
   if laps.size < 3 { return false }
   (start, once, last) = (laps[0], laps[1], laps[laps.size - 1])
 
-  in_all = trial.compare(start, last)
+  in_all = trial.compare_laps(lap, start, last)
   if in_all.agrees { return false }
 
-  at_first = trial.compare(start, once)
-  went_on_changing = not trial.compare(once, last).agrees and not trial.differs_from_itself(once)
+  at_first = trial.compare_laps(lap, start, once)
+  went_on_changing =
+    not trial.compare_laps(lap, once, last).agrees and not trial.differs_from_itself(once)
   got_worse = at_first.agrees or (went_on_changing and in_all.distance >= at_first.distance)
-  got_worse and not only_cycles(trial, laps)
+  got_worse and not only_cycles(trial, trip)
 }
 
 // A noisy drift may come back near its start too, but then it goes on to end somewhere new.
-fn only_cycles<Value: Owned>(trial: Trial<Value>, laps: [Size]) -> Bool {
-  proved require trial.may_compare_all(laps), laps.size >= 2
-  claim result == is_cycle(trial, laps)
+fn only_cycles<Value: Owned>(trial: Trial<Value>, trip: RoundTrip) -> Bool {
+  proved require trial.may_compare_all(trip.laps), trip.laps.size >= 2
+  claim result == is_cycle(trial, trip)
 
+  RoundTrip { converters: lap, laps } = trip
   last = laps[laps.size - 1]
-  reached = laps.find_where(at => trial.compare(at, last).agrees) else return false
-  comes_back(trial, laps, 0, reached) or comes_back(trial, laps, 1, reached)
+  reached = laps.find_where(at => trial.compare_laps(lap, at, last).agrees) else return false
+  comes_back(trial, trip, 0, reached) or comes_back(trial, trip, 1, reached)
 }
 
 // Whether some lap from `earliest` on brings back the value at `left`, after moving away from it.
-fn comes_back<Value: Owned>(trial: Trial<Value>, laps: [Size], left: Size, earliest: Size) -> Bool {
-  proved require trial.may_compare_all(laps), left < laps.size
-  claim result == any back in earliest..laps.size { brings_back(trial, laps, left, back) }
+fn comes_back<Value: Owned>(
+  trial: Trial<Value>,
+  trip: RoundTrip,
+  left: Size,
+  earliest: Size,
+) -> Bool {
+  proved require trial.may_compare_all(trip.laps), left < trip.laps.size
+  claim result == any back in earliest..trip.laps.size { brings_back(trial, trip, left, back) }
 
+  RoundTrip { converters: lap, laps } = trip
   var has_left = false
   for later in left + 1..laps.size {
-    invariant has_left == any away in left + 1..later { trial.differs(laps[left], laps[away]) }
+    invariant has_left
+      == any away in left + 1..later { trial.laps_differ(lap, laps[left], laps[away]) }
 
-    agrees = trial.compare(laps[left], laps[later]).agrees
+    agrees = trial.compare_laps(lap, laps[left], laps[later]).agrees
     if agrees and has_left and later >= earliest { return true }
     if not agrees { has_left = true }
   }
@@ -178,7 +200,7 @@ fn comes_back<Value: Owned>(trial: Trial<Value>, laps: [Size], left: Size, earli
 
 fn describe<Value: Owned>(sample: Str, trial: Trial<Value>, trip: RoundTrip) -> DegradingLoop {
   proved require trial.may_compare_all(trip.laps)
-  claim if degrades(trial, trip.laps) { result.does_not_recover() }
+  claim if degrades(trial, trip) { result.does_not_recover() }
 
   start = trip.laps[0]
   DegradingLoop {
@@ -187,6 +209,7 @@ fn describe<Value: Owned>(sample: Str, trial: Trial<Value>, trip: RoundTrip) -> 
     entry: routes.names(trial.links, trial.outcomes[start].route),
     format: trial.outcomes[start].format,
     converters: routes.names(trial.links, trip.converters),
-    distances: trip.laps[1..].map(at => trial.compare(start, at).distance),
+    distances: trip.laps[1..].map(at => trial.compare_laps(trip.converters, start, at).distance),
+    margin: trial.loop_margin(trip.converters),
   }
 }

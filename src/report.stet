@@ -88,10 +88,13 @@ pub fn rejected_routes(sample: Str, links: [Link], dead_ends: [DeadEnd]) -> List
   })
 }
 
-// Whether every converter and every promise was tested, and nothing disagreed or was rejected. A
-// loop that degrades a value always comes with a disagreement.
+// Whether every converter and every promise was tested, and nothing disagreed, was rejected or went
+// on degrading.
 pub fn Report.is_clean(self) -> Bool {
+  claim if @loops.size > 0 { not result }
+
   @disagreements.is_empty()
+    and @loops.is_empty()
     and @rejections.is_empty()
     and @untested.is_empty()
     and @untested_promises.is_empty()

@@ -98,6 +98,13 @@ pub spec fn Trial.differs(self, first: Int, second: Int) -> Bool {
     and not @compare(first, second).agrees
 }
 
+// The same for two laps of a loop, whose converters are `lap`.
+pub spec fn Trial.laps_differ(self, lap: [Size], first: Int, second: Int) -> Bool {
+  @may_compare(first, second)
+    and @compare_laps(lap, first, second) returns _
+    and not @compare_laps(lap, first, second).agrees
+}
+
 pub spec fn Trial.disagree(self, first: Int, second: Int) -> Bool {
   first != second and @differs(first, second)
 }
@@ -231,10 +238,21 @@ pub fn Trial.compare(self, first: Size, second: Size) -> Gap {
   claim result.agrees
     == @feature.accepts(@outcomes[first].value, @outcomes[second].value, @margin(first, second))
 
-  distance = @feature.distance(@outcomes[first].value, @outcomes[second].value)
+  @feature.gap(@outcomes[first].value, @outcomes[second].value, @margin(first, second))
+}
 
-  // Large allowances can add up to infinity.
-  Gap { distance, agrees: distance <= @margin(first, second) and distance.is_finite() }
+// Returns how far apart any two laps of a loop may be. Rounding only loses something once, so the
+// allowances of one lap have to do for all of them.
+pub fn Trial.loop_margin(self, lap: [Size]) -> F64 {
+  @feature.tolerance + @feature.total_allowance(lap)
+}
+
+pub fn Trial.compare_laps(self, lap: [Size], first: Size, second: Size) -> Gap {
+  proved require @may_compare(first, second)
+  claim result.agrees
+    == @feature.accepts(@outcomes[first].value, @outcomes[second].value, @loop_margin(lap))
+
+  @feature.gap(@outcomes[first].value, @outcomes[second].value, @loop_margin(lap))
 }
 
 // Neither whether two outcomes agree nor how far apart they are depends on which comes first.
@@ -250,6 +268,13 @@ pub fn Trial.differs_from_itself(self, at: Size) -> Bool {
   claim result == @differs(at, at)
 
   not @compare(at, at).agrees
+}
+
+fn Feature.gap(self, a: Value, b: Value, margin: F64) -> Gap {
+  distance = @distance(a, b)
+
+  // Large allowances can add up to an infinite margin.
+  Gap { distance, agrees: distance <= margin and distance.is_finite() }
 }
 
 // A comparison may be one-sided, as "how much smaller" is, so the worse of the two orders counts.

@@ -178,3 +178,28 @@ test "a refused allowance leaves the report as it was" {
   expect network.add_allowance(converter, feature, amount) fails _
   expect network.check(4) == before
 }
+
+test "a loop that loses as much again on each lap is degrading, though nothing disagrees" {
+  laps = each(2, 10)
+  report = round_trip(add_weight(_, -3.0), 3.0).check(2 * laps)
+  expect report.disagreements == [] and report.explanations == []
+  expect report.loops.map(found => (found.converters, found.distances, found.margin))
+    == [(["save", "load"], List.filled_by(laps, lap => 3.0 * F64(lap + 1)), 5.0)]
+  expect not report.is_clean()
+}
+
+test "it isn't while all of its laps are within the allowances of one" {
+  expect round_trip(add_weight(_, -3.0), 4.0).check(4).is_clean()
+}
+
+test "a loop that rounds only loses something once, however many laps it makes" {
+  expect round_trip(round_down(_, 10.0), 9.0).check(40).is_clean()
+}
+
+test "the allowances on the way to a loop are no part of its margin" {
+  var network = saving(round_down(_, 100.0), 99.0)
+  network.add_converter("touch", "B", "B", add_weight(_, -3.0))
+  network.add_allowance("touch", "weight", 3.0)
+  expect network.check(3).loops.map(found => (found.entry, found.converters, found.margin))
+    == [(["save"], ["touch"], 5.0)]
+}

@@ -12,9 +12,10 @@ fn next_weight(parcel: Parcel, weights: List<Int>) -> Parcel {
 }
 
 // The sample has the first weight, and each lap gives it the next.
-fn degrading_loops(weights: List<Int>) -> List<DegradingLoop> {
+fn degrading_loops(weights: List<Int>, allowance: F64 = 0.0) -> List<DegradingLoop> {
   var network = parcel_network()
   network.add_converter("lap", "a", "a", next_weight(_, weights), may_lose: ["label"])
+  network.add_allowance("lap", "weight", allowance)
   network.add_sample("sample", "a", Parcel { label: "", grams: weights[0] })
   network.check(weights.size - 1, search_length: 1).loops
 }
@@ -27,7 +28,7 @@ test "a weight that drifts far away is reported, however it jitters or swings on
     direction.pow(lap) * drift * lap + rng.below(2 * jitter + 1) - jitter
   })
 
-  expect degrading_loops(weights).size == 1
+  expect degrading_loops(weights, each(0.0, 10.0)).size == 1
 }
 
 test "a weight that goes round a cycle isn't reported, even if the first lap tidies it" {
@@ -35,5 +36,16 @@ test "a weight that goes round a cycle isn't reported, even if the first lap tid
   cycle = List.filled_by(each(1..=6), _ => rng.below(20))
   untidy = List.filled_by(each(0, 1), _ => rng.below(20))
   laps = 2 * cycle.size + 1 + rng.below(20)
-  expect degrading_loops(untidy + List.filled_by(laps, lap => cycle[lap % cycle.size])) == []
+  weights = untidy + List.filled_by(laps, lap => cycle[lap % cycle.size])
+  expect degrading_loops(weights, each(0.0, 5.0)) == []
+}
+
+test "a loop's margin holds between any two laps, however many lie between them" {
+  // With an allowance of 8 the margin is 10. Here the first lap does the harm, and then it settles.
+  expect degrading_loops([0, 50, 55, 60], 8.0) == []
+  expect degrading_loops([0, 50, 55, 61], 8.0).size == 1
+
+  // Here it comes back near enough to its start to be a cycle.
+  expect degrading_loops([0, 30, 60, 10, 45, 60], 8.0) == []
+  expect degrading_loops([0, 30, 60, 11, 45, 60], 8.0).size == 1
 }

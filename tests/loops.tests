@@ -34,6 +34,7 @@ test "a drift is reported once, with each lap's distance, when it passes the tol
       format: "a",
       converters: ["ab", "ba"],
       distances: [1.0, 2.0, 3.0, 4.0],
+      margin: 2.0,
     },
   ]
 }

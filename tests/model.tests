@@ -82,9 +82,11 @@ fn distance(a: Item, b: Item, feature: Str) -> F64 {
   }
 }
 
-fn agree(a: Item, b: Item, feature: Str) -> Bool {
-  distance(a, b, feature) <= if feature == "weight" { 2.0 } else { 0.0 }
+fn tolerance(feature: Str) -> F64 {
+  if feature == "weight" { 2.0 } else { 0.0 }
 }
+
+fn agree(a: Item, b: Item, feature: Str) -> Bool { distance(a, b, feature) <= tolerance(feature) }
 
 fn random_scenario(seed: Int) -> Scenario {
   kind = Kind.all[Kind.all.size * seed / scenario_count]
@@ -575,6 +577,7 @@ fn Scenario.degrading_loops(self) -> List<DegradingLoop> {
             format: laps[0].format,
             converters: lap,
             distances: laps[1..].map(item => distance(laps[0], item, feature)),
+            margin: tolerance(feature),
           })
         }
       }
