@@ -1,11 +1,13 @@
 // Ranks the routes between two formats by how well they preserved a feature.
 
+import math
+
 import ./routes { Route }
 import ./trials { Gap, Trial }
 
-// How near to the sample a route's result came when it was converted back, by the best way that was
-// tried. A way back has to promise the feature, and use none of the route's own converters. It's
-// `unknown` if no such way was both short enough and worked.
+// How near to the sample a route's result came when it was converted back, by the best of the ways
+// with the least allowance. A way back has to promise the feature, and use none of the route's own
+// converters. It's `unknown` if no such way was both short enough and worked.
 pub type Preservation = kept(F64) | unknown | changed(F64)
 
 // A route known to be bad comes after one that couldn't be measured.
@@ -65,21 +67,31 @@ pub fn Ratings.gather<Value: Owned>(edit self, trial: Trial<Value>) {
   }
 }
 
-// For each outcome, how near to the sample it can come when it next reaches the sample's format.
-fn best_homecomings<Value: Owned>(trial: Trial<Value>) -> List<Gap?> {
-  var best = List<Gap?>.filled(trial.outcomes.size, none)
+// The total allowance of a way back, and how near to the sample its round trip ended.
+data Homecoming { allowance: F64, gap: Gap }
+
+// A rough way back could land near the sample by chance, so the least allowance comes first.
+fn Homecoming.is_better_than(self, other: Homecoming) -> Bool {
+  @allowance < other.allowance
+    or (@allowance == other.allowance and @gap.distance < other.gap.distance)
+}
+
+// For each outcome, the best way for it to next reach the sample's format.
+fn best_homecomings<Value: Owned>(trial: Trial<Value>) -> List<Homecoming?> {
+  var best = List<Homecoming?>.filled(trial.outcomes.size, none)
 
   for home in 1..trial.outcomes.size {
     if not trial.can_compare(0, home) { continue }
     gap = trial.compare(0, home)
+    round_trip = trial.outcomes[home].route
 
     // This is a way back for each outcome on its route since the sample's format was last left.
     var at = home
     loop {
-      is_nearer = best[at] is not some(known) or gap.distance < known.distance
-      if is_nearer and is_independent(trial.outcomes[home].route, trial.outcomes[at].route.size) {
-        best[at] = gap
-      }
+      turn = trial.outcomes[at].route.size
+      homecoming = Homecoming { allowance: allowance_of(trial, round_trip[turn..]), gap }
+      is_better = best[at] is not some(known) or homecoming.is_better_than(known)
+      if is_better and is_independent(round_trip, turn) { best[at] = homecoming }
 
       at = trial.outcomes[at].parent else break
       if trial.outcomes[at].format == trial.outcomes[home].format { break }
@@ -89,14 +101,20 @@ fn best_homecomings<Value: Owned>(trial: Trial<Value>) -> List<Gap?> {
   best
 }
 
+// The sum is exact, so that ways back with the same allowances tie in whatever order they come.
+fn allowance_of<Value: Owned>(trial: Trial<Value>, way_back: [Size]) -> F64 {
+  if not trial.feature.has_allowances() { return 0.0 }
+  math.exact_sum(way_back.map(converter => trial.feature.allowance(converter)))
+}
+
 // Whether a round trip's way back, which starts at `turn`, uses no converter of its way out. One
 // that does could undo its own fault, as a second flip or swap undoes the first.
 fn is_independent(round_trip: [Size], turn: Size) -> Bool {
   not round_trip[turn..].any(converter => round_trip[..turn].has(converter))
 }
 
-fn preservation_of(homecoming: Gap?) -> Preservation {
-  gap = homecoming else return :unknown
+fn preservation_of(homecoming: Homecoming?) -> Preservation {
+  gap = homecoming?.gap else return :unknown
   if gap.agrees { :kept(gap.distance) } else { :changed(gap.distance) }
 }
 

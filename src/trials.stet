@@ -36,6 +36,8 @@ pub fn Feature.is_measured(self) -> Bool { @comparison is :measured(_) }
 // A converter that declared no allowance has one of 0.
 pub fn Feature.allowance(self, converter: Size) -> Allowance { @allowances.get(converter) else 0.0 }
 
+pub fn Feature.has_allowances(self) -> Bool { not @allowances.is_empty() }
+
 pub fn Feature.allow(edit self, converter: Size, allowance: Allowance) {
   proved require @is_measured()
 
@@ -220,7 +222,7 @@ pub fn Trial.meeting_points(self) -> List<List<Size>> {
 // Returns how far apart two outcomes may be. The steps that their routes share at the start don't
 // count, since both got the same value from them.
 pub fn Trial.margin(self, first: Size, second: Size) -> F64 {
-  if @feature.allowances.is_empty() { return @feature.tolerance }
+  if not @feature.has_allowances() { return @feature.tolerance }
 
   first_route = @outcomes[first].route
   second_route = @outcomes[second].route

@@ -203,3 +203,79 @@ test "the allowances on the way to a loop are no part of its margin" {
   expect network.check(3).loops.map(found => (found.entry, found.converters, found.margin))
     == [(["save"], ["touch"], 5.0)]
 }
+
+test "routes with allowances are ranked by distance, and rivals within their margin don't dissent" {
+  var network = goods_network(subtract)
+  network.add_converter("coarse", "A", "B", round_down(_, 100.0))
+  network.add_converter("fine", "A", "B", round_down(_, 10.0))
+  network.add_converter("load", "B", "A", unchanged)
+  network.add_allowance("coarse", "weight", 99.0)
+  network.add_allowance("fine", "weight", 9.0)
+  network.add_sample("tea", "A", tea)
+
+  report = network.check(2)
+  expect report.is_clean()
+  expect ranked(report, "B") == ["fine kept(7)", "coarse kept(57)"]
+  expect report.ranked_routes("weight", "A", "B").map(route => route.dissent) == [0, 0]
+}
+
+fn add_rough_way_back(edit network: Network<Goods>) {
+  network.add_converter("rough", "B", "A", add_weight(_, 45.0))
+  network.add_allowance("rough", "weight", 60.0)
+}
+
+test "a rough way back doesn't flatter a bad route" {
+  var network = round_trip(add_weight(_, -50.0), 0.0)
+  add_rough_way_back(edit network)
+
+  report = network.check(2)
+  expect disagreements(report) == ["weight: [] [save load] 50 > 2"]
+  expect ranked(report, "B") == ["save changed(50)"]
+  expect ranked(report, "A") == ["save rough kept(5)", "save load changed(50)"]
+}
+
+test "it counts if it's the only one" {
+  var network = saving(add_weight(_, -50.0), 0.0)
+  add_rough_way_back(edit network)
+
+  report = network.check(2)
+  expect report.is_clean()
+  expect ranked(report, "B") == ["save kept(5)"]
+}
+
+test "a route's own allowance, however large, doesn't hide which way back is rough" {
+  var network = saving(add_weight(_, -50.0), 1e300)
+  add_rough_way_back(edit network)
+  network.add_converter("load", "B", "A", unchanged)
+  expect ranked(network.check(2), "B") == ["save kept(50)"]
+}
+
+// Adds a way from B back to A, with one step for each allowance, of which the first adds `error`.
+fn add_way_back(edit network: Network<Goods>, name: Str, allowances: [F64], error: F64) {
+  for at, allowance in allowances {
+    source: Text = if at == 0 { "B" } else { "{name}{at}" }
+    target: Text = if at == allowances.size - 1 { "A" } else { "{name}{at + 1}" }
+    network.add_converter(
+      "{name}{at}",
+      source,
+      target,
+      add_weight(_, if at == 0 { error } else { 0.0 }),
+    )
+    network.add_allowance("{name}{at}", "weight", allowance)
+  }
+}
+
+test "the nearest counts of the ways back whose allowances are the same but for their order" {
+  var network = saving(unchanged, 0.0)
+  (rising, falling) = each((1.0, 9.0), (9.0, 1.0))
+  add_way_back(edit network, "rising", [0.1, 0.2, 0.3], rising)
+  add_way_back(edit network, "falling", [0.3, 0.2, 0.1], falling)
+  expect ranked(network.check(4), "B") == ["save kept(1)"]
+}
+
+test "a way back counts even if its allowances add up to infinity" {
+  var network = saving(unchanged, 0.0)
+  add_way_back(edit network, "far", [F64.max_value(), F64.max_value()], 9.0)
+  add_way_back(edit network, "near", [F64.max_value(), F64.max_value()], 7.0)
+  expect ranked(network.check(3), "B") == ["save kept(7)"]
+}
