@@ -332,6 +332,7 @@ pub fn Network.check_with<Value: Owned + Copy, E>(
     measured_features: @features
       .filter(feature => feature.is_measured())
       .map(feature => feature.name),
+    tolerances: Map.of(@features, feature => (feature.name, feature.tolerance)),
     compared_pairs: evidence.compared_pairs,
     disagreeing_pairs: evidence.disagreeing_pairs,
   }

@@ -35,6 +35,9 @@ pub data Report {
   // The features that have a distance. For any other, a distance is 0 for the same and 1 otherwise.
   measured_features: List<Text>,
 
+  // Each feature's tolerance, which is 0 if it's exact.
+  tolerances: Map<Text, F64> = Map(),
+
   // How many pairs of routes were compared, and how many of them disagreed, listed or not. A pair
   // counts once for each sample and feature.
   compared_pairs: Int,

@@ -15,9 +15,11 @@ pub fn summarize(report: Report, max_items: Size) -> Text {
     section("Suspects, likeliest first", report.explanations, max_items, explanation_line),
     section("Disagreements", report.disagreements, max_items, found => {
       disagreement_line(found, report.measured_features.has(found.feature))
+        + margin_text(report, found.feature, found.margin)
     }),
     section("Loops that keep degrading a value", report.loops, max_items, found => {
       loop_line(found, report.measured_features.has(found.feature))
+        + margin_text(report, found.feature, found.margin)
     }),
     section("Rejections", report.rejections, max_items, rejection_line),
     section("Untested converters", report.untested, max_items, name => name),
@@ -51,6 +53,12 @@ fn route_text(converters: [Text]) -> Text {
 }
 
 fn number_text(distance: F64) -> Text { printf.format_double(distance, 'g', 4) }
+
+// A margin goes without saying unless allowances have widened it.
+fn margin_text(report: Report, feature: Str, margin: F64) -> Text {
+  is_widened = report.tolerances.get(feature) is some(tolerance) and margin > tolerance
+  if is_widened { ", where {number_text(margin)} is allowed" } else { "" }
+}
 
 fn explanation_line(explanation: Explanation) -> Text {
   explanation.suspects

@@ -44,6 +44,8 @@ fn ranked(report: Report, target: Str) -> List<Text> {
     .map(route => "{route.converters.join(" ")} {route.preservation}")
 }
 
+fn has_line(report: Report, line: Str) -> Bool { report.summary().lines().has("  {line}") }
+
 test "a converter that rounds is honest if its allowance and the tolerance cover the loss" {
   report = round_trip(round_down(_, 10.0), each(9.0, 5.0)).check(4)
   expect report.is_clean()
@@ -54,6 +56,10 @@ test "it's in a disagreement if they don't" {
   report = round_trip(round_down(_, 10.0), 4.0).check(4)
   expect disagreements(report) == ["weight: [] [save load] 7 > 6"]
   expect report.loops == []
+  expect has_line(
+    report,
+    "tea, weight: the sample and [save, load] differ by 7, where 6 is allowed",
+  )
 }
 
 test "an external converter's allowance counts in just the same way" {
@@ -80,6 +86,7 @@ test "an allowance excuses nothing between routes that share its step, however l
 
   report = network.check(2)
   expect disagreements(report) == ["weight: [save good] [save short] 5 > 2"]
+  expect has_line(report, "tea, weight: [save, good] and [save, short] differ by 5")
   expect report.explanations.map(each => each.suspects.map(suspect => suspect.converters))
     == [[["good", "short"]]]
 }
@@ -124,6 +131,8 @@ test "an allowance excuses nothing in another feature" {
 
   report = network.check(2)
   expect disagreements(report) == ["name: [] [save load] 1 > 0", "price: [] [save load] 1 > 0"]
+  expect has_line(report, "tea, name: the sample and [save, load] differ")
+  expect has_line(report, "tea, price: the sample and [save, load] differ by 1")
 }
 
 test "no allowance excuses NaN or infinity, even if the margin overflows" {
@@ -186,6 +195,9 @@ test "a loop that loses as much again on each lap is degrading, though nothing d
   expect report.loops.map(found => (found.converters, found.distances, found.margin))
     == [(["save", "load"], List.filled_by(laps, lap => 3.0 * F64(lap + 1)), 5.0)]
   expect not report.is_clean()
+
+  harm = "is off by 3 after one lap, and by {3 * laps} after {laps}"
+  expect has_line(report, "tea, weight: [save, load] {harm}, where 5 is allowed")
 }
 
 test "it isn't while all of its laps are within the allowances of one" {
@@ -278,4 +290,23 @@ test "a way back counts even if its allowances add up to infinity" {
   add_way_back(edit network, "far", [F64.max_value(), F64.max_value()], 9.0)
   add_way_back(edit network, "near", [F64.max_value(), F64.max_value()], 7.0)
   expect ranked(network.check(3), "B") == ["save kept(7)"]
+}
+
+test "a summary writes a margin as it does a distance" {
+  report = round_trip(add_weight(_, -10.0 / 3.0), 1.0 / 3.0).check(2)
+  expect has_line(
+    report,
+    "tea, weight: the sample and [save, load] differ by 3.333, where 2.333 is allowed",
+  )
+}
+
+test "an allowance of 0 gives the very same report as none" {
+  var network = goods_network(subtract)
+  network.add_converter("save", "A", "B", add_weight(_, -3.0))
+  network.add_converter("load", "B", "A", unchanged)
+  network.add_sample("tea", "A", tea)
+
+  report = round_trip(add_weight(_, -3.0), each(0.0, -0.0)).check(4)
+  expect report == network.check(4)
+  expect has_line(report, "tea, weight: [save, load] is off by 3 after one lap, and by 6 after 2")
 }
