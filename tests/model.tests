@@ -14,7 +14,9 @@ type Kind =
   | crossing  // Each converter changes the format, since a loop of one often hides all longer ones.
   | chaotic   // Each converter scrambles the weight, so a long loop may degrade where no part does.
 
-const scenario_count = 2400
+// The first `strict_count` networks declare no allowances.
+const strict_count = 2400
+const scenario_count = 3200
 const formats: List<Text> = ["a", "b", "c"]
 const features: List<Text> = ["label", "weight"]
 
@@ -35,7 +37,15 @@ type Habit =
   | make_nan
   | picky
 
-data Step { name: Text, source: Text, target: Text, may_lose: List<Text>, habit: Habit, salt: Int }
+data Step {
+  name: Text,
+  source: Text,
+  target: Text,
+  may_lose: List<Text>,
+  habit: Habit,
+  salt: Int,
+  allowance: F64 = 0.0,
+}
 
 data Scenario {
   steps: List<Step>,
@@ -86,10 +96,16 @@ fn tolerance(feature: Str) -> F64 {
   if feature == "weight" { 2.0 } else { 0.0 }
 }
 
-fn agree(a: Item, b: Item, feature: Str) -> Bool { distance(a, b, feature) <= tolerance(feature) }
+fn agree(a: Item, b: Item, feature: Str, margin: F64) -> Bool { distance(a, b, feature) <= margin }
+
+fn agrees_with_itself(item: Item, feature: Str) -> Bool {
+  agree(item, item, feature, tolerance(feature))
+}
 
 fn random_scenario(seed: Int) -> Scenario {
-  kind = Kind.all[Kind.all.size * seed / scenario_count]
+  is_strict = seed < strict_count
+  kind =
+    Kind.all[if is_strict { Kind.all.size * seed / strict_count } else { seed % Kind.all.size }]
   var rng = random.new(u64(seed)), steps = List<Step>()
   (most_steps, format_count) = if kind == :chaotic { (3, 1) } else { (8, 3) }
   for at in 0..2 + rng.below(most_steps - 1) {
@@ -137,6 +153,14 @@ fn random_scenario(seed: Int) -> Scenario {
     scenario.max_length = max(search_length - 1 + rng.below(7), 1)
   }
 
+  if not is_strict {
+    for edit step in scenario.steps {
+      if not step.may_lose.has("weight") {
+        step.allowance = [0.0, 1.0, 3.0, 9.0, 20.0][rng.below(5)]
+      }
+    }
+  }
+
   scenario
 }
 
@@ -155,7 +179,7 @@ fn is_blind(a: Item, b: Item, side: Side) -> Bool {
 }
 
 fn same_label_from(a: Item, b: Item, side: Side) -> Bool {
-  agree(a, b, "label") or is_blind(a, b, side)
+  agree(a, b, "label", 0.0) or is_blind(a, b, side)
 }
 
 fn grams_apart_from(a: Item, b: Item, side: Side) -> F64 {
@@ -170,6 +194,7 @@ fn Scenario.check(self, side: Side = :both) -> Report {
   for step in @steps {
     may_lose = step.may_lose.map(name => name[..])
     network.add_converter(step.name, step.source, step.target, apply(_, step), may_lose)
+    if step.allowance > 0.0 { network.add_allowance(step.name, "weight", step.allowance) }
   }
 
   for at, sample in @samples { network.add_sample("{at}", sample.format, sample) }
@@ -189,6 +214,11 @@ fn Scenario.run(self, sample: Item, route: [Text]) -> Item? {
 
 fn Scenario.step(self, name: Str) -> Step {
   @steps.first_where(step => step.name == name) else panic("no converter is called {name}")
+}
+
+// The tolerance, plus the allowance of each of these steps. Only the weight has allowances.
+fn Scenario.margin(self, feature: Str, steps: [Text]) -> F64 {
+  if feature == "weight" { 2.0 + steps.sum(name => @step(name).allowance) } else { 0.0 }
 }
 
 fn Scenario.searched_length(self) -> Int { min(@search_length else @max_length, @max_length) }
@@ -248,9 +278,10 @@ fn Scenario.pairs(self) -> List<Pair> {
       arrivals = @arrivals(sample, feature)
       for position, a in arrivals {
         for b in arrivals[..position].filter(b => b.item.format == a.item.format) {
-          agrees = agree(a.item, b.item, feature)
+          steps = parted(a.route, b.route)
+          agrees = agree(a.item, b.item, feature, @margin(feature, steps))
           are_nan = feature == "weight" and a.item.is_nan and b.item.is_nan
-          involved = if are_nan { Set.of(a.route + b.route) } else { parted(a.route, b.route) }
+          involved = Set.of(if are_nan { a.route + b.route } else { steps })
           pairs.push(Pair {
             sample: "{at}",
             feature,
@@ -267,9 +298,9 @@ fn Scenario.pairs(self) -> List<Pair> {
   pairs
 }
 
-fn parted(first: [Text], second: [Text]) -> Set<Text> {
+fn parted(first: [Text], second: [Text]) -> List<Text> {
   if first.size > 0 and first.first() == second.first() { return parted(first[1..], second[1..]) }
-  Set.of(first + second)
+  first + second
 }
 
 fn explains(names: [Text], pairs: [Pair]) -> Bool {
@@ -345,7 +376,7 @@ test "the listed disagreements are real and narrowest, and stand for all the oth
   }))
 }
 
-test "a disagreement has its routes' format and distance, and comes after any narrower one" {
+test "a disagreement has its routes' format, distance and margin, and follows any narrower one" {
   scenario = random_scenario(each(0..scenario_count))
   listed = scenario.check().disagreements
   for found in listed {
@@ -353,6 +384,7 @@ test "a disagreement has its routes' format and distance, and comes after any na
     (first, second) =
       (try scenario.run(sample, found.first), try scenario.run(sample, found.second))
     expect found.format == first.format and found.distance == distance(first, second, found.feature)
+    expect found.margin == scenario.margin(found.feature, parted(found.first, found.second))
     expect found.involved.is_sorted()
   }
 
@@ -452,6 +484,7 @@ test "a converter is untested if it's in no listed disagreement, and no agreemen
     == (untested.is_empty()
       and scenario.untested_promises(report, pairs).is_empty()
       and pairs.all(pair => pair.agrees)
+      and scenario.degrading_loops().is_empty()
       and report.rejections.is_empty())
 }
 
@@ -507,7 +540,37 @@ test "a report is never clean if a lone converter breaks a promise, whatever the
   edit culprit = scenario.steps[0]
   culprit.may_lose.retain(name => name != feature)
   culprit.habit = habit
+
+  // Allowances in the weight could excuse or hide a fault in it.
+  if feature == "weight" {
+    for edit step in scenario.steps { step.allowance = 0.0 }
+  }
+
   expect not scenario.check().is_clean()
+}
+
+// The most that a habit changes a weight, or none if it does other harm or has no limit.
+fn most_change(habit: Habit) -> F64? {
+  match habit {
+    :faithful | :picky => 0.0
+    :add_one => 1.0
+    :add_nine | :round_down => 9.0
+    :recover => 20.0
+    :blank | :escape | :rotate | :scramble | :weigh_label | :make_nan => none
+  }
+}
+
+test "every disagreement involves a converter that went beyond its allowance" {
+  var scenario = random_scenario(each(strict_count..scenario_count))
+  for edit step in scenario.steps {
+    if most_change(step.habit) is none { step.habit = :round_down }
+    if not step.may_lose.has("weight") { step.allowance = try most_change(step.habit) }
+  }
+
+  expect scenario.check().disagreements == []
+
+  scenario.steps[0].habit = :recover
+  expect scenario.check().disagreements.all(found => found.involved.has("c0"))
 }
 
 test "a degrading loop really goes on doing harm after its first lap" {
@@ -523,7 +586,8 @@ test "a degrading loop really goes on doing harm after its first lap" {
     (start, once, last) = (laps[0], laps[1], laps[laps.size - 1])
     expect found.distances == laps[1..].map(item => distance(start, item, found.feature))
     expect found.entry.size + found.distances.size * found.converters.size <= scenario.max_length
-    expect not agree(start, last, found.feature) and distance(once, last, found.feature) > 0.0
+    expect not agree(start, last, found.feature, found.margin)
+      and distance(once, last, found.feature) > 0.0
     expect not report.is_clean()
   }
 }
@@ -535,13 +599,13 @@ fn Scenario.laps(self, sample: Item, entry: [Text], lap: [Text]) -> List<Item> {
   [item] + @laps(sample, entry + lap, lap)
 }
 
-fn degrades(laps: [Item], feature: Str) -> Bool {
+fn degrades(laps: [Item], feature: Str, margin: F64) -> Bool {
   if laps.size < 3 or laps.any(item => item.excused.has(feature)) { return false }
   for back in 0..laps.size {
-    if not laps[..=back].any(seen => agree(seen, laps[laps.size - 1], feature)) { continue }
+    if not laps[..=back].any(seen => agree(seen, laps[laps.size - 1], feature, margin)) { continue }
     for away in 0..back {
       if laps[..away].first_items(2).any(left => {
-        agree(left, laps[back], feature) and not agree(left, laps[away], feature)
+        agree(left, laps[back], feature, margin) and not agree(left, laps[away], feature, margin)
       }) {
         return false
       }
@@ -549,10 +613,10 @@ fn degrades(laps: [Item], feature: Str) -> Bool {
   }
 
   (start, once, last) = (laps[0], laps[1], laps[laps.size - 1])
-  not agree(start, last, feature)
+  not agree(start, last, feature, margin)
     and distance(start, last, feature) >= distance(start, once, feature)
-    and (agree(start, once, feature)
-      or (agree(once, once, feature) and not agree(once, last, feature)))
+    and (agree(start, once, feature, margin)
+      or (agrees_with_itself(once, feature) and not agree(once, last, feature, margin)))
 }
 
 // Returns every loop that degrades a feature, however many others have the same converters.
@@ -569,7 +633,7 @@ fn Scenario.degrading_loops(self) -> List<DegradingLoop> {
         if not @is_loop(lap) or is_later_lap or is_several_laps { continue }
 
         laps = @laps(sample, entry, lap)
-        for feature in features.filter(feature => degrades(laps, feature)) {
+        for feature in features.filter(feature => degrades(laps, feature, @margin(feature, lap))) {
           loops.push(DegradingLoop {
             sample: "{at}",
             feature,
@@ -577,7 +641,7 @@ fn Scenario.degrading_loops(self) -> List<DegradingLoop> {
             format: laps[0].format,
             converters: lap,
             distances: laps[1..].map(item => distance(laps[0], item, feature)),
-            margin: tolerance(feature),
+            margin: @margin(feature, lap),
           })
         }
       }
@@ -617,35 +681,51 @@ test "a route's rating is its worst sample's best way home" {
       carried = samples.filter(sample => scenario.run(sample, rated.converters) is not none)
       bests =
         carried.map(sample => best_way_home(scenario, sample, ranking.feature, rated.converters))
-      worst = bests.filter_map(best => best).max() else 0.0
+      ways = bests.filter_map(best => best)
       expect rated.samples == carried.size
       expect rated.preservation
-        == if worst > if ranking.feature == "weight" { 2.0 } else { 0.0 } {
+        == if ways.filter(way => not way.is_kept).map(way => way.distance).max() is some(worst) {
           :changed(worst)
         } else if bests.has(none) {
           :unknown
         } else {
-          :kept(worst)
+          :kept(ways.map(way => way.distance).max() else 0.0)
         }
     }
   }
 }
 
-fn best_way_home(
+data WayHome { allowance: F64, distance: F64, is_kept: Bool }
+
+fn best_way_home(scenario: Scenario, sample: Item, feature: Str, out: [Text]) -> WayHome? {
+  ways = ways_home(scenario, sample, feature, out)
+  least = try ways.map(way => way.allowance).min()
+  ways.filter(way => way.allowance == least).min_by(way => way.distance)
+}
+
+fn ways_home(
   scenario: Scenario,
   sample: Item,
   feature: Str,
   out: [Text],
   back: [Text] = [],
-) -> F64? {
+) -> List<WayHome> {
   route = out + back
-  item = try scenario.run(sample, route)
-  if not scenario.asks_for(route) or item.excused.has(feature) { return none }
-  if item.format == sample.format { return distance(sample, item, feature) }
+  item = scenario.run(sample, route) else return []
+  if not scenario.asks_for(route) or item.excused.has(feature) { return [] }
+  if item.format == sample.format {
+    return [
+      WayHome {
+        allowance: scenario.margin(feature, back) - tolerance(feature),
+        distance: distance(sample, item, feature),
+        is_kept: agree(sample, item, feature, scenario.margin(feature, route)),
+      },
+    ]
+  }
+
   scenario.steps
     .filter(step => not out.has(step.name))
-    .filter_map(step => best_way_home(scenario, sample, feature, out, back + [step.name]))
-    .min()
+    .flat_map(step => ways_home(scenario, sample, feature, out, back + [step.name]))
 }
 
 // Whether a route visits no format twice, unless it ends where it began.
@@ -741,14 +821,14 @@ test "a rejection is listed once for each sample, converter and reason" {
 }
 
 test "the random networks have all the kinds of finding that these tests look at" {
-  reports = List.filled_by(scenario_count, seed => random_scenario(seed).check())
+  reports = List.filled_by(strict_count, seed => random_scenario(seed).check())
   expect reports.count(report => report.is_clean()) >= 5
   expect reports.count(report => {
     report.untested_promises.any(promise => not report.untested.has(promise.converter))
   }) >= 20
 
   expect reports.count(report => report.disagreements.any(found => {
-    Set.of(found.involved) != parted(found.first, found.second)
+    Set.of(found.involved) != Set.of(parted(found.first, found.second))
   })) >= 5
 
   expect reports.count(report => report.loops.size > 0) >= 20
@@ -778,8 +858,27 @@ test "the random networks have all the kinds of finding that these tests look at
   })) >= 10
 }
 
+// Whether some ranked route's nearest way home is too rough to count.
+fn Scenario.could_flatter(self) -> Bool {
+  @samples.any(sample => @routes(sample).filter(route => @is_direct(route)).any(route => {
+    ways = ways_home(self, sample, "weight", route)
+    best_way_home(self, sample, "weight", route) is some(best)
+      and ways.any(way => way.distance < best.distance)
+  }))
+}
+
+test "those with allowances have the findings that only allowances make" {
+  scenarios =
+    List.filled_by(scenario_count - strict_count, at => random_scenario(strict_count + at))
+  reports = scenarios.map(scenario => scenario.check())
+  expect reports.count(report => report.disagreements.any(found => found.margin > 2.0)) >= 20
+  expect reports.count(report => report.loops.any(found => found.margin > 2.0)) >= 20
+  expect reports.count(report => report.loops.size > 0 and report.disagreements.is_empty()) >= 5
+  expect scenarios.count(scenario => scenario.could_flatter()) >= 5
+}
+
 test "the random networks go past their search length, and some would go past their limit" {
-  scenarios = List.filled_by(scenario_count, random_scenario)
+  scenarios = List.filled_by(strict_count, random_scenario)
   expect scenarios.count(scenario => (scenario.search_length else 0) > scenario.max_length) >= 20
   expect scenarios.count(scenario => {
     scenario.routes(scenario.samples[0]).any(route => route.size > scenario.searched_length())
