@@ -8,7 +8,7 @@ fn difference(a: F64, b: F64) -> F64 { a - b }
 data Shape { formats: Int, exits: Int, samples: Int, max_length: Int, search_length: Int }
 
 // Each format has converters to the next few around a ring, and one back to the format before.
-fn ring(shape: Shape) -> Network<F64> {
+fn ring(shape: Shape, allowance: F64) -> Network<F64> {
   var network = Network<F64>.new()
   network.add_measured_feature("position", difference, tolerance: 0.001)
   for source in 0..shape.formats {
@@ -17,6 +17,7 @@ fn ring(shape: Shape) -> Network<F64> {
       name = "{source} to {target}"
       error = if name == "0 to 1" { 1.0 } else if name == "3 to 2" { 0.1 } else { 0.0 }
       network.add_converter(name, "{source}", "{target}", shift(_, error))
+      network.add_allowance(name, "position", allowance)
     }
   }
 
@@ -36,13 +37,16 @@ fn main() -> u8 {
   ]
 
   for shape in shapes {
-    start = Clock.monotonic()
-    report = ring(shape).check(shape.max_length, shape.search_length)
-    Console.print("{shape}: {report.compared_pairs} pairs in {Clock.monotonic() - start}")
-    blamed = report.explanations[0].suspects.flat_map(suspect => suspect.converters)
-    if blamed != ["0 to 1", "3 to 2"] {
-      Log.line("the wrong converters were blamed: {blamed}")
-      return 1
+    for allowance in [0.0, 0.0001] {
+      start = Clock.monotonic()
+      report = ring(shape, allowance).check(shape.max_length, shape.search_length)
+      time = Clock.monotonic() - start
+      Console.print("{shape}, allowing {allowance}: {report.compared_pairs} pairs in {time}")
+      blamed = report.explanations[0].suspects.flat_map(suspect => suspect.converters)
+      if blamed != ["0 to 1", "3 to 2"] {
+        Log.line("the wrong converters were blamed: {blamed}")
+        return 1
+      }
     }
   }
 
