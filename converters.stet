@@ -190,7 +190,10 @@ fn Network.add_link(
 // Declares the most that one conversion may change a measured feature, as when it rounds. The
 // converter still promises the feature. An allowance of 0 acts as none.
 pub fn Network.add_allowance(edit self, converter: Str, feature: Str, amount: F64) fails Problem {
+  claim succeeds
+    == (amount.is_finite() and amount >= 0.0 and (old self).may_allow(converter, feature))
   claim if fails { identical(self, old self) }
+  claim if succeeds { @has_allowed(old self, converter, feature, amount) }
 
   at = @converters.find_where(each => each.link.name == converter)
     else fail :unknown_converter(converter)
@@ -201,6 +204,39 @@ pub fn Network.add_allowance(edit self, converter: Str, feature: Str, amount: F6
   allowance = Allowance.of(amount) else fail :bad_allowance(converter, feature)
   if allowed.allowance(at) > 0.0 { fail :duplicate_allowance(converter, feature) }
   allowed.allow(at, allowance)
+}
+
+// Whether a converter promises a measured feature, and has no allowance in it yet.
+spec fn Network.may_allow(self, name: Str, feature_name: Str) -> Bool {
+  any at, converter in @converters {
+    converter.link.name == name
+      and not converter.link.may_lose.has(feature_name)
+      and any feature in @features {
+        feature.name == feature_name and feature.is_measured() and feature.allowance(at) == 0.0
+      }
+  }
+}
+
+// Whether one converter now has this allowance in one feature, and nothing else has changed.
+spec fn Network.has_allowed(
+  self,
+  before: Network<Value>,
+  name: Str,
+  feature_name: Str,
+  amount: F64,
+) -> Bool {
+  identical(@converters, before.converters)
+    and identical(@samples, before.samples)
+    and @features.size == before.features.size
+    and every position, feature in before.features {
+      if feature.name == feature_name {
+        any at, converter in @converters {
+          converter.link.name == name and @features[position].has_allowed(feature, at, amount)
+        }
+      } else {
+        identical(@features[position], feature)
+      }
+    }
 }
 
 pub fn Network.add_sample(edit self, name: Str, format: Str, take value: Value) fails Problem {

@@ -39,6 +39,10 @@ pub fn add_any_measured_feature(
   network.add_measured_feature(name, distance_by(_, _, distances), tolerance)
 }
 
+pub fn add_any_allowance(edit network: Network<Int>, converter: Str, feature: Str, amount: F64) {
+  network.add_allowance(converter, feature, amount)
+}
+
 pub fn check_any(network: Network<Int>, length: Limit, search: Limit?, suspects: Limit) -> Report {
   network.check(length, search, suspects)
 }

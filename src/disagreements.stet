@@ -183,6 +183,10 @@ fn Comparisons.add_pair<Value: Owned>(edit self, trial: Trial<Value>, first: Siz
   first_route = trial.outcomes[first].route
   second_route = trial.outcomes[second].route
   gap = trial.compare(first, second)
+  proof trials.margin_ignores_order(trial, first, second)
+  prove trial.differs(first, second) == not gap.agrees
+  prove if trial.differs(second, first) { not gap.agrees }
+
   @pairs += 1
   if gap.agrees {
     @tally.add_agreement(first_route, second_route)

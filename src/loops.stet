@@ -210,6 +210,6 @@ fn describe<Value: Owned>(sample: Str, trial: Trial<Value>, trip: RoundTrip) -> 
     format: trial.outcomes[start].format,
     converters: routes.names(trial.links, trip.converters),
     distances: trip.laps[1..].map(at => trial.compare_laps(trip.converters, start, at).distance),
-    margin: trial.loop_margin(trip.converters),
+    margin: trial.feature.loop_margin(trip.converters),
   }
 }

@@ -1,6 +1,8 @@
 // The only module that calls the user's comparison functions, so that it alone has to see that a
 // feature is compared only across routes that promise to keep it.
 
+part proofs/trials
+
 import ./routes { Link, Outcome }
 
 pub type Comparison<Value: Owned> =
@@ -28,6 +30,8 @@ pub fn Feature.new(
   take comparison: Comparison<Value>,
   tolerance: F64,
 ) -> Feature<Value> {
+  claim every converter: Size { result.allowance(converter) == 0.0 }
+
   Feature { name, comparison, tolerance }
 }
 
@@ -40,13 +44,83 @@ pub fn Feature.has_allowances(self) -> Bool { not @allowances.is_empty() }
 
 pub fn Feature.allow(edit self, converter: Size, allowance: Allowance) {
   proved require @is_measured()
+  claim @has_allowed(old self, converter, allowance)
 
   @allowances.grow_to(converter + 1, 0.0)
   @allowances[converter] = allowance
 }
 
+// Whether one converter now has this allowance, and nothing else has changed.
+pub spec fn Feature.has_allowed(
+  self,
+  before: Feature<Value>,
+  converter: Size,
+  amount: F64,
+) -> Bool {
+  @name == before.name
+    and identical(@comparison, before.comparison)
+    and @tolerance == before.tolerance
+    and every other: Size {
+      @allowance(other) == if other == converter { amount } else { before.allowance(other) }
+    }
+}
+
+// Returns how far apart the results of two routes may be. The steps that they share at the start
+// don't count, since both got the same value from them.
+fn Feature.margin(self, first: [Size], second: [Size]) -> F64 {
+  claim result == @tolerance + @allowed_between(first, second)
+  claim result >= @tolerance and (@has_allowances() or result == @tolerance)
+
+  if not @has_allowances() { return @tolerance }
+  shared = routes.shared_steps(first, second)
+  proof @parts_at(first, second, shared)
+
+  // Each route has its own total, so that the rounding is the same whichever comes first.
+  @tolerance + (@total_allowance(first[shared..]) + @total_allowance(second[shared..]))
+}
+
+// An allowance excuses nothing unless it's in this feature, and its converter ran after the two
+// routes parted.
+pub proof fn other_allowances_excuse_nothing<Value: Owned>(
+  feature: Feature<Value>,
+  first: [Size],
+  second: [Size],
+) {
+  require every converter: Size {
+    if routes.involves(first, second, converter) { feature.allowance(converter) == 0.0 }
+  }
+
+  claim feature.margin(first, second) == feature.tolerance
+
+  spec shared = routes.shared_steps(first, second)
+  feature.parts_at(first, second, shared)
+  prove every at in shared..first.size { routes.involves(first, second, first[at]) }
+  prove every at in shared..second.size { routes.involves(first, second, second[at]) }
+  prove feature.allowed_on(first[shared..]) == 0.0
+  prove feature.allowed_on(second[shared..]) == 0.0
+  prove feature.allowed_between(first, second) == 0.0
+}
+
+// Returns how far apart any two laps of a loop may be. Rounding only loses something once, so the
+// allowances of one lap have to do for all of them.
+pub fn Feature.loop_margin(self, lap: [Size]) -> F64 {
+  claim result == @tolerance + @allowed_on(lap)
+  claim result >= @tolerance and (@has_allowances() or result == @tolerance)
+
+  @tolerance + @total_allowance(lap)
+}
+
 fn Feature.total_allowance(self, steps: [Size]) -> F64 {
-  steps.sum(converter => @allowance(converter))
+  claim result == @allowed_on(steps)
+
+  var total = 0.0
+  for at, converter in steps {
+    invariant total == @allowed_on(steps[..at])
+
+    total += @allowance(converter)
+  }
+
+  total
 }
 
 // Whether the user's comparison says that two values agree, in both orders.
@@ -219,20 +293,8 @@ pub fn Trial.meeting_points(self) -> List<List<Size>> {
   points
 }
 
-// Returns how far apart two outcomes may be. The steps that their routes share at the start don't
-// count, since both got the same value from them.
 pub fn Trial.margin(self, first: Size, second: Size) -> F64 {
-  if not @feature.has_allowances() { return @feature.tolerance }
-
-  first_route = @outcomes[first].route
-  second_route = @outcomes[second].route
-  shared = routes.shared_steps(first_route, second_route)
-
-  // Each route has its own total, so that the rounding is the same whichever comes first.
-  @feature.tolerance + (
-    @feature.total_allowance(first_route[shared..])
-      + @feature.total_allowance(second_route[shared..])
-  )
+  @feature.margin(@outcomes[first].route, @outcomes[second].route)
 }
 
 pub fn Trial.compare(self, first: Size, second: Size) -> Gap {
@@ -243,24 +305,20 @@ pub fn Trial.compare(self, first: Size, second: Size) -> Gap {
   @feature.gap(@outcomes[first].value, @outcomes[second].value, @margin(first, second))
 }
 
-// Returns how far apart any two laps of a loop may be. Rounding only loses something once, so the
-// allowances of one lap have to do for all of them.
-pub fn Trial.loop_margin(self, lap: [Size]) -> F64 {
-  @feature.tolerance + @feature.total_allowance(lap)
-}
-
 pub fn Trial.compare_laps(self, lap: [Size], first: Size, second: Size) -> Gap {
   proved require @may_compare(first, second)
   claim result.agrees
-    == @feature.accepts(@outcomes[first].value, @outcomes[second].value, @loop_margin(lap))
+    == @feature.accepts(@outcomes[first].value, @outcomes[second].value, @feature.loop_margin(lap))
 
-  @feature.gap(@outcomes[first].value, @outcomes[second].value, @loop_margin(lap))
+  @feature.gap(@outcomes[first].value, @outcomes[second].value, @feature.loop_margin(lap))
 }
 
 // Neither whether two outcomes agree nor how far apart they are depends on which comes first.
 pub proof fn order_is_ignored<Value: Owned>(trial: Trial<Value>, first: Size, second: Size) {
   require trial.may_compare(first, second)
   claim identical(trial.compare(first, second), trial.compare(second, first))
+
+  margin_ignores_order(trial, first, second)
 }
 
 // Whether a value differs even from itself, as NaN does. Then its differing from a later value
@@ -273,6 +331,9 @@ pub fn Trial.differs_from_itself(self, at: Size) -> Bool {
 }
 
 fn Feature.gap(self, a: Value, b: Value, margin: F64) -> Gap {
+  proved require margin >= 0.0, @is_measured() or margin == 0.0
+  claim result.agrees == @accepts(a, b, margin)
+
   distance = @distance(a, b)
 
   // Large allowances can add up to an infinite margin.
