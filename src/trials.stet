@@ -300,8 +300,11 @@ pub fn Trial.margin(self, first: Size, second: Size) -> F64 {
 // This runs for each of millions of pairs, and is too long to be inlined unasked.
 pub inline fn Trial.compare(self, first: Size, second: Size) -> Gap {
   proved require @may_compare(first, second)
-  claim result.agrees
-    == @feature.accepts(@outcomes[first].value, @outcomes[second].value, @margin(first, second))
+  claim result.agrees == @feature.accepts(
+    @outcomes[first].value,
+    @outcomes[second].value,
+    @feature.margin(@outcomes[first].route, @outcomes[second].route),
+  )
 
   @feature.gap(@outcomes[first].value, @outcomes[second].value, @margin(first, second))
 }
