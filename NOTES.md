@@ -21,10 +21,10 @@ None.
 ## Other rules
 - A route may visit a format or a converter more than once, and a converter may go from a format to itself.
 - Names of features, of converters and of samples each have to be unique. An unknown feature in `may_lose`, a sample in a format that no converter reads, and a negative, infinite or NaN tolerance are refused. So is a check with no features or no samples. A check's other refusals come before that of a sample which differs from itself.
-- An allowance is refused if its converter or feature is unknown, if the feature is exact or one that the converter may lose, if it's negative, infinite or NaN, or if the converter already has one in that feature. The first of those reasons is given. An allowance of 0 is refused like any other, and otherwise acts as none, so another may follow it.
-- The margin of two routes is the tolerance, plus the allowance of each step that either took after they parted. So a value is compared with itself by the tolerance alone.
+- An allowance with several faults is refused for the first of these: an unknown converter, an unknown feature, an exact feature, a declared loss, a bad amount, an earlier allowance. An allowance of 0 is refused like any other, and otherwise acts as none, so another may follow it.
+- Whether a result differs from itself is judged by the tolerance alone.
 - A distance that equals the margin agrees. Its sign is ignored, and NaN counts as infinitely far.
-- A margin is added up in floating point. One that overflows is infinite, and allows any finite distance.
+- Allowances are added up in floating point, so 0.1 and 0.2 come to a little more than 0.3. A margin that overflows is infinite, and allows any finite distance.
 - A comparison needn't be symmetric or transitive. A pair counts once, though it's compared in both orders.
 - Disagreements are listed by sample and then by feature, in the order that those were added, and then with the fewest converters first.
 - An agreement speaks for a converter only if one of the two routes uses it more often than the other. In ranking suspects, it only counts for a sample and feature that the converter is suspected of spoiling.
@@ -35,7 +35,7 @@ None.
 - But a loop isn't called degrading if its last lap ends nearer to the start than its first, or if it cycles. It cycles if, having reached the value that it ends with, it comes back to the start or to its first lap's value, after leaving that. This is judged on the laps that fit, so a loop that would come back later can be reported.
 - A loop is judged from where a route first goes round it. It isn't judged again from a later lap, or with several laps taken as one.
 - A loop is left out if it has all the converters of one that's listed for the same sample and feature.
-- Of a route's ways back for a sample, only those with the least total allowance count, and the nearest of those gives its distance. It's `kept` if that's within the tolerance plus the allowances of the whole round trip. A rival only disagrees with it beyond their margin.
+- Ways back whose allowances differ only in their order have the same total, and the nearest of them counts. A rival only disagrees with a route beyond their margin.
 - Routes are ranked by standing (`kept`, `unknown`, `changed`), then by most samples converted, least distance, fewest rivals that disagree, and shortest length. A route that visits a format twice isn't ranked, unless it's a round trip that does so only at its end.
 - A disagreement's or a loop's line in the summary gives its margin only if that's more than the tolerance.
 - A rejection isn't a disagreement, and makes no suspect. So a writer whose output every reader rejects isn't suspected.
