@@ -1,7 +1,8 @@
 # Notes
 
 ## Open questions about the spec
-None.
+- Should a trusted converter be named in a suspect that also has an untrusted one, as in "(reference or save)"? It is for now. That explanation doesn't need the trusted one to be at fault, and rule 4 keeps the two together.
+- What should be suggested if a disagreement involves only trusted converters? Nothing is for now, even for the other disagreements, since by rule 3 every explanation would need a trusted converter. The summary then lists disagreements and no suspects.
 
 ## Rules that must always hold
 1. A feature is compared only across routes that all promise to keep it.
@@ -17,6 +18,9 @@ None.
 11. Two routes disagree just when they're further apart than their margin, or infinitely far apart. So an allowance excuses nothing in another feature, or between routes that didn't use its converter after they parted.
 12. A report that lists a degrading loop is never clean.
 13. In a network with no allowances, every margin is the tolerance, and no summary mentions one.
+14. No explanation needs a trusted converter to be at fault.
+15. Trust changes nothing in a report but its explanations, so it never makes a report clean.
+16. A report that lists a disagreement has an explanation, unless some disagreement involves only trusted converters.
 
 ## Other rules
 - A route may visit a format or a converter more than once, and a converter may go from a format to itself.
