@@ -77,6 +77,7 @@ pub type Network<Value: Owned + Copy> {
   features: List<Feature<Value>> = [],
   converters: List<Converter<Value>> = [],
   samples: Map<Text, Sample<Value>> = Map(),
+  trusted: Set<Text> = Set(),
 }
   claim routes.have_unique_names(@converters.map(converter => converter.link))
   claim every a, first in @features {
@@ -178,13 +179,17 @@ fn Network.add_link(
   take code: Code<Value>,
   may_lose: [Str],
 ) fails Problem {
-  if @converters.any(converter => converter.link.name == name) { fail :duplicate_name(name) }
+  if @has_converter(name) { fail :duplicate_name(name) }
   for feature in may_lose {
     if not @has_feature(feature) { fail :unknown_feature(feature) }
   }
 
   link = Link { name, source, target, may_lose: may_lose.map(Text) }
   @converters.push(Converter { link, code })
+}
+
+fn Network.has_converter(self, name: Str) -> Bool {
+  @converters.any(converter => converter.link.name == name)
 }
 
 // Declares the most that one conversion may change a measured feature, as when it rounds. The
@@ -239,6 +244,13 @@ spec fn Network.has_allowed(
     }
 }
 
+// Marks a converter as beyond doubt, so that a report leaves out the explanations that need it to
+// be at fault. It's still run and tested like any other, and nothing else in a report changes.
+pub fn Network.trust(edit self, converter: Str) fails Problem {
+  if not @has_converter(converter) { fail :unknown_converter(converter) }
+  @trusted.add(converter)
+}
+
 pub fn Network.add_sample(edit self, name: Str, format: Str, take value: Value) fails Problem {
   claim if fails { identical(self, old self) }
 
@@ -253,8 +265,9 @@ pub fn Network.add_sample(edit self, name: Str, format: Str, take value: Value) 
 }
 
 // Sends each sample along every route of up to `max_length` converters, and compares the results.
-// The report has every explanation of up to `max_suspects` suspects. If a sample doesn't agree with
-// itself in some feature, the check is refused before any converter runs.
+// The report has every explanation of up to `max_suspects` suspects that doesn't need a trusted
+// converter to be at fault. If a sample doesn't agree with itself in some feature, the check is
+// refused before any converter runs.
 //
 // The number of routes grows exponentially with their length. To look for slow drift in a large
 // network, give a long `max_length` and a short `search_length`. Every route is then tried up to
@@ -358,7 +371,9 @@ pub fn Network.check_with<Value: Owned + Copy, E>(
   found = Report {
     disagreements: evidence.disagreements,
     loops: degrading,
-    explanations: suspects.explain(evidence.disagreements, evidence.agreements, max_suspects),
+    explanations: suspects.explain(
+      evidence.disagreements, evidence.agreements, @trusted, max_suspects,
+    ),
     rankings: ratings.rankings(),
     rejections,
     untested: links

@@ -16,7 +16,8 @@ pub data Report {
   // For each sample and feature, the narrowest loops that keep degrading it.
   loops: List<DegradingLoop>,
 
-  // The sets of converters that would explain all of the disagreements, likeliest first.
+  // The sets of converters that would explain all of the disagreements, likeliest first. None needs
+  // a trusted converter to be at fault, so there are none if a disagreement involves no other.
   explanations: List<Explanation>,
 
   // For each feature, the routes from a sample's format to each format that they reached.

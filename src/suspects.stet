@@ -62,10 +62,12 @@ type Search { candidates: List<Candidate>, conflicts: List<List<Text>>, max_susp
   claim every candidate in @candidates { candidate.is_truthful(@conflicts) }
 
 // Returns every explanation with up to `max_suspects` suspects, or one larger explanation if that's
-// too few. The smallest come first, and among those the ones with the least in their defense.
+// too few. The smallest come first, and among those the ones with the least in their defense. None
+// needs a trusted converter to be at fault, so there may be none at all.
 pub fn explain(
   found: [Disagreement],
   agreements: Map<Text, Int>,
+  trusted: Set<Text>,
   max_suspects: Int,
 ) -> List<Explanation> {
   claim result.is_empty() == found.is_empty()
@@ -82,11 +84,15 @@ pub fn explain(
     }
   }
 
-  if found.is_empty() { return [] }
+  if found.is_empty() or found.any(each => are_all_trusted(each.involved, trusted)) { return [] }
 
   // The search branches least if it starts with the narrowest conflicts.
   conflicts = Set.of(found.map(each => each.involved)).keys().sorted_by(conflict => conflict.size)
-  search = Search { candidates: group_alike(conflicts, agreements), conflicts, max_suspects }
+
+  // A suspect that's only partly trusted stays whole, since the routes can't tell its parts apart.
+  candidates = group_alike(conflicts, agreements)
+    .filter(candidate => not are_all_trusted(candidate.suspect.converters, trusted))
+  search = Search { candidates, conflicts, max_suspects }
 
   var covers = search.covers_from([], BitSet.new())
   if covers.is_empty() { covers.push(search.any_cover()) }
@@ -118,6 +124,10 @@ pub fn explain(
   }
 
   ranked
+}
+
+fn are_all_trusted(converters: [Text], trusted: Set<Text>) -> Bool {
+  not converters.is_empty() and converters.all(name => trusted.has(name))
 }
 
 // Puts converters together if they're in the same conflicts, and as many agreements speak for each.

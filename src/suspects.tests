@@ -13,12 +13,12 @@ fn disagreement(take involved: List<Text>) -> Disagreement {
 // Each word is a conflict, and each letter a converter. "a+bc" is a, together with b or c.
 fn explained(conflicts: Str, max_suspects: Int) -> Text {
   found = conflicts.words().map(word => disagreement(word.char_list().map(letter => "{letter}")))
-  explain(found, Map(), max_suspects)
+  explain(found, Map(), Set(), max_suspects)
     .map(explanation => explanation.suspects.map(suspect => suspect.converters.join("")).join("+"))
     .join(" ")
 }
 
-test "with no disagreement, nobody is suspected" { expect explain([], Map(), 3) == [] }
+test "with no disagreement, nobody is suspected" { expect explain([], Map(), Set(), 3) == [] }
 
 test "a converter that's in every conflict comes before sets of several" {
   expect explained("ab ac ad", 3) == "a b+c+d"

@@ -1,0 +1,162 @@
+// Converters that are beyond doubt.
+
+import converters { Network, Problem, Report }
+
+import ./numbers { difference, keep, scale }
+
+// A converter that adds `more` to the weight.
+data Step { name: Str, source: Str, target: Str, more: F64 = 0.0 }
+
+const small_network = [
+  Step { name: "reference", source: "A", target: "B" },
+  Step { name: "save", source: "A", target: "B", more: 50.0 },
+  Step { name: "load", source: "B", target: "A", more: -50.0 },
+]
+
+fn weighing() -> Network<F64> {
+  var network = Network<F64>.new()
+  network.add_measured_feature("weight", difference, tolerance: 2.0)
+  network
+}
+
+fn network_of(steps: [Step], trusting: Str = "") -> Network<F64> {
+  var network = weighing()
+  for step in steps {
+    network.add_converter(step.name, step.source, step.target, scale(_, 1.0, step.more))
+  }
+
+  network.add_sample("tea", "A", 1057.0)
+  for name in trusting.words() { network.trust(name) }
+  network
+}
+
+// The summary's lines of suspects, which have to be as many as the report's explanations.
+fn suspects(report: Report) -> List<Text> {
+  text = report.summary()
+  (_, rest) = text.cut_text("Suspects, likeliest first:\n")
+  (section, _) = (rest else "").cut_text("\n\n")
+  lines = section.lines().map(line => Text(line.trim()))
+  expect lines.size == report.explanations.size
+  lines
+}
+
+fn without_blame(report: Report) -> Report { Report { ..report, explanations: [] } }
+
+test "matching mistakes get the reference blamed first, unless it's trusted" {
+  doubting = network_of(small_network).check(2)
+  trusting = network_of(small_network, trusting: "reference").check(2)
+  expect suspects(doubting) == ["reference", "load and save"]
+  expect suspects(trusting) == ["load and save"]
+
+  for report in [doubting, trusting] {
+    expect report.disagreements.map(found => (found.first, found.second, found.distance))
+      == [([], ["reference", "load"], 50.0), (["reference"], ["save"], 50.0)]
+    expect report.disagreements.all(found => found.involved.has("reference"))
+    expect not report.is_clean()
+  }
+}
+
+test "an explanation is left out whole if one of its suspects is trusted" {
+  expect suspects(network_of(small_network, trusting: "load").check(2)) == ["reference"]
+}
+
+test "if the only small explanation needs a trusted converter, there's one larger one" {
+  expect suspects(network_of(small_network).check(2, max_suspects: 1)) == ["reference"]
+  expect suspects(network_of(small_network, trusting: "reference").check(2, max_suspects: 1))
+    == ["load and save"]
+}
+
+test "the explanations that are left keep their order" {
+  steps = [
+    Step { name: "ab", source: "A", target: "B" },
+    Step { name: "ba", source: "B", target: "A" },
+    Step { name: "ac", source: "A", target: "C" },
+    Step { name: "ca", source: "C", target: "A" },
+    Step { name: "cb", source: "C", target: "B", more: -50.0 },
+  ]
+
+  expect suspects(network_of(steps).check(4)) == ["cb", "ac and ca", "ab and ba"]
+  expect suspects(network_of(steps, trusting: "ca").check(4)) == ["cb", "ab and ba"]
+  expect suspects(network_of(steps, trusting: "ab ac").check(4)) == ["cb"]
+  expect suspects(network_of(steps, trusting: "cb").check(4)) == ["ac and ca", "ab and ba"]
+}
+
+test "a trusted converter still has to be tested" {
+  steps = small_network.list() + [Step { name: "export", source: "A", target: "C" }]
+  report = network_of(steps, trusting: "export").check(2)
+  expect report == network_of(steps).check(2)
+  expect report.untested == ["export"]
+}
+
+test "a loop of trusted converters is still listed" {
+  var network = network_of(
+    [
+      Step { name: "save", source: "A", target: "B", more: -3.0 },
+      Step { name: "load", source: "B", target: "A" },
+    ],
+    trusting: "save load",
+  )
+  network.add_allowance("save", "weight", 3.0)
+
+  report = network.check(4)
+  expect report.disagreements == [] and report.explanations == []
+  expect report.loops.map(found => (found.converters, found.distances))
+    == [(["save", "load"], [3.0, 6.0])]
+  expect not report.is_clean()
+}
+
+test "trusting a converter twice is the same as trusting it once" {
+  expect network_of(small_network, trusting: "reference reference").check(2)
+    == network_of(small_network, trusting: "reference").check(2)
+}
+
+test "a converter can be trusted as soon as it's added, before the others and the sample" {
+  var network = weighing()
+  network.add_converter("reference", "A", "B", keep)
+  network.trust("reference")
+  network.add_converter("save", "A", "B", scale(_, 1.0, 50.0))
+  network.add_converter("load", "B", "A", scale(_, 1.0, -50.0))
+  network.add_sample("tea", "A", 1057.0)
+  expect network.check(2) == network_of(small_network, trusting: "reference").check(2)
+}
+
+test "an external converter is trusted in just the same way" {
+  var network = weighing()
+  for step in small_network {
+    network.add_external_converter(step.name, step.source, step.target)
+  }
+
+  network.add_sample("tea", "A", 1057.0)
+  network.trust("reference")
+
+  report = network.check_with(2, (name, weight) => {
+    weight + small_network.filter(step => step.name == name)[0].more
+  })
+
+  expect report == network_of(small_network, trusting: "reference").check(2)
+}
+
+test "an unknown name is refused, and isn't trusted if a converter takes it later" {
+  var network = network_of(small_network)
+  expect network.trust("refrence") fails :unknown_converter("refrence")
+  expect "{Problem.unknown_converter("refrence")}" == "no converter called refrence has been added"
+  expect network.check(2) == network_of(small_network).check(2)
+
+  network.add_converter("refrence", "A", "A", scale(_, 1.0, 9.0))
+  expect suspects(network.check(1, max_suspects: 2)) == ["(reference or save) and refrence"]
+}
+
+test "a trusted converter stays with an untrusted one that the routes can't tell from it" {
+  report = network_of(small_network[..2], trusting: each("reference", "save")).check(2)
+  expect suspects(report) == ["(reference or save)"]
+}
+
+test "nothing explains a disagreement among trusted converters, and the report isn't clean" {
+  // The other disagreement could be put down to `load`, but an explanation has to touch both.
+  trusting = each("reference save", "reference save load")
+  report = network_of(small_network, trusting).check(2, max_suspects: each(1, 3))
+  expect suspects(report) == []
+  expect report == without_blame(network_of(small_network).check(2))
+  expect report.summary().contains("[reference] and [save] differ by 50")
+  expect not report.is_clean()
+}
