@@ -4,7 +4,8 @@
 import random
 
 import converters {
-  DegradingLoop, Limit, Network, Preservation, Promise, RejectedRoute, Rejection, Report,
+  DegradingLoop, Explanation, Limit, Network, Preservation, Promise, RejectedRoute, Rejection,
+  Report,
 }
 
 // There are as many networks of each kind. All but the plain ones have a `search_length`.
@@ -53,6 +54,7 @@ data Scenario {
   max_length: Int,
   search_length: Limit? = none,
   max_suspects: Int,
+  trusted: Set<Text> = Set(),
 }
 
 fn refusal(item: Item) -> Text? {
@@ -164,6 +166,13 @@ fn random_scenario(seed: Int) -> Scenario {
   scenario
 }
 
+// The same network, with about a third of its converters trusted, whether or not they're honest.
+fn trusting_scenario(seed: Int) -> Scenario {
+  var scenario = random_scenario(seed), rng = random.new(u64(scenario_count + seed))
+  scenario.trusted = Set.of(scenario.steps.map(step => step.name).filter(_ => rng.below(3) == 0))
+  scenario
+}
+
 // The order in which a comparison sees all of a difference. In the other it sees less, or none.
 type Side = both | rising | falling | mixed
 
@@ -195,6 +204,7 @@ fn Scenario.check(self, side: Side = :both) -> Report {
     may_lose = step.may_lose.map(name => name[..])
     network.add_converter(step.name, step.source, step.target, apply(_, step), may_lose)
     if step.allowance > 0.0 { network.add_allowance(step.name, "weight", step.allowance) }
+    if @trusted.has(step.name) { network.trust(step.name) }
   }
 
   for at, sample in @samples { network.add_sample("{at}", sample.format, sample) }
@@ -318,6 +328,18 @@ fn choices(lists: [List<Text>]) -> List<List<Text>> {
   names.flat_map(name => choices(lists[1..]).map(rest => (rest + [name]).sorted()))
 }
 
+fn Scenario.untrusted(self, names: [Text]) -> List<Text> {
+  names.filter(name => not @trusted.has(name))
+}
+
+fn Scenario.blamable(self) -> List<Text> { @untrusted(@steps.map(step => step.name)) }
+
+fn Scenario.small_explanations(self, pairs: [Pair]) -> List<List<Text>> {
+  choices(@blamable().map(name => ["", name]))
+    .map(names => names.filter(name => name != ""))
+    .filter(names => 1 <= names.size <= @max_suspects and is_minimal_explanation(names, pairs))
+}
+
 // A value that says which sample it came from, and by what route.
 data Tracked { sample: Size, route: List<Text> }
 
@@ -403,11 +425,7 @@ test "a comparison that sees a difference in only one order gives the very same 
 test "the explanations are just the small sets that touch every disagreement with none to spare" {
   scenario = random_scenario(each(0..scenario_count))
   (report, pairs) = (scenario.check(), scenario.pairs())
-  subsets = choices(scenario.steps.map(step => ["", step.name]))
-    .map(names => names.filter(name => name != ""))
-  expected = subsets.filter(names => {
-    1 <= names.size <= scenario.max_suspects and is_minimal_explanation(names, pairs)
-  })
+  expected = scenario.small_explanations(pairs)
 
   suggested = report.explanations.flat_map(each => choices(each.suspects.map(it => it.converters)))
   if expected.is_empty() and pairs.any(pair => not pair.agrees) {
@@ -418,6 +436,41 @@ test "the explanations are just the small sets that touch every disagreement wit
   }
 
   expect suggested.map(names => names.size).is_sorted()
+}
+
+// Every way of taking an untrusted converter from each suspect.
+fn Scenario.culprits(self, explanation: Explanation) -> List<List<Text>> {
+  choices(explanation.suspects.map(suspect => @untrusted(suspect.converters)))
+}
+
+test "with trust, they're the small sets of untrusted converters, or one larger set if any will do" {
+  scenario = trusting_scenario(each(0..scenario_count))
+  (report, pairs) = (scenario.check(), scenario.pairs())
+  expect report.explanations.all(explanation => scenario.culprits(explanation).size > 0)
+
+  expected = scenario.small_explanations(pairs)
+  suggested = report.explanations.flat_map(explanation => scenario.culprits(explanation))
+  if expected.is_empty() and not explains([], pairs) and explains(scenario.blamable(), pairs) {
+    expect report.explanations.size == 1
+      and suggested.all(names => is_minimal_explanation(names, pairs))
+  } else {
+    expect suggested.sorted() == expected.sorted()
+  }
+}
+
+test "trust changes only the explanations, and those that don't need it stay as they were" {
+  seed = each(0..scenario_count)
+  scenario = trusting_scenario(seed)
+  (before, after) = (random_scenario(seed).check(), scenario.check())
+  expect Report { ..after, explanations: before.explanations } == before
+  expect after.is_clean() == before.is_clean()
+
+  left = before.explanations.filter(explanation => scenario.culprits(explanation).size > 0)
+  if left.is_empty() {
+    expect after.explanations.all(each => each.suspects.size > scenario.max_suspects)
+  } else {
+    expect after.explanations == left
+  }
 }
 
 // What a comparison says about a converter: that it may be at fault, or that it worked.
@@ -875,6 +928,22 @@ test "those with allowances have the findings that only allowances make" {
   expect reports.count(report => report.loops.any(found => found.margin > 2.0)) >= 20
   expect reports.count(report => report.loops.size > 0 and report.disagreements.is_empty()) >= 5
   expect scenarios.count(scenario => scenario.could_flatter()) >= 5
+}
+
+test "those with trust lose some explanations, all of the small ones, or all that there are" {
+  var fewer = 0, larger = 0, unexplained = 0, partly_trusted = 0
+  for seed in 0..scenario_count {
+    scenario = trusting_scenario(seed)
+    (before, after) = (random_scenario(seed).check().explanations, scenario.check().explanations)
+    if 0 < after.size < before.size { fewer += 1 }
+    if after.any(explanation => not before.has(explanation)) { larger += 1 }
+    if after.is_empty() and not before.is_empty() { unexplained += 1 }
+    if after.any(each => each.suspects.any(it => scenario.trusted.has_any(Set.of(it.converters)))) {
+      partly_trusted += 1
+    }
+  }
+
+  expect fewer >= 20 and larger >= 20 and unexplained >= 20 and partly_trusted >= 20
 }
 
 test "the random networks go past their search length, and some would go past their limit" {

@@ -41,7 +41,12 @@ fn network_measured_by(yardstick: Yardstick) -> Network<F64> {
   network
 }
 
-fn check_with_fault(seed: Int, fault: Fault, yardstick: Yardstick) -> Report {
+fn check_with_fault(
+  seed: Int,
+  fault: Fault,
+  yardstick: Yardstick,
+  trusts_honest: Bool = false,
+) -> Report {
   var network = network_measured_by(yardstick), rng = random.new(u64(seed))
   sources = List.filled_by(4 + rng.below(5), _ => rng.below(4))
   for at, source in sources {
@@ -50,6 +55,7 @@ fn check_with_fault(seed: Int, fault: Fault, yardstick: Yardstick) -> Report {
       network.add_converter(name, "{source}", "{target}", spoil(_, fault))
     } else {
       network.add_converter(name, "{source}", "{target}", keep)
+      if trusts_honest { network.trust(name) }
     }
   }
 
@@ -67,6 +73,15 @@ test "the faulty converter is in every disagreement, and is suggested by itself"
   expect report.disagreements.is_empty() or report.explanations.any(explanation => {
     explanation.suspects is [only] and only.converters.has(culprit)
   })
+}
+
+test "if all the honest converters are trusted, the faulty one is the only explanation" {
+  report =
+    check_with_fault(each(0..seed_count), each(Fault.all), each(Yardstick.all), trusts_honest: true)
+  expect report.disagreements.is_empty()
+    or (report.explanations is [explanation]
+      and explanation.suspects is [only]
+      and only.converters.has(culprit))
 }
 
 test "no loop of honest converters is called degrading" {
