@@ -83,6 +83,7 @@ pub type Network<Value: Owned + Copy> {
   claim every a, first in @features {
     every b, second in @features { a == b or first.name != second.name }
   }
+  claim every pub method except [trust] { identical(@trusted, old @trusted) }
 
 type Converter<Value: Owned> { link: Link, code: Code<Value> }
 type Code<Value: Owned> = stored(fn(Value) -> Value fails Rejection) | external
@@ -232,6 +233,7 @@ spec fn Network.has_allowed(
 ) -> Bool {
   identical(@converters, before.converters)
     and identical(@samples, before.samples)
+    and identical(@trusted, before.trusted)
     and @features.size == before.features.size
     and every position, feature in before.features {
       if feature.name == feature_name {
@@ -247,6 +249,15 @@ spec fn Network.has_allowed(
 // Marks a converter as beyond doubt, so that a report leaves out the explanations that need it to
 // be at fault. It's still run and tested like any other, and nothing else in a report changes.
 pub fn Network.trust(edit self, converter: Str) fails Problem {
+  claim succeeds == any each in @converters { each.link.name == converter }
+  claim if fails { identical(self, old self) }
+  claim identical(self, Network { ..old self, trusted: @trusted })
+  claim if succeeds {
+    every name: Text {
+      @trusted.has(name) == (name == converter or (old @trusted).has(name))
+    }
+  }
+
   if not @has_converter(converter) { fail :unknown_converter(converter) }
   @trusted.add(converter)
 }
@@ -287,7 +298,11 @@ pub fn Network.check(
     @sent_every_sample(max_length, search_length else max_length)
   }
 
-  claim if succeeds { result.is_explained() and @explains_all_observed(result) }
+  claim if succeeds {
+    result.is_explained(@trusted) and @explains_all_observed(result)
+  }
+
+  claim if succeeds { suspects.respect_trust(result.explanations, @trusted) }
   claim if succeeds { @groups_all_confounded(result) }
   claim if succeeds { @lists_all_degrading(result.loops) }
   claim if succeeds and result.is_clean() { @saw_every_promise_kept() }
@@ -313,7 +328,11 @@ pub fn Network.check_with<Value: Owned + Copy, E>(
     @sent_every_sample(max_length, search_length else max_length)
   }
 
-  claim if succeeds { result.is_explained() and @explains_all_observed(result) }
+  claim if succeeds {
+    result.is_explained(@trusted) and @explains_all_observed(result)
+  }
+
+  claim if succeeds { suspects.respect_trust(result.explanations, @trusted) }
   claim if succeeds { @groups_all_confounded(result) }
   claim if succeeds { @lists_all_degrading(result.loops) }
   claim if succeeds and result.is_clean() { @saw_every_promise_kept() }
@@ -388,7 +407,7 @@ pub fn Network.check_with<Value: Owned + Copy, E>(
     disagreeing_pairs: evidence.disagreeing_pairs,
   }
 
-  prove found.is_explained()
+  prove found.is_explained(@trusted)
   found
 }
 
@@ -502,7 +521,9 @@ spec fn Network.lists_all_observed(self, listed: [Disagreement]) -> Bool {
 // Whether the report accounts for every two results that disagreed, whether or not it lists them.
 spec fn Network.explains_all_observed(self, found: Report) -> Bool {
   every Network<Value>.send(_, sample) returned tree {
-    every feature in @features { report.accounts_for(found, sample, @trial(tree, feature)) }
+    every feature in @features {
+      report.accounts_for(found, @trusted, sample, @trial(tree, feature))
+    }
   }
 }
 

@@ -43,6 +43,8 @@ pub fn add_any_allowance(edit network: Network<Int>, converter: Str, feature: St
   network.add_allowance(converter, feature, amount)
 }
 
+pub fn trust_any(edit network: Network<Int>, converter: Str) { network.trust(converter) }
+
 pub fn check_any(network: Network<Int>, length: Limit, search: Limit?, suspects: Limit) -> Report {
   network.check(length, search, suspects)
 }

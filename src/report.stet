@@ -45,37 +45,50 @@ pub data Report {
   disagreeing_pairs: Int,
 }
 
-// Whether there's an explanation just when there's a disagreement, and each touches all of them.
-pub spec fn Report.is_explained(self) -> Bool {
-  (@explanations.size == 0) == (@disagreements.size == 0) and every explanation in @explanations {
-    every disagreement in @disagreements { explanation.touches(disagreement.involved) }
-  }
+// Whether there's an explanation just when one is due, and each touches all of the disagreements.
+pub spec fn Report.is_explained(self, trusted: Set<Text>) -> Bool {
+  (@explanations.size > 0) == suspects.can_explain(@disagreements, trusted)
+    and every explanation in @explanations {
+      every disagreement in @disagreements { explanation.touches(disagreement.involved) }
+    }
 }
 
 // Whether each disagreement in a trial is listed or has a narrower one listed for it, and every
 // explanation touches it.
-pub spec fn accounts_for<Value: Owned>(report: Report, sample: Str, trial: Trial<Value>) -> Bool {
+pub spec fn accounts_for<Value: Owned>(
+  report: Report,
+  trusted: Set<Text>,
+  sample: Str,
+  trial: Trial<Value>,
+) -> Bool {
   opaque
   disagreements.account_for(report.disagreements, sample, trial)
     and every first in 0..trial.outcomes.size {
       every second in 0..trial.outcomes.size {
         if trial.disagree(first, second) {
-          report.explanations.size > 0 and every explanation in report.explanations {
-            any suspect in explanation.suspects {
-              suspect.converters.size > 0 and trial.involves_all(first, second, suspect.converters)
+          (report.explanations.size > 0 or not suspects.can_explain(report.disagreements, trusted))
+            and every explanation in report.explanations {
+              any suspect in explanation.suspects {
+                suspect.converters.size > 0
+                  and trial.involves_all(first, second, suspect.converters)
+              }
             }
-          }
         }
       }
     }
 }
 
 // Whatever touches a listed disagreement touches all those that it stands for.
-pub proof fn explained_by_listed<Value: Owned>(report: Report, sample: Str, trial: Trial<Value>) {
+pub proof fn explained_by_listed<Value: Owned>(
+  report: Report,
+  trusted: Set<Text>,
+  sample: Str,
+  trial: Trial<Value>,
+) {
   about accounts_for
-  claim if report.is_explained()
+  claim if report.is_explained(trusted)
       and disagreements.account_for(report.disagreements, sample, trial) {
-    accounts_for(report, sample, trial)
+    accounts_for(report, trusted, sample, trial)
   }
 }
 
@@ -96,6 +109,7 @@ pub fn rejected_routes(sample: Str, links: [Link], dead_ends: [DeadEnd]) -> List
 // on degrading.
 pub fn Report.is_clean(self) -> Bool {
   claim if @loops.size > 0 { not result }
+  claim if @disagreements.size > 0 { not result }
 
   @disagreements.is_empty()
     and @loops.is_empty()

@@ -30,6 +30,24 @@ pub spec fn keep_together(explanations: [Explanation], a: Text, b: Text) -> Bool
   }
 }
 
+// Whether each suspect has a converter that isn't trusted.
+pub spec fn respect_trust(explanations: [Explanation], trusted: Set<Text>) -> Bool {
+  every explanation in explanations {
+    every suspect in explanation.suspects { suspect.may_be_blamed(trusted) }
+  }
+}
+
+// Whether there's a disagreement, and none is among trusted converters alone.
+pub spec fn can_explain(found: [Disagreement], trusted: Set<Text>) -> Bool {
+  found.size > 0 and not any disagreement in found {
+    disagreement.involved.size > 0 and every name in disagreement.involved { trusted.has(name) }
+  }
+}
+
+spec fn Suspect.may_be_blamed(self, trusted: Set<Text>) -> Bool {
+  any name in @converters { not trusted.has(name) }
+}
+
 spec fn Suspect.is_within(self, involved: [Text]) -> Bool {
   @converters.size > 0 and every name in @converters { involved.has(name) }
 }
@@ -70,7 +88,8 @@ pub fn explain(
   trusted: Set<Text>,
   max_suspects: Int,
 ) -> List<Explanation> {
-  claim result.is_empty() == found.is_empty()
+  claim (result.size > 0) == can_explain(found, trusted)
+  claim respect_trust(result, trusted)
   claim every explanation in result {
     every disagreement in found { explanation.touches(disagreement.involved) }
   }
@@ -107,6 +126,9 @@ pub fn explain(
     candidate.suspect.has_all_alike(search.conflicts, agreements)
   }
 
+  prove every candidate in search.candidates { candidate.suspect.may_be_blamed(trusted) }
+  prove respect_trust(explanations, trusted)
+
   ranked = explanations.sorted_by(explanation => {
     (explanation.suspects.size, explanation.suspects.sum(suspect => suspect.agreements))
   })
@@ -132,6 +154,7 @@ fn are_all_trusted(converters: [Text], trusted: Set<Text>) -> Bool {
 
 // Puts converters together if they're in the same conflicts, and as many agreements speak for each.
 fn group_alike(conflicts: [List<Text>], agreements: Map<Text, Int>) -> List<Candidate> {
+  claim every candidate in result { candidate.suspect.converters.size > 0 }
   claim every candidate in result {
     candidate.is_truthful(conflicts) and candidate.suspect.has_all_alike(conflicts, agreements)
   }
