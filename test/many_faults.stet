@@ -13,7 +13,7 @@ fn difference(a: F64, b: F64) -> F64 { a - b }
 data Shape { formats: Int, exits: Int, samples: Int, max_length: Int, fault_spacing: Int }
 
 // Each format has converters to the next few around a ring, and one back to the format before.
-fn time_check(shape: Shape, has_faults: Bool) -> Duration {
+fn time_check(shape: Shape, has_faults: Bool, trusts_honest: Bool = false) -> Duration {
   var network = Network<F64>.new()
   network.add_measured_feature("position", difference, tolerance: 0.001)
   for at in 0..shape.formats * shape.exits {
@@ -21,6 +21,7 @@ fn time_check(shape: Shape, has_faults: Bool) -> Duration {
     target = (source + if exit == 0 { -1 } else { exit }).floor_mod(shape.formats)
     error = if has_faults and at % shape.fault_spacing == 0 { F64(at + 1).sqrt() } else { 0.0 }
     network.add_converter("{at}", "{source}", "{target}", shift(_, error))
+    if trusts_honest and error == 0.0 { network.trust("{at}") }
   }
 
   for at in 0..shape.samples { network.add_sample("{at}", "{at}", 1.0) }
@@ -43,8 +44,9 @@ fn main() -> u8 {
   var status: u8 = 0
   for shape in shapes {
     (honest, faulty) = (time_check(shape, false), time_check(shape, true))
-    Console.print("{shape}: {honest} without faults, and {faulty} with them")
-    if faulty > honest * most_slowdown { status = 1 }
+    trusting = time_check(shape, true, trusts_honest: true)
+    Console.print("{shape}: {honest} without faults, {faulty} with them, and {trusting} with trust")
+    if max(faulty, trusting) > honest * most_slowdown { status = 1 }
   }
 
   status
