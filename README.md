@@ -69,6 +69,7 @@ demo/main.stet is a longer example, with a variant for its values and converters
 | `add_measured_feature(name, distance, tolerance)` | Adds one that can be more or less wrong. The distance is the larger of the two orders', so yours may be one-sided. |
 | `add_converter(name, source, target, convert, may_lose)` | Adds a converter, which promises to keep every feature that isn't in `may_lose`. It can refuse a value by failing with `Rejection { reason }`. |
 | `add_allowance(converter, feature, amount)` | Declares the most that one conversion may change a measured feature, for a converter that has been added, external or not. An amount of 0 acts as none. It's refused if the feature is unknown, exact or in the converter's `may_lose`, if the amount is negative, infinite or NaN, or if the converter already has one in that feature. |
+| `trust(converter)` | Marks a converter that has been added, external or not, as beyond doubt, so that explanations put the blame on others. Marking it again changes nothing. An unknown name is refused with `unknown_converter(name)`. |
 | `add_sample(name, format, value)` | Adds a sample. Add features first, then converters, then samples. Each comparison has to handle the format of every sample, even if all converters from that format may lose the feature. |
 | `check(max_length, search_length, max_suspects)` | Runs the check, and returns a Report. Only `max_length` is required. If a sample doesn't agree with itself in some feature, as when a subtraction meets NaN, the check is refused before any converter runs. The problem, `differs_from_itself(sample, feature)`, names the first by sample and then by feature. Mend the sample, or have the comparison say that two missing readings agree. |
 | `replay(sample, route)` | Returns what one route makes of a sample, so that you can look at it. |
@@ -128,11 +129,58 @@ Allowances have two limits.
 - A distance has to be in the same units in every format, or the allowances won't add up.
 - One converter's allowance can hide a smaller fault in another that's only ever tested along with it. Above, `load` could add 5 and pass. To test it closely, give it a sample in B, and a rival or a way back that has no allowance.
 
+## Converters that are beyond doubt
+*Trust* a reference implementation, or a reader that has been in use for years. That helps most when new converters make matching mistakes, since they then agree with each other, and the honest one looks like the odd one out.
+
+```stet
+import local/converters { Network }
+
+fn shift(grams: F64, more: F64) -> F64 { grams + more }
+fn unchanged(grams: F64) -> F64 { grams }
+fn difference(a: F64, b: F64) -> F64 { a - b }
+
+fn main() -> u8 {
+  var network = Network<F64>.new()
+  network.add_measured_feature("weight", difference, tolerance: 2.0)
+
+  network.add_converter("reference", "A", "B", unchanged)
+  network.add_converter("save", "A", "B", shift(_, 50.0))  // These two mistakes match.
+  network.add_converter("load", "B", "A", shift(_, -50.0))
+  network.trust("reference")  // Without this, it's the likeliest suspect.
+
+  network.add_sample("tea", "A", 1057.0)
+
+  report = network.check(max_length: 2)
+  Console.print(report.summary())
+  if report.is_clean() { 0 } else { 1 }
+}
+```
+```text
+Compared 4 pairs of routes, and 3 disagreed.
+
+Suspects, likeliest first:
+  load and save
+
+Disagreements:
+  tea, weight: the sample and [reference, load] differ by 50
+  tea, weight: [reference] and [save] differ by 50
+
+Best routes:
+  weight, A to A: [save, load] kept it
+  weight, A to B: [save] kept it
+```
+An explanation that needs a trusted converter to be at fault is left out. The others keep their order, and `max_suspects` applies to them. Nothing else in the report changes: a trusted converter is still run, compared and ranked, its promises have to be tested, and its disagreements, loops and rejections are listed.
+
+**Trusting a faulty converter moves the blame onto others.** Above, trusting `load` would leave the honest `reference` as the only suspect. If the suspects turn out to be sound, check again without trust.
+
+- A suspect stays whole if only some of its converters are trusted, as in "(reference or save)", since the routes can't tell them apart. Look at the untrusted ones.
+- If a disagreement involves only trusted converters, there's no explanation at all, and the report still isn't clean. One of those has broken a promise, so stop trusting them until you know which.
+
 ## Reading a report
 `is_clean()` says that every converter and each of its promises was tested, and that nothing disagreed, was rejected or went on degrading. Two converters that make the same mistake still agree, and so test each other. `summary()` words the report for a person, and these fields have the details.
 
 - **`disagreements`** are pairs of routes that took a sample to the same format, both promised a feature, and differ in it by more than their `margin`, which is 0 in an exact feature. A round trip is compared with the sample too. Each lists the converters `involved`, which are those that ran after the two routes parted. If each result differs even from itself, as NaN does, the harm may have been done before that, so all of their converters are involved. One fault spoils many routes, so a disagreement is left out if it involves all the converters of one that's listed for the same sample and feature. `disagreeing_pairs` counts them all.
-- **`explanations`** are all the sets of up to `max_suspects` suspects (3 by default) that touch every disagreement with no suspect to spare. The smallest come first, and then those least often seen to work. If no set that small will do, there's one larger set. A suspect is one converter, or several that the tested routes can't tell apart, such as a reader and a writer that are only ever tested together. Another route or sample may separate them.
+- **`explanations`** are all the sets of up to `max_suspects` suspects (3 by default) that touch every disagreement with no suspect to spare, and need no trusted converter to be at fault. The smallest come first, and then those least often seen to work. If no set that small will do, there's one larger set, unless trust rules them all out. A suspect is one converter, or several that the tested routes can't tell apart, such as a reader and a writer that are only ever tested together. Another route or sample may separate them.
 - **`loops`** are round trips that, when repeated, take a value beyond the loop's `margin` and do harm that the first lap doesn't account for. At least two laps have to fit in `max_length`. A loop that loses its allowance again on each lap is listed though nothing disagrees, and makes no suspect.
 - **`rankings`** order the routes from a sample's format to each other format, for each feature, and `ranked_routes(feature, source, target)` looks one up. A route is judged by how near its result can come to the sample when other converters take it back, on its worst sample. Only the ways back with the least total allowance count, and it's `kept` if it comes within the margin of that round trip. So if all of those are faulty, a good route shows as `changed`, and with no way back it's `unknown`. A bad route shows as `kept` if another converter's fault undoes its own, and can then rank best.
 - **`rejections`** are the routes on which a converter refused a value, and **`untested`** names the converters that are in no listed disagreement, and were never seen to work.
@@ -158,11 +206,12 @@ These are proved of each report that `check` or `check_with` returns, whatever t
 - **Allowances.** An allowance is accepted just when the table of calls says so. It's then stored as you gave it, and changes nothing else. A margin is the tolerance plus the allowances after the routes parted, added up in floating point. It's just the tolerance unless a converter that ran after they parted has an allowance in that very feature. That the `margin` in a disagreement or a loop is the one that it was judged by is only tested.
 - **Order doesn't matter.** Whether two results agree, and how far apart they are, is the same whichever comes first. That it's the larger of the two distances is only tested.
 - **No disagreement is missed.** If two such results differ, whatever other features their routes may lose, then the report lists a disagreement for that sample and feature, whose converters are all involved in theirs. That each listed disagreement is real and narrowest, and has the right routes and distance, is only tested.
-- **Every explanation touches every disagreement,** listed or not, whichever converter you pick from each suspect. A report has an explanation exactly when it lists a disagreement. Only tested: that no small explanation is missed or has a suspect to spare, and their order.
+- **Every explanation touches every disagreement,** listed or not, whichever converter you pick from each suspect. A report has an explanation exactly when it lists a disagreement, and none that it lists involves only trusted converters. Only tested: that no small explanation is missed or has a suspect to spare, and their order.
+- **Trust.** `trust` succeeds just when the converter has been added. It marks that one alone, and no other call changes which are trusted. Every suspect has a converter that isn't trusted. A report that lists a disagreement is never clean, even with no explanation, and the rest of this list holds whatever is trusted. Only tested: that trust changes nothing in a report but its explanations, and that those which don't need a trusted converter stay as they were.
 - **Converters that can't be told apart stay together.** Say that each pair of routes that disagreed involves both of two converters or neither, and each pair that agreed speaks for both or neither. Then a suspect has both or neither. That other converters are kept apart, and the number in a suspect's `agreements`, are only tested.
 - **A clean report has tested every promise.** For each converter and each feature that it promises, two routes that use it a different number of times agreed in that feature. Only tested: that a report is clean when it should be, and just what `untested_promises` lists.
 - **Loops.** If a round trip that was made degrades a feature, by the rule in NOTES.md and with the allowances of one lap, then a loop is listed for that sample and feature that has none but its converters. Each listed loop has at least two distances, and the last is above zero and no less than the first. A report that lists a loop is never clean. Only tested: finding the round trips and their laps, the distances themselves, and that a listed loop meets the rest of that rule.
 
 It's also proved that `check` fails just when the network lacks features or samples, or has an external converter or a sample that differs from itself, and that adding something changes nothing if it's refused. No proof says that a check ends, or doesn't panic. Indexes and counts are checked at run time, and so is that the suspects together touch every disagreement when no small set does.
 
-Rankings, rejections, `untested`, the counts of pairs, `replay` and the summary are only tested. Besides examples, the routes that are tried and all of a report's findings are checked against a plain version on 3,200 random networks, three quarters of which have a `search_length`, and a quarter of which have allowances. Each of those also has to give the same report with one-sided comparisons. Suspects, loops and rankings are also checked against known answers, on networks with one planted fault, on networks whose converters keep to their allowances, and on loops that are made to drift or to cycle.
+Rankings, rejections, `untested`, the counts of pairs, `replay` and the summary are only tested. Besides examples, the routes that are tried and all of a report's findings are checked against a plain version on 3,200 random networks, three quarters of which have a `search_length`, and a quarter of which have allowances. Each of those also has to give the same report with one-sided comparisons, and has its explanations checked again with random converters trusted. Suspects, loops and rankings are also checked against known answers, on networks with one planted fault, on networks whose converters keep to their allowances, and on loops that are made to drift or to cycle.

@@ -21,7 +21,7 @@ stet new "$work/user" tool empty
 cd "$work/user"
 stet add "$package" local/converters
 
-for example in 1 2; do
+for example in 1 2 3; do
   readme_block stet "$example" > src/main.stet
 
   # Each example finds a fault, so it exits with 1.
