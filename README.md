@@ -171,7 +171,7 @@ Best routes:
 ```
 An explanation that needs a trusted converter to be at fault is left out. The others keep their order, and `max_suspects` applies to them. Nothing else in the report changes: a trusted converter is still run, compared and ranked, its promises have to be tested, and its disagreements, loops and rejections are listed.
 
-**Trusting a faulty converter moves the blame onto others.** Above, trusting `load` would leave the honest `reference` as the only suspect. If the suspects turn out to be sound, check again without trust.
+**Trusting a faulty converter moves the blame onto others.** Above, trusting `load` instead would leave the honest `reference` as the only suspect. If the suspects turn out to be sound, check again without trust.
 
 - A suspect stays whole if only some of its converters are trusted, as in "(reference or save)", since the routes can't tell them apart. Look at the untrusted ones.
 - If a disagreement involves only trusted converters, there's no explanation at all, and the report still isn't clean. One of those has broken a promise, so stop trusting them until you know which.
