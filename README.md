@@ -198,20 +198,23 @@ With 30 trivial converters among 10 formats, and one feature:
 | 10 | 40 | 4 | 1 million | 0.1 s |
 
 ## What's proved, and what's tested
-These are proved of each report that `check` or `check_with` returns, whatever the converters, the comparisons and `run` answer. The proofs use Int for the values, which the package never looks inside. They start from what the network holds: that your samples, comparisons, tolerances and converters' functions are stored as you gave them is only tested.
+The rules below are proved for `check` and `check_with`, whatever your converters, your comparisons and `run` answer. The proofs use Int for the values, which the package never looks inside.
 
-- **Samples.** Each sample agrees with itself in every feature, by the tolerance alone, and none is sent anywhere unless all do. Which sample and feature a refusal names is only tested.
-- **Routes.** Each sample is sent along every route up to the search length, unless a rejection is recorded on the way, and along none that's longer than `max_length`. Each result is filed under the format that its route ends in. Only tested: that a result or a rejection is what the route's converters really made of the sample, that each route costs one conversion, and which laps are tried past the search length.
-- **Promises.** Apart from each sample with itself, a comparison is only made between two results in the same format whose routes both promise the feature. A converter's `may_lose` is stored as you gave it. Two results agree just when your comparison says so, or their distance is finite and within their margin, in both orders.
-- **Allowances.** An allowance is accepted just when the table of calls says so. It's then stored as you gave it, and changes nothing else. A margin is the tolerance plus the allowances after the routes parted, added up in floating point. It's just the tolerance unless a converter that ran after they parted has an allowance in that very feature. That the `margin` in a disagreement or a loop is the one that it was judged by is only tested.
-- **Order doesn't matter.** Whether two results agree, and how far apart they are, is the same whichever comes first. That it's the larger of the two distances is only tested.
-- **No disagreement is missed.** If two such results differ, whatever other features their routes may lose, then the report lists a disagreement for that sample and feature, whose converters are all involved in theirs. That each listed disagreement is real and narrowest, and has the right routes and distance, is only tested.
-- **Every explanation touches every disagreement,** listed or not, whichever converter you pick from each suspect. A report has an explanation exactly when it lists a disagreement, and none that it lists involves only trusted converters. Only tested: that no small explanation is missed or has a suspect to spare, and their order.
-- **Trust.** `trust` succeeds just when the converter has been added. It marks that one alone, and no other call changes which are trusted. Every suspect has a converter that isn't trusted. A report that lists a disagreement is never clean, even with no explanation, and the rest of this list holds whatever is trusted. Only tested: that trust changes nothing in a report but its explanations, and that those which don't need a trusted converter stay as they were.
-- **Converters that can't be told apart stay together.** Say that each pair of routes that disagreed involves both of two converters or neither, and each pair that agreed speaks for both or neither. Then a suspect has both or neither. That other converters are kept apart, and the number in a suspect's `agreements`, are only tested.
-- **A clean report has tested every promise.** For each converter and each feature that it promises, two routes that use it a different number of times agreed in that feature. Only tested: that a report is clean when it should be, and just what `untested_promises` lists.
-- **Loops.** If a round trip that was made degrades a feature, by the rule in NOTES.md and with the allowances of one lap, then a loop is listed for that sample and feature that has none but its converters. Each listed loop has at least two distances, and the last is above zero and no less than the first. A report that lists a loop is never clean. Only tested: finding the round trips and their laps, the distances themselves, and that a listed loop meets the rest of that rule.
+All of them rest on two things that are only tested. One is that your samples, comparisons, tolerances and converters' functions are stored as you gave them. The other is that each result or rejection is what its route's converters really made of the sample.
 
-It's also proved that `check` fails just when the network lacks features or samples, or has an external converter or a sample that differs from itself, and that adding something changes nothing if it's refused. No proof says that a check ends, or doesn't panic. Indexes and counts are checked at run time, and so is that the suspects together touch every disagreement when no small set does.
+- **Samples.** Nothing is converted unless every sample agrees with itself in every feature, by the tolerance alone. Which sample and feature a refusal names is only tested.
+- **Routes.** Each sample is sent along every route up to the search length, unless it's rejected on the way, and along none that's longer than `max_length`. Only tested: that each route costs one conversion, and which laps are tried past the search length.
+- **Promises.** Two results are only compared in a feature if their routes end in the same format and both promise it. A converter's `may_lose` is stored as you gave it.
+- **Agreeing.** In an exact feature, two results agree just when your comparison accepts them in both orders. In a measured one, they agree just when both orders give a finite distance within their margin. Swapping the two changes neither that nor their distance. That the larger of the two distances counts is only tested.
+- **Allowances.** An allowance is accepted just when the table of calls says so. It's then stored as you gave it, and changes nothing else. A margin is the tolerance plus that feature's allowances for the steps after the routes parted, added up in floating point, so no other allowance widens it. That the `margin` shown in a disagreement or a loop is the one that it was judged by is only tested.
+- **No disagreement is missed.** Say that two routes end in the same format, both promise a feature, and their results don't agree in it. Then the report lists a disagreement for that sample and feature, which involves the same converters or just some of them. That holds whatever other features the routes may lose. Only tested: that each listed disagreement is real, that no needless one is listed, and that it shows the right routes and distance.
+- **Every explanation touches every disagreement,** listed or not, whichever converter you pick from each suspect. For the one larger set that's given when no small set will do, this is checked on every call. If any listed disagreement involves only trusted converters, there's no explanation. Otherwise there's an explanation just when there's a disagreement. Only tested: that explanations keep to `max_suspects` where they can, that no small one is missed, that none has a suspect to spare, and their order.
+- **Trust.** `trust` succeeds just when the converter has been added. It marks that one alone, and no other call changes which are trusted. Every suspect has a converter that isn't trusted. Only tested: that trust changes nothing in a report but its explanations, and that those which don't need a trusted converter stay as they were.
+- **Converters that can't be told apart stay together.** A suspect has both of two converters or neither, unless some pair of routes tells them apart. A pair that disagrees does so if it involves just one of them, and a result such as NaN counts as disagreeing with itself. A pair that agrees does so if it shows just one of them to work, which means that one route uses it more often than the other does. Only tested: that other converters are kept apart, and the number in a suspect's `agreements`.
+- **A clean report has tested every promise.** Each converter was shown to work, in that sense, in each feature that it promises. A report that lists a disagreement or a loop is never clean, whatever is trusted. Only tested: that a report is clean when it should be, and what `untested_promises` lists.
+- **Loops.** Finding the round trips and their laps is only tested. If one that was found degrades a feature, by the rule in NOTES.md, then the report lists a loop for that sample and feature, which has the same converters or just some of them. Each listed loop has at least two distances, and the last is above zero and no less than the first. Only tested: the distances themselves, and that a listed loop meets the rest of that rule.
+- **Refusals.** `check` fails just when the network has no features, no samples, an external converter or a sample that differs from itself. Adding something changes nothing if it's refused.
+
+No proof says that the suspects are the converters at fault. The one larger set can miss them all, and a sound converter can be blamed for what it makes of a value that another has spoiled. Nor does a clean report prove the converters right, since mistakes that match or cancel out still agree. And no proof says that a check ends, or doesn't panic: indexes and counts are checked at run time.
 
 Rankings, rejections, `untested`, the counts of pairs, `replay` and the summary are only tested. Besides examples, the routes that are tried and all of a report's findings are checked against a plain version on 3,200 random networks, three quarters of which have a `search_length`, and a quarter of which have allowances. Each of those also has to give the same report with one-sided comparisons, and has its explanations checked again with random converters trusted. Suspects, loops and rankings are also checked against known answers, on networks with one planted fault, on networks whose converters keep to their allowances, and on loops that are made to drift or to cycle.
