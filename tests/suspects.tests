@@ -1,6 +1,6 @@
-import converters { Report }
+import converters { Network, Report }
 
-import ./numbers { keep, number_network }
+import ./numbers { keep, number_network, scale }
 import ./parcels { add_grams, faithful, parcel_network, relabel, spoil_both, tea }
 
 fn explanations(report: Report) -> List<Text> {
@@ -114,4 +114,55 @@ test "a converter that makes NaN is blamed, and not those that only pass it on" 
   report = network.check(5)
   expect explanations(report)[0] == "bad"
   expect report.loops == []
+}
+
+// Only `m_to_km` is wrong. Its results grow until the others' rounding is beyond the tolerance.
+fn unit_network() -> Network<F64> {
+  var network = number_network(0.001)
+  network.add_converter("m_to_km", "m", "km", scale(_, 1000.0, 0.0))
+  network.add_converter("km_to_m", "km", "m", scale(_, 1000.0, 0.0))
+  network.add_converter("m_to_ft", "m", "ft", scale(_, 1.0 / 0.3048, 0.0))
+  network.add_converter("ft_to_m", "ft", "m", scale(_, 0.3048, 0.0))
+  network.add_converter("km_to_ft", "km", "ft", scale(_, 1000.0 / 0.3048, 0.0))
+  network.add_converter("ft_to_km", "ft", "km", scale(_, 0.0003048, 0.0))
+  network.add_sample("marathon", "m", 42195.0)
+  network
+}
+
+test "one wrong factor is blamed alone, however large it makes the values on longer routes" {
+  var network = unit_network()
+  length = each(4, 5, 6)
+  report = network.check(length)
+  expect explanations(report)[0] == "m_to_km"
+  expect report.disagreements.size == 5
+  expect report.disagreements.all(found => found.involved.has("m_to_km"))
+
+  for name in ["km_to_m", "m_to_ft", "ft_to_m", "km_to_ft", "ft_to_km"] { network.trust(name) }
+  expect explanations(network.check(length)) == ["m_to_km"]
+}
+
+fn clip(value: F64) -> F64 { min(value, 255.0) }
+
+test "a converter isn't blamed for clipping a value that came back wrongly scaled" {
+  var network = number_network(0.001)
+  network.add_converter("bad", "A", "B", scale(_, 255.0, 0.0))
+  network.add_converter("good", "A", "B", keep)
+  network.add_converter("load", "B", "A", keep)
+  network.add_converter("clip", "B", "A", clip)
+  network.add_sample("gray", "A", 128.0)
+  expect explanations(network.check(each(2, 4))) == ["bad", "clip, and good, and load"]
+
+  report = network.check(2)
+  expect report.compared_pairs == 11 and report.disagreeing_pairs == 8
+  expect report.disagreements.map(found => (found.first, found.second))
+    == [([], ["bad", "load"]), ([], ["bad", "clip"]), (["bad"], ["good"])]
+}
+
+test "where no route is spoiled, the steps that two routes share aren't involved" {
+  var network = number_network(0.001)
+  network.add_converter("ab", "A", "B", keep)
+  network.add_converter("good", "B", "C", keep)
+  network.add_converter("bad", "B", "C", scale(_, 1.0, 50.0))
+  network.add_sample("gray", "A", 128.0)
+  expect network.check(2).disagreements.map(found => found.involved) == [["good", "bad"]]
 }
