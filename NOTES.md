@@ -21,12 +21,13 @@
 14. No explanation needs a trusted converter to be at fault.
 15. Trust changes nothing in a report but its explanations, so it never makes a report clean.
 16. A report that lists a disagreement has an explanation, unless some disagreement involves only trusted converters.
+17. A disagreement with a spoiled route involves every converter on both of its routes, so whatever spoiled the value is enough to explain it.
 
 ## Other rules
 - A route may visit a format or a converter more than once, and a converter may go from a format to itself.
 - Names of features, of converters and of samples each have to be unique. An unknown feature in `may_lose`, a sample in a format that no converter reads, and a negative, infinite or NaN tolerance are refused. So is a check with no features or no samples. A check's other refusals come before that of a sample which differs from itself.
 - An allowance with several faults is refused for the first of these: an unknown converter, an unknown feature, an exact feature, a declared loss, a bad amount, an earlier allowance. An allowance of 0 is refused like any other, and otherwise acts as none, so another may follow it.
-- Whether a result differs from itself is judged by the tolerance alone.
+- Whether a result differs from itself is judged by the tolerance alone. Whether a route is spoiled is judged by its margin with the sample, so a loss within its allowances doesn't spoil it.
 - A distance that equals the margin agrees. Its sign is ignored, and NaN counts as infinitely far.
 - Allowances are added up in floating point, so 0.1 and 0.2 come to a little more than 0.3. A margin that overflows is infinite, and allows any finite distance.
 - A comparison needn't be symmetric or transitive. A pair counts once, though it's compared in both orders.

@@ -179,8 +179,10 @@ An explanation that needs a trusted converter to be at fault is left out. The ot
 ## Reading a report
 `is_clean()` says that every converter and each of its promises was tested, and that nothing disagreed, was rejected or went on degrading. Two converters that make the same mistake still agree, and so test each other. `summary()` words the report for a person, and these fields have the details.
 
-- **`disagreements`** are pairs of routes that took a sample to the same format, both promised a feature, and differ in it by more than their `margin`, which is 0 in an exact feature. A round trip is compared with the sample too. Each lists the converters `involved`, which are those that ran after the two routes parted. If each result differs even from itself, as NaN does, the harm may have been done before that, so all of their converters are involved. One fault spoils many routes, so a disagreement is left out if it involves all the converters of one that's listed for the same sample and feature. `disagreeing_pairs` counts them all.
+- **`disagreements`** are pairs of routes that took a sample to the same format, both promised a feature, and differ in it by more than their `margin`, which is 0 in an exact feature. A round trip is compared with the sample too. Each lists the converters `involved`, which are those that ran after the two routes parted. But the harm may have been done before that if either route is *spoiled*, or if each result differs even from itself, as NaN does, and then all of their converters are involved. A route is spoiled in a feature if at any point, its end included, it has come back to the sample's format and disagreed with the sample. One fault shows on many routes, so a disagreement is left out if it involves all the converters of one that's listed for the same sample and feature. `disagreeing_pairs` counts them all.
 - **`explanations`** are all the sets of up to `max_suspects` suspects (3 by default) that touch every disagreement with no suspect to spare, and need no trusted converter to be at fault. The smallest come first, and then those least often seen to work. If no set that small will do, there's one larger set, unless trust rules them all out. A suspect is one converter, or several that the tested routes can't tell apart, such as a reader and a writer that are only ever tested together. Another route or sample may separate them.
+  - A sound converter can still be blamed for what it makes of a bad value that hasn't come back to the sample's format.
+  - A second fault may only show once the first is mended, since what happens on a spoiled route is put down to what spoiled it. So check again after each repair.
 - **`loops`** are round trips that, when repeated, take a value beyond the loop's `margin` and do harm that the first lap doesn't account for. At least two laps have to fit in `max_length`. A loop that loses its allowance again on each lap is listed though nothing disagrees, and makes no suspect.
 - **`rankings`** order the routes from a sample's format to each other format, for each feature, and `ranked_routes(feature, source, target)` looks one up. A route is judged by how near its result can come to the sample when other converters take it back, on its worst sample. Only the ways back with the least total allowance count, and it's `kept` if it comes within the margin of that round trip. So if all of those are faulty, a good route shows as `changed`, and with no way back it's `unknown`. A bad route shows as `kept` if another converter's fault undoes its own, and can then rank best.
 - **`rejections`** are the routes on which a converter refused a value, and **`untested`** names the converters that are in no listed disagreement, and were never seen to work.
@@ -215,6 +217,6 @@ All of them rest on two things that are only tested. One is that your samples, c
 - **Loops.** Finding the round trips and their laps is only tested. If one that was found degrades a feature, by the rule in NOTES.md, then the report lists a loop for that sample and feature, which has the same converters or just some of them. Each listed loop has at least two distances, and the last is above zero and no less than the first. Only tested: the distances themselves, and that a listed loop meets the rest of that rule.
 - **Refusals.** `check` fails just when the network has no features, no samples, an external converter or a sample that differs from itself. Adding something changes nothing if it's refused.
 
-No proof says that the suspects are the converters at fault. The one larger set can miss them all, and a sound converter can be blamed for what it makes of a value that another has spoiled. Nor does a clean report prove the converters right, since mistakes that match or cancel out still agree. And no proof says that a check ends, or doesn't panic: indexes and counts are checked at run time.
+No proof says that the suspects are the converters at fault. The one larger set can miss them all, and a sound converter can be blamed for what it makes of a bad value that hasn't come back. Nor does a clean report prove the converters right, since mistakes that match or cancel out still agree. And no proof says that a check ends, or doesn't panic: indexes and counts are checked at run time.
 
 Rankings, rejections, `untested`, the counts of pairs, `replay` and the summary are only tested. Besides examples, the routes that are tried and all of a report's findings are checked against a plain version on 3,200 random networks, three quarters of which have a `search_length`, and a quarter of which have allowances. Each of those also has to give the same report with one-sided comparisons, and has its explanations checked again with random converters trusted. Suspects, loops and rankings are also checked against known answers, on networks with one planted fault, on networks whose converters keep to their allowances, and on loops that are made to drift or to cycle.

@@ -24,8 +24,9 @@ pub data Disagreement {
   margin: F64 = 0.0,
 
   // The converters that ran after the two routes parted, in the order that they were added. Both
-  // routes had the same value until then, so one of these broke its promise. If each result differs
-  // even from itself, as NaN does, the harm may be older, so it's all of both routes' converters.
+  // routes had the same value until then, so one of these broke its promise. But the harm may be
+  // older if either route has ever come back and disagreed with the sample, or if each result
+  // differs even from itself, as NaN does. Then it's all of both routes' converters.
   involved: List<Text>,
 }
 
@@ -147,17 +148,24 @@ fn compare_all<Value: Owned>(trial: Trial<Value>) -> Comparisons {
 
   var comparisons = Comparisons { tally: Tally.new(trial.links.size) }
   points = trial.meeting_points()
+  spoiled = trial.spoiled()
   for at, point in points {
     invariant every done in points[..at] { cover_all(comparisons.conflicts, trial, done) }
 
-    comparisons.add_point(trial, point)
+    comparisons.add_point(trial, spoiled, point)
   }
 
   comparisons
 }
 
 // Agreement within a tolerance isn't transitive, so no pair can be inferred from the others.
-fn Comparisons.add_point<Value: Owned>(edit self, trial: Trial<Value>, point: [Size]) {
+fn Comparisons.add_point<Value: Owned>(
+  edit self,
+  trial: Trial<Value>,
+  spoiled: [Bool],
+  point: [Size],
+) {
+  proved require trial.are_spoiled(spoiled)
   proved require trial.may_compare_all(point), @is_even_handed(trial), @tally.is_earned(trial)
   claim @is_even_handed(trial) and @tally.is_earned(trial)
   claim cover_all(@conflicts, trial, point)
@@ -169,12 +177,19 @@ fn Comparisons.add_point<Value: Owned>(edit self, trial: Trial<Value>, point: [S
         cover(@conflicts, trial, done, second) and cover(@conflicts, trial, second, done)
       }
 
-      @add_pair(trial, first, second)
+      @add_pair(trial, spoiled, first, second)
     }
   }
 }
 
-fn Comparisons.add_pair<Value: Owned>(edit self, trial: Trial<Value>, first: Size, second: Size) {
+fn Comparisons.add_pair<Value: Owned>(
+  edit self,
+  trial: Trial<Value>,
+  spoiled: [Bool],
+  first: Size,
+  second: Size,
+) {
+  proved require trial.are_spoiled(spoiled)
   proved require trial.may_compare(first, second), @is_even_handed(trial), @tally.is_earned(trial)
   claim @is_even_handed(trial) and @tally.is_earned(trial)
   claim cover(@conflicts, trial, first, second) and cover(@conflicts, trial, second, first)
@@ -192,7 +207,7 @@ fn Comparisons.add_pair<Value: Owned>(edit self, trial: Trial<Value>, first: Siz
     @tally.add_agreement(first_route, second_route)
   } else {
     @disagreeing_pairs += 1
-    involved = involved_in(trial, first, second)
+    involved = involved_in(trial, spoiled, first, second)
     keep_if_new(edit @conflicts, edit @index, Conflict {
       first,
       second,
@@ -251,8 +266,13 @@ inline fn credit_surplus(edit agreements: List<Int>, edit surplus: List<Int>, ro
 }
 
 // Returns the converters that could be why two outcomes differ.
-fn involved_in<Value: Owned>(trial: Trial<Value>, first: Size, second: Size) -> BitSet {
-  proved require trial.may_compare(first, second)
+fn involved_in<Value: Owned>(
+  trial: Trial<Value>,
+  spoiled: [Bool],
+  first: Size,
+  second: Size,
+) -> BitSet {
+  proved require trial.may_compare(first, second), trial.are_spoiled(spoiled)
   claim every converter: Int {
     result.has(converter) == trial.involves(first, second, converter)
   }
@@ -260,12 +280,26 @@ fn involved_in<Value: Owned>(trial: Trial<Value>, first: Size, second: Size) -> 
   first_route = trial.outcomes[first].route
   second_route = trial.outcomes[second].route
 
-  // Two routes may only be passing on a NaN that was made before they parted.
-  if trial.differs_from_itself(first) and trial.differs_from_itself(second) {
-    return BitSet.of(first_route + second_route)
+  // Sound converters may differ over a bad value that was made before the routes parted.
+  if spoiled[first]
+      or spoiled[second]
+      or (trial.differs_from_itself(first) and trial.differs_from_itself(second)) {
+    return on_either(first_route, second_route)
   }
 
   after_parting(first_route, second_route)
+}
+
+// Returns the converters of both routes. Laps of a loop share hundreds of steps, which are only
+// added once.
+fn on_either(first: [Size], second: [Size]) -> BitSet {
+  claim every converter: Int {
+    result.has(converter) == any step in first + second { step == converter }
+  }
+
+  var involved = BitSet.of(second)
+  for converter in first[routes.shared_steps(first, second)..] { involved.add(converter) }
+  involved
 }
 
 // Returns the converters of both routes, apart from the steps that they share at the start.

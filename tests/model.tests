@@ -264,6 +264,14 @@ fn Scenario.routes(self, sample: Item, route: [Text] = []) -> List<List<Text>> {
   [copy route] + exits.flat_map(step => @routes(sample, route + [step.name]))
 }
 
+// Whether a route has at any point come back to the sample's format, and disagreed with the sample.
+fn Scenario.is_spoiled(self, sample: Item, feature: Str, route: [Text]) -> Bool {
+  if route.is_empty() { return false }
+  item = @run(sample, route) else panic("the route was rejected")
+  (item.format == sample.format and not agree(sample, item, feature, @margin(feature, route)))
+    or @is_spoiled(sample, feature, route[..route.size - 1])
+}
+
 data Arrival { route: List<Text>, item: Item }
 
 fn Scenario.arrivals(self, sample: Item, feature: Str) -> List<Arrival> {
@@ -286,12 +294,14 @@ fn Scenario.pairs(self) -> List<Pair> {
   for at, sample in @samples {
     for feature in features {
       arrivals = @arrivals(sample, feature)
+      spoiled = Set.of(arrivals.map(it => it.route).filter(it => @is_spoiled(sample, feature, it)))
       for position, a in arrivals {
         for b in arrivals[..position].filter(b => b.item.format == a.item.format) {
           steps = parted(a.route, b.route)
           agrees = agree(a.item, b.item, feature, @margin(feature, steps))
           are_nan = feature == "weight" and a.item.is_nan and b.item.is_nan
-          involved = Set.of(if are_nan { a.route + b.route } else { steps })
+          is_spoiled = spoiled.has(a.route) or spoiled.has(b.route)
+          involved = Set.of(if are_nan or is_spoiled { a.route + b.route } else { steps })
           pairs.push(Pair {
             sample: "{at}",
             feature,

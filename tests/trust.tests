@@ -75,10 +75,11 @@ test "the explanations that are left keep their order" {
     Step { name: "cb", source: "C", target: "B", more: -50.0 },
   ]
 
-  expect suspects(network_of(steps).check(4)) == ["cb", "ac and ca", "ab and ba"]
-  expect suspects(network_of(steps, trusting: "ca").check(4)) == ["cb", "ab and ba"]
+  expect suspects(network_of(steps).check(4)) == ["cb", "ac and ca", "ab and ac", "ab and ba"]
+  expect suspects(network_of(steps, trusting: "ca").check(4)) == ["cb", "ab and ac", "ab and ba"]
   expect suspects(network_of(steps, trusting: "ab ac").check(4)) == ["cb"]
-  expect suspects(network_of(steps, trusting: "cb").check(4)) == ["ac and ca", "ab and ba"]
+  expect suspects(network_of(steps, trusting: "cb").check(4))
+    == ["ac and ca", "ab and ac", "ab and ba"]
 }
 
 test "a trusted converter still has to be tested" {
