@@ -166,3 +166,36 @@ test "where no route is spoiled, the steps that two routes share aren't involved
   network.add_sample("gray", "A", 128.0)
   expect network.check(2).disagreements.map(found => found.involved) == [["good", "bad"]]
 }
+
+// Each fault is in one disagreement, with two honest converters, of which one is seen to work.
+fn four_faults() -> Network<F64> {
+  var network = number_network(0.001)
+  for i in 0..4 {
+    network.add_converter("bad{i}", "B{i}", "C{i}", scale(_, 1.0, 9.0))
+    network.add_converter("ac{i}", "A", "C{i}", keep)
+    network.add_converter("ab{i}", "A", "B{i}", keep)
+    network.add_converter("ba{i}", "B{i}", "A", keep)
+  }
+
+  network.add_sample("ten", "A", 10.0)
+  network
+}
+
+test "with more faults than the limit, the suspects are those least often seen to work" {
+  expect explanations(four_faults().check(2))
+    == ["bad0 or ac0, and bad1 or ac1, and bad2 or ac2, and bad3 or ac3"]
+}
+
+test "the summary calls that a guess, unless the limit is raised to fit it" {
+  expect four_faults().check(2).summary().contains("""
+    Suspects, likeliest first:
+      (bad0 or ac0) and (bad1 or ac1) and (bad2 or ac2) and (bad3 or ac3)
+
+    That's one guess, given because no explanation fits the limit on suspects.
+
+    Disagreements:
+    """)
+
+  report = four_faults().check(2, max_suspects: 4)
+  expect report.explanations.size == 16 and not report.summary(max_items: 16).contains("guess")
+}
