@@ -1,3 +1,5 @@
+import random
+
 fn disagreement(take involved: List<Text>) -> Disagreement {
   Disagreement {
     sample: "",
@@ -37,4 +39,58 @@ test "each explanation is given once, and has nobody to spare" {
 
 test "more faults than the limit still get one explanation" {
   expect explained("ab ac de df g", 2) == "a+d+g"
+}
+
+const case_count = 300
+
+// Disagreements among 14 converters, and how often each of those was seen to work.
+data Case { found: List<Disagreement>, agreements: Map<Text, Int> }
+
+fn random_case(seed: Int) -> Case {
+  var rng = random.new(u64(seed))
+  names = List.filled_by(14, at => "c{at}")
+  found = List.filled_by(10 + rng.below(20), _ => {
+    disagreement(
+      Set.of(List.filled_by(2 + rng.below(4), _ => names[rng.below(14)])).keys().sorted()
+    )
+  })
+
+  Case { found, agreements: Map.of(names, name => (name, rng.below(6))) }
+}
+
+fn Case.explain(self, max_suspects: Int, trusted: Set<Text> = Set()) -> List<Explanation> {
+  explain(@found, @agreements, trusted, max_suspects)
+}
+
+fn Case.is_explained_by(self, names: [Text]) -> Bool {
+  @found.all(found => names.any(name => found.involved.has(name)))
+}
+
+test "no suspect in a guess can be left out, or swapped for one that was less often seen to work" {
+  case = random_case(each(0..case_count))
+  trusted = Set.of(each(List<Text>(), ["c0"], ["c1", "c2", "c3"]))
+  for explanation in case.explain(1, trusted) {
+    names = explanation.suspects.map(suspect => suspect.converters[0])
+    expect case.is_explained_by(names)
+    for suspect in names {
+      others = names.filter(name => name != suspect)
+      expect not case.is_explained_by(others)
+      for name, count in case.agreements {
+        if count < case.agreements[suspect] and not trusted.has(name) {
+          expect not case.is_explained_by(others + [name])
+        }
+      }
+    }
+  }
+}
+
+test "a guess usually has the fewest suspects that will do, and seldom two more" {
+  extras = List.filled_by(case_count, seed => {
+    case = random_case(seed)
+    guessed = case.explain(1)[0].suspects.size
+    guessed - case.explain(guessed)[0].suspects.size
+  })
+
+  expect extras.count(extra => extra == 0) >= case_count * 3 / 4
+  expect extras.count(extra => extra >= 2) <= case_count / 100
 }

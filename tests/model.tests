@@ -432,6 +432,15 @@ test "a comparison that sees a difference in only one order gives the very same 
   for side in [Side.rising, :falling, :mixed] { expect scenario.check(side) == report }
 }
 
+// Whether some untrusted converter that was less often seen to work could stand in for one of
+// these.
+fn Scenario.could_swap(self, names: [Text], report: Report, pairs: [Pair]) -> Bool {
+  counts = Map.of(@blamable(), name => (name, agreements_for(name, report, pairs)))
+  names.any(suspect => counts.any((other, count) => {
+    count < counts[suspect] and explains(names.filter(name => name != suspect) + [other], pairs)
+  }))
+}
+
 test "the explanations are just the small sets that touch every disagreement with none to spare" {
   scenario = random_scenario(each(0..scenario_count))
   (report, pairs) = (scenario.check(), scenario.pairs())
@@ -441,6 +450,7 @@ test "the explanations are just the small sets that touch every disagreement wit
   if expected.is_empty() and pairs.any(pair => not pair.agrees) {
     expect report.explanations.size == 1
       and suggested.all(names => is_minimal_explanation(names, pairs))
+    expect not suggested.any(names => scenario.could_swap(names, report, pairs))
   } else {
     expect suggested.sorted() == expected.sorted()
   }
@@ -463,6 +473,7 @@ test "with trust, they're the small sets of untrusted converters, or one larger 
   if expected.is_empty() and not explains([], pairs) and explains(scenario.blamable(), pairs) {
     expect report.explanations.size == 1
       and suggested.all(names => is_minimal_explanation(names, pairs))
+    expect not suggested.any(names => scenario.could_swap(names, report, pairs))
   } else {
     expect suggested.sorted() == expected.sorted()
   }
