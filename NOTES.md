@@ -22,6 +22,7 @@
 15. Trust changes nothing in a report but its explanations, so it never makes a report clean.
 16. A report that lists a disagreement has an explanation, unless some disagreement involves only trusted converters.
 17. A disagreement with a spoiled route involves every converter on both of its routes, so whatever spoiled the value is enough to explain it.
+18. An explanation that's over the limit on suspects is called a guess. None of its suspects can be left out, or swapped for one that was less often seen to work and isn't wholly trusted.
 
 ## Other rules
 - A route may visit a format or a converter more than once, and a converter may go from a format to itself.
@@ -33,6 +34,7 @@
 - A comparison needn't be symmetric or transitive. A pair counts once, though it's compared in both orders.
 - Disagreements are listed by sample and then by feature, in the order that those were added, and then with the fewest converters first.
 - An agreement speaks for a converter only if one of the two routes uses it more often than the other. In ranking suspects, it only counts for a sample and feature that the converter is suspected of spoiling.
+- If the guess that would be made without trust needs no trusted converter, it's the guess with trust too.
 - A converter is tested if it's in a listed disagreement or some agreement speaks for it, in any one feature. So one that promises nothing is always untested, and its report isn't clean.
 - A loop isn't judged in a feature that it may lose, such as the quality of a JPEG that's saved over and over. To watch such a loop, promise the feature and give the converter an allowance.
 - A loop's margin is the tolerance plus the allowances of one lap, and holds between any two of its laps. So a loop can be degrading though no routes disagree, and then it makes no suspect.

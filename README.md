@@ -180,7 +180,8 @@ An explanation that needs a trusted converter to be at fault is left out. The ot
 `is_clean()` says that every converter and each of its promises was tested, and that nothing disagreed, was rejected or went on degrading. Two converters that make the same mistake still agree, and so test each other. `summary()` words the report for a person, and these fields have the details.
 
 - **`disagreements`** are pairs of routes that took a sample to the same format, both promised a feature, and differ in it by more than their `margin`, which is 0 in an exact feature. A round trip is compared with the sample too. Each lists the converters `involved`, which are those that ran after the two routes parted. But the harm may have been done before that if either route is *spoiled*, or if each result differs even from itself, as NaN does, and then all of their converters are involved. A route is spoiled in a feature if at any point, its end included, it has come back to the sample's format and disagreed with the sample. One fault shows on many routes, so a disagreement is left out if it involves all the converters of one that's listed for the same sample and feature. `disagreeing_pairs` counts them all.
-- **`explanations`** are all the sets of up to `max_suspects` suspects (3 by default) that touch every disagreement with no suspect to spare, and need no trusted converter to be at fault. The smallest come first, and then those least often seen to work. If no set that small will do, there's one larger set, unless trust rules them all out. A suspect is one converter, or several that the tested routes can't tell apart, such as a reader and a writer that are only ever tested together. Another route or sample may separate them.
+- **`explanations`** are all the sets of up to `max_suspects` suspects (3 by default) that touch every disagreement with no suspect to spare, and need no trusted converter to be at fault. The smallest come first, and then those least often seen to work. A suspect is one converter, or several that the tested routes can't tell apart, such as a reader and a writer that are only ever tested together. Another route or sample may separate them.
+  - If no explanation fits the limit, there's one larger set, unless trust rules them all out. It's one guess, as the summary and its `is_guess` say. It has few suspects, though not always the fewest, and none can be swapped for one that was less often seen to work and isn't wholly trusted.
   - A sound converter can still be blamed for what it makes of a bad value that hasn't come back to the sample's format.
   - A second fault may only show once the first is mended, since what happens on a spoiled route is put down to what spoiled it. So check again after each repair.
 - **`loops`** are round trips that, when repeated, take a value beyond the loop's `margin` and do harm that the first lap doesn't account for. At least two laps have to fit in `max_length`. A loop that loses its allowance again on each lap is listed though nothing disagrees, and makes no suspect.
@@ -210,13 +211,13 @@ All of them rest on two things that are only tested. One is that your samples, c
 - **Agreeing.** In an exact feature, two results agree just when your comparison accepts them in both orders. In a measured one, they agree just when both orders give a finite distance within their margin. Swapping the two changes neither that nor their distance. That the larger of the two distances counts is only tested.
 - **Allowances.** An allowance is accepted just when the table of calls says so. It's then stored as you gave it, and changes nothing else. A margin is the tolerance plus that feature's allowances for the steps after the routes parted, added up in floating point, so no other allowance widens it. That the `margin` shown in a disagreement or a loop is the one that it was judged by is only tested.
 - **No disagreement is missed.** Say that two routes end in the same format, both promise a feature, and their results don't agree in it. Then the report lists a disagreement for that sample and feature, which involves the same converters or just some of them. That holds whatever other features the routes may lose. Only tested: that each listed disagreement is real, that no needless one is listed, and that it shows the right routes and distance.
-- **Every explanation touches every disagreement,** listed or not, whichever converter you pick from each suspect. For the one larger set that's given when no small set will do, this is checked on every call. If any listed disagreement involves only trusted converters, there's no explanation. Otherwise there's an explanation just when there's a disagreement. Only tested: that explanations keep to `max_suspects` where they can, that no small one is missed, that none has a suspect to spare, and their order.
+- **Every explanation touches every disagreement,** listed or not, whichever converter you pick from each suspect. For a guess, this is checked on every call. If any listed disagreement involves only trusted converters, there's no explanation. Otherwise there's an explanation just when there's a disagreement. Only tested: that explanations keep to `max_suspects` where they can, that no small one is missed, that none has a suspect to spare, their order, and that a guess is small, is marked as one and can't be improved by a swap.
 - **Trust.** `trust` succeeds just when the converter has been added. It marks that one alone, and no other call changes which are trusted. Every suspect has a converter that isn't trusted. Only tested: that trust changes nothing in a report but its explanations, and that those which don't need a trusted converter stay as they were.
 - **Converters that can't be told apart stay together.** A suspect has both of two converters or neither, unless some pair of routes tells them apart. A pair that disagrees does so if it involves just one of them, and a result such as NaN counts as disagreeing with itself. A pair that agrees does so if it shows just one of them to work, which means that one route uses it more often than the other does. Only tested: that other converters are kept apart, and the number in a suspect's `agreements`.
 - **A clean report has tested every promise.** Each converter was shown to work, in that sense, in each feature that it promises. A report that lists a disagreement or a loop is never clean, whatever is trusted. Only tested: that a report is clean when it should be, and what `untested_promises` lists.
 - **Loops.** Finding the round trips and their laps is only tested. If one that was found degrades a feature, by the rule in NOTES.md, then the report lists a loop for that sample and feature, which has the same converters or just some of them. Each listed loop has at least two distances, and the last is above zero and no less than the first. Only tested: the distances themselves, and that a listed loop meets the rest of that rule.
 - **Refusals.** `check` fails just when the network has no features, no samples, an external converter or a sample that differs from itself. Adding something changes nothing if it's refused.
 
-No proof says that the suspects are the converters at fault. The one larger set can miss them all, and a sound converter can be blamed for what it makes of a bad value that hasn't come back. Nor does a clean report prove the converters right, since mistakes that match or cancel out still agree. And no proof says that a check ends, or doesn't panic: indexes and counts are checked at run time.
+No proof says that the suspects are the converters at fault. A guess can miss them all, and a sound converter can be blamed for what it makes of a bad value that hasn't come back. Nor does a clean report prove the converters right, since mistakes that match or cancel out still agree. And no proof says that a check ends, or doesn't panic: indexes and counts are checked at run time.
 
 Rankings, rejections, `untested`, the counts of pairs, `replay` and the summary are only tested. Besides examples, the routes that are tried and all of a report's findings are checked against a plain version on 3,200 random networks, three quarters of which have a `search_length`, and a quarter of which have allowances. Each of those also has to give the same report with one-sided comparisons, and has its explanations checked again with random converters trusted. Suspects, loops and rankings are also checked against known answers, on networks with one planted fault, on networks whose converters keep to their allowances, and on loops that are made to drift or to cycle.

@@ -13,6 +13,7 @@ pub fn summarize(report: Report, max_items: Size) -> Text {
   [
     "Compared {pairs} of routes, and {report.disagreeing_pairs.with_commas()} disagreed.\n",
     section("Suspects, likeliest first", report.explanations, max_items, explanation_line),
+    note_on_suspects(report),
     section("Disagreements", report.disagreements, max_items, found => {
       disagreement_line(found, report.measured_features.has(found.feature))
         + margin_text(report, found.feature, found.margin)
@@ -40,6 +41,14 @@ fn section<Item>(title: Str, items: [Item], max_items: Size, line: fn(Item) -> T
   }
 
   text
+}
+
+fn note_on_suspects(report: Report) -> Text {
+  if report.explanations.any(explanation => explanation.is_guess) {
+    "\nThat's one guess, given because no explanation fits the limit on suspects.\n"
+  } else {
+    ""
+  }
 }
 
 // An untested converter has its own line, which goes for all of its promises.

@@ -3,6 +3,7 @@
 import bitset { BitSet }
 
 import ./disagreements { Disagreement }
+import ./guesses { Option }
 
 // Converters that the tested routes can't tell apart, so any one of them would explain the same.
 pub data Suspect {
@@ -16,7 +17,13 @@ pub data Suspect {
 
 // One faulty converter from each of these suspects would explain every disagreement, and that isn't
 // so if a suspect is left out.
-pub data Explanation { suspects: List<Suspect> }
+pub data Explanation {
+  suspects: List<Suspect>,
+
+  // Whether it's given only because no explanation fits the limit on suspects. Then it's the only
+  // one, and there may be a better.
+  is_guess: Bool = false,
+}
 
 // Whether whichever converter is picked from each suspect, one of the picks is among `involved`.
 pub spec fn Explanation.touches(self, involved: [Text]) -> Bool {
@@ -79,7 +86,7 @@ spec fn Candidate.is_truthful(self, conflicts: [List<Text>]) -> Bool {
 type Search { candidates: List<Candidate>, conflicts: List<List<Text>>, max_suspects: Int }
   claim every candidate in @candidates { candidate.is_truthful(@conflicts) }
 
-// Returns every explanation with up to `max_suspects` suspects, or one larger explanation if that's
+// Returns every explanation with up to `max_suspects` suspects, or one larger guess if that's
 // too few. The smallest come first, and among those the ones with the least in their defense. None
 // needs a trusted converter to be at fault, so there may be none at all.
 pub fn explain(
@@ -108,13 +115,11 @@ pub fn explain(
   // The search branches least if it starts with the narrowest conflicts.
   conflicts = Set.of(found.map(each => each.involved)).keys().sorted_by(conflict => conflict.size)
 
-  // A suspect that's only partly trusted stays whole, since the routes can't tell its parts apart.
-  candidates = group_alike(conflicts, agreements)
-    .filter(candidate => not are_all_trusted(candidate.suspect.converters, trusted))
-  search = Search { candidates, conflicts, max_suspects }
+  search = Search { candidates: group_alike(conflicts, agreements), conflicts, max_suspects }
+  ruled_out = search.wholly_trusted(trusted)
 
-  var covers = search.covers_from([], BitSet.new())
-  if covers.is_empty() { covers.push(search.any_cover()) }
+  var covers = search.covers_from([], ruled_out)
+  if covers.is_empty() { covers.push(search.guess(ruled_out)) }
 
   explanations = covers.map(cover => search.describe(cover))
   prove every disagreement in found { search.conflicts.has(disagreement.involved) }
@@ -126,7 +131,6 @@ pub fn explain(
     candidate.suspect.has_all_alike(search.conflicts, agreements)
   }
 
-  prove every candidate in search.candidates { candidate.suspect.may_be_blamed(trusted) }
   prove respect_trust(explanations, trusted)
 
   ranked = explanations.sorted_by(explanation => {
@@ -245,10 +249,28 @@ spec fn Search.reaches(self, chosen: [Size], conflict: Int) -> Bool {
   }
 }
 
+// A suspect that's only partly trusted stays whole, since the routes can't tell its parts apart.
+fn Search.wholly_trusted(self, trusted: Set<Text>) -> BitSet {
+  claim every at, candidate in @candidates {
+    if are_all_trusted(candidate.suspect.converters, trusted) { result.has(at) }
+  }
+
+  var found = BitSet.new()
+  for at, candidate in @candidates {
+    if are_all_trusted(candidate.suspect.converters, trusted) { found.add(at) }
+  }
+
+  found
+}
+
 // Returns the small covers that begin with `chosen`, use none of `ruled_out` and have no candidate
 // to spare.
 fn Search.covers_from(self, chosen: [Size], ruled_out: BitSet) -> List<List<Size>> {
   claim every cover in result { @is_cover(cover) }
+  claim every cover in result {
+    every at in cover { chosen.has(at) or not ruled_out.has(at) }
+  }
+
   claim terminates
   decreases @max_suspects - chosen.size
 
@@ -270,30 +292,28 @@ fn Search.covers_from(self, chosen: [Size], ruled_out: BitSet) -> List<List<Size
   covers
 }
 
-// Finds one cover with no candidate to spare, in little time however large it has to be. It starts
-// with all of the candidates, and tries to do without those that explain least.
-fn Search.any_cover(self) -> List<Size> {
-  claim @is_cover(result)
+// Finds one cover that uses none of `ruled_out`, in little time however large it has to be.
+fn Search.guess(self, ruled_out: BitSet) -> List<Size> {
+  claim @is_cover(result) and every at in result { not ruled_out.has(at) }
 
-  // For each conflict, how many of its candidates are left.
-  var left = List<Int>.filled(@conflicts.size, 0)
-  for candidate in @candidates {
-    for conflict in candidate.conflicts.iter() { left[conflict] += 1 }
-  }
+  // Ruling candidates out could change even a guess that has none of them, and trust mustn't.
+  var chosen = @choose_without(BitSet.new())
+  if chosen.any(at => ruled_out.has(at)) { chosen = @choose_without(ruled_out) }
 
-  everyone = List<Size>.filled_by(@candidates.size, at => at)
-  var chosen = List<Size>()
-  for at in everyone.sorted_by(at => @candidates[at].conflicts.count()) {
-    conflicts = @candidates[at].conflicts.list()
-    if conflicts.any(conflict => left[conflict] == 1) {
-      chosen.push(at)
-    } else {
-      for conflict in conflicts { left[conflict] -= 1 }
-    }
-  }
-
-  if @first_missed(chosen) is not none { panic("each conflict keeps its last candidate") }
+  if @first_missed(chosen) is not none { panic("each conflict has a candidate that may be chosen") }
   chosen
+}
+
+fn Search.choose_without(self, ruled_out: BitSet) -> List<Size> {
+  claim every at in result { not ruled_out.has(at) }
+
+  allowed = List<Size>.filled_by(@candidates.size, at => at).filter(at => not ruled_out.has(at))
+  options = allowed.map(at => Option {
+    conflicts: @candidates[at].conflicts.list(),
+    cost: @candidates[at].suspect.agreements,
+  })
+
+  guesses.choose(options, @conflicts.size).map(option => allowed[option])
 }
 
 fn Search.first_missed(self, chosen: [Size]) -> Size? {
@@ -322,10 +342,10 @@ fn Search.describe(self, cover: [Size]) -> Explanation {
   proved require @is_cover(cover)
   claim every conflict in @conflicts { result.touches(conflict) }
   claim every suspect in result.suspects {
-    any candidate in @candidates { candidate.suspect == suspect }
+    any at in cover { at < @candidates.size and @candidates[at].suspect == suspect }
   }
 
   suspects = cover.map(at => @candidates[at].suspect).sorted_by(suspect => suspect.converters[..])
 
-  Explanation { suspects }
+  Explanation { suspects, is_guess: suspects.size > @max_suspects }
 }

@@ -94,3 +94,10 @@ test "a guess usually has the fewest suspects that will do, and seldom two more"
   expect extras.count(extra => extra == 0) >= case_count * 3 / 4
   expect extras.count(extra => extra >= 2) <= case_count / 100
 }
+
+test "trust doesn't change a guess that needs none of the trusted converters" {
+  case = random_case(each(0..case_count))
+  guess = case.explain(1)
+  blamed = Set.of(guess.flat_map(each => each.suspects).flat_map(suspect => suspect.converters))
+  expect case.explain(1, Set.of(case.agreements.keys()).difference(blamed)) == guess
+}

@@ -19,9 +19,8 @@ fn main() -> u8 {
 
   network.add_sample("ten", "0", 10.0)
 
-  blamed = network.check(4).explanations.map(explanation => {
-    explanation.suspects.flat_map(suspect => suspect.converters)
-  })
+  blamed = network.check(4).explanations
+    .map(explanation => { explanation.suspects.flat_map(suspect => suspect.converters) })
 
   Console.print("blamed {blamed}")
   if blamed == [faulty.sorted()] { 0 } else { 1 }

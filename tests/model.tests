@@ -450,8 +450,10 @@ test "the explanations are just the small sets that touch every disagreement wit
   if expected.is_empty() and pairs.any(pair => not pair.agrees) {
     expect report.explanations.size == 1
       and suggested.all(names => is_minimal_explanation(names, pairs))
+    expect report.explanations[0].is_guess
     expect not suggested.any(names => scenario.could_swap(names, report, pairs))
   } else {
+    expect not report.explanations.any(explanation => explanation.is_guess)
     expect suggested.sorted() == expected.sorted()
   }
 
@@ -473,8 +475,10 @@ test "with trust, they're the small sets of untrusted converters, or one larger 
   if expected.is_empty() and not explains([], pairs) and explains(scenario.blamable(), pairs) {
     expect report.explanations.size == 1
       and suggested.all(names => is_minimal_explanation(names, pairs))
+    expect report.explanations[0].is_guess
     expect not suggested.any(names => scenario.could_swap(names, report, pairs))
   } else {
+    expect not report.explanations.any(explanation => explanation.is_guess)
     expect suggested.sorted() == expected.sorted()
   }
 }
