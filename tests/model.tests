@@ -956,6 +956,7 @@ test "those with allowances have the findings that only allowances make" {
 }
 
 test "those with trust lose some explanations, all of the small ones, or all that there are" {
+  set_time_limit(120s)
   var fewer = 0, larger = 0, unexplained = 0, partly_trusted = 0
   for seed in 0..scenario_count {
     scenario = trusting_scenario(seed)
