@@ -104,3 +104,33 @@ test "a route can't be measured if the only way back uses one of its own convert
   network.add_sample("four", "a", 4.0)
   expect ranked(network.check(6), "size", "a", "d") == ["ab flip cd unknown"]
 }
+
+// Nothing reads C, so no route to it can be measured.
+test "the best route to a format that's only exported to avoids the likeliest suspect" {
+  var network = number_network(0.001)
+  for name in each(["bad", "good"], ["good", "bad"]) {
+    network.add_converter(name, "A", "B", scale(_, 1.0, if name == "bad" { 50.0 } else { 0.0 }))
+  }
+
+  network.add_converter("load", "B", "A", keep)
+  network.add_converter("export", "B", "C", keep)
+  network.add_sample("ten", "A", 10.0)
+  if each(false, true) { network.trust("bad") }
+
+  report = network.check(4, max_suspects: each(3, 1))
+  expect ranked(report, "size", "A", "C") == ["good export unknown", "bad export unknown"]
+}
+
+test "routes through a suspect don't win by agreeing with each other" {
+  var network = number_network(0.001)
+  for name in ["ab", "ac", "ad", "ae", "dc", "ec", "db"] {
+    network.add_converter(name, name[..1], name[1..], keep)
+  }
+
+  network.add_converter("cb", "c", "b", scale(_, 1.0, 50.0))
+  network.add_sample("ten", "a", 10.0)
+
+  routes = network.check(4).ranked_routes("size", "a", "b").list()
+  expect routes.map(route => route.converters.join(" "))
+    == ["ab", "ad db", "ac cb", "ad dc cb", "ae ec cb"]
+}
