@@ -101,6 +101,23 @@ test "a route through the faulty converter is never said to have kept the featur
   }
 }
 
+test "a route through the faulty converter never beats one as well measured that has no lone suspect" {
+  report = each_report()
+  accused = Set.of(
+    report.explanations
+      .filter(explanation => explanation.suspects.size == 1)
+      .flat_map(explanation => explanation.suspects[0].converters)
+  )
+  for ranking in report.rankings {
+    for at, route in ranking.routes {
+      if not route.converters.has(culprit) { continue }
+      for lower in ranking.routes[at + 1..].filter(it => it.preservation == route.preservation) {
+        expect accused.is_empty() or accused.has_any(Set.of(lower.converters))
+      }
+    }
+  }
+}
+
 test "an honest route with an honest way back that fits has kept the feature" {
   report = each_report()
   for ranking in report.rankings {
