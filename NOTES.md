@@ -43,7 +43,7 @@
 - A loop is judged from where a route first goes round it. It isn't judged again from a later lap, or with several laps taken as one.
 - A loop is left out if it has all the converters of one that's listed for the same sample and feature.
 - Ways back whose allowances differ only in their order have the same total, and the nearest of them counts. A rival only disagrees with a route beyond their margin.
-- Routes are ranked by standing (`kept`, `unknown`, `changed`), then by most samples converted, least distance, fewest rivals that disagree, and shortest length. A route that visits a format twice isn't ranked, unless it's a round trip that does so only at its end.
+- Routes are ranked by standing (`kept`, `unknown`, `changed`), then by most samples converted, least distance, least `suspicion`, fewest rivals that disagree, and shortest length. A route that visits a format twice isn't ranked, unless it's a round trip that does so only at its end.
 - A disagreement's or a loop's line in the summary gives its margin only if that's more than the tolerance.
 - A rejection isn't a disagreement, and makes no suspect. So a writer whose output every reader rejects isn't suspected.
 - A rejection is listed once for each sample, converter and reason, by the first route that met it. That's a shortest one, unless only laps past the search length did.

@@ -186,6 +186,7 @@ An explanation that needs a trusted converter to be at fault is left out. The ot
   - A second fault may only show once the first is mended, since what happens on a spoiled route is put down to what spoiled it. So check again after each repair.
 - **`loops`** are round trips that, when repeated, take a value beyond the loop's `margin` and do harm that the first lap doesn't account for. At least two laps have to fit in `max_length`. A loop that loses its allowance again on each lap is listed though nothing disagrees, and makes no suspect.
 - **`rankings`** order the routes from a sample's format to each other format, for each feature, and `ranked_routes(feature, source, target)` looks one up. A route is judged by how near its result can come to the sample when other converters take it back, on its worst sample. Only the ways back with the least total allowance count, and it's `kept` if it comes within the margin of that round trip. So if all of those are faulty, a good route shows as `changed`, and with no way back it's `unknown`. A bad route shows as `kept` if another converter's fault undoes its own, and can then rank best.
+  - Of routes that did equally well, the one with the lower `suspicion` comes first. That's the most listed disagreements in the feature that any one of its converters is involved in, trusted or not. Where a route couldn't be measured, this is only a hint, and the first route may still be a bad one.
 - **`rejections`** are the routes on which a converter refused a value, and **`untested`** names the converters that are in no listed disagreement, and were never seen to work.
 - **`untested_promises`** are the promises that nothing tested. A promise is a converter and a feature that isn't in its `may_lose`. It's tested if, for that feature and some sample, the converter is in a listed disagreement or was seen to work. The untested ones are listed by converter and then by feature, in the order added, and the summary leaves out those of untested converters. To clear one, add a route or a sample, raise the limit, or declare the loss. In the example, the only way to K may lose the station, so the converters from K need a sample in K.
 

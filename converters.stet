@@ -393,7 +393,7 @@ pub fn Network.check_with<Value: Owned + Copy, E>(
     explanations: suspects.explain(
       evidence.disagreements, evidence.agreements, @trusted, max_suspects,
     ),
-    rankings: ratings.rankings(),
+    rankings: ratings.rankings(evidence.disagreements),
     rejections,
     untested: links
       .filter(link => not @promises_of(link).any(promise => evidence.tested.has(promise)))

@@ -2,6 +2,7 @@
 
 import math
 
+import ./disagreements { Disagreement }
 import ./routes { Route }
 import ./trials { Gap, Trial }
 
@@ -30,6 +31,9 @@ pub data RatedRoute {
 
   // How many times another route in its ranking disagreed with it.
   dissent: Int = 0,
+
+  // The most listed disagreements in this feature that any one of its converters is involved in.
+  suspicion: Int = 0,
 }
 
 // The routes from one format to another that promise a feature and visit no format twice, best
@@ -126,14 +130,37 @@ fn is_direct<Value: Owned>(trial: Trial<Value>, at: Size) -> Bool {
     and Set.of(route.map(converter => trial.links[converter].target[..])).size == route.size
 }
 
-pub fn Ratings.rankings(self) -> List<Ranking> {
-  @by_journey.map((journey, rated) => Ranking {
-    feature: journey.feature,
-    source: journey.source,
-    target: journey.target,
-    routes: rated.values().sorted_by(route => {
+pub fn Ratings.rankings(self, listed: [Disagreement]) -> List<Ranking> {
+  counts = count_involvements(listed)
+  @by_journey.map((journey, rated) => {
+    var ranked = rated.values()
+    if counts.get(journey.feature) is some(by_converter) {
+      for edit route in ranked {
+        route.suspicion = route.converters.filter_map(name => by_converter.get(name)).max() else 0
+      }
+    }
+
+    ranked.sort_by(route => {
       (standing, distance) = route.preservation.badness()
-      (standing, -route.samples, distance, route.dissent, route.converters.size)
-    }),
+      (standing, -route.samples, distance, route.suspicion, route.dissent, route.converters.size)
+    })
+
+    Ranking {
+      feature: journey.feature,
+      source: journey.source,
+      target: journey.target,
+      routes: ranked,
+    }
   })
+}
+
+// For each feature and then each converter, how many of the disagreements involve it.
+fn count_involvements(listed: [Disagreement]) -> Map<Text, Map<Text, Int>> {
+  var counts = Map<Text, Map<Text, Int>>()
+  for found in listed {
+    edit by_converter = counts.get_or_insert(found.feature, Map())
+    for name in found.involved { by_converter.increment(name) }
+  }
+
+  counts
 }

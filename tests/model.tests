@@ -843,12 +843,19 @@ test "each direct route that promises a feature is ranked once, with its rivals'
   expect ranked.sorted() == expected.keys().sorted()
 }
 
-test "routes are ranked by standing, samples converted, distance, dissent and then length" {
-  for ranking in random_scenario(each(0..scenario_count)).check().rankings {
+test "routes are ranked by standing, samples converted, distance, suspicion, dissent and length" {
+  report = random_scenario(each(0..scenario_count)).check()
+  for ranking in report.rankings {
+    listed = report.disagreements.filter(found => found.feature == ranking.feature)
+    for rated in ranking.routes {
+      counts = rated.converters.map(name => listed.count(found => found.involved.has(name)))
+      expect counts.max() == rated.suspicion
+    }
+
     expect ranking.routes
       .map(rated => {
         (standing, grams) = standing_of(rated.preservation)
-        (standing, -rated.samples, grams, rated.dissent, rated.converters.size)
+        (standing, -rated.samples, grams, rated.suspicion, rated.dissent, rated.converters.size)
       })
       .is_sorted()
   }

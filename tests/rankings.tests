@@ -119,6 +119,7 @@ test "the best route to a format that's only exported to avoids the likeliest su
 
   report = network.check(4, max_suspects: each(3, 1))
   expect ranked(report, "size", "A", "C") == ["good export unknown", "bad export unknown"]
+  expect report.ranked_routes("size", "A", "C").map(route => route.suspicion) == [1, 2]
 }
 
 test "routes through a suspect don't win by agreeing with each other" {
@@ -133,4 +134,5 @@ test "routes through a suspect don't win by agreeing with each other" {
   routes = network.check(4).ranked_routes("size", "a", "b").list()
   expect routes.map(route => route.converters.join(" "))
     == ["ab", "ad db", "ac cb", "ad dc cb", "ae ec cb"]
+  expect routes.map(route => route.suspicion) == [3, 3, 6, 6, 6]
 }
