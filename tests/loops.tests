@@ -1,4 +1,4 @@
-import converters { DegradingLoop, Report }
+import converters { DegradingLoop, Network, Report }
 
 import ./parcels { Parcel, add_grams, faithful, parcel_network, relabel, tea }
 
@@ -111,4 +111,32 @@ test "a loop with fewer converters is listed in place of one that's as long and 
 
   network.add_sample("tea", "x", tea)
   expect network.check(6, search_length: 3).loops.map(found => found.converters.join("")) == ["bbc"]
+}
+
+fn advance(hour: Int, by: Int, day: Int) -> Int { (hour + by) % day }
+fn hours_apart(a: Int, b: Int, day: Int) -> F64 { F64(min((a - b).abs(), day - (a - b).abs())) }
+
+// A clock that gains some hours on each lap, and wraps round at the end of the day.
+fn clock_network(gain: Int, allowance: F64 = 1.0, day: Int = 24) -> Network<Int> {
+  var network = Network<Int>.new()
+  network.add_measured_feature("hour", hours_apart(_, _, day), tolerance: 0.001)
+  network.add_converter("save", "A", "B", advance(_, gain, day))
+  network.add_converter("load", "B", "A", advance(_, 0, day))
+  network.add_allowance("save", "hour", allowance)
+  network.add_sample("ten", "A", 10 % day)
+  network
+}
+
+test "a clock that gains an hour on each lap is listed, even once it has come round again" {
+  (length, laps) = each((44, 22), (46, 22), (48, 22), (100, 50))
+  report = clock_network(1).check(length, search_length: 2)
+  distances = List.filled_by(laps, lap => F64(12 - ((lap + 1) % 24 - 12).abs()))
+  expect report.loops.map(found => (found.converters, found.distances))
+    == [(["save", "load"], distances)]
+  expect distances.last() == 2.0
+  expect report.disagreements == [] and not report.is_clean()
+}
+
+test "a clock that gains half a day only cycles, since its first lap is already beyond the margin" {
+  expect clock_network(12).check(48, search_length: 2).loops == []
 }
