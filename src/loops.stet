@@ -34,18 +34,21 @@ pub spec fn DegradingLoop.does_not_recover(self) -> Bool {
     and @distances[@distances.size - 1] >= @distances[0]
 }
 
-// Whether a value ends up beyond the loop's margin, by harm that the first lap doesn't account for,
-// and isn't just going round in a cycle.
+// Whether a value gets beyond the loop's margin only after the first lap, whatever happens then. If
+// it's beyond at once, it has to end there by harm that the first lap doesn't account for, and not
+// just be going round in a cycle.
 spec fn degrades<Value: Owned>(trial: Trial<Value>, trip: RoundTrip) -> Bool {
   RoundTrip { converters: lap, laps } = trip
   if laps.size < 3 or not trial.may_compare_all(laps) { return false }
   (start, once, last) = (laps[0], laps[1], laps[laps.size - 1])
+  if not trial.laps_differ(lap, start, once) {
+    return any later in 2..laps.size { trial.laps_differ(lap, start, laps[later]) }
+  }
+
   trial.laps_differ(lap, start, last)
-    and (not trial.laps_differ(lap, start, once)
-      or (trial.laps_differ(lap, once, last)
-        and not trial.differs(once, once)
-        and trial.compare_laps(lap, start, last).distance
-          >= trial.compare_laps(lap, start, once).distance))
+    and trial.laps_differ(lap, once, last)
+    and not trial.differs(once, once)
+    and trial.compare_laps(lap, start, last).distance >= trial.compare_laps(lap, start, once).distance
     and not is_cycle(trial, trip)
 }
 

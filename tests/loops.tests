@@ -140,3 +140,10 @@ test "a clock that gains an hour on each lap is listed, even once it has come ro
 test "a clock that gains half a day only cycles, since its first lap is already beyond the margin" {
   expect clock_network(12).check(48, search_length: 2).loops == []
 }
+
+test "if a clock keeps to its allowance, no longer check clears what a shorter one found" {
+  (day, gain, spare) = (each(2..=12), each(1..=4), each(0..=2))
+  network = clock_network(gain, F64(gain + spare), day)
+  are_clean = List.filled_by(4 * day, more => network.check(2 + more, search_length: 2).is_clean())
+  expect are_clean.reversed().is_sorted()
+}
