@@ -23,6 +23,7 @@
 16. A report that lists a disagreement has an explanation, unless some disagreement involves only trusted converters.
 17. A disagreement with a spoiled route involves every converter on both of its routes, so whatever spoiled the value is enough to explain it.
 18. An explanation that's over the limit on suspects is called a guess. None of its suspects can be left out, or swapped for one that was less often seen to work and isn't wholly trusted.
+19. A loop whose first lap ends within its margin of the start, and a later lap doesn't, is degrading whatever happens after that. So no longer check clears it.
 
 ## Other rules
 - A route may visit a format or a converter more than once, and a converter may go from a format to itself.
@@ -38,8 +39,8 @@
 - A converter is tested if it's in a listed disagreement or some agreement speaks for it, in any one feature. So one that promises nothing is always untested, and its report isn't clean.
 - A loop isn't judged in a feature that it may lose, such as the quality of a JPEG that's saved over and over. To watch such a loop, promise the feature and give the converter an allowance.
 - A loop's margin is the tolerance plus the allowances of one lap, and holds between any two of its laps. So a loop can be degrading though no routes disagree, and then it makes no suspect.
-- A loop degrades a feature if its last lap ends beyond its margin from the start, and either the first lap didn't, or the last also differs from the first. So a value that goes on changing counts as more harm even if it gets no further from the start, as with +9 and then -9. That's all that an exact feature can show. A first lap whose result differs even from itself, as NaN does, has done all the harm that can be seen.
-- But a loop isn't called degrading if its last lap ends nearer to the start than its first, or if it cycles. It cycles if, having reached the value that it ends with, it comes back to the start or to its first lap's value, after leaving that. This is judged on the laps that fit, so a loop that would come back later can be reported.
+- A loop whose first lap already ends beyond its margin from the start degrades a feature if its last lap does too, and also differs from the first. So a value that goes on changing counts as more harm even if it gets no further from the start, as with +9 and then -9. That's all that an exact feature can show. A first lap whose result differs even from itself, as NaN does, has done all the harm that can be seen.
+- But such a loop isn't called degrading if its last lap ends nearer to the start than its first, or if it cycles. It cycles if, having reached the value that it ends with, it comes back to the start or to its first lap's value, after leaving that. This is judged on the laps that fit, so a loop that would come back later can be reported.
 - A loop is judged from where a route first goes round it. It isn't judged again from a later lap, or with several laps taken as one.
 - A loop is left out if it has all the converters of one that's listed for the same sample and feature.
 - Ways back whose allowances differ only in their order have the same total, and the nearest of them counts. A rival only disagrees with a route beyond their margin.

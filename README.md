@@ -184,7 +184,7 @@ An explanation that needs a trusted converter to be at fault is left out. The ot
   - If no explanation fits the limit, there's one larger set, unless trust rules them all out. It's one guess, as the summary and its `is_guess` say. It has few suspects, though not always the fewest, and none can be swapped for one that was less often seen to work and isn't wholly trusted.
   - A sound converter can still be blamed for what it makes of a bad value that hasn't come back to the sample's format.
   - A second fault may only show once the first is mended, since what happens on a spoiled route is put down to what spoiled it. So check again after each repair.
-- **`loops`** are round trips that, when repeated, take a value beyond the loop's `margin` and do harm that the first lap doesn't account for. At least two laps have to fit in `max_length`. A loop that loses its allowance again on each lap is listed though nothing disagrees, and makes no suspect.
+- **`loops`** are round trips that, when repeated, take a value beyond the loop's `margin` and do harm that the first lap doesn't account for. At least two laps have to fit in `max_length`. A loop that loses its allowance again on each lap is listed though nothing disagrees, and makes no suspect. If the first lap ends within the margin and a later one doesn't, the loop is listed even if the value then comes back, as an hour of the day does. Its `distances` stop at the last lap that's beyond the margin.
 - **`rankings`** order the routes from a sample's format to each other format, for each feature, and `ranked_routes(feature, source, target)` looks one up. A route is judged by how near its result can come to the sample when other converters take it back, on its worst sample. Only the ways back with the least total allowance count, and it's `kept` if it comes within the margin of that round trip. So if all of those are faulty, a good route shows as `changed`, and with no way back it's `unknown`. A bad route shows as `kept` if another converter's fault undoes its own, and can then rank best.
   - Of routes that did equally well, the one with the lower `suspicion` comes first. That's the most listed disagreements in the feature that any one of its converters is involved in, trusted or not. Where a route couldn't be measured, this is only a hint, and the first route may still be a bad one.
 - **`rejections`** are the routes on which a converter refused a value, and **`untested`** names the converters that are in no listed disagreement, and were never seen to work.
@@ -216,7 +216,7 @@ All of them rest on two things that are only tested. One is that your samples, c
 - **Trust.** `trust` succeeds just when the converter has been added. It marks that one alone, and no other call changes which are trusted. Every suspect has a converter that isn't trusted. Only tested: that trust changes nothing in a report but its explanations, and that those which don't need a trusted converter stay as they were.
 - **Converters that can't be told apart stay together.** A suspect has both of two converters or neither, unless some pair of routes tells them apart. A pair that disagrees does so if it involves just one of them, and a result such as NaN counts as disagreeing with itself. A pair that agrees does so if it shows just one of them to work, which means that one route uses it more often than the other does. Only tested: that other converters are kept apart, and the number in a suspect's `agreements`.
 - **A clean report has tested every promise.** Each converter was shown to work, in that sense, in each feature that it promises. A report that lists a disagreement or a loop is never clean, whatever is trusted. Only tested: that a report is clean when it should be, and what `untested_promises` lists.
-- **Loops.** Finding the round trips and their laps is only tested. If one that was found degrades a feature, by the rule in NOTES.md, then the report lists a loop for that sample and feature, which has the same converters or just some of them. Each listed loop has at least two distances, and the last is above zero and no less than the first. Only tested: the distances themselves, and that a listed loop meets the rest of that rule.
+- **Loops.** Finding the round trips and their laps is only tested. If one that was found degrades a feature, by the rules in NOTES.md, then the report lists a loop for that sample and feature, which has the same converters or just some of them. Each listed loop has at least two distances, and the last is above zero and no less than the first. Only tested: the distances themselves, and that a listed loop meets the rest of those rules.
 - **Refusals.** `check` fails just when the network has no features, no samples, an external converter or a sample that differs from itself. Adding something changes nothing if it's refused.
 
 No proof says that the suspects are the converters at fault. A guess can miss them all, and a sound converter can be blamed for what it makes of a bad value that hasn't come back. Nor does a clean report prove the converters right, since mistakes that match or cancel out still agree. And no proof says that a check ends, or doesn't panic: indexes and counts are checked at run time.

@@ -19,7 +19,8 @@ pub data DegradingLoop {
   // The converters of one lap, in order.
   converters: List<Text>,
 
-  // How far the value was after each lap from the one that entered the loop.
+  // How far the value was after each lap from the one that entered the loop, up to the last lap
+  // that was beyond the margin.
   distances: List<F64>,
 
   // The most that any two laps could have been apart: the tolerance, plus the allowances of one
@@ -48,7 +49,8 @@ spec fn degrades<Value: Owned>(trial: Trial<Value>, trip: RoundTrip) -> Bool {
   trial.laps_differ(lap, start, last)
     and trial.laps_differ(lap, once, last)
     and not trial.differs(once, once)
-    and trial.compare_laps(lap, start, last).distance >= trial.compare_laps(lap, start, once).distance
+    and trial.compare_laps(lap, start, last).distance
+      >= trial.compare_laps(lap, start, once).distance
     and not is_cycle(trial, trip)
 }
 
@@ -156,14 +158,18 @@ fn keeps_degrading<Value: Owned>(trial: Trial<Value>, trip: RoundTrip) -> Bool {
   if laps.size < 3 { return false }
   (start, once, last) = (laps[0], laps[1], laps[laps.size - 1])
 
+  // A drift may wrap round to its start again, as an hour of the day does.
+  at_first = trial.compare_laps(lap, start, once)
+  if at_first.agrees {
+    return laps[2..].any(at => not trial.compare_laps(lap, start, at).agrees)
+  }
+
   in_all = trial.compare_laps(lap, start, last)
   if in_all.agrees { return false }
 
-  at_first = trial.compare_laps(lap, start, once)
   went_on_changing =
     not trial.compare_laps(lap, once, last).agrees and not trial.differs_from_itself(once)
-  got_worse = at_first.agrees or (went_on_changing and in_all.distance >= at_first.distance)
-  got_worse and not only_cycles(trial, trip)
+  went_on_changing and in_all.distance >= at_first.distance and not only_cycles(trial, trip)
 }
 
 // A noisy drift may come back near its start too, but then it goes on to end somewhere new.
@@ -206,13 +212,15 @@ fn describe<Value: Owned>(sample: Str, trial: Trial<Value>, trip: RoundTrip) -> 
   claim if degrades(trial, trip) { result.does_not_recover() }
 
   start = trip.laps[0]
+  gaps = trip.laps[1..].map(at => trial.compare_laps(trip.converters, start, at))
+  last = gaps.find_last_where(gap => not gap.agrees) else panic("some lap was beyond the margin")
   DegradingLoop {
     sample,
     feature: trial.feature.name,
     entry: routes.names(trial.links, trial.outcomes[start].route),
     format: trial.outcomes[start].format,
     converters: routes.names(trial.links, trip.converters),
-    distances: trip.laps[1..].map(at => trial.compare_laps(trip.converters, start, at).distance),
+    distances: gaps[..=last].map(gap => gap.distance),
     margin: trial.feature.loop_margin(trip.converters),
   }
 }

@@ -31,13 +31,16 @@ test "a weight that drifts far away is reported, however it jitters or swings on
   expect degrading_loops(weights, each(0.0, 10.0)).size == 1
 }
 
-test "a weight that goes round a cycle isn't reported, even if the first lap tidies it" {
+test "a weight that goes round a cycle is only reported if it strays after a harmless first lap" {
   var rng = random.new(u64(each(0..50)))
   cycle = List.filled_by(each(1..=6), _ => rng.below(20))
   untidy = List.filled_by(each(0, 1), _ => rng.below(20))
   laps = 2 * cycle.size + 1 + rng.below(20)
   weights = untidy + List.filled_by(laps, lap => cycle[lap % cycle.size])
-  expect degrading_loops(weights, each(0.0, 5.0)) == []
+  allowance = each(0, 5)
+  strays = weights.map(weight => (weight - weights[0]).abs() > 2 + allowance)
+  count = if strays.has(true) and not strays[1] { 1 } else { 0 }
+  expect degrading_loops(weights, F64(allowance)).size == count
 }
 
 test "a loop's margin holds between any two laps, however many lie between them" {

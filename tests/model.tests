@@ -679,6 +679,10 @@ fn Scenario.laps(self, sample: Item, entry: [Text], lap: [Text]) -> List<Item> {
 
 fn degrades(laps: [Item], feature: Str, margin: F64) -> Bool {
   if laps.size < 3 or laps.any(item => item.excused.has(feature)) { return false }
+  if agree(laps[0], laps[1], feature, margin) {
+    return laps[2..].any(later => not agree(laps[0], later, feature, margin))
+  }
+
   for back in 0..laps.size {
     if not laps[..=back].any(seen => agree(seen, laps[laps.size - 1], feature, margin)) { continue }
     for away in 0..back {
@@ -693,8 +697,15 @@ fn degrades(laps: [Item], feature: Str, margin: F64) -> Bool {
   (start, once, last) = (laps[0], laps[1], laps[laps.size - 1])
   not agree(start, last, feature, margin)
     and distance(start, last, feature) >= distance(start, once, feature)
-    and (agree(start, once, feature, margin)
-      or (agrees_with_itself(once, feature) and not agree(once, last, feature, margin)))
+    and agrees_with_itself(once, feature)
+    and not agree(once, last, feature, margin)
+}
+
+// How far each lap is from the start, without those after the last that's beyond the margin.
+fn lap_distances(laps: [Item], feature: Str, margin: F64) -> List<F64> {
+  var distances = laps[1..].map(item => distance(laps[0], item, feature))
+  while distances.last() is some(last) and last <= margin { _ = distances.pop() }
+  distances
 }
 
 // Returns every loop that degrades a feature, however many others have the same converters.
@@ -718,7 +729,7 @@ fn Scenario.degrading_loops(self) -> List<DegradingLoop> {
             entry,
             format: laps[0].format,
             converters: lap,
-            distances: laps[1..].map(item => distance(laps[0], item, feature)),
+            distances: lap_distances(laps, feature, @margin(feature, lap)),
             margin: @margin(feature, lap),
           })
         }
