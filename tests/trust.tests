@@ -161,3 +161,35 @@ test "nothing explains a disagreement among trusted converters, and the report i
   expect report.summary().contains("[reference] and [save] differ by 50")
   expect not report.is_clean()
 }
+
+const two_faults = [
+  Step { name: "save", source: "A", target: "B", more: 50.0 },
+  Step { name: "load", source: "B", target: "A" },
+  Step { name: "pack", source: "A", target: "C", more: 9.0 },
+  Step { name: "unpack", source: "C", target: "A" },
+]
+
+test "the summary says why there are no suspects, and names the first such disagreement's converters" {
+  (trusting, named) = each(
+    ("save load", "save, load"),
+    ("pack unpack load", "pack, unpack"),
+    ("unpack pack load save", "save, load"),
+  )
+
+  report = network_of(two_faults, trusting).check(2)
+  expect report.disagreements.size == 2 and report.explanations == []
+  expect report.summary(max_items: each(0, 5)).starts_with("""
+    Compared 3 pairs of routes, and 3 disagreed.
+
+    No suspects, because a disagreement involves only trusted converters:
+      {named}
+
+    Disagreements:
+    """)
+}
+
+test "it has no such note while each disagreement has a converter that isn't trusted" {
+  report = network_of(two_faults, trusting: "load").check(2)
+  expect suspects(report) == ["(pack or unpack) and (save or load)"]
+  expect not report.summary().contains("trusted")
+}
