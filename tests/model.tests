@@ -483,6 +483,22 @@ test "with trust, they're the small sets of untrusted converters, or one larger 
   }
 }
 
+test "a summary with a disagreement has suspects, or else says why not" {
+  scenario = trusting_scenario(each(0..scenario_count))
+  report = scenario.check()
+  summary = report.summary()
+  among_trusted = report.disagreements.filter(found => scenario.untrusted(found.involved) == [])
+  if among_trusted.first() is some(found) {
+    expect summary.contains(
+      "only trusted converters:\n  {found.involved.join(", ")}\n\nDisagreements:"
+    )
+    expect not summary.contains("Suspects")
+  } else {
+    expect summary.contains("Suspects") == summary.contains("Disagreements")
+    expect not summary.contains("trusted")
+  }
+}
+
 test "trust changes only the explanations, and those that don't need it stay as they were" {
   seed = each(0..scenario_count)
   scenario = trusting_scenario(seed)
