@@ -1,8 +1,7 @@
 # Notes
 
 ## Open questions about the spec
-- Should a trusted converter be named in a suspect that also has an untrusted one, as in "(reference or save)"? It is for now. That explanation doesn't need the trusted one to be at fault, and rule 4 keeps the two together.
-- What should be suggested if a disagreement involves only trusted converters? Nothing is for now, even for the other disagreements, since by rule 3 every explanation would need a trusted converter. The summary then lists disagreements and no suspects.
+None.
 
 ## Rules that must always hold
 1. A feature is compared only across routes that all promise to keep it.
@@ -19,8 +18,8 @@
 12. A report that lists a degrading loop is never clean.
 13. In a network with no allowances, every margin is the tolerance, and no summary mentions one.
 14. No explanation needs a trusted converter to be at fault.
-15. Trust changes nothing in a report but its explanations, so it never makes a report clean.
-16. A report that lists a disagreement has an explanation, unless some disagreement involves only trusted converters.
+15. Trust changes nothing in a report but its explanations, and what it says of why there are none. So it never makes a report clean.
+16. A report that lists a disagreement has an explanation, unless some disagreement involves only trusted converters. Then it names those of the first such one that's listed.
 17. A disagreement with a spoiled route involves every converter on both of its routes, so whatever spoiled the value is enough to explain it.
 18. An explanation that's over the limit on suspects is called a guess. None of its suspects can be left out, or swapped for one that was less often seen to work and isn't wholly trusted.
 19. A loop whose first lap ends within its margin of the start, and a later lap doesn't, is degrading whatever happens after that. So no longer check clears it.

@@ -169,12 +169,12 @@ Best routes:
   weight, A to A: [save, load] kept it
   weight, A to B: [save] kept it
 ```
-An explanation that needs a trusted converter to be at fault is left out. The others keep their order, and `max_suspects` applies to them. Nothing else in the report changes: a trusted converter is still run, compared and ranked, its promises have to be tested, and its disagreements, loops and rejections are listed.
+An explanation that needs a trusted converter to be at fault is left out. The others keep their order, and `max_suspects` applies to them. If none is left, the report says why. Nothing else in it changes: a trusted converter is still run, compared and ranked, its promises have to be tested, and its disagreements, loops and rejections are listed.
 
 **Trusting a faulty converter moves the blame onto others.** Above, trusting `load` instead would leave the honest `reference` as the only suspect. If the suspects turn out to be sound, check again without trust.
 
 - A suspect stays whole if only some of its converters are trusted, as in "(reference or save)", since the routes can't tell them apart. Look at the untrusted ones.
-- If a disagreement involves only trusted converters, there's no explanation at all, and the report still isn't clean. One of those has broken a promise, so stop trusting them until you know which.
+- If a disagreement involves only trusted converters, there's no explanation at all, even for an unrelated fault, and the report still isn't clean. The first such one that's listed is the report's `trusted_disagreement`, and the summary names its converters where the suspects would be. Either one of those has broken a promise, or they were given a bad value that hadn't come back. So stop trusting them until you know which.
 
 ## Reading a report
 `is_clean()` says that every converter and each of its promises was tested, and that nothing disagreed, was rejected or went on degrading. Two converters that make the same mistake still agree, and so test each other. `summary()` words the report for a person, and these fields have the details.
@@ -213,7 +213,7 @@ All of them rest on two things that are only tested. One is that your samples, c
 - **Allowances.** An allowance is accepted just when the table of calls says so. It's then stored as you gave it, and changes nothing else. A margin is the tolerance plus that feature's allowances for the steps after the routes parted, added up in floating point, so no other allowance widens it. That the `margin` shown in a disagreement or a loop is the one that it was judged by is only tested.
 - **No disagreement is missed.** Say that two routes end in the same format, both promise a feature, and their results don't agree in it. Then the report lists a disagreement for that sample and feature, which involves the same converters or just some of them. That holds whatever other features the routes may lose. Only tested: that each listed disagreement is real, that no needless one is listed, and that it shows the right routes and distance.
 - **Every explanation touches every disagreement,** listed or not, whichever converter you pick from each suspect. For a guess, this is checked on every call. If any listed disagreement involves only trusted converters, there's no explanation. Otherwise there's an explanation just when there's a disagreement. Only tested: that explanations keep to `max_suspects` where they can, that no small one is missed, that none has a suspect to spare, their order, and that a guess is small, is marked as one and can't be improved by a swap.
-- **Trust.** `trust` succeeds just when the converter has been added. It marks that one alone, and no other call changes which are trusted. Every suspect has a converter that isn't trusted. Only tested: that trust changes nothing in a report but its explanations, and that those which don't need a trusted converter stay as they were.
+- **Trust.** `trust` succeeds just when the converter has been added. It marks that one alone, and no other call changes which are trusted. Every suspect has a converter that isn't trusted. Only tested: that trust changes nothing in a report but its explanations and `trusted_disagreement`, and that those which don't need a trusted converter stay as they were.
 - **Converters that can't be told apart stay together.** A suspect has both of two converters or neither, unless some pair of routes tells them apart. A pair that disagrees does so if it involves just one of them, and a result such as NaN counts as disagreeing with itself. A pair that agrees does so if it shows just one of them to work, which means that one route uses it more often than the other does. Only tested: that other converters are kept apart, and the number in a suspect's `agreements`.
 - **A clean report has tested every promise.** Each converter was shown to work, in that sense, in each feature that it promises. A report that lists a disagreement or a loop is never clean, whatever is trusted. Only tested: that a report is clean when it should be, and what `untested_promises` lists.
 - **Loops.** Finding the round trips and their laps is only tested. If one that was found degrades a feature, by the rules in NOTES.md, then the report lists a loop for that sample and feature, which has the same converters or just some of them. Each listed loop has at least two distances, and the last is above zero and no less than the first. Only tested: the distances themselves, and that a listed loop meets the rest of those rules.

@@ -247,7 +247,8 @@ spec fn Network.has_allowed(
 }
 
 // Marks a converter as beyond doubt, so that a report leaves out the explanations that need it to
-// be at fault. It's still run and tested like any other, and nothing else in a report changes.
+// be at fault. It's still run and tested like any other. The only other change to a report is that
+// it says so if a disagreement involves only trusted converters.
 pub fn Network.trust(edit self, converter: Str) fails Problem {
   claim succeeds == any each in @converters { each.link.name == converter }
   claim if fails { identical(self, old self) }
@@ -393,6 +394,7 @@ pub fn Network.check_with<Value: Owned + Copy, E>(
     explanations: suspects.explain(
       evidence.disagreements, evidence.agreements, @trusted, max_suspects,
     ),
+    trusted_disagreement: suspects.first_among_trusted(evidence.disagreements, @trusted),
     rankings: ratings.rankings(evidence.disagreements),
     rejections,
     untested: links

@@ -20,6 +20,9 @@ pub data Report {
   // a trusted converter to be at fault, so there are none if a disagreement involves no other.
   explanations: List<Explanation>,
 
+  // The first listed disagreement that involves only trusted converters, and so leaves none.
+  trusted_disagreement: Disagreement? = none,
+
   // For each feature, the routes from a sample's format to each format that they reached.
   rankings: List<Ranking>,
 

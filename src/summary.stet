@@ -44,7 +44,10 @@ fn section<Item>(title: Str, items: [Item], max_items: Size, line: fn(Item) -> T
 }
 
 fn note_on_suspects(report: Report) -> Text {
-  if report.explanations.any(explanation => explanation.is_guess) {
+  if report.trusted_disagreement is some(found) {
+    names = found.involved.join(", ")
+    "\nNo suspects, because a disagreement involves only trusted converters:\n  {names}\n"
+  } else if report.explanations.any(explanation => explanation.is_guess) {
     "\nThat's one guess, given because no explanation fits the limit on suspects.\n"
   } else {
     ""

@@ -110,7 +110,7 @@ pub fn explain(
     }
   }
 
-  if found.is_empty() or found.any(each => are_all_trusted(each.involved, trusted)) { return [] }
+  if found.is_empty() or first_among_trusted(found, trusted) is not none { return [] }
 
   // The search branches least if it starts with the narrowest conflicts.
   conflicts = Set.of(found.map(each => each.involved)).keys().sorted_by(conflict => conflict.size)
@@ -150,6 +150,12 @@ pub fn explain(
   }
 
   ranked
+}
+
+// Returns the first disagreement that involves only trusted converters, so that nothing explains
+// it.
+pub fn first_among_trusted(found: [Disagreement], trusted: Set<Text>) -> Disagreement? {
+  found.first_where(each => are_all_trusted(each.involved, trusted))
 }
 
 fn are_all_trusted(converters: [Text], trusted: Set<Text>) -> Bool {

@@ -488,6 +488,7 @@ test "a summary with a disagreement has suspects, or else says why not" {
   report = scenario.check()
   summary = report.summary()
   among_trusted = report.disagreements.filter(found => scenario.untrusted(found.involved) == [])
+  expect report.trusted_disagreement == among_trusted.first()
   if among_trusted.first() is some(found) {
     expect summary.contains(
       "only trusted converters:\n  {found.involved.join(", ")}\n\nDisagreements:"
@@ -499,11 +500,11 @@ test "a summary with a disagreement has suspects, or else says why not" {
   }
 }
 
-test "trust changes only the explanations, and those that don't need it stay as they were" {
+test "trust changes only the explanations or why there are none, and keeps those that don't need it" {
   seed = each(0..scenario_count)
   scenario = trusting_scenario(seed)
   (before, after) = (random_scenario(seed).check(), scenario.check())
-  expect Report { ..after, explanations: before.explanations } == before
+  expect Report { ..after, explanations: before.explanations, trusted_disagreement: none } == before
   expect after.is_clean() == before.is_clean()
 
   left = before.explanations.filter(explanation => scenario.culprits(explanation).size > 0)

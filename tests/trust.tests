@@ -40,7 +40,10 @@ fn suspects(report: Report) -> List<Text> {
   lines
 }
 
-fn without_blame(report: Report) -> Report { Report { ..report, explanations: [] } }
+// The report as it would be if all of the converters in one of its disagreements were trusted.
+fn without_blame(report: Report, at: Size) -> Report {
+  Report { ..report, explanations: [], trusted_disagreement: report.disagreements[at] }
+}
 
 test "matching mistakes get the reference blamed first, unless it's trusted" {
   doubting = network_of(small_network).check(2)
@@ -154,10 +157,10 @@ test "a trusted converter stays with an untrusted one that the routes can't tell
 
 test "nothing explains a disagreement among trusted converters, and the report isn't clean" {
   // The other disagreement could be put down to `load`, but an explanation has to touch both.
-  trusting = each("reference save", "reference save load")
+  (trusting, first) = each(("reference save", 1), ("reference save load", 0))
   report = network_of(small_network, trusting).check(2, max_suspects: each(1, 3))
   expect suspects(report) == []
-  expect report == without_blame(network_of(small_network).check(2))
+  expect report == without_blame(network_of(small_network).check(2), first)
   expect report.summary().contains("[reference] and [save] differ by 50")
   expect not report.is_clean()
 }
