@@ -211,9 +211,9 @@ All of them rest on two things that are only tested. One is that your samples, c
 - **Promises.** Two results are only compared in a feature if their routes end in the same format and both promise it. A converter's `may_lose` is stored as you gave it.
 - **Agreeing.** In an exact feature, two results agree just when your comparison accepts them in both orders. In a measured one, they agree just when both orders give a finite distance within their margin. Swapping the two changes neither that nor their distance. That the larger of the two distances counts is only tested.
 - **Allowances.** An allowance is accepted just when the table of calls says so. It's then stored as you gave it, and changes nothing else. A margin is the tolerance plus that feature's allowances for the steps after the routes parted, added up in floating point, so no other allowance widens it. That the `margin` shown in a disagreement or a loop is the one that it was judged by is only tested.
-- **No disagreement is missed.** Say that two routes end in the same format, both promise a feature, and their results don't agree in it. Then the report lists a disagreement for that sample and feature, which involves the same converters or just some of them. That holds whatever other features the routes may lose. Only tested: that each listed disagreement is real, that no needless one is listed, and that it shows the right routes and distance.
+- **No disagreement is missed.** Say that two routes end in the same format, both promise a feature, and their results don't agree in it. Then the report lists a disagreement for that sample and feature, which involves the same converters or just some of them. That holds whatever other features the routes may lose. Only tested: that each listed disagreement is real, that no needless one is listed, and that it shows the right routes, distance and converters. Whether a route is spoiled is traced back through the results that it was made from, and that this skips none is only tested too.
 - **Every explanation touches every disagreement,** listed or not, whichever converter you pick from each suspect. For a guess, this is checked on every call. If any listed disagreement involves only trusted converters, there's no explanation. Otherwise there's an explanation just when there's a disagreement. Only tested: that explanations keep to `max_suspects` where they can, that no small one is missed, that none has a suspect to spare, their order, and that a guess is small, is marked as one and can't be improved by a swap.
-- **Trust.** `trust` succeeds just when the converter has been added. It marks that one alone, and no other call changes which are trusted. Every suspect has a converter that isn't trusted. Only tested: that trust changes nothing in a report but its explanations and `trusted_disagreement`, and that those which don't need a trusted converter stay as they were.
+- **Trust.** `trust` succeeds just when the converter has been added. It marks that one alone, and no other call changes which are trusted. Every suspect has a converter that isn't trusted. A report has a `trusted_disagreement` just when it has disagreements and no explanation, and that one is listed and involves only trusted converters. Only tested: that it's the first such, that trust changes nothing in a report but its explanations and `trusted_disagreement`, and that those which don't need a trusted converter stay as they were.
 - **Converters that can't be told apart stay together.** A suspect has both of two converters or neither, unless some pair of routes tells them apart. A pair that disagrees does so if it involves just one of them, and a result such as NaN counts as disagreeing with itself. A pair that agrees does so if it shows just one of them to work, which means that one route uses it more often than the other does. Only tested: that other converters are kept apart, and the number in a suspect's `agreements`.
 - **A clean report has tested every promise.** Each converter was shown to work, in that sense, in each feature that it promises. A report that lists a disagreement or a loop is never clean, whatever is trusted. Only tested: that a report is clean when it should be, and what `untested_promises` lists.
 - **Loops.** Finding the round trips and their laps is only tested. If one that was found degrades a feature, by the rules in NOTES.md, then the report lists a loop for that sample and feature, which has the same converters or just some of them. Each listed loop has at least two distances, and the last is above zero and no less than the first. Only tested: the distances themselves, and that a listed loop meets the rest of those rules.
@@ -221,4 +221,4 @@ All of them rest on two things that are only tested. One is that your samples, c
 
 No proof says that the suspects are the converters at fault. A guess can miss them all, and a sound converter can be blamed for what it makes of a bad value that hasn't come back. Nor does a clean report prove the converters right, since mistakes that match or cancel out still agree. And no proof says that a check ends, or doesn't panic: indexes and counts are checked at run time.
 
-Rankings, rejections, `untested`, the counts of pairs, `replay` and the summary are only tested. Besides examples, the routes that are tried and all of a report's findings are checked against a plain version on 3,200 random networks, three quarters of which have a `search_length`, and a quarter of which have allowances. Each of those also has to give the same report with one-sided comparisons, and has its explanations checked again with random converters trusted. Suspects, loops and rankings are also checked against known answers, on networks with one planted fault, on networks whose converters keep to their allowances, and on loops that are made to drift or to cycle.
+Rankings, rejections, `untested`, the counts of pairs, `replay` and the summary are only tested. Besides examples, the routes that are tried and all of a report's findings are checked against a plain version on 3,200 random networks, three quarters of which have a `search_length`, and a quarter of which have allowances. Each of those also has to give the same report with one-sided comparisons, and has its explanations checked again with random converters trusted. Suspects, loops and rankings are also checked against known answers, on networks with one planted fault, among converters that pass a bad value on or mangle it, on networks whose converters keep to their allowances, and on loops that are made to drift or to cycle.

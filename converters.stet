@@ -304,6 +304,7 @@ pub fn Network.check(
   }
 
   claim if succeeds { suspects.respect_trust(result.explanations, @trusted) }
+  claim if succeeds { result.says_why_unexplained(@trusted) }
   claim if succeeds { @groups_all_confounded(result) }
   claim if succeeds { @lists_all_degrading(result.loops) }
   claim if succeeds and result.is_clean() { @saw_every_promise_kept() }
@@ -334,6 +335,7 @@ pub fn Network.check_with<Value: Owned + Copy, E>(
   }
 
   claim if succeeds { suspects.respect_trust(result.explanations, @trusted) }
+  claim if succeeds { result.says_why_unexplained(@trusted) }
   claim if succeeds { @groups_all_confounded(result) }
   claim if succeeds { @lists_all_degrading(result.loops) }
   claim if succeeds and result.is_clean() { @saw_every_promise_kept() }

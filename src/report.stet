@@ -56,6 +56,14 @@ pub spec fn Report.is_explained(self, trusted: Set<Text>) -> Bool {
     }
 }
 
+// Whether disagreements never go unexplained without a reason, and a reason that's given is true.
+pub spec fn Report.says_why_unexplained(self, trusted: Set<Text>) -> Bool {
+  found = @trusted_disagreement else return @disagreements.size == 0 or @explanations.size > 0
+  @explanations.size == 0
+    and (any listed in @disagreements { identical(listed, found) })
+    and every name in found.involved { trusted.has(name) }
+}
+
 // Whether each disagreement in a trial is listed or has a narrower one listed for it, and every
 // explanation touches it.
 pub spec fn accounts_for<Value: Owned>(

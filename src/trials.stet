@@ -187,6 +187,8 @@ pub spec fn Trial.disagree(self, first: Int, second: Int) -> Bool {
 
 // Whether an outcome disagrees with the sample, or was made from one that's spoiled.
 pub spec fn Trial.is_spoiled(self, at: Int) -> Bool {
+  decreases max(at, 0)
+
   0 <= at < @outcomes.size
     and (@disagree(0, at)
       or (@outcomes[at].parent is some(parent) and parent < at and @is_spoiled(parent)))
