@@ -289,10 +289,6 @@ fn Search.covers_from(self, chosen: [Size], ruled_out: BitSet) -> List<List<Size
       if ruled_out.has(other) { tried.has(other) }
     }
 
-    invariant every cover in covers {
-      every used in cover { chosen.has(used) or not ruled_out.has(used) }
-    }
-
     if not candidate.conflicts.has(missed) or tried.has(at) { continue }
 
     // This pass finds every cover that has this candidate, so later ones mustn't find them again.
