@@ -44,11 +44,11 @@ Compared 475 pairs of routes, and 233 disagreed.
 
 Suspects, likeliest first:
   k_to_f
-  ... and 2 more
+  ... and 3 more
 
 Disagreements:
   mild, temperature: the sample and [c_to_k, k_to_f, f_to_c] differ by 0.1833
-  ... and 3 more
+  ... and 2 more
 
 Loops that keep degrading a value:
   mild, temperature: [c_to_k, k_to_f, f_to_c] is off by 0.1833 after one lap, and by 0.3667 after 2
