@@ -22,7 +22,7 @@ None.
 16. A report that lists a disagreement has an explanation, unless some disagreement involves only trusted converters. Then it names those of the first such one that's listed.
 17. A disagreement with a spoiled route involves every converter on both of its routes, so whatever spoiled the value is enough to explain it.
 18. An explanation that's over the limit on suspects is called a guess. None of its suspects can be left out, or swapped for one that was less often seen to work and isn't wholly trusted.
-19. A loop whose first lap ends within its margin of the start, and a later lap doesn't, is degrading whatever happens after that. So no longer check clears it.
+19. A loop whose first lap ends within its margin of the start, and a later lap doesn't, is degrading whatever happens after that. So a longer check never clears it.
 
 ## Other rules
 - A route may visit a format or a converter more than once, and a converter may go from a format to itself.

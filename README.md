@@ -169,7 +169,7 @@ Best routes:
   weight, A to A: [save, load] kept it
   weight, A to B: [save] kept it
 ```
-An explanation that needs a trusted converter to be at fault is left out. The others keep their order, and `max_suspects` applies to them. If none is left, the report says why. Nothing else in it changes: a trusted converter is still run, compared and ranked, its promises have to be tested, and its disagreements, loops and rejections are listed.
+An explanation that needs a trusted converter to be at fault is left out. The others keep their order, and `max_suspects` applies to them. If trust leaves no explanation of any size, the report says why. Nothing else in it changes: a trusted converter is still run, compared and ranked, its promises have to be tested, and its disagreements, loops and rejections are listed.
 
 **Trusting a faulty converter moves the blame onto others.** Above, trusting `load` instead would leave the honest `reference` as the only suspect. If the suspects turn out to be sound, check again without trust.
 

@@ -20,7 +20,7 @@ pub data Report {
   // a trusted converter to be at fault, so there are none if a disagreement involves no other.
   explanations: List<Explanation>,
 
-  // The first listed disagreement that involves only trusted converters, and so leaves none.
+  // The first listed disagreement that involves only trusted converters, if there is one.
   trusted_disagreement: Disagreement? = none,
 
   // For each feature, the routes from a sample's format to each format that they reached.

@@ -152,8 +152,7 @@ pub fn explain(
   ranked
 }
 
-// Returns the first disagreement that involves only trusted converters, so that nothing explains
-// it.
+// Returns the first disagreement that involves only trusted converters. Nothing can explain it.
 pub fn first_among_trusted(found: [Disagreement], trusted: Set<Text>) -> Disagreement? {
   found.first_where(each => are_all_trusted(each.involved, trusted))
 }

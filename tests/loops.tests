@@ -141,7 +141,7 @@ test "a clock that gains half a day only cycles, since its first lap is already 
   expect clock_network(12).check(48, search_length: 2).loops == []
 }
 
-test "if a clock keeps to its allowance, no longer check clears what a shorter one found" {
+test "if a clock keeps to its allowance, a longer check never clears what a shorter one found" {
   (day, gain, spare) = (each(2..=12), each(1..=4), each(0..=2))
   network = clock_network(gain, F64(gain + spare), day)
   are_clean = List.filled_by(4 * day, more => network.check(2 + more, search_length: 2).is_clean())
