@@ -1,13 +1,14 @@
 import converters { Disagreement, Network }
 
-import ./parcels { Parcel, add_grams, faithful, parcel_network, relabel, spoil_both, tea }
+import ./helpers { unchanged }
+import ./parcels { Parcel, add_grams, parcel_network, relabel, spoil_both, tea }
 
 test "two routes that disagree are reported, without blaming the steps that they share" {
   var network = parcel_network()
-  network.add_converter("in", "start", "a", faithful)
-  network.add_converter("ab", "a", "b", faithful)
-  network.add_converter("bc", "b", "c", add_grams(_, 5))
-  network.add_converter("ac", "a", "c", faithful)
+  network.add_converter("in", "start", "a", unchanged)
+  network.add_converter("ab", "a", "b", unchanged)
+  network.add_converter("bc", "b", "c", add_grams(_, 5.0))
+  network.add_converter("ac", "a", "c", unchanged)
   network.add_sample("tea", "start", tea)
 
   expect network.check(2).disagreements == []
@@ -27,7 +28,7 @@ test "two routes that disagree are reported, without blaming the steps that they
 
 test "a round trip is compared with the sample, and the longer routes that it spoils are counted" {
   var network = parcel_network()
-  network.add_converter("ab", "a", "b", faithful)
+  network.add_converter("ab", "a", "b", unchanged)
   network.add_converter("ba", "b", "a", relabel(_, "?"))
   network.add_sample("tea", "a", tea)
 
@@ -46,7 +47,7 @@ test "a declared loss excuses that feature, and no other" {
   )
 
   var network = parcel_network()
-  network.add_converter("good", "a", "b", faithful)
+  network.add_converter("good", "a", "b", unchanged)
   network.add_converter("bad", "a", "b", spoil_both, may_lose)
   network.add_sample("tea", "a", tea)
   expect network.check(1).disagreements.map(found => found.feature).join(" ") == reported
@@ -54,9 +55,9 @@ test "a declared loss excuses that feature, and no other" {
 
 test "two routes can disagree though each agrees with a third" {
   var network = parcel_network()
-  network.add_converter("exact", "a", "b", faithful)
-  network.add_converter("heavy", "a", "b", add_grams(_, 2))
-  network.add_converter("light", "a", "b", add_grams(_, -2))
+  network.add_converter("exact", "a", "b", unchanged)
+  network.add_converter("heavy", "a", "b", add_grams(_, 2.0))
+  network.add_converter("light", "a", "b", add_grams(_, -2.0))
   network.add_sample("tea", "a", tea)
   expect network.check(1).disagreements.map(found => found.involved.join(" ")) == ["heavy light"]
 }
@@ -71,8 +72,8 @@ test "a fault that only one sample shows is reported for that sample" {
 
 test "a drift that one lap hides shows up when the loop is repeated past the search" {
   var network = parcel_network()
-  network.add_converter("ab", "a", "b", add_grams(_, 1))
-  network.add_converter("ba", "b", "a", faithful)
+  network.add_converter("ab", "a", "b", add_grams(_, 1.0))
+  network.add_converter("ba", "b", "a", unchanged)
   network.add_sample("tea", "a", tea)
   expect network.check(5, search_length: 2).disagreements == []
   expect network.check(6, search_length: 2).disagreements.map(found => found.second.size) == [6]
@@ -80,14 +81,14 @@ test "a drift that one lap hides shows up when the loop is repeated past the sea
 
 fn pad_second_time(parcel: Parcel) -> Parcel {
   if parcel.label == "seen" {
-    Parcel { label: "done", grams: 102 }
+    Parcel { label: "done", grams: 102.0 }
   } else {
     relabel(parcel, "seen")
   }
 }
 
 fn trim_third_time(parcel: Parcel) -> Parcel {
-  if parcel.label == "tea.." { add_grams(parcel, -2) } else { relabel(parcel, "{parcel.label}.") }
+  if parcel.label == "tea.." { add_grams(parcel, -2.0) } else { relabel(parcel, "{parcel.label}.") }
 }
 
 test "the shorter route comes first, even if it was tried later" {

@@ -8,7 +8,7 @@ import ./parcels { Parcel, parcel_network }
 
 // The label counts the laps.
 fn next_weight(parcel: Parcel, weights: List<Int>) -> Parcel {
-  Parcel { label: "{parcel.label}.", grams: weights[parcel.label.size + 1] }
+  Parcel { label: "{parcel.label}.", grams: F64(weights[parcel.label.size + 1]) }
 }
 
 // The sample has the first weight, and each lap gives it the next.
@@ -16,7 +16,7 @@ fn degrading_loops(weights: List<Int>, allowance: F64 = 0.0) -> List<DegradingLo
   var network = parcel_network()
   network.add_converter("lap", "a", "a", next_weight(_, weights), may_lose: ["label"])
   network.add_allowance("lap", "weight", allowance)
-  network.add_sample("sample", "a", Parcel { label: "", grams: weights[0] })
+  network.add_sample("sample", "a", Parcel { label: "", grams: F64(weights[0]) })
   network.check(weights.size - 1, search_length: 1).loops
 }
 

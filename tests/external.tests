@@ -1,10 +1,11 @@
 import converters { Network, Rejection }
 
-import ./parcels { Parcel, faithful, parcel_network, tea }
+import ./helpers { unchanged }
+import ./parcels { Parcel, parcel_network, tea }
 
 // Stands for a program or a service that does a conversion.
 port Scales {
-  weigh(grams: Int) -> weighed(Int) | overloaded | unplugged
+  weigh(grams: F64) -> weighed(F64) | overloaded | unplugged
 }
 
 data Unplugged {}
@@ -19,14 +20,14 @@ fn run(name: Str, parcel: Parcel) -> Parcel {
 
 fn network_with_scales() -> Network<Parcel> {
   var network = parcel_network()
-  network.add_converter("guess", "a", "b", faithful)
+  network.add_converter("guess", "a", "b", unchanged)
   network.add_external_converter("scales", "a", "b", may_lose: ["label"])
   network.add_sample("tea", "a", tea)
   network
 }
 
 test "an external converter runs once for all features, and is compared like any other" {
-  Scales.weigh.answer_next(:weighed(110))
+  Scales.weigh.answer_next(:weighed(110.0))
   report = network_with_scales().check_with(3, run)
   expect report.disagreements.map(found => found.distance) == [10.0]
   expect report.compared_pairs == 1 and Scales.weigh.calls.size == 1

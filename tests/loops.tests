@@ -1,6 +1,7 @@
 import converters { DegradingLoop, Network, Report }
 
-import ./parcels { Parcel, add_grams, faithful, parcel_network, relabel, tea }
+import ./helpers { unchanged }
+import ./parcels { Parcel, add_grams, parcel_network, relabel, tea }
 
 fn escape(parcel: Parcel) -> Parcel { relabel(parcel, "&{parcel.label}") }
 
@@ -12,21 +13,21 @@ fn rotate(parcel: Parcel) -> Parcel { relabel(parcel, parcel.label[1..] + parcel
 
 // Overshoots a weight of 100, and then creeps back toward it.
 fn recover(parcel: Parcel) -> Parcel {
-  add_grams(parcel, if parcel.grams == 100 { 90 } else { -9 })
+  add_grams(parcel, if parcel.grams == 100.0 { 90.0 } else { -9.0 })
 }
 
 // Sends the sample round a loop of two converters, of which the second is `back`.
 fn check_loop(take back: fn(Parcel) -> Parcel fails converters.Rejection, laps: Int) -> Report {
   var network = parcel_network()
-  network.add_converter("ab", "a", "b", faithful)
+  network.add_converter("ab", "a", "b", unchanged)
   network.add_converter("ba", "b", "a", back)
   network.add_sample("tea", "a", tea)
   network.check(2 * laps)
 }
 
 test "a drift is reported once, with each lap's distance, when it passes the tolerance" {
-  expect check_loop(add_grams(_, 1), 2).loops == []
-  expect check_loop(add_grams(_, 1), 4).loops == [
+  expect check_loop(add_grams(_, 1.0), 2).loops == []
+  expect check_loop(add_grams(_, 1.0), 4).loops == [
     DegradingLoop {
       sample: "tea",
       feature: "weight",
@@ -60,7 +61,7 @@ test "a loop that settles, cycles or recovers is a disagreement, but isn't degra
 
 // Gains two grams in every two laps, by going up three and down one.
 fn wobble(parcel: Parcel) -> Parcel {
-  add_grams(parcel, if parcel.grams % 2 == 0 { 3 } else { -1 })
+  add_grams(parcel, if parcel.grams % 2.0 == 0.0 { 3.0 } else { -1.0 })
 }
 
 test "a drift is reported even if it sometimes takes a step back" {
@@ -69,10 +70,10 @@ test "a drift is reported even if it sometimes takes a step back" {
 
 test "a loop is found away from the sample's format, and not again with a detour added" {
   var network = parcel_network()
-  network.add_converter("ab", "a", "b", faithful)
+  network.add_converter("ab", "a", "b", unchanged)
   network.add_converter("bb", "b", "b", escape)
-  network.add_converter("bc", "b", "c", faithful)
-  network.add_converter("cb", "c", "b", faithful)
+  network.add_converter("bc", "b", "c", unchanged)
+  network.add_converter("cb", "c", "b", unchanged)
   network.add_sample("tea", "a", tea)
 
   [found] = network.check(7).loops else panic("expected one loop")
@@ -82,16 +83,16 @@ test "a loop is found away from the sample's format, and not again with a detour
 test "a loop that declares a loss is excused for that feature alone" {
   var network = parcel_network()
   network.add_converter("ab", "a", "b", escape, may_lose: ["label"])
-  network.add_converter("ba", "b", "a", add_grams(_, 5))
+  network.add_converter("ba", "b", "a", add_grams(_, 5.0))
   network.add_sample("tea", "a", tea)
   expect network.check(6).loops.map(found => found.feature) == ["weight"]
 }
 
 test "two loops that share a converter are both reported" {
   var network = parcel_network()
-  network.add_converter("ab", "a", "b", faithful)
-  network.add_converter("heavy", "b", "a", add_grams(_, 5))
-  network.add_converter("light", "b", "a", add_grams(_, -5))
+  network.add_converter("ab", "a", "b", unchanged)
+  network.add_converter("heavy", "b", "a", add_grams(_, 5.0))
+  network.add_converter("light", "b", "a", add_grams(_, -5.0))
   network.add_sample("tea", "a", tea)
   expect network.check(4).loops.map(found => found.converters.join(" ")) == ["ab heavy", "ab light"]
 }
@@ -99,7 +100,7 @@ test "two loops that share a converter are both reported" {
 // Adds a letter to the label, and some weight each time that this spells "abc" or "bbc".
 fn spell(parcel: Parcel, letter: Str) -> Parcel {
   label = parcel.label + letter
-  grams = if label.ends_with("abc") or label.ends_with("bbc") { 5 } else { 0 }
+  grams = if label.ends_with("abc") or label.ends_with("bbc") { 5.0 } else { 0.0 }
   add_grams(relabel(parcel, label), grams)
 }
 

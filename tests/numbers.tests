@@ -2,8 +2,6 @@
 
 import converters { Network }
 
-pub fn keep(value: F64) -> F64 { value }
-
 pub fn scale(value: F64, factor: F64, offset: F64) -> F64 { value * factor + offset }
 
 pub fn difference(a: F64, b: F64) -> F64 { a - b }

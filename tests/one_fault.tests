@@ -5,7 +5,8 @@ import random
 
 import converters { Network, Report }
 
-import ./numbers { difference, keep }
+import ./helpers { unchanged }
+import ./numbers { difference }
 
 type Fault = offset | doubled | flipped | truncated | zeroed | infinite | not_a_number
 
@@ -54,7 +55,7 @@ fn check_with_fault(
     if name == culprit {
       network.add_converter(name, "{source}", "{target}", spoil(_, fault))
     } else {
-      network.add_converter(name, "{source}", "{target}", keep)
+      network.add_converter(name, "{source}", "{target}", unchanged)
       if trusts_honest { network.trust(name) }
     }
   }
@@ -149,8 +150,8 @@ fn differs_from_itself(value: F64, yardstick: Yardstick) -> Bool {
 test "whatever the samples, honest converters get a clean report or the check is refused" {
   yardstick = each(Yardstick.all)
   var network = network_measured_by(yardstick)
-  network.add_converter("save", "a", "b", keep)
-  network.add_converter("load", "b", "a", keep)
+  network.add_converter("save", "a", "b", unchanged)
+  network.add_converter("load", "b", "a", unchanged)
 
   // The odd values are those that a fault could make.
   values = List.filled_by(2, _ => spoil(4.5, each(Fault.all)))

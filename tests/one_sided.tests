@@ -1,14 +1,15 @@
 // Comparisons whose answer depends on which of two values comes first.
 
-import ./goods { Goods, add_weight, goods_network, tea, unchanged }
+import ./helpers { unchanged }
+import ./parcels { Parcel, add_grams, parcel_network, tea }
 
 // How much smaller the second weight is.
-fn shortfall(a: Goods, b: Goods) -> F64 { max(a.weight - b.weight, 0.0) }
+fn shortfall(a: Parcel, b: Parcel) -> F64 { max(a.grams - b.grams, 0.0) }
 
 test "a one-sided comparison finds a fault, in whichever order the converters were added" {
-  var network = goods_network(shortfall)
+  var network = parcel_network(shortfall)
   for name in each(["good", "short"], ["short", "good"]) {
-    network.add_converter(name, "A", "B", add_weight(_, if name == "short" { -50.0 } else { 0.0 }))
+    network.add_converter(name, "A", "B", add_grams(_, if name == "short" { -50.0 } else { 0.0 }))
   }
 
   network.add_sample("tea", "A", tea)
@@ -21,8 +22,8 @@ test "a one-sided comparison finds a fault, in whichever order the converters we
 }
 
 test "it finds a drift to its blind side too, in disagreements, loops and rankings alike" {
-  var network = goods_network(shortfall)
-  network.add_converter("save", "A", "B", add_weight(_, 5.0))
+  var network = parcel_network(shortfall)
+  network.add_converter("save", "A", "B", add_grams(_, 5.0))
   network.add_converter("load", "B", "A", unchanged)
   network.add_sample("tea", "A", tea)
 

@@ -1,7 +1,8 @@
 import converters { Rejection, Report }
 
-import ./numbers { keep, number_network, scale }
-import ./parcels { Parcel, add_grams, faithful, light_only, parcel_network, relabel, tea }
+import ./helpers { unchanged }
+import ./numbers { number_network, scale }
+import ./parcels { Parcel, add_grams, light_only, parcel_network, relabel, tea }
 
 fn ranked(report: Report, feature: Str, source: Str, target: Str) -> List<Text> {
   report.ranked_routes(feature, source, target)
@@ -10,10 +11,10 @@ fn ranked(report: Report, feature: Str, source: Str, target: Str) -> List<Text> 
 
 test "each feature has its own best route, among those that promise it" {
   var network = parcel_network()
-  network.add_converter("rough", "a", "b", add_grams(_, 2))
+  network.add_converter("rough", "a", "b", add_grams(_, 2.0))
   network.add_converter("bare", "a", "b", relabel(_, ""), may_lose: ["label"])
-  network.add_converter("broken", "a", "b", add_grams(_, 9))
-  network.add_converter("back", "b", "a", faithful)
+  network.add_converter("broken", "a", "b", add_grams(_, 9.0))
+  network.add_converter("back", "b", "a", unchanged)
   network.add_sample("tea", "a", tea)
 
   report = network.check(4)
@@ -26,11 +27,11 @@ test "each feature has its own best route, among those that promise it" {
 
 test "a route isn't blamed for a bad way back, and the shorter of two equals wins" {
   var network = parcel_network()
-  network.add_converter("ac", "a", "c", faithful)
-  network.add_converter("cb", "c", "b", faithful)
-  network.add_converter("ab", "a", "b", faithful)
-  network.add_converter("bad back", "b", "a", add_grams(_, 9))
-  network.add_converter("good back", "b", "a", faithful)
+  network.add_converter("ac", "a", "c", unchanged)
+  network.add_converter("cb", "c", "b", unchanged)
+  network.add_converter("ab", "a", "b", unchanged)
+  network.add_converter("bad back", "b", "a", add_grams(_, 9.0))
+  network.add_converter("good back", "b", "a", unchanged)
   network.add_sample("tea", "a", tea)
   expect ranked(network.check(3), "weight", "a", "b") == ["ab kept(0)", "ac cb kept(0)"]
 }
@@ -38,8 +39,8 @@ test "a route isn't blamed for a bad way back, and the shorter of two equals win
 test "with no way back, the route that the others agree with wins" {
   var network = parcel_network()
   network.add_converter("odd", "a", "b", relabel(_, "?"))
-  network.add_converter("one", "a", "b", faithful)
-  network.add_converter("two", "a", "b", faithful)
+  network.add_converter("one", "a", "b", unchanged)
+  network.add_converter("two", "a", "b", unchanged)
   network.add_sample("tea", "a", tea)
 
   report = network.check(3)
@@ -50,28 +51,28 @@ test "with no way back, the route that the others agree with wins" {
 test "dissent adds up over the samples" {
   var network = parcel_network()
   network.add_converter("tidy", "a", "b", relabel(_, "tea"))
-  network.add_converter("one", "a", "b", faithful)
-  network.add_converter("two", "a", "b", faithful)
+  network.add_converter("one", "a", "b", unchanged)
+  network.add_converter("two", "a", "b", unchanged)
   for label in ["rice", "salt", "tea"] { network.add_sample(label, "a", relabel(tea, label)) }
   expect network.check(1).ranked_routes("label", "a", "b").map(route => route.dissent) == [2, 2, 4]
 }
 
-fn cap(parcel: Parcel) -> Parcel { Parcel { ..parcel, grams: min(parcel.grams, 500) } }
+fn cap(parcel: Parcel) -> Parcel { Parcel { ..parcel, grams: min(parcel.grams, 500.0) } }
 
 test "a route is judged by its worst sample, and rejecting one is better than spoiling it" {
   var network = parcel_network()
   network.add_converter("cap", "a", "b", cap)
   network.add_converter("picky", "a", "b", light_only)
-  network.add_converter("rough", "a", "b", add_grams(_, 1))
-  network.add_converter("back", "b", "a", faithful)
-  network.add_sample("crate", "a", add_grams(tea, 500))
+  network.add_converter("rough", "a", "b", add_grams(_, 1.0))
+  network.add_converter("back", "b", "a", unchanged)
+  network.add_sample("crate", "a", add_grams(tea, 500.0))
   network.add_sample("tea", "a", tea)
   expect ranked(network.check(2), "weight", "a", "b")
     == ["rough kept(1)", "picky kept(0)", "cap changed(100)"]
 }
 
 fn heavy_only(parcel: Parcel) -> Parcel {
-  if parcel.grams <= 500 { fail Rejection { reason: "too light" } }
+  if parcel.grams <= 500.0 { fail Rejection { reason: "too light" } }
   parcel
 }
 
@@ -79,8 +80,8 @@ test "the shorter of two equals wins, even if an earlier sample only got through
   var network = parcel_network()
   network.add_converter("ab", "a", "b", light_only)
   network.add_converter("ac", "a", "c", heavy_only)
-  network.add_converter("cb", "c", "b", faithful)
-  network.add_sample("crate", "a", add_grams(tea, 500))
+  network.add_converter("cb", "c", "b", unchanged)
+  network.add_sample("crate", "a", add_grams(tea, 500.0))
   network.add_sample("tea", "a", tea)
   expect ranked(network.check(2), "weight", "a", "b") == ["ab unknown", "ac cb unknown"]
 }
@@ -89,7 +90,7 @@ test "a route that flips a sign isn't cleared by flipping it again on the way ba
   var network = number_network(0.001)
   network.add_converter("flip", "b", "c", scale(_, -1.0, 0.0))
   for name in ["ab", "ad", "de", "ec", "ca", "cb"] {
-    network.add_converter(name, name[..1], name[1..], keep)
+    network.add_converter(name, name[..1], name[1..], unchanged)
   }
 
   network.add_sample("four", "a", 4.0)
@@ -100,7 +101,10 @@ test "a route that flips a sign isn't cleared by flipping it again on the way ba
 test "a route can't be measured if the only way back uses one of its own converters" {
   var network = number_network(0.001)
   network.add_converter("flip", "b", "c", scale(_, -1.0, 0.0))
-  for name in ["ab", "cd", "db", "ca"] { network.add_converter(name, name[..1], name[1..], keep) }
+  for name in ["ab", "cd", "db", "ca"] {
+    network.add_converter(name, name[..1], name[1..], unchanged)
+  }
+
   network.add_sample("four", "a", 4.0)
   expect ranked(network.check(6), "size", "a", "d") == ["ab flip cd unknown"]
 }
@@ -112,8 +116,8 @@ test "the best route to a format that's only exported to avoids the likeliest su
     network.add_converter(name, "A", "B", scale(_, 1.0, if name == "bad" { 50.0 } else { 0.0 }))
   }
 
-  network.add_converter("load", "B", "A", keep)
-  network.add_converter("export", "B", "C", keep)
+  network.add_converter("load", "B", "A", unchanged)
+  network.add_converter("export", "B", "C", unchanged)
   network.add_sample("ten", "A", 10.0)
   if each(false, true) { network.trust("bad") }
 
@@ -125,7 +129,7 @@ test "the best route to a format that's only exported to avoids the likeliest su
 test "routes through a suspect don't win by agreeing with each other" {
   var network = number_network(0.001)
   for name in ["ab", "ac", "ad", "ae", "dc", "ec", "db"] {
-    network.add_converter(name, name[..1], name[1..], keep)
+    network.add_converter(name, name[..1], name[1..], unchanged)
   }
 
   network.add_converter("cb", "c", "b", scale(_, 1.0, 50.0))

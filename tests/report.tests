@@ -1,25 +1,26 @@
 import converters { Network, RejectedRoute, Rejection }
 
-import ./parcels { Parcel, add_grams, faithful, light_only, parcel_network, tea }
+import ./helpers { unchanged }
+import ./parcels { Parcel, add_grams, light_only, parcel_network, tea }
 
-fn there_and_back(take there: fn(Parcel) -> Parcel fails Rejection, grams: Int) -> Network<Parcel> {
+fn there_and_back(take there: fn(Parcel) -> Parcel fails Rejection, grams: F64) -> Network<Parcel> {
   var network = parcel_network()
   network.add_converter("ab", "a", "b", there)
-  network.add_converter("ba", "b", "a", faithful)
+  network.add_converter("ba", "b", "a", unchanged)
   network.add_sample("tea", "a", tea)
   network.add_sample("crate", "a", Parcel { label: "crate", grams })
   network
 }
 
 test "a report is clean only if every converter was tested, and nothing went wrong" {
-  expect there_and_back(faithful, 900).check(4).is_clean()
-  expect not there_and_back(faithful, 900).check(1).is_clean()
-  expect not there_and_back(add_grams(_, 9), 900).check(4).is_clean()
-  expect not there_and_back(light_only, 900).check(4).is_clean()
+  expect there_and_back(unchanged, 900.0).check(4).is_clean()
+  expect not there_and_back(unchanged, 900.0).check(1).is_clean()
+  expect not there_and_back(add_grams(_, 9.0), 900.0).check(4).is_clean()
+  expect not there_and_back(light_only, 900.0).check(4).is_clean()
 }
 
 test "a rejection is reported once, by its shortest route, and makes nobody a suspect" {
-  var network = there_and_back(faithful, 900)
+  var network = there_and_back(unchanged, 900.0)
   network.add_converter("post", "b", "a", light_only)
 
   report = network.check(6)
@@ -29,12 +30,12 @@ test "a rejection is reported once, by its shortest route, and makes nobody a su
 }
 
 fn weigh_exactly(parcel: Parcel) -> Parcel {
-  fail Rejection { reason: if parcel.grams > 100 { "too heavy" } else { "too light" } }
+  fail Rejection { reason: if parcel.grams > 100.0 { "too heavy" } else { "too light" } }
 }
 
 test "one converter's rejections of a sample for two reasons are both reported" {
   var network = parcel_network()
-  network.add_converter("pad", "a", "a", add_grams(_, 1))
+  network.add_converter("pad", "a", "a", add_grams(_, 1.0))
   network.add_converter("post", "a", "b", weigh_exactly)
   network.add_sample("tea", "a", tea)
   expect network.check(3).rejections == [
@@ -44,14 +45,14 @@ test "one converter's rejections of a sample for two reasons are both reported" 
 }
 
 test "a disagreement's routes can be replayed, to see the two values" {
-  network = there_and_back(add_grams(_, 9), 900)
+  network = there_and_back(add_grams(_, 9.0), 900.0)
   found = network.check(2).disagreements[0]
   expect network.replay(found.sample, found.first) == tea
-  expect network.replay(found.sample, found.second) == Parcel { label: "tea", grams: 109 }
+  expect network.replay(found.sample, found.second) == Parcel { label: "tea", grams: 109.0 }
 }
 
 test "a route that can't be replayed says why" {
-  network = there_and_back(light_only, 900)
+  network = there_and_back(light_only, 900.0)
   expect network.replay("rice", []) fails converters.Problem.unknown_sample("rice")
   expect network.replay("tea", ["ac"]) fails converters.Problem.unknown_converter("ac")
   expect network.replay("tea", ["ab", "ab"]) fails converters.Problem.wrong_format("ab")
@@ -59,7 +60,7 @@ test "a route that can't be replayed says why" {
 }
 
 test "a summary shows each kind of finding, and counts what it leaves out" {
-  var network = there_and_back(add_grams(_, 9), 900)
+  var network = there_and_back(add_grams(_, 9.0), 900.0)
   network.add_converter("post", "b", "c", light_only)
   expect network.check(4).summary(max_items: 1) == """
     Compared 18 pairs of routes, and 9 disagreed.
@@ -90,10 +91,10 @@ test "a summary shows each kind of finding, and counts what it leaves out" {
 
 test "a summary says how a loop was reached, and when the best route is bad or unmeasured" {
   var network = parcel_network()
-  network.add_converter("ab", "a", "b", add_grams(_, 9))
-  network.add_converter("ba", "b", "a", faithful)
-  network.add_converter("ac", "a", "c", faithful)
-  network.add_converter("cc", "c", "c", add_grams(_, 5))
+  network.add_converter("ab", "a", "b", add_grams(_, 9.0))
+  network.add_converter("ba", "b", "a", unchanged)
+  network.add_converter("ac", "a", "c", unchanged)
+  network.add_converter("cc", "c", "c", add_grams(_, 5.0))
   network.add_sample("tea", "a", tea)
 
   summary = network.check(3).summary(max_items: 9)

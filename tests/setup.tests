@@ -1,19 +1,20 @@
 import converters { Network, Problem }
 
-import ./parcels { Parcel, faithful, grams_apart, parcel_network, same_label, tea }
+import ./helpers { unchanged }
+import ./parcels { Parcel, grams_apart, parcel_network, same_label, tea }
 
 test "a name can't be used twice for one kind of thing" {
   var network = parcel_network()
-  network.add_converter("label", "a", "b", faithful)
+  network.add_converter("label", "a", "b", unchanged)
   network.add_sample("label", "a", tea)
   expect network.add_feature("weight", same_label) fails :duplicate_name("weight")
-  expect network.add_converter("label", "b", "a", faithful) fails :duplicate_name("label")
+  expect network.add_converter("label", "b", "a", unchanged) fails :duplicate_name("label")
   expect network.add_sample("label", "a", tea) fails :duplicate_name("label")
 }
 
 test "a misspelled feature is refused, and its converter isn't added" {
   var network = parcel_network()
-  expect network.add_converter("ab", "a", "b", faithful, may_lose: [
+  expect network.add_converter("ab", "a", "b", unchanged, may_lose: [
     "label", "wieght",
   ]) fails :unknown_feature("wieght")
   expect network.add_sample("tea", "a", tea) fails :no_converter_from("a")
@@ -35,14 +36,14 @@ test "a check with nothing to go on fails, and doesn't look clean" {
 
 test "a sample in a format that's written but never read is refused" {
   var network = parcel_network()
-  network.add_converter("ab", "a", "b", faithful)
+  network.add_converter("ab", "a", "b", unchanged)
   expect network.add_sample("tea", "b", tea) fails :no_converter_from("b")
 }
 
 // Has a converter of each kind, the second of which may lose the weight.
 fn saving_network() -> Network<Parcel> {
   var network = parcel_network()
-  network.add_converter("save", "a", "b", faithful)
+  network.add_converter("save", "a", "b", unchanged)
   network.add_external_converter("print", "a", "b", may_lose: ["weight"])
   network.add_external_converter("load", "b", "a")
   network

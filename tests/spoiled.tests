@@ -6,7 +6,8 @@ import random
 
 import converters { Report }
 
-import ./numbers { keep, number_network }
+import ./helpers { unchanged }
+import ./numbers { number_network }
 
 const sample = 4.5
 const culprit = "c0"
@@ -41,7 +42,7 @@ fn check_with_fault(seed: Int, fault: Harm, trusts_sound: Bool = false) -> Repor
       otherwise = Harm.all[rng.below(Harm.all.size)]
       network.add_converter(name, "{source}", "{target}", keep_if_sensible(_, otherwise))
     } else {
-      network.add_converter(name, "{source}", "{target}", keep)
+      network.add_converter(name, "{source}", "{target}", unchanged)
     }
 
     if trusts_sound and name != culprit { network.trust(name) }

@@ -1,7 +1,8 @@
 import converters { Network, Report }
 
-import ./numbers { keep, number_network, scale }
-import ./parcels { add_grams, faithful, parcel_network, relabel, spoil_both, tea }
+import ./helpers { unchanged }
+import ./numbers { number_network, scale }
+import ./parcels { add_grams, parcel_network, relabel, spoil_both, tea }
 
 fn explanations(report: Report) -> List<Text> {
   report.explanations.map(explanation => {
@@ -11,9 +12,9 @@ fn explanations(report: Report) -> List<Text> {
 
 test "a fault is pinned on one converter when other routes go around it" {
   var network = parcel_network()
-  network.add_converter("ab", "a", "b", faithful)
-  network.add_converter("bad", "a", "b", add_grams(_, 9))
-  network.add_converter("ba", "b", "a", faithful)
+  network.add_converter("ab", "a", "b", unchanged)
+  network.add_converter("bad", "a", "b", add_grams(_, 9.0))
+  network.add_converter("ba", "b", "a", unchanged)
   network.add_sample("tea", "a", tea)
   expect explanations(network.check(4)) == ["bad", "ab, and ba"]
 }
@@ -21,9 +22,9 @@ test "a fault is pinned on one converter when other routes go around it" {
 test "a reader and a writer that are only ever tested together are reported together" {
   var network = parcel_network()
   network.add_converter("write", "a", "b", relabel(_, "?"))
-  network.add_converter("read", "b", "a", faithful)
-  network.add_converter("bc", "b", "c", faithful)
-  network.add_converter("cb", "c", "b", faithful)
+  network.add_converter("read", "b", "a", unchanged)
+  network.add_converter("bc", "b", "c", unchanged)
+  network.add_converter("cb", "c", "b", unchanged)
   network.add_sample("tea", "a", tea)
   expect explanations(network.check(each(2..=8))) == ["write or read"]
 }
@@ -31,7 +32,7 @@ test "a reader and a writer that are only ever tested together are reported toge
 test "an explanation covers the faults in all features and samples" {
   var network = parcel_network()
   network.add_converter("tidy", "a", "a", relabel(_, "?"))
-  network.add_converter("pad", "b", "b", add_grams(_, 9))
+  network.add_converter("pad", "b", "b", add_grams(_, 9.0))
   network.add_sample("first", "a", tea)
   network.add_sample("second", "b", tea)
   expect explanations(network.check(3, max_suspects: each(1, 2))) == ["pad, and tidy"]
@@ -39,12 +40,12 @@ test "an explanation covers the faults in all features and samples" {
 
 test "a suspect that was seen to work comes after one that wasn't" {
   var network = parcel_network()
-  network.add_converter("ab", "a", "b", faithful)
-  network.add_converter("ab2", "a", "b", faithful)
-  network.add_converter("ac", "a", "c", faithful)
-  network.add_converter("cb", "c", "b", faithful)
-  network.add_converter("ad", "a", "d", faithful)
-  network.add_converter("cd", "c", "d", add_grams(_, 9))
+  network.add_converter("ab", "a", "b", unchanged)
+  network.add_converter("ab2", "a", "b", unchanged)
+  network.add_converter("ac", "a", "c", unchanged)
+  network.add_converter("cb", "c", "b", unchanged)
+  network.add_converter("ad", "a", "d", unchanged)
+  network.add_converter("cd", "c", "d", add_grams(_, 9.0))
   network.add_sample("tea", "a", tea)
 
   // All three are in the one disagreement, but "ac" also leads to "b", and does no harm there.
@@ -58,12 +59,12 @@ test "a suspect that was seen to work comes after one that wasn't" {
 
 test "a suspect's agreements add up over samples and features, but not over its converters" {
   var network = parcel_network()
-  network.add_converter("ab", "a", "b", faithful)
-  network.add_converter("bc", "b", "c", faithful)
-  network.add_converter("ac", "a", "c", faithful)
+  network.add_converter("ab", "a", "b", unchanged)
+  network.add_converter("bc", "b", "c", unchanged)
+  network.add_converter("ac", "a", "c", unchanged)
   network.add_converter("bad", "a", "c", spoil_both)
   network.add_sample("tea", "a", tea)
-  network.add_sample("crate", "a", add_grams(tea, 500))
+  network.add_sample("crate", "a", add_grams(tea, 500.0))
 
   // For each of two samples and two features, [ab, bc] agrees with [ac].
   report = network.check(2)
@@ -73,10 +74,10 @@ test "a suspect's agreements add up over samples and features, but not over its 
 
 test "a converter that nothing could be compared with is called untested" {
   var network = parcel_network()
-  network.add_converter("ab", "a", "b", faithful)
-  network.add_converter("ba", "b", "a", faithful)
+  network.add_converter("ab", "a", "b", unchanged)
+  network.add_converter("ba", "b", "a", unchanged)
   network.add_converter("one way", "b", "c", relabel(_, "?"), may_lose: ["label", "weight"])
-  network.add_converter("unreached", "d", "a", faithful)
+  network.add_converter("unreached", "d", "a", unchanged)
   network.add_sample("tea", "a", tea)
   expect network.check(4).untested == ["one way", "unreached"]
   expect network.check(1).untested.size == 4
@@ -84,8 +85,8 @@ test "a converter that nothing could be compared with is called untested" {
 
 test "a converter that's at the end of both routes isn't tested by their agreeing" {
   var network = parcel_network()
-  network.add_converter("ab", "a", "b", faithful)
-  network.add_converter("ab2", "a", "b", faithful)
+  network.add_converter("ab", "a", "b", unchanged)
+  network.add_converter("ab2", "a", "b", unchanged)
   network.add_converter("bc", "b", "c", relabel(_, "?"))
   network.add_sample("tea", "a", tea)
 
@@ -96,8 +97,8 @@ test "a converter that's at the end of both routes isn't tested by their agreein
 test "explanations have up to three suspects unless the caller says otherwise" {
   (others, expected) = each((3, "bad; 0, and 1, and 2"), (4, "bad"))
   var network = parcel_network()
-  network.add_converter("bad", "a", "b", add_grams(_, 9))
-  for at in 0..others { network.add_converter("{at}", "a", "b", faithful) }
+  network.add_converter("bad", "a", "b", add_grams(_, 9.0))
+  for at in 0..others { network.add_converter("{at}", "a", "b", unchanged) }
   network.add_sample("tea", "a", tea)
   expect explanations(network.check(1)).join("; ") == expected
   expect explanations(network.check_with(1, (_, parcel) => parcel)).join("; ") == expected
@@ -108,7 +109,10 @@ fn root(value: F64) -> F64 { value.sqrt() }
 test "a converter that makes NaN is blamed, and not those that only pass it on" {
   var network = number_network(0.001)
   network.add_converter("bad", "a", "b", root)
-  for name in ["ab", "ba", "bc", "cb"] { network.add_converter(name, name[..1], name[1..], keep) }
+  for name in ["ab", "ba", "bc", "cb"] {
+    network.add_converter(name, name[..1], name[1..], unchanged)
+  }
+
   network.add_sample("frost", "a", -4.0)
 
   report = network.check(5)
@@ -146,8 +150,8 @@ fn clip(value: F64) -> F64 { min(value, 255.0) }
 test "a converter isn't blamed for clipping a value that came back wrongly scaled" {
   var network = number_network(0.001)
   network.add_converter("bad", "A", "B", scale(_, 255.0, 0.0))
-  network.add_converter("good", "A", "B", keep)
-  network.add_converter("load", "B", "A", keep)
+  network.add_converter("good", "A", "B", unchanged)
+  network.add_converter("load", "B", "A", unchanged)
   network.add_converter("clip", "B", "A", clip)
   network.add_sample("gray", "A", 128.0)
   expect explanations(network.check(each(2, 4))) == ["bad", "clip, and good, and load"]
@@ -160,8 +164,8 @@ test "a converter isn't blamed for clipping a value that came back wrongly scale
 
 test "where no route is spoiled, the steps that two routes share aren't involved" {
   var network = number_network(0.001)
-  network.add_converter("ab", "A", "B", keep)
-  network.add_converter("good", "B", "C", keep)
+  network.add_converter("ab", "A", "B", unchanged)
+  network.add_converter("good", "B", "C", unchanged)
   network.add_converter("bad", "B", "C", scale(_, 1.0, 50.0))
   network.add_sample("gray", "A", 128.0)
   expect network.check(2).disagreements.map(found => found.involved) == [["good", "bad"]]
@@ -172,9 +176,9 @@ fn four_faults() -> Network<F64> {
   var network = number_network(0.001)
   for i in 0..4 {
     network.add_converter("bad{i}", "B{i}", "C{i}", scale(_, 1.0, 9.0))
-    network.add_converter("ac{i}", "A", "C{i}", keep)
-    network.add_converter("ab{i}", "A", "B{i}", keep)
-    network.add_converter("ba{i}", "B{i}", "A", keep)
+    network.add_converter("ac{i}", "A", "C{i}", unchanged)
+    network.add_converter("ab{i}", "A", "B{i}", unchanged)
+    network.add_converter("ba{i}", "B{i}", "A", unchanged)
   }
 
   network.add_sample("ten", "A", 10.0)

@@ -2,7 +2,8 @@
 
 import converters { Network, Problem, Report }
 
-import ./numbers { difference, keep, scale }
+import ./helpers { unchanged }
+import ./numbers { difference, scale }
 
 // A converter that adds `more` to the weight.
 data Step { name: Str, source: Str, target: Str, more: F64 = 0.0 }
@@ -116,7 +117,7 @@ test "trusting a converter twice is the same as trusting it once" {
 
 test "a converter can be trusted as soon as it's added, before the others and the sample" {
   var network = weighing()
-  network.add_converter("reference", "A", "B", keep)
+  network.add_converter("reference", "A", "B", unchanged)
   network.trust("reference")
   network.add_converter("save", "A", "B", scale(_, 1.0, 50.0))
   network.add_converter("load", "B", "A", scale(_, 1.0, -50.0))
