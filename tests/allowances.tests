@@ -2,7 +2,7 @@
 
 import converters { Network, Report }
 
-import ./helpers { unchanged }
+import ./helpers { ranked, unchanged }
 import ./parcels { Parcel, add_grams, grams_apart, parcel_network }
 
 const tea = Parcel { label: "tea", grams: 1057.0 }
@@ -40,17 +40,12 @@ fn disagreements(report: Report) -> List<Text> {
   })
 }
 
-fn ranked(report: Report, target: Str) -> List<Text> {
-  report.ranked_routes("weight", "A", target)
-    .map(route => "{route.converters.join(" ")} {route.preservation}")
-}
-
 fn has_line(report: Report, line: Str) -> Bool { report.summary().lines().has("  {line}") }
 
 test "a converter that rounds is honest if its allowance and the tolerance cover the loss" {
   report = round_trip(round_down(_, 10.0), each(9.0, 5.0)).check(4)
   expect report.is_clean()
-  expect ranked(report, "B") == ["save kept(7)"]
+  expect ranked(report, "weight", "A", "B") == ["save kept(7)"]
 }
 
 test "it's in a disagreement if they don't" {
@@ -141,7 +136,7 @@ test "no allowance excuses NaN or infinity, even if the margin overflows" {
 
   report = network.check(2)
   expect disagreements(report) == ["weight: [] [save load] Infinity > Infinity"]
-  expect ranked(report, "B") == ["save changed(Infinity)"]
+  expect ranked(report, "weight", "A", "B") == ["save changed(Infinity)"]
 }
 
 test "a margin that overflows allows any finite distance" {
@@ -227,7 +222,7 @@ test "routes with allowances are ranked by distance, and rivals within their mar
 
   report = network.check(2)
   expect report.is_clean()
-  expect ranked(report, "B") == ["fine kept(7)", "coarse kept(57)"]
+  expect ranked(report, "weight", "A", "B") == ["fine kept(7)", "coarse kept(57)"]
   expect report.ranked_routes("weight", "A", "B").map(route => route.dissent) == [0, 0]
 }
 
@@ -242,8 +237,8 @@ test "a rough way back doesn't flatter a bad route" {
 
   report = network.check(2)
   expect disagreements(report) == ["weight: [] [save load] 50 > 2"]
-  expect ranked(report, "B") == ["save changed(50)"]
-  expect ranked(report, "A") == ["save rough kept(5)", "save load changed(50)"]
+  expect ranked(report, "weight", "A", "B") == ["save changed(50)"]
+  expect ranked(report, "weight", "A", "A") == ["save rough kept(5)", "save load changed(50)"]
 }
 
 test "it counts if it's the only one" {
@@ -252,14 +247,14 @@ test "it counts if it's the only one" {
 
   report = network.check(2)
   expect report.is_clean()
-  expect ranked(report, "B") == ["save kept(5)"]
+  expect ranked(report, "weight", "A", "B") == ["save kept(5)"]
 }
 
 test "a route's own allowance, however large, doesn't hide which way back is rough" {
   var network = saving(add_grams(_, -50.0), 1e300)
   add_rough_way_back(edit network)
   network.add_converter("load", "B", "A", unchanged)
-  expect ranked(network.check(2), "B") == ["save kept(50)"]
+  expect ranked(network.check(2), "weight", "A", "B") == ["save kept(50)"]
 }
 
 // Adds a way from B back to A, with one step for each allowance, of which the first adds `error`.
@@ -282,14 +277,14 @@ test "the nearest counts of the ways back whose allowances are the same but for 
   (rising, falling) = each((1.0, 9.0), (9.0, 1.0))
   add_way_back(edit network, "rising", [0.1, 0.2, 0.3], rising)
   add_way_back(edit network, "falling", [0.3, 0.2, 0.1], falling)
-  expect ranked(network.check(4), "B") == ["save kept(1)"]
+  expect ranked(network.check(4), "weight", "A", "B") == ["save kept(1)"]
 }
 
 test "a way back counts even if its allowances add up to infinity" {
   var network = saving(unchanged, 0.0)
   add_way_back(edit network, "far", [F64.max_value(), F64.max_value()], 9.0)
   add_way_back(edit network, "near", [F64.max_value(), F64.max_value()], 7.0)
-  expect ranked(network.check(3), "B") == ["save kept(7)"]
+  expect ranked(network.check(3), "weight", "A", "B") == ["save kept(7)"]
 }
 
 test "a summary writes a margin as it does a distance" {

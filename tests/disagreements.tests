@@ -1,6 +1,7 @@
-import converters { Disagreement, Network }
+import converters { Disagreement }
 
 import ./helpers { unchanged }
+import ./numbers { number_network, shift }
 import ./parcels { Parcel, add_grams, parcel_network, relabel, spoil_both, tea }
 
 test "two routes that disagree are reported, without blaming the steps that they share" {
@@ -101,14 +102,10 @@ test "the shorter route comes first, even if it was tried later" {
   expect found.first == ["pad", "pad"] and found.second == ["trim", "trim", "trim"]
 }
 
-fn shift(value: F64, by: F64) -> F64 { value + by }
-fn difference(a: F64, b: F64) -> F64 { a - b }
-
 test "a check allows just the tolerance that was given" {
   tolerance = each(0.0, 0.001, 2.0, 1e12)
   for (error, count) in [(tolerance, 0), (F64.from_bits(tolerance.bits() + 1), 1)] {
-    var network = Network<F64>.new()
-    network.add_measured_feature("size", difference, tolerance)
+    var network = number_network(tolerance)
     network.add_converter("shift", "a", "a", shift(_, error))
     network.add_sample("zero", "a", 0.0)
     expect network.check(1).disagreeing_pairs == count

@@ -1,13 +1,15 @@
-// Networks whose formats all hold one number in the same unit, so the right answer is always known.
+// Networks whose values are plain numbers.
 
 import converters { Network }
 
-pub fn scale(value: F64, factor: F64, offset: F64) -> F64 { value * factor + offset }
+pub fn shift(value: F64, by: F64) -> F64 { value + by }
+pub fn scale(value: F64, factor: F64) -> F64 { value * factor }
+pub fn clip(value: F64, most: F64) -> F64 { min(value, most) }
 
 pub fn difference(a: F64, b: F64) -> F64 { a - b }
 
 // A network with the feature "size".
-pub fn number_network(tolerance: F64) -> Network<F64> {
+pub fn number_network(tolerance: F64 = 0.001) -> Network<F64> {
   var network = Network<F64>.new()
   network.add_measured_feature("size", difference, tolerance)
   network

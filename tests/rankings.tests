@@ -1,13 +1,8 @@
-import converters { Rejection, Report }
+import converters { Rejection }
 
-import ./helpers { unchanged }
-import ./numbers { number_network, scale }
+import ./helpers { ranked, unchanged }
+import ./numbers { number_network, scale, shift }
 import ./parcels { Parcel, add_grams, light_only, parcel_network, relabel, tea }
-
-fn ranked(report: Report, feature: Str, source: Str, target: Str) -> List<Text> {
-  report.ranked_routes(feature, source, target)
-    .map(route => "{route.converters.join(" ")} {route.preservation}")
-}
 
 test "each feature has its own best route, among those that promise it" {
   var network = parcel_network()
@@ -87,8 +82,8 @@ test "the shorter of two equals wins, even if an earlier sample only got through
 }
 
 test "a route that flips a sign isn't cleared by flipping it again on the way back" {
-  var network = number_network(0.001)
-  network.add_converter("flip", "b", "c", scale(_, -1.0, 0.0))
+  var network = number_network()
+  network.add_converter("flip", "b", "c", scale(_, -1.0))
   for name in ["ab", "ad", "de", "ec", "ca", "cb"] {
     network.add_converter(name, name[..1], name[1..], unchanged)
   }
@@ -99,8 +94,8 @@ test "a route that flips a sign isn't cleared by flipping it again on the way ba
 }
 
 test "a route can't be measured if the only way back uses one of its own converters" {
-  var network = number_network(0.001)
-  network.add_converter("flip", "b", "c", scale(_, -1.0, 0.0))
+  var network = number_network()
+  network.add_converter("flip", "b", "c", scale(_, -1.0))
   for name in ["ab", "cd", "db", "ca"] {
     network.add_converter(name, name[..1], name[1..], unchanged)
   }
@@ -111,9 +106,9 @@ test "a route can't be measured if the only way back uses one of its own convert
 
 // Nothing reads C, so no route to it can be measured.
 test "the best route to a format that's only exported to avoids the likeliest suspect" {
-  var network = number_network(0.001)
+  var network = number_network()
   for name in each(["bad", "good"], ["good", "bad"]) {
-    network.add_converter(name, "A", "B", scale(_, 1.0, if name == "bad" { 50.0 } else { 0.0 }))
+    network.add_converter(name, "A", "B", shift(_, if name == "bad" { 50.0 } else { 0.0 }))
   }
 
   network.add_converter("load", "B", "A", unchanged)
@@ -127,12 +122,12 @@ test "the best route to a format that's only exported to avoids the likeliest su
 }
 
 test "routes through a suspect don't win by agreeing with each other" {
-  var network = number_network(0.001)
+  var network = number_network()
   for name in ["ab", "ac", "ad", "ae", "dc", "ec", "db"] {
     network.add_converter(name, name[..1], name[1..], unchanged)
   }
 
-  network.add_converter("cb", "c", "b", scale(_, 1.0, 50.0))
+  network.add_converter("cb", "c", "b", shift(_, 50.0))
   network.add_sample("ten", "a", 10.0)
 
   routes = network.check(4).ranked_routes("size", "a", "b").list()

@@ -31,7 +31,7 @@ fn keep_if_sensible(value: F64, otherwise: Harm) -> F64 {
 }
 
 fn check_with_fault(seed: Int, fault: Harm, trusts_sound: Bool = false) -> Report {
-  var network = number_network(0.001), rng = random.new(u64(seed))
+  var network = number_network(), rng = random.new(u64(seed))
   sources = List.filled_by(5 + rng.below(5), _ => rng.below(4))
   home = sources[rng.below(sources.size)]
   for at, source in sources {

@@ -1,14 +1,8 @@
-import converters { Network, Report }
+import converters { Network }
 
-import ./helpers { unchanged }
-import ./numbers { number_network, scale }
+import ./helpers { explanations, unchanged }
+import ./numbers { clip, number_network, scale, shift }
 import ./parcels { add_grams, parcel_network, relabel, spoil_both, tea }
-
-fn explanations(report: Report) -> List<Text> {
-  report.explanations.map(explanation => {
-    explanation.suspects.map(suspect => suspect.converters.join(" or ")).join(", and ")
-  })
-}
 
 test "a fault is pinned on one converter when other routes go around it" {
   var network = parcel_network()
@@ -16,7 +10,7 @@ test "a fault is pinned on one converter when other routes go around it" {
   network.add_converter("bad", "a", "b", add_grams(_, 9.0))
   network.add_converter("ba", "b", "a", unchanged)
   network.add_sample("tea", "a", tea)
-  expect explanations(network.check(4)) == ["bad", "ab, and ba"]
+  expect explanations(network.check(4)) == ["bad", "ab and ba"]
 }
 
 test "a reader and a writer that are only ever tested together are reported together" {
@@ -26,7 +20,7 @@ test "a reader and a writer that are only ever tested together are reported toge
   network.add_converter("bc", "b", "c", unchanged)
   network.add_converter("cb", "c", "b", unchanged)
   network.add_sample("tea", "a", tea)
-  expect explanations(network.check(each(2..=8))) == ["write or read"]
+  expect explanations(network.check(each(2..=8))) == ["(write or read)"]
 }
 
 test "an explanation covers the faults in all features and samples" {
@@ -35,7 +29,7 @@ test "an explanation covers the faults in all features and samples" {
   network.add_converter("pad", "b", "b", add_grams(_, 9.0))
   network.add_sample("first", "a", tea)
   network.add_sample("second", "b", tea)
-  expect explanations(network.check(3, max_suspects: each(1, 2))) == ["pad, and tidy"]
+  expect explanations(network.check(3, max_suspects: each(1, 2))) == ["pad and tidy"]
 }
 
 test "a suspect that was seen to work comes after one that wasn't" {
@@ -51,7 +45,7 @@ test "a suspect that was seen to work comes after one that wasn't" {
   // All three are in the one disagreement, but "ac" also leads to "b", and does no harm there.
   report = network.check(2)
   expect report.disagreements.map(found => found.involved.join(" ")) == ["ac ad cd"]
-  expect explanations(report) == ["ad or cd", "ac"]
+  expect explanations(report) == ["(ad or cd)", "ac"]
 
   // Only its agreements about the weight count, since that's what it's suspected of spoiling.
   expect report.explanations.map(explanation => explanation.suspects[0].agreements) == [0, 2]
@@ -68,7 +62,7 @@ test "a suspect's agreements add up over samples and features, but not over its 
 
   // For each of two samples and two features, [ab, bc] agrees with [ac].
   report = network.check(2)
-  expect explanations(report) == ["bad", "ab or bc, and ac"]
+  expect explanations(report) == ["bad", "(ab or bc) and ac"]
   expect report.explanations.flat_map(each => each.suspects).map(it => it.agreements) == [0, 4, 4]
 }
 
@@ -95,7 +89,7 @@ test "a converter that's at the end of both routes isn't tested by their agreein
 }
 
 test "explanations have up to three suspects unless the caller says otherwise" {
-  (others, expected) = each((3, "bad; 0, and 1, and 2"), (4, "bad"))
+  (others, expected) = each((3, "bad; 0 and 1 and 2"), (4, "bad"))
   var network = parcel_network()
   network.add_converter("bad", "a", "b", add_grams(_, 9.0))
   for at in 0..others { network.add_converter("{at}", "a", "b", unchanged) }
@@ -107,7 +101,7 @@ test "explanations have up to three suspects unless the caller says otherwise" {
 fn root(value: F64) -> F64 { value.sqrt() }
 
 test "a converter that makes NaN is blamed, and not those that only pass it on" {
-  var network = number_network(0.001)
+  var network = number_network()
   network.add_converter("bad", "a", "b", root)
   for name in ["ab", "ba", "bc", "cb"] {
     network.add_converter(name, name[..1], name[1..], unchanged)
@@ -122,13 +116,13 @@ test "a converter that makes NaN is blamed, and not those that only pass it on" 
 
 // Only `m_to_km` is wrong. Its results grow until the others' rounding is beyond the tolerance.
 fn unit_network() -> Network<F64> {
-  var network = number_network(0.001)
-  network.add_converter("m_to_km", "m", "km", scale(_, 1000.0, 0.0))
-  network.add_converter("km_to_m", "km", "m", scale(_, 1000.0, 0.0))
-  network.add_converter("m_to_ft", "m", "ft", scale(_, 1.0 / 0.3048, 0.0))
-  network.add_converter("ft_to_m", "ft", "m", scale(_, 0.3048, 0.0))
-  network.add_converter("km_to_ft", "km", "ft", scale(_, 1000.0 / 0.3048, 0.0))
-  network.add_converter("ft_to_km", "ft", "km", scale(_, 0.0003048, 0.0))
+  var network = number_network()
+  network.add_converter("m_to_km", "m", "km", scale(_, 1000.0))
+  network.add_converter("km_to_m", "km", "m", scale(_, 1000.0))
+  network.add_converter("m_to_ft", "m", "ft", scale(_, 1.0 / 0.3048))
+  network.add_converter("ft_to_m", "ft", "m", scale(_, 0.3048))
+  network.add_converter("km_to_ft", "km", "ft", scale(_, 1000.0 / 0.3048))
+  network.add_converter("ft_to_km", "ft", "km", scale(_, 0.0003048))
   network.add_sample("marathon", "m", 42195.0)
   network
 }
@@ -145,16 +139,14 @@ test "one wrong factor is blamed alone, however large it makes the values on lon
   expect explanations(network.check(length)) == ["m_to_km"]
 }
 
-fn clip(value: F64) -> F64 { min(value, 255.0) }
-
 test "a converter isn't blamed for clipping a value that came back wrongly scaled" {
-  var network = number_network(0.001)
-  network.add_converter("bad", "A", "B", scale(_, 255.0, 0.0))
+  var network = number_network()
+  network.add_converter("bad", "A", "B", scale(_, 255.0))
   network.add_converter("good", "A", "B", unchanged)
   network.add_converter("load", "B", "A", unchanged)
-  network.add_converter("clip", "B", "A", clip)
+  network.add_converter("clip", "B", "A", clip(_, 255.0))
   network.add_sample("gray", "A", 128.0)
-  expect explanations(network.check(each(2, 4))) == ["bad", "clip, and good, and load"]
+  expect explanations(network.check(each(2, 4))) == ["bad", "clip and good and load"]
 
   report = network.check(2)
   expect report.compared_pairs == 11 and report.disagreeing_pairs == 8
@@ -163,19 +155,19 @@ test "a converter isn't blamed for clipping a value that came back wrongly scale
 }
 
 test "where no route is spoiled, the steps that two routes share aren't involved" {
-  var network = number_network(0.001)
+  var network = number_network()
   network.add_converter("ab", "A", "B", unchanged)
   network.add_converter("good", "B", "C", unchanged)
-  network.add_converter("bad", "B", "C", scale(_, 1.0, 50.0))
+  network.add_converter("bad", "B", "C", shift(_, 50.0))
   network.add_sample("gray", "A", 128.0)
   expect network.check(2).disagreements.map(found => found.involved) == [["good", "bad"]]
 }
 
 // Each fault is in one disagreement, with two honest converters, of which one is seen to work.
 fn four_faults() -> Network<F64> {
-  var network = number_network(0.001)
+  var network = number_network()
   for i in 0..4 {
-    network.add_converter("bad{i}", "B{i}", "C{i}", scale(_, 1.0, 9.0))
+    network.add_converter("bad{i}", "B{i}", "C{i}", shift(_, 9.0))
     network.add_converter("ac{i}", "A", "C{i}", unchanged)
     network.add_converter("ab{i}", "A", "B{i}", unchanged)
     network.add_converter("ba{i}", "B{i}", "A", unchanged)
@@ -187,7 +179,7 @@ fn four_faults() -> Network<F64> {
 
 test "with more faults than the limit, the suspects are those least often seen to work" {
   expect explanations(four_faults().check(2))
-    == ["bad0 or ac0, and bad1 or ac1, and bad2 or ac2, and bad3 or ac3"]
+    == ["(bad0 or ac0) and (bad1 or ac1) and (bad2 or ac2) and (bad3 or ac3)"]
 }
 
 test "the summary calls that a guess, unless the limit is raised to fit it" {

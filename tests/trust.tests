@@ -2,10 +2,10 @@
 
 import converters { Network, Problem, Report }
 
-import ./helpers { unchanged }
-import ./numbers { difference, scale }
+import ./helpers { explanations, unchanged }
+import ./numbers { number_network, shift }
 
-// A converter that adds `more` to the weight.
+// A converter that adds `more` to the value.
 data Step { name: Str, source: Str, target: Str, more: F64 = 0.0 }
 
 const small_network = [
@@ -14,31 +14,15 @@ const small_network = [
   Step { name: "load", source: "B", target: "A", more: -50.0 },
 ]
 
-fn weighing() -> Network<F64> {
-  var network = Network<F64>.new()
-  network.add_measured_feature("weight", difference, tolerance: 2.0)
-  network
-}
-
 fn network_of(steps: [Step], trusting: Str = "") -> Network<F64> {
-  var network = weighing()
+  var network = number_network(2.0)
   for step in steps {
-    network.add_converter(step.name, step.source, step.target, scale(_, 1.0, step.more))
+    network.add_converter(step.name, step.source, step.target, shift(_, step.more))
   }
 
   network.add_sample("tea", "A", 1057.0)
   for name in trusting.words() { network.trust(name) }
   network
-}
-
-// The summary's lines of suspects, which have to be as many as the report's explanations.
-fn suspects(report: Report) -> List<Text> {
-  text = report.summary()
-  (_, rest) = text.cut_text("Suspects, likeliest first:\n")
-  (section, _) = (rest else "").cut_text("\n\n")
-  lines = section.lines().map(line => Text(line.trim()))
-  expect lines.size == report.explanations.size
-  lines
 }
 
 // The report as it would be if all of the converters in one of its disagreements were trusted.
@@ -49,8 +33,8 @@ fn without_blame(report: Report, at: Size) -> Report {
 test "matching mistakes get the reference blamed first, unless it's trusted" {
   doubting = network_of(small_network).check(2)
   trusting = network_of(small_network, trusting: "reference").check(2)
-  expect suspects(doubting) == ["reference", "load and save"]
-  expect suspects(trusting) == ["load and save"]
+  expect explanations(doubting) == ["reference", "load and save"]
+  expect explanations(trusting) == ["load and save"]
 
   for report in [doubting, trusting] {
     expect report.disagreements.map(found => (found.first, found.second, found.distance))
@@ -61,12 +45,12 @@ test "matching mistakes get the reference blamed first, unless it's trusted" {
 }
 
 test "an explanation is left out whole if one of its suspects is trusted" {
-  expect suspects(network_of(small_network, trusting: "load").check(2)) == ["reference"]
+  expect explanations(network_of(small_network, trusting: "load").check(2)) == ["reference"]
 }
 
 test "if the only small explanation needs a trusted converter, there's one larger one" {
-  expect suspects(network_of(small_network).check(2, max_suspects: 1)) == ["reference"]
-  expect suspects(network_of(small_network, trusting: "reference").check(2, max_suspects: 1))
+  expect explanations(network_of(small_network).check(2, max_suspects: 1)) == ["reference"]
+  expect explanations(network_of(small_network, trusting: "reference").check(2, max_suspects: 1))
     == ["load and save"]
 }
 
@@ -79,10 +63,11 @@ test "the explanations that are left keep their order" {
     Step { name: "cb", source: "C", target: "B", more: -50.0 },
   ]
 
-  expect suspects(network_of(steps).check(4)) == ["cb", "ac and ca", "ab and ac", "ab and ba"]
-  expect suspects(network_of(steps, trusting: "ca").check(4)) == ["cb", "ab and ac", "ab and ba"]
-  expect suspects(network_of(steps, trusting: "ab ac").check(4)) == ["cb"]
-  expect suspects(network_of(steps, trusting: "cb").check(4))
+  expect explanations(network_of(steps).check(4)) == ["cb", "ac and ca", "ab and ac", "ab and ba"]
+  expect explanations(network_of(steps, trusting: "ca").check(4))
+    == ["cb", "ab and ac", "ab and ba"]
+  expect explanations(network_of(steps, trusting: "ab ac").check(4)) == ["cb"]
+  expect explanations(network_of(steps, trusting: "cb").check(4))
     == ["ac and ca", "ab and ac", "ab and ba"]
 }
 
@@ -101,7 +86,7 @@ test "a loop of trusted converters is still listed" {
     ],
     trusting: "save load",
   )
-  network.add_allowance("save", "weight", 3.0)
+  network.add_allowance("save", "size", 3.0)
 
   report = network.check(4)
   expect report.disagreements == [] and report.explanations == []
@@ -116,17 +101,17 @@ test "trusting a converter twice is the same as trusting it once" {
 }
 
 test "a converter can be trusted as soon as it's added, before the others and the sample" {
-  var network = weighing()
+  var network = number_network(2.0)
   network.add_converter("reference", "A", "B", unchanged)
   network.trust("reference")
-  network.add_converter("save", "A", "B", scale(_, 1.0, 50.0))
-  network.add_converter("load", "B", "A", scale(_, 1.0, -50.0))
+  network.add_converter("save", "A", "B", shift(_, 50.0))
+  network.add_converter("load", "B", "A", shift(_, -50.0))
   network.add_sample("tea", "A", 1057.0)
   expect network.check(2) == network_of(small_network, trusting: "reference").check(2)
 }
 
 test "an external converter is trusted in just the same way" {
-  var network = weighing()
+  var network = number_network(2.0)
   for step in small_network {
     network.add_external_converter(step.name, step.source, step.target)
   }
@@ -134,8 +119,8 @@ test "an external converter is trusted in just the same way" {
   network.add_sample("tea", "A", 1057.0)
   network.trust("reference")
 
-  report = network.check_with(2, (name, weight) => {
-    weight + small_network.filter(step => step.name == name)[0].more
+  report = network.check_with(2, (name, value) => {
+    value + small_network.filter(step => step.name == name)[0].more
   })
 
   expect report == network_of(small_network, trusting: "reference").check(2)
@@ -147,20 +132,20 @@ test "an unknown name is refused, and isn't trusted if a converter takes it late
   expect "{Problem.unknown_converter("refrence")}" == "no converter called refrence has been added"
   expect network.check(2) == network_of(small_network).check(2)
 
-  network.add_converter("refrence", "A", "A", scale(_, 1.0, 9.0))
-  expect suspects(network.check(1, max_suspects: 2)) == ["(reference or save) and refrence"]
+  network.add_converter("refrence", "A", "A", shift(_, 9.0))
+  expect explanations(network.check(1, max_suspects: 2)) == ["(reference or save) and refrence"]
 }
 
 test "a trusted converter stays with an untrusted one that the routes can't tell from it" {
   report = network_of(small_network[..2], trusting: each("reference", "save")).check(2)
-  expect suspects(report) == ["(reference or save)"]
+  expect explanations(report) == ["(reference or save)"]
 }
 
 test "nothing explains a disagreement among trusted converters, and the report isn't clean" {
   // The other disagreement could be put down to `load`, but an explanation has to touch both.
   (trusting, first) = each(("reference save", 1), ("reference save load", 0))
   report = network_of(small_network, trusting).check(2, max_suspects: each(1, 3))
-  expect suspects(report) == []
+  expect explanations(report) == []
   expect report == without_blame(network_of(small_network).check(2), first)
   expect report.summary().contains("[reference] and [save] differ by 50")
   expect not report.is_clean()
@@ -194,6 +179,6 @@ test "the summary says why there are no suspects, and names the first such disag
 
 test "it has no such note while each disagreement has a converter that isn't trusted" {
   report = network_of(two_faults, trusting: "load").check(2)
-  expect suspects(report) == ["(pack or unpack) and (save or load)"]
+  expect explanations(report) == ["(pack or unpack) and (save or load)"]
   expect not report.summary().contains("trusted")
 }
