@@ -2,23 +2,17 @@
 
 import converters { Network }
 
-fn shift(value: F64, by: F64) -> F64 { value + by }
-fn difference(a: F64, b: F64) -> F64 { a - b }
+import ./networks { add_shift, position_network, ring }
 
 data Shape { formats: Int, exits: Int, samples: Int, max_length: Int, search_length: Int }
 
-// Each format has converters to the next few around a ring, and one back to the format before.
-fn ring(shape: Shape, allowance: F64) -> Network<F64> {
-  var network = Network<F64>.new()
-  network.add_measured_feature("position", difference, tolerance: 0.001)
-  for source in 0..shape.formats {
-    for exit in 0..shape.exits {
-      target = (source + if exit == 0 { -1 } else { exit }).floor_mod(shape.formats)
-      name = "{source} to {target}"
-      error = if name == "0 to 1" { 1.0 } else if name == "3 to 2" { 0.1 } else { 0.0 }
-      network.add_converter(name, "{source}", "{target}", shift(_, error))
-      network.add_allowance(name, "position", allowance)
-    }
+fn faulty_ring(shape: Shape, allowance: F64) -> Network<F64> {
+  var network = position_network()
+  for arrow in ring(shape.formats, shape.exits) {
+    name = "{arrow.source} to {arrow.target}"
+    error = if name == "0 to 1" { 1.0 } else if name == "3 to 2" { 0.1 } else { 0.0 }
+    add_shift(edit network, name, arrow, error)
+    network.add_allowance(name, "position", allowance)
   }
 
   for at in 0..shape.samples { network.add_sample("{at}", "{at % shape.formats}", F64(at)) }
@@ -39,7 +33,7 @@ fn main() -> u8 {
   for shape in shapes {
     for allowance in [0.0, 0.0001] {
       start = Clock.monotonic()
-      report = ring(shape, allowance).check(shape.max_length, shape.search_length)
+      report = faulty_ring(shape, allowance).check(shape.max_length, shape.search_length)
       time = Clock.monotonic() - start
       Console.print("{shape}, allowing {allowance}: {report.compared_pairs} pairs in {time}")
       blamed = report.explanations[0].suspects.flat_map(suspect => suspect.converters)

@@ -1,26 +1,19 @@
 // Fails if faults make a check far slower than that of the same network without them. The two
 // compare just as many pairs, and one time is only judged against the other, to suit any machine.
 
-import converters { Network }
+import ./networks { add_shift, position_network, ring }
 
 // A disagreement costs up to some 30 times what an agreement does. The rest allows for noise.
 const most_slowdown = 200
 
-fn shift(value: F64, by: F64) -> F64 { value + by }
-fn difference(a: F64, b: F64) -> F64 { a - b }
-
 // One converter in every `fault_spacing` is faulty.
 data Shape { formats: Int, exits: Int, samples: Int, max_length: Int, fault_spacing: Int }
 
-// Each format has converters to the next few around a ring, and one back to the format before.
 fn time_check(shape: Shape, has_faults: Bool, trusts_honest: Bool = false) -> Duration {
-  var network = Network<F64>.new()
-  network.add_measured_feature("position", difference, tolerance: 0.001)
-  for at in 0..shape.formats * shape.exits {
-    (source, exit) = (at / shape.exits, at % shape.exits)
-    target = (source + if exit == 0 { -1 } else { exit }).floor_mod(shape.formats)
+  var network = position_network()
+  for at, arrow in ring(shape.formats, shape.exits) {
     error = if has_faults and at % shape.fault_spacing == 0 { F64(at + 1).sqrt() } else { 0.0 }
-    network.add_converter("{at}", "{source}", "{target}", shift(_, error))
+    add_shift(edit network, "{at}", arrow, error)
     if trusts_honest and error == 0.0 { network.trust("{at}") }
   }
 

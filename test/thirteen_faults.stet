@@ -1,19 +1,15 @@
 // Fails unless the one explanation for 13 faults among 90 converters is just those 13. It compares
 // millions of pairs, which is too slow for a test that isn't optimized.
 
-import converters { Network }
-
-fn shift(value: F64, by: F64) -> F64 { value + by }
-fn difference(a: F64, b: F64) -> F64 { a - b }
+import ./networks { Arrow, add_shift, position_network }
 
 fn main() -> u8 {
-  var network = Network<F64>.new(), faulty = List<Text>()
-  network.add_measured_feature("position", difference, tolerance: 0.001)
+  var network = position_network(), faulty = List<Text>()
   for at in 0..90 {
     (source, exit) = (at / 9, at % 9)
     target = if exit < source { exit } else { exit + 1 }
     error = if at % 7 == 0 { F64(at + 1) } else { 0.0 }
-    network.add_converter("{at}", "{source}", "{target}", shift(_, error))
+    add_shift(edit network, "{at}", Arrow { source, target }, error)
     if error > 0.0 { faulty.push("{at}") }
   }
 
