@@ -1,7 +1,7 @@
 import converters { Disagreement }
 
 import ./helpers { unchanged }
-import ./numbers { number_network, shift }
+import ./numbers { clip, number_network, shift }
 import ./parcels { Parcel, add_grams, parcel_network, relabel, spoil_both, tea }
 
 test "two routes that disagree are reported, without blaming the steps that they share" {
@@ -110,4 +110,25 @@ test "a check allows just the tolerance that was given" {
     network.add_sample("zero", "a", 0.0)
     expect network.check(1).disagreeing_pairs == count
   }
+}
+
+test "a loss spoils a route only if it's beyond the allowance" {
+  (allowance, disagreeing, first, second, involved) = each(
+    (3.0, 1, "save load good", "save load clip", "good clip"),
+    (2.0, 5, "", "save load", "save load"),
+  )
+
+  var network = number_network()
+  network.add_converter("save", "A", "B", shift(_, 3.0))
+  network.add_converter("load", "B", "A", unchanged)
+  network.add_converter("good", "A", "C", unchanged)
+  network.add_converter("clip", "A", "C", clip(_, 10.0))
+  network.add_allowance("save", "size", allowance)
+  network.add_sample("ten", "A", 10.0)
+
+  report = network.check(3)
+  expect report.compared_pairs == 8 and report.disagreeing_pairs == disagreeing
+  [found] = report.disagreements else panic("expected one disagreement")
+  expect found.first.join(" ") == first and found.second.join(" ") == second
+  expect found.involved.join(" ") == involved
 }

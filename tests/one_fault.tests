@@ -6,7 +6,7 @@ import random
 import converters { Network, Report }
 
 import ./helpers { unchanged }
-import ./numbers { difference }
+import ./numbers { are_equal, difference }
 
 const sample = 4.5
 const culprit = "c0"
@@ -46,7 +46,6 @@ fn spoil_if_bad(value: F64, fault: Fault) -> F64 {
 // Ordinary ways to compare numbers. By each of them, some value differs from itself.
 type Yardstick = equality | absolute | relative
 
-fn are_equal(a: F64, b: F64) -> Bool { a == b }
 fn relative_difference(a: F64, b: F64) -> F64 { (a - b) / (a.abs() + b.abs()) }
 
 fn network_measured_by(yardstick: Yardstick) -> Network<F64> {

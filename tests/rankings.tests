@@ -1,7 +1,7 @@
 import converters { Rejection }
 
 import ./helpers { ranked, unchanged }
-import ./numbers { number_network, scale, shift }
+import ./numbers { add_lettered, number_network, scale, shift }
 import ./parcels { Parcel, add_grams, light_only, parcel_network, relabel, tea }
 
 test "each feature has its own best route, among those that promise it" {
@@ -84,10 +84,7 @@ test "the shorter of two equals wins, even if an earlier sample only got through
 test "a route that flips a sign isn't cleared by flipping it again on the way back" {
   var network = number_network()
   network.add_converter("flip", "b", "c", scale(_, -1.0))
-  for name in ["ab", "ad", "de", "ec", "ca", "cb"] {
-    network.add_converter(name, name[..1], name[1..], unchanged)
-  }
-
+  add_lettered(edit network, "ab ad de ec ca cb")
   network.add_sample("four", "a", 4.0)
   expect ranked(network.check(each(4..=7)), "size", "a", "c")
     == ["ad de ec kept(0)", "ab flip changed(8)"]
@@ -96,10 +93,7 @@ test "a route that flips a sign isn't cleared by flipping it again on the way ba
 test "a route can't be measured if the only way back uses one of its own converters" {
   var network = number_network()
   network.add_converter("flip", "b", "c", scale(_, -1.0))
-  for name in ["ab", "cd", "db", "ca"] {
-    network.add_converter(name, name[..1], name[1..], unchanged)
-  }
-
+  add_lettered(edit network, "ab cd db ca")
   network.add_sample("four", "a", 4.0)
   expect ranked(network.check(6), "size", "a", "d") == ["ab flip cd unknown"]
 }
@@ -123,10 +117,7 @@ test "the best route to a format that's only exported to avoids the likeliest su
 
 test "routes through a suspect don't win by agreeing with each other" {
   var network = number_network()
-  for name in ["ab", "ac", "ad", "ae", "dc", "ec", "db"] {
-    network.add_converter(name, name[..1], name[1..], unchanged)
-  }
-
+  add_lettered(edit network, "ab ac ad ae dc ec db")
   network.add_converter("cb", "c", "b", shift(_, 50.0))
   network.add_sample("ten", "a", 10.0)
 

@@ -1,6 +1,7 @@
 import converters { Network, Problem }
 
 import ./helpers { unchanged }
+import ./numbers { are_equal, difference }
 import ./parcels { Parcel, grams_apart, parcel_network, same_label, tea }
 
 test "a name can't be used twice for one kind of thing" {
@@ -90,4 +91,45 @@ test "the problem with an allowance names its feature" {
     == "the allowance for save in weight has to be finite, and not negative"
   expect "{Problem.duplicate_allowance("save", "weight")}"
     == "save already has an allowance in weight"
+}
+
+test "each of the other problems says what's wrong" {
+  expect "{Problem.duplicate_name("x")}" == "the name x is already in use"
+  expect "{Problem.unknown_feature("x")}" == "no feature called x has been added"
+  expect "{Problem.unknown_sample("x")}" == "no sample called x has been added"
+  expect "{Problem.wrong_format("x")}" == "the route gives x a format that it doesn't read"
+  expect "{Problem.needs_runner("x")}"
+    == "x is an external converter, so only check_with can run it"
+  expect "{Problem.bad_tolerance("x")}" == "the tolerance for x has to be finite, and not negative"
+  expect "{Problem.no_converter_from("x")}" == "no converter that has been added reads the format x"
+  expect "{Problem.no_features}" == "there are no features to compare"
+  expect "{Problem.no_samples}" == "there are no samples to convert"
+}
+
+fn three_features() -> Network<F64> {
+  var network = Network<F64>.new()
+  network.add_feature("label", are_equal)
+  network.add_measured_feature("weight", difference, tolerance: 2.0)
+  network.add_measured_feature("price", difference, tolerance: 0.0)
+  network.add_converter("save", "A", "B", unchanged)
+  network.add_converter("print", "A", "B", unchanged, may_lose: ["label", "weight"])
+  network.add_allowance("save", "weight", 9.0)
+  network.add_sample("ten", "A", 10.0)
+  network
+}
+
+test "an allowance with several faults is refused for the first of them" {
+  var network = three_features()
+  expect network.add_allowance("svae", "colour", -1.0) fails :unknown_converter("svae")
+  expect network.add_allowance("save", "colour", -1.0) fails :unknown_feature("colour")
+  expect network.add_allowance("print", "label", -1.0) fails :not_measured("label")
+  expect network.add_allowance("print", "weight", -1.0) fails :not_promised("print", "weight")
+  expect network.add_allowance("save", "weight", -1.0) fails :bad_allowance("save", "weight")
+}
+
+test "a report says which features are measured, and gives each one's tolerance" {
+  report = three_features().check(1)
+  expect report.measured_features == ["weight", "price"]
+  expect report.tolerances.map((name, tolerance) => (name, tolerance))
+    == [("label", 0.0), ("weight", 2.0), ("price", 0.0)]
 }

@@ -1,7 +1,7 @@
 import converters { Network }
 
 import ./helpers { explanations, unchanged }
-import ./numbers { clip, number_network, scale, shift }
+import ./numbers { add_lettered, clip, number_network, scale, shift }
 import ./parcels { add_grams, parcel_network, relabel, spoil_both, tea }
 
 test "a fault is pinned on one converter when other routes go around it" {
@@ -103,10 +103,7 @@ fn root(value: F64) -> F64 { value.sqrt() }
 test "a converter that makes NaN is blamed, and not those that only pass it on" {
   var network = number_network()
   network.add_converter("bad", "a", "b", root)
-  for name in ["ab", "ba", "bc", "cb"] {
-    network.add_converter(name, name[..1], name[1..], unchanged)
-  }
-
+  add_lettered(edit network, "ab ba bc cb")
   network.add_sample("frost", "a", -4.0)
 
   report = network.check(5)
@@ -194,4 +191,22 @@ test "the summary calls that a guess, unless the limit is raised to fit it" {
 
   report = four_faults().check(2, max_suspects: 4)
   expect report.explanations.size == 16 and not report.summary(max_items: 16).contains("guess")
+}
+
+test "trust moves a guess only as far as it has to" {
+  var network = four_faults()
+  others = "(bad1 or ac1) and (bad2 or ac2) and (bad3 or ac3)"
+  network.trust("bad0")
+  expect explanations(network.check(2)) == ["(bad0 or ac0) and {others}"]
+  expect network.check(2).explanations[0].is_guess
+
+  network.trust("ac0")
+  expect explanations(network.check(2)) == ["ab0 and {others}"]
+  expect network.check(2).explanations[0].is_guess
+
+  network.trust("ab0")
+  report = network.check(2)
+  expect explanations(report) == []
+  expect report.summary().contains("only trusted converters:\n  bad0, ac0, ab0\n")
+  expect not report.summary().contains("guess")
 }

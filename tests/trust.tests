@@ -3,7 +3,7 @@
 import converters { Network, Problem, Report }
 
 import ./helpers { explanations, unchanged }
-import ./numbers { number_network, shift }
+import ./numbers { add_lettered, number_network, shift }
 
 // A converter that adds `more` to the value.
 data Step { name: Str, source: Str, target: Str, more: F64 = 0.0 }
@@ -181,4 +181,19 @@ test "it has no such note while each disagreement has a converter that isn't tru
   report = network_of(two_faults, trusting: "load").check(2)
   expect explanations(report) == ["(pack or unpack) and (save or load)"]
   expect not report.summary().contains("trusted")
+}
+
+// A guess that was made without `ab` from the start would be "ac and ad".
+test "a guess stays as it was if it doesn't need the trusted converter" {
+  var network = number_network()
+  add_lettered(edit network, "ab", more: 1.0)
+  add_lettered(edit network, "ac ad bc cd")
+  add_lettered(edit network, "da", more: 1.0)
+  add_lettered(edit network, "db", more: 2.0)
+  network.add_sample("ten", "a", 10.0)
+  if each(false, true) { network.trust("ab") }
+
+  report = network.check(3, max_suspects: 1)
+  expect explanations(report) == ["bc and da and db"]
+  expect report.explanations[0].is_guess
 }
