@@ -441,32 +441,15 @@ fn Scenario.could_swap(self, names: [Text], report: Report, pairs: [Pair]) -> Bo
   }))
 }
 
-test "the explanations are just the small sets that touch every disagreement with none to spare" {
-  scenario = random_scenario(each(0..scenario_count))
-  (report, pairs) = (scenario.check(), scenario.pairs())
-  expected = scenario.small_explanations(pairs)
-
-  suggested = report.explanations.flat_map(each => choices(each.suspects.map(it => it.converters)))
-  if expected.is_empty() and pairs.any(pair => not pair.agrees) {
-    expect report.explanations.size == 1
-      and suggested.all(names => is_minimal_explanation(names, pairs))
-    expect report.explanations[0].is_guess
-    expect not suggested.any(names => scenario.could_swap(names, report, pairs))
-  } else {
-    expect not report.explanations.any(explanation => explanation.is_guess)
-    expect suggested.sorted() == expected.sorted()
-  }
-
-  expect suggested.map(names => names.size).is_sorted()
-}
-
 // Every way of taking an untrusted converter from each suspect.
 fn Scenario.culprits(self, explanation: Explanation) -> List<List<Text>> {
   choices(explanation.suspects.map(suspect => @untrusted(suspect.converters)))
 }
 
-test "with trust, they're the small sets of untrusted converters, or one larger set if any will do" {
-  scenario = trusting_scenario(each(0..scenario_count))
+test "the explanations are the small sets of untrusted converters, or one guess if any will do" {
+  set_time_limit(120s)
+  seed = each(0..scenario_count)
+  scenario = each(random_scenario(seed), trusting_scenario(seed))
   (report, pairs) = (scenario.check(), scenario.pairs())
   expect report.explanations.all(explanation => scenario.culprits(explanation).size > 0)
 
@@ -481,6 +464,8 @@ test "with trust, they're the small sets of untrusted converters, or one larger 
     expect not report.explanations.any(explanation => explanation.is_guess)
     expect suggested.sorted() == expected.sorted()
   }
+
+  expect suggested.map(names => names.size).is_sorted()
 }
 
 test "a summary with a disagreement has suspects, or else says why not" {
