@@ -1,97 +1,13 @@
 // Compares the package with a slow, plain version, on random networks. The plain version shares no
 // work, leaves out no disagreement, and finds suspects by trying every set of converters.
 
-import random
-
 import converters {
-  DegradingLoop, Explanation, Limit, Network, Preservation, Promise, RejectedRoute, Rejection,
-  Report,
+  DegradingLoop, Explanation, Network, Preservation, Promise, RejectedRoute, Rejection, Report,
 }
 
-// There are as many networks of each kind. All but the plain ones have a `search_length`.
-type Kind =
-  | plain
-  | searched
-  | crossing  // Each converter changes the format, since a loop of one often hides all longer ones.
-  | chaotic   // Each converter scrambles the weight, so a long loop may degrade where no part does.
-
-// The first `strict_count` networks declare no allowances.
-const strict_count = 2400
-const scenario_count = 3200
-const formats: List<Text> = ["a", "b", "c"]
-const features: List<Text> = ["label", "weight"]
-
-// A value remembers what its route may have lost, so a forbidden comparison can't go unnoticed.
-data Item { format: Text, label: Text, grams: Int, is_nan: Bool = false, excused: List<Text> = [] }
-
-type Habit =
-  | faithful
-  | blank
-  | escape
-  | rotate
-  | add_one
-  | add_nine
-  | recover
-  | scramble
-  | round_down
-  | weigh_label
-  | make_nan
-  | picky
-
-data Step {
-  name: Text,
-  source: Text,
-  target: Text,
-  may_lose: List<Text>,
-  habit: Habit,
-  salt: Int,
-  allowance: F64 = 0.0,
-}
-
-data Scenario {
-  steps: List<Step>,
-  samples: List<Item>,
-  max_length: Int,
-  search_length: Limit? = none,
-  max_suspects: Int,
-  trusted: Set<Text> = Set(),
-}
-
-fn refusal(item: Item) -> Text? {
-  if item.grams > 105 { "too heavy" } else if item.label != "tea" { "not tea" } else { none }
-}
-
-fn apply(item: Item, step: Step) -> Item {
-  if item.format != step.source { panic("a converter got the wrong format") }
-  var out = Item { ..item, format: step.target, excused: item.excused + step.may_lose }
-  match step.habit {
-    :faithful => {}
-    :blank => out.label = ""
-    :escape => out.label = "&{item.label}"
-    :rotate => if not item.label.is_empty() { out.label = item.label[1..] + item.label[..1] }
-    :add_one => out.grams += 1
-    :add_nine => out.grams += 9
-    :recover => out.grams += if item.grams < 108 { 20 } else { -3 }
-    :scramble => out.grams = 100 + (item.grams + step.salt).pow(3) % 1009 % 12
-    :round_down => out.grams -= item.grams % 10
-    :weigh_label => if item.label.is_empty() { out.grams = 0 }
-    :make_nan => out.is_nan = true
-    :picky => if refusal(item) is some(reason) { fail Rejection { reason } }
-  }
-
-  out
-}
-
-fn distance(a: Item, b: Item, feature: Str) -> F64 {
-  if a.format != b.format { panic("two formats were compared") }
-  if (a.excused + b.excused).has(feature) { panic("a feature that may be lost was compared") }
-  if feature == "weight" {
-    if a.is_nan or b.is_nan { F64.infinity() } else { F64((a.grams - b.grams).abs()) }
-  } else if a.label == b.label {
-    0.0
-  } else {
-    1.0
-  }
+import ./scenarios {
+  Habit, Item, Scenario, Side, Step, apply, check, distance, features, random_scenario, refusal,
+  scenario_count, strict_count, trusting_scenario,
 }
 
 fn tolerance(feature: Str) -> F64 {
@@ -102,113 +18,6 @@ fn agree(a: Item, b: Item, feature: Str, margin: F64) -> Bool { distance(a, b, f
 
 fn agrees_with_itself(item: Item, feature: Str) -> Bool {
   agree(item, item, feature, tolerance(feature))
-}
-
-fn random_scenario(seed: Int) -> Scenario {
-  is_strict = seed < strict_count
-  kind =
-    Kind.all[if is_strict { Kind.all.size * seed / strict_count } else { seed % Kind.all.size }]
-  var rng = random.new(u64(seed)), steps = List<Step>()
-  (most_steps, format_count) = if kind == :chaotic { (3, 1) } else { (8, 3) }
-  for at in 0..2 + rng.below(most_steps - 1) {
-    source = rng.below(format_count)
-    target = if kind == :crossing {
-      (source + 1 + rng.below(2)) % 3
-    } else {
-      rng.below(format_count)
-    }
-
-    steps.push(Step {
-      name: "c{at}",
-      source: formats[source],
-      target: formats[target],
-      may_lose: features.filter(_ => rng.below(6) == 0),
-      habit: if kind == :chaotic {
-        :scramble
-      } else if rng.below(2) == 0 {
-        :faithful
-      } else {
-        Habit.all[rng.below(Habit.all.size)]
-      },
-      salt: rng.below(1000),
-    })
-  }
-
-  samples = List.filled_by(1 + rng.below(2), _ => Item {
-    format: steps[rng.below(steps.size)].source,
-    label: "tea",
-    grams: 100 + rng.below(8),
-  })
-
-  var scenario = Scenario {
-    steps,
-    samples,
-    max_length: 1 + rng.below(if steps.size < 6 { 4 } else { 3 }),
-    max_suspects: 1 + rng.below(3),
-  }
-
-  if kind != :plain {
-    // Now and then this is more than the limit.
-    shortest = if kind == :crossing { 2 } else { 1 }
-    search_length = shortest + rng.below(if steps.size < 6 { 3 } else { 2 })
-    scenario.search_length = search_length
-    scenario.max_length = max(search_length - 1 + rng.below(7), 1)
-  }
-
-  if not is_strict {
-    for edit step in scenario.steps {
-      if not step.may_lose.has("weight") {
-        step.allowance = [0.0, 1.0, 3.0, 9.0, 20.0][rng.below(5)]
-      }
-    }
-  }
-
-  scenario
-}
-
-// The same network, with about a third of its converters trusted, whether or not they're honest.
-fn trusting_scenario(seed: Int) -> Scenario {
-  var scenario = random_scenario(seed), rng = random.new(u64(scenario_count + seed))
-  scenario.trusted = Set.of(scenario.steps.map(step => step.name).filter(_ => rng.below(3) == 0))
-  scenario
-}
-
-// The order in which a comparison sees all of a difference. In the other it sees less, or none.
-type Side = both | rising | falling | mixed
-
-fn is_blind(a: Item, b: Item, side: Side) -> Bool {
-  first = (a.is_nan, a.grams, a.label)
-  second = (b.is_nan, b.grams, b.label)
-  match side {
-    :both => false
-    :rising => first > second
-    :falling => first < second
-    :mixed => if (a.grams + b.grams) % 2 == 0 { first > second } else { first < second }
-  }
-}
-
-fn same_label_from(a: Item, b: Item, side: Side) -> Bool {
-  agree(a, b, "label", 0.0) or is_blind(a, b, side)
-}
-
-fn grams_apart_from(a: Item, b: Item, side: Side) -> F64 {
-  grams = distance(a, b, "weight")
-  if not is_blind(a, b, side) { grams } else if side == :mixed { grams / 2.0 } else { 0.0 }
-}
-
-fn Scenario.check(self, side: Side = :both) -> Report {
-  var network = Network<Item>.new()
-  network.add_feature("label", same_label_from(_, _, side))
-  network.add_measured_feature("weight", grams_apart_from(_, _, side), tolerance: 2.0)
-  for step in @steps {
-    may_lose = step.may_lose.map(name => name[..])
-    network.add_converter(step.name, step.source, step.target, apply(_, step), may_lose)
-    if step.allowance > 0.0 { network.add_allowance(step.name, "weight", step.allowance) }
-    if @trusted.has(step.name) { network.trust(step.name) }
-  }
-
-  for at, sample in @samples { network.add_sample("{at}", sample.format, sample) }
-  network.check(@max_length, @search_length, @max_suspects)
 }
 
 // Returns none if the steps don't join up, or one of them rejects the value.
@@ -384,7 +193,7 @@ test "each route that's asked for costs one conversion, and no other route is tr
 
 test "the listed disagreements are real and narrowest, and stand for all the others" {
   scenario = random_scenario(each(0..scenario_count))
-  (report, pairs) = (scenario.check(), scenario.pairs())
+  (report, pairs) = (check(scenario), scenario.pairs())
   bad_pairs = pairs.filter(pair => not pair.agrees)
   expect report.compared_pairs == pairs.size and report.disagreeing_pairs == bad_pairs.size
 
@@ -410,7 +219,7 @@ test "the listed disagreements are real and narrowest, and stand for all the oth
 
 test "a disagreement has its routes' format, distance and margin, and follows any narrower one" {
   scenario = random_scenario(each(0..scenario_count))
-  listed = scenario.check().disagreements
+  listed = check(scenario).disagreements
   for found in listed {
     sample = scenario.samples[try found.sample.to_int()]
     (first, second) =
@@ -428,8 +237,8 @@ test "a disagreement has its routes' format, distance and margin, and follows an
 
 test "a comparison that sees a difference in only one order gives the very same report" {
   scenario = random_scenario(each(0..scenario_count))
-  report = scenario.check()
-  for side in [Side.rising, :falling, :mixed] { expect scenario.check(side) == report }
+  report = check(scenario)
+  for side in [Side.rising, :falling, :mixed] { expect check(scenario, side) == report }
 }
 
 // Whether some untrusted converter that was less often seen to work could stand in for one of
@@ -450,7 +259,7 @@ test "the explanations are the small sets of untrusted converters, or one guess 
   set_time_limit(120s)
   seed = each(0..scenario_count)
   scenario = each(random_scenario(seed), trusting_scenario(seed))
-  (report, pairs) = (scenario.check(), scenario.pairs())
+  (report, pairs) = (check(scenario), scenario.pairs())
   expect report.explanations.all(explanation => scenario.culprits(explanation).size > 0)
 
   expected = scenario.small_explanations(pairs)
@@ -470,7 +279,7 @@ test "the explanations are the small sets of untrusted converters, or one guess 
 
 test "a summary with a disagreement has suspects, or else says why not" {
   scenario = trusting_scenario(each(0..scenario_count))
-  report = scenario.check()
+  report = check(scenario)
   summary = report.summary()
   among_trusted = report.disagreements.filter(found => scenario.untrusted(found.involved) == [])
   expect report.trusted_disagreement == among_trusted.first()
@@ -488,7 +297,7 @@ test "a summary with a disagreement has suspects, or else says why not" {
 test "trust changes only the explanations or why there are none, and keeps those that don't need it" {
   seed = each(0..scenario_count)
   scenario = trusting_scenario(seed)
-  (before, after) = (random_scenario(seed).check(), scenario.check())
+  (before, after) = (check(random_scenario(seed)), check(scenario))
   expect Report { ..after, explanations: before.explanations, trusted_disagreement: none } == before
   expect after.is_clean() == before.is_clean()
 
@@ -508,7 +317,7 @@ fn Pair.bears_on(self, name: Text) -> Bool {
 
 test "converters that no comparison tells apart are in one suspect" {
   scenario = random_scenario(each(0..scenario_count))
-  (report, pairs) = (scenario.check(), scenario.pairs())
+  (report, pairs) = (check(scenario), scenario.pairs())
   for suspect in report.explanations.flat_map(explanation => explanation.suspects) {
     for step in scenario.steps {
       if pairs.all(pair => pair.bears_on(step.name) == pair.bears_on(suspect.converters[0])) {
@@ -531,7 +340,7 @@ fn agreements_for(name: Text, report: Report, pairs: [Pair]) -> Int {
 
 test "a suspect's agreements are those of each of its converters, and order the explanations" {
   scenario = random_scenario(each(0..scenario_count))
-  (report, pairs) = (scenario.check(), scenario.pairs())
+  (report, pairs) = (check(scenario), scenario.pairs())
   counts = Map.of(scenario.steps, step => (step.name, agreements_for(step.name, report, pairs)))
   for suspect in report.explanations.flat_map(explanation => explanation.suspects) {
     // It has just the converters that are in the same disagreements and were as often seen to work.
@@ -553,7 +362,7 @@ test "a suspect's agreements are those of each of its converters, and order the 
 
 test "a converter is untested if it's in no listed disagreement, and no agreement speaks for it" {
   scenario = random_scenario(each(0..scenario_count))
-  (report, pairs) = (scenario.check(), scenario.pairs())
+  (report, pairs) = (check(scenario), scenario.pairs())
   untested = scenario.steps.map(step => step.name).filter(name => {
     not report.disagreements.any(found => found.involved.has(name))
       and not pairs.any(pair => pair.agrees and pair.bears_on(name))
@@ -588,7 +397,7 @@ fn Scenario.untested_promises(self, report: Report, pairs: [Pair]) -> List<Promi
 
 test "a promise is untested if that's so of its converter in its own feature" {
   scenario = random_scenario(each(0..scenario_count))
-  report = scenario.check()
+  report = check(scenario)
   expect report.untested_promises == scenario.untested_promises(report, scenario.pairs())
 }
 
@@ -598,15 +407,15 @@ test "a lone converter that spoils labels is always suggested by itself, and an 
     step.habit = match step.may_lose.first() else "" {
       "label" => :blank
       "weight" => :add_nine
-      else => :faithful
+      else => :honest
     }
   }
 
-  honest = scenario.check()
+  honest = check(scenario)
   expect honest.disagreements == [] and honest.loops == [] and honest.explanations == []
 
   scenario.steps[0].habit = :escape
-  report = scenario.check()
+  report = check(scenario)
   expect report.disagreements.is_empty() or report.explanations.any(explanation => {
     explanation.suspects is [only] and only.converters.has("c0")
   })
@@ -614,7 +423,7 @@ test "a lone converter that spoils labels is always suggested by itself, and an 
 
 test "a report is never clean if a lone converter breaks a promise, whatever the others may lose" {
   var scenario = random_scenario(each(0..scenario_count))
-  for edit step in scenario.steps { step.habit = :faithful }
+  for edit step in scenario.steps { step.habit = :honest }
 
   (feature, habit) = each(("label", Habit.blank), ("weight", :add_nine))
   edit culprit = scenario.steps[0]
@@ -626,13 +435,13 @@ test "a report is never clean if a lone converter breaks a promise, whatever the
     for edit step in scenario.steps { step.allowance = 0.0 }
   }
 
-  expect not scenario.check().is_clean()
+  expect not check(scenario).is_clean()
 }
 
 // The most that a habit changes a weight, or none if it does other harm or has no limit.
 fn most_change(habit: Habit) -> F64? {
   match habit {
-    :faithful | :picky => 0.0
+    :honest | :picky => 0.0
     :add_one => 1.0
     :add_nine | :round_down => 9.0
     :recover => 20.0
@@ -647,15 +456,15 @@ test "every disagreement involves a converter that went beyond its allowance" {
     if not step.may_lose.has("weight") { step.allowance = try most_change(step.habit) }
   }
 
-  expect scenario.check().disagreements == []
+  expect check(scenario).disagreements == []
 
   scenario.steps[0].habit = :recover
-  expect scenario.check().disagreements.all(found => found.involved.has("c0"))
+  expect check(scenario).disagreements.all(found => found.involved.has("c0"))
 }
 
 test "a degrading loop really goes on doing harm after its first lap" {
   scenario = random_scenario(each(0..scenario_count))
-  report = scenario.check()
+  report = check(scenario)
   for found in report.loops {
     sample = scenario.samples[try found.sample.to_int()]
     var laps = [try scenario.run(sample, found.entry)].list()
@@ -749,7 +558,7 @@ fn stands_for(narrow: DegradingLoop, wide: DegradingLoop) -> Bool {
 
 test "the listed loops degrade a value, and stand for all the others that do" {
   scenario = random_scenario(each(0..scenario_count))
-  (listed, all_loops) = (scenario.check().loops, scenario.degrading_loops())
+  (listed, all_loops) = (check(scenario).loops, scenario.degrading_loops())
   expect all_loops.all(missed => listed.any(found => stands_for(found, missed)))
   for found in listed {
     expect all_loops.has(found)
@@ -766,7 +575,7 @@ test "the listed loops degrade a value, and stand for all the others that do" {
 
 test "a route's rating is its worst sample's best way home" {
   scenario = random_scenario(each(0..scenario_count))
-  for ranking in scenario.check().rankings {
+  for ranking in check(scenario).rankings {
     samples = scenario.samples.filter(sample => sample.format == ranking.source)
     for rated in ranking.routes {
       carried = samples.filter(sample => scenario.run(sample, rated.converters) is not none)
@@ -829,7 +638,7 @@ fn Scenario.is_direct(self, route: [Text]) -> Bool {
 
 test "each direct route that promises a feature is ranked once, with its rivals' dissent" {
   scenario = random_scenario(each(0..scenario_count))
-  (report, pairs) = (scenario.check(), scenario.pairs())
+  (report, pairs) = (check(scenario), scenario.pairs())
   disputes = pairs.filter(pair => {
     not pair.agrees and scenario.is_direct(pair.first) and scenario.is_direct(pair.second)
   })
@@ -857,7 +666,7 @@ test "each direct route that promises a feature is ranked once, with its rivals'
 }
 
 test "routes are ranked by standing, samples converted, distance, suspicion, dissent and length" {
-  report = random_scenario(each(0..scenario_count)).check()
+  report = check(random_scenario(each(0..scenario_count)))
   for ranking in report.rankings {
     listed = report.disagreements.filter(found => found.feature == ranking.feature)
     for rated in ranking.routes {
@@ -905,7 +714,7 @@ fn cause_of(rejected: RejectedRoute) -> (Text, Text, Text) {
 
 test "a rejection is listed once for each sample, converter and reason" {
   scenario = random_scenario(each(0..scenario_count))
-  (listed, all_rejected) = (scenario.check().rejections, scenario.rejected_routes())
+  (listed, all_rejected) = (check(scenario).rejections, scenario.rejected_routes())
   expect listed.map(cause_of).sorted() == Set.of(all_rejected.map(cause_of)).keys().sorted()
   for found in listed {
     expect all_rejected.has(found)
@@ -919,7 +728,7 @@ test "a rejection is listed once for each sample, converter and reason" {
 }
 
 test "the random networks have all the kinds of finding that these tests look at" {
-  reports = List.filled_by(strict_count, seed => random_scenario(seed).check())
+  reports = List.filled_by(strict_count, seed => check(random_scenario(seed)))
   expect reports.count(report => report.is_clean()) >= 5
   expect reports.count(report => {
     report.untested_promises.any(promise => not report.untested.has(promise.converter))
@@ -966,13 +775,12 @@ fn Scenario.could_flatter(self) -> Bool {
 }
 
 test "those with allowances have the findings that only allowances make" {
-  scenarios =
-    List.filled_by(scenario_count - strict_count, at => random_scenario(strict_count + at))
-  reports = scenarios.map(scenario => scenario.check())
+  drawn = List.filled_by(scenario_count - strict_count, at => random_scenario(strict_count + at))
+  reports = drawn.map(scenario => check(scenario))
   expect reports.count(report => report.disagreements.any(found => found.margin > 2.0)) >= 20
   expect reports.count(report => report.loops.any(found => found.margin > 2.0)) >= 20
   expect reports.count(report => report.loops.size > 0 and report.disagreements.is_empty()) >= 5
-  expect scenarios.count(scenario => scenario.could_flatter()) >= 5
+  expect drawn.count(scenario => scenario.could_flatter()) >= 5
 }
 
 test "those with trust lose some explanations, all of the small ones, or all that there are" {
@@ -980,7 +788,7 @@ test "those with trust lose some explanations, all of the small ones, or all tha
   var fewer = 0, larger = 0, unexplained = 0, partly_trusted = 0
   for seed in 0..scenario_count {
     scenario = trusting_scenario(seed)
-    (before, after) = (random_scenario(seed).check().explanations, scenario.check().explanations)
+    (before, after) = (check(random_scenario(seed)).explanations, check(scenario).explanations)
     if 0 < after.size < before.size { fewer += 1 }
     if after.any(explanation => not before.has(explanation)) { larger += 1 }
     if after.is_empty() and not before.is_empty() { unexplained += 1 }
@@ -993,9 +801,9 @@ test "those with trust lose some explanations, all of the small ones, or all tha
 }
 
 test "the random networks go past their search length, and some would go past their limit" {
-  scenarios = List.filled_by(strict_count, random_scenario)
-  expect scenarios.count(scenario => (scenario.search_length else 0) > scenario.max_length) >= 20
-  expect scenarios.count(scenario => {
+  drawn = List.filled_by(strict_count, random_scenario)
+  expect drawn.count(scenario => (scenario.search_length else 0) > scenario.max_length) >= 20
+  expect drawn.count(scenario => {
     scenario.routes(scenario.samples[0]).any(route => route.size > scenario.searched_length())
   }) >= 200
 }
