@@ -1,162 +1,11 @@
-// Compares the package with a slow, plain version, on random networks. The plain version shares no
-// work, leaves out no disagreement, and finds suspects by trying every set of converters.
+// Compares the package with the plain version, on random networks.
 
-import converters {
-  DegradingLoop, Explanation, Network, Preservation, Promise, RejectedRoute, Rejection, Report,
-}
+import converters { Network, Rejection, Report }
 
+import ./plain
 import ./scenarios {
-  Habit, Item, Scenario, Side, Step, apply, check, distance, features, random_scenario, refusal,
-  scenario_count, strict_count, trusting_scenario,
-}
-
-fn tolerance(feature: Str) -> F64 {
-  if feature == "weight" { 2.0 } else { 0.0 }
-}
-
-fn agree(a: Item, b: Item, feature: Str, margin: F64) -> Bool { distance(a, b, feature) <= margin }
-
-fn agrees_with_itself(item: Item, feature: Str) -> Bool {
-  agree(item, item, feature, tolerance(feature))
-}
-
-// Returns none if the steps don't join up, or one of them rejects the value.
-fn Scenario.run(self, sample: Item, route: [Text]) -> Item? {
-  var item = sample
-  for name in route {
-    step = try @steps.first_where(step => step.name == name and step.source == item.format)
-    item = apply(item, step) catch _ { return none }
-  }
-
-  item
-}
-
-fn Scenario.step(self, name: Str) -> Step {
-  @steps.first_where(step => step.name == name) else panic("no converter is called {name}")
-}
-
-// The tolerance, plus the allowance of each of these steps. Only the weight has allowances.
-fn Scenario.margin(self, feature: Str, steps: [Text]) -> F64 {
-  if feature == "weight" { 2.0 + steps.sum(name => @step(name).allowance) } else { 0.0 }
-}
-
-fn Scenario.searched_length(self) -> Int { min(@search_length else @max_length, @max_length) }
-
-fn Scenario.is_loop(self, lap: [Text]) -> Bool {
-  @step(lap[0]).source == @step(lap[lap.size - 1]).target
-}
-
-// A route is asked for if it's within the search, or if it only goes on round a loop that is, on a
-// lap that will fit.
-fn Scenario.asks_for(self, route: [Text]) -> Bool {
-  if route.size <= @searched_length() { return true }
-  for end in 1..=@searched_length() {
-    for start in 0..end {
-      lap = route[start..end]
-      laps = route[start..].chunks(lap.size).list()
-      if @is_loop(lap)
-          and laps.all(each => each == lap[..each.size])
-          and start + laps.size * lap.size <= @max_length {
-        return true
-      }
-    }
-  }
-
-  false
-}
-
-// Returns the routes that should be tried, with those that a rejection ends but not what follows.
-fn Scenario.routes(self, sample: Item, route: [Text] = []) -> List<List<Text>> {
-  if not @asks_for(route) { return [] }
-  item = @run(sample, route) else return [copy route]
-  exits = @steps.filter(step => step.source == item.format)
-  [copy route] + exits.flat_map(step => @routes(sample, route + [step.name]))
-}
-
-// Whether a route has at any point come back to the sample's format, and disagreed with the sample.
-fn Scenario.is_spoiled(self, sample: Item, feature: Str, route: [Text]) -> Bool {
-  if route.is_empty() { return false }
-  item = @run(sample, route) else panic("the route was rejected")
-  (item.format == sample.format and not agree(sample, item, feature, @margin(feature, route)))
-    or @is_spoiled(sample, feature, route[..route.size - 1])
-}
-
-data Arrival { route: List<Text>, item: Item }
-
-fn Scenario.arrivals(self, sample: Item, feature: Str) -> List<Arrival> {
-  @routes(sample)
-    .filter_map(route => Arrival { route, item: try @run(sample, route) })
-    .filter(arrival => not arrival.item.excused.has(feature))
-}
-
-data Pair {
-  sample: Text,
-  feature: Text,
-  first: List<Text>,
-  second: List<Text>,
-  agrees: Bool,
-  involved: Set<Text>,
-}
-
-fn Scenario.pairs(self) -> List<Pair> {
-  var pairs = List<Pair>()
-  for at, sample in @samples {
-    for feature in features {
-      arrivals = @arrivals(sample, feature)
-      spoiled = Set.of(arrivals.map(it => it.route).filter(it => @is_spoiled(sample, feature, it)))
-      for position, a in arrivals {
-        for b in arrivals[..position].filter(b => b.item.format == a.item.format) {
-          steps = parted(a.route, b.route)
-          agrees = agree(a.item, b.item, feature, @margin(feature, steps))
-          are_nan = feature == "weight" and a.item.is_nan and b.item.is_nan
-          is_spoiled = spoiled.has(a.route) or spoiled.has(b.route)
-          involved = Set.of(if are_nan or is_spoiled { a.route + b.route } else { steps })
-          pairs.push(Pair {
-            sample: "{at}",
-            feature,
-            first: a.route,
-            second: b.route,
-            agrees,
-            involved,
-          })
-        }
-      }
-    }
-  }
-
-  pairs
-}
-
-fn parted(first: [Text], second: [Text]) -> List<Text> {
-  if first.size > 0 and first.first() == second.first() { return parted(first[1..], second[1..]) }
-  first + second
-}
-
-fn explains(names: [Text], pairs: [Pair]) -> Bool {
-  pairs.all(pair => pair.agrees or pair.involved.has_any(Set.of(names)))
-}
-
-fn is_minimal_explanation(names: [Text], pairs: [Pair]) -> Bool {
-  explains(names, pairs)
-    and not names.any(spare => explains(names.filter(name => name != spare), pairs))
-}
-
-// Every way of taking one name from each list, in order of their names.
-fn choices(lists: [List<Text>]) -> List<List<Text>> {
-  [names, ..] = lists else return [[]]
-  names.flat_map(name => choices(lists[1..]).map(rest => (rest + [name]).sorted()))
-}
-
-fn Scenario.untrusted(self, names: [Text]) -> List<Text> {
-  names.filter(name => not @trusted.has(name))
-}
-
-fn Scenario.blamable(self) -> List<Text> { @untrusted(@steps.map(step => step.name)) }
-
-fn Scenario.small_explanations(self, pairs: [Pair]) -> List<List<Text>> {
-  choices(@blamable().map(name => ["", name]))
-    .map(names => names.filter(name => name != ""))
-    .filter(names => 1 <= names.size <= @max_suspects and is_minimal_explanation(names, pairs))
+  Habit, Scenario, Side, check, distance, random_scenario, scenario_count, strict_count,
+  trusting_scenario,
 }
 
 // A value that says which sample it came from, and by what route.
@@ -181,19 +30,22 @@ test "each route that's asked for costs one conversion, and no other route is tr
   _ = network.check_with(scenario.max_length, (name, value) => {
     route = value.route + [name]
     tried[value.sample].push(route)
-    if scenario.run(scenario.samples[value.sample], route) is none { fail Rejection { reason: "" } }
+    if plain.run(scenario, scenario.samples[value.sample], route) is none {
+      fail Rejection { reason: "" }
+    }
+
     Tracked { ..value, route }
   }, scenario.search_length)
 
   for at, sample in scenario.samples {
-    expect tried[at].sorted() == scenario.routes(sample).sorted()
+    expect tried[at].sorted() == plain.routes(scenario, sample).sorted()
     expect tried[at].all(route => route.size <= scenario.max_length)
   }
 }
 
 test "the listed disagreements are real and narrowest, and stand for all the others" {
   scenario = random_scenario(each(0..scenario_count))
-  (report, pairs) = (check(scenario), scenario.pairs())
+  (report, pairs) = (check(scenario), plain.pairs(scenario))
   bad_pairs = pairs.filter(pair => not pair.agrees)
   expect report.compared_pairs == pairs.size and report.disagreeing_pairs == bad_pairs.size
 
@@ -223,9 +75,10 @@ test "a disagreement has its routes' format, distance and margin, and follows an
   for found in listed {
     sample = scenario.samples[try found.sample.to_int()]
     (first, second) =
-      (try scenario.run(sample, found.first), try scenario.run(sample, found.second))
+      (try plain.run(scenario, sample, found.first), try plain.run(scenario, sample, found.second))
     expect found.format == first.format and found.distance == distance(first, second, found.feature)
-    expect found.margin == scenario.margin(found.feature, parted(found.first, found.second))
+    expect found.margin
+      == plain.margin(scenario, found.feature, plain.parted(found.first, found.second))
     expect found.involved.is_sorted()
   }
 
@@ -241,34 +94,22 @@ test "a comparison that sees a difference in only one order gives the very same 
   for side in [Side.rising, :falling, :mixed] { expect check(scenario, side) == report }
 }
 
-// Whether some untrusted converter that was less often seen to work could stand in for one of
-// these.
-fn Scenario.could_swap(self, names: [Text], report: Report, pairs: [Pair]) -> Bool {
-  counts = Map.of(@blamable(), name => (name, agreements_for(name, report, pairs)))
-  names.any(suspect => counts.any((other, count) => {
-    count < counts[suspect] and explains(names.filter(name => name != suspect) + [other], pairs)
-  }))
-}
-
-// Every way of taking an untrusted converter from each suspect.
-fn Scenario.culprits(self, explanation: Explanation) -> List<List<Text>> {
-  choices(explanation.suspects.map(suspect => @untrusted(suspect.converters)))
-}
-
 test "the explanations are the small sets of untrusted converters, or one guess if any will do" {
   set_time_limit(120s)
   seed = each(0..scenario_count)
   scenario = each(random_scenario(seed), trusting_scenario(seed))
-  (report, pairs) = (check(scenario), scenario.pairs())
-  expect report.explanations.all(explanation => scenario.culprits(explanation).size > 0)
+  (report, pairs) = (check(scenario), plain.pairs(scenario))
+  expect report.explanations.all(explanation => plain.culprits(scenario, explanation).size > 0)
 
-  expected = scenario.small_explanations(pairs)
-  suggested = report.explanations.flat_map(explanation => scenario.culprits(explanation))
-  if expected.is_empty() and not explains([], pairs) and explains(scenario.blamable(), pairs) {
+  expected = plain.small_explanations(scenario, pairs)
+  suggested = report.explanations.flat_map(explanation => plain.culprits(scenario, explanation))
+  if expected.is_empty()
+      and not plain.explains([], pairs)
+      and plain.explains(plain.blamable(scenario), pairs) {
     expect report.explanations.size == 1
-      and suggested.all(names => is_minimal_explanation(names, pairs))
+      and suggested.all(names => plain.is_minimal_explanation(names, pairs))
     expect report.explanations[0].is_guess
-    expect not suggested.any(names => scenario.could_swap(names, report, pairs))
+    expect not suggested.any(names => plain.could_swap(scenario, names, report, pairs))
   } else {
     expect not report.explanations.any(explanation => explanation.is_guess)
     expect suggested.sorted() == expected.sorted()
@@ -281,7 +122,8 @@ test "a summary with a disagreement has suspects, or else says why not" {
   scenario = trusting_scenario(each(0..scenario_count))
   report = check(scenario)
   summary = report.summary()
-  among_trusted = report.disagreements.filter(found => scenario.untrusted(found.involved) == [])
+  among_trusted =
+    report.disagreements.filter(found => plain.untrusted(scenario, found.involved) == [])
   expect report.trusted_disagreement == among_trusted.first()
   if among_trusted.first() is some(found) {
     expect summary.contains(
@@ -301,7 +143,7 @@ test "trust changes only the explanations or why there are none, and keeps those
   expect Report { ..after, explanations: before.explanations, trusted_disagreement: none } == before
   expect after.is_clean() == before.is_clean()
 
-  left = before.explanations.filter(explanation => scenario.culprits(explanation).size > 0)
+  left = before.explanations.filter(explanation => plain.culprits(scenario, explanation).size > 0)
   if left.is_empty() {
     expect after.explanations.all(each => each.suspects.size > scenario.max_suspects)
   } else {
@@ -309,50 +151,27 @@ test "trust changes only the explanations or why there are none, and keeps those
   }
 }
 
-// What a comparison says about a converter: that it may be at fault, or that it worked.
-fn Pair.bears_on(self, name: Text) -> Bool {
-  if not @agrees { return @involved.has(name) }
-  @first.count(step => step == name) != @second.count(step => step == name)
-}
-
 test "converters that no comparison tells apart are in one suspect" {
   scenario = random_scenario(each(0..scenario_count))
-  (report, pairs) = (check(scenario), scenario.pairs())
+  (report, pairs) = (check(scenario), plain.pairs(scenario))
   for suspect in report.explanations.flat_map(explanation => explanation.suspects) {
     for step in scenario.steps {
-      if pairs.all(pair => pair.bears_on(step.name) == pair.bears_on(suspect.converters[0])) {
+      if plain.are_confounded(step.name, suspect.converters[0], pairs) {
         expect suspect.converters.has(step.name)
       }
     }
   }
 }
 
-// Counts the agreements that speak for a converter, on the samples and features that it's
-// suspected of spoiling.
-fn agreements_for(name: Text, report: Report, pairs: [Pair]) -> Int {
-  suspected = report.disagreements.filter(found => found.involved.has(name))
-  pairs.count(pair => {
-    pair.agrees
-      and pair.bears_on(name)
-      and suspected.any(found => (found.sample, found.feature) == (pair.sample, pair.feature))
-  })
-}
-
 test "a suspect's agreements are those of each of its converters, and order the explanations" {
   scenario = random_scenario(each(0..scenario_count))
-  (report, pairs) = (check(scenario), scenario.pairs())
-  counts = Map.of(scenario.steps, step => (step.name, agreements_for(step.name, report, pairs)))
+  (report, pairs) = (check(scenario), plain.pairs(scenario))
+  counts =
+    Map.of(scenario.steps, step => (step.name, plain.agreements_for(step.name, report, pairs)))
   for suspect in report.explanations.flat_map(explanation => explanation.suspects) {
-    // It has just the converters that are in the same disagreements and were as often seen to work.
     member = suspect.converters[0]
-    alike = counts.keys().filter(name => {
-      counts[name] == suspect.agreements
-        and report.disagreements.all(
-          found => found.involved.has(name) == found.involved.has(member)
-        )
-    })
-
-    expect suspect.converters.sorted() == alike
+    expect suspect.agreements == counts[member]
+    expect suspect.converters.sorted() == plain.alike(scenario, member, report, pairs)
   }
 
   expect report.explanations
@@ -362,43 +181,16 @@ test "a suspect's agreements are those of each of its converters, and order the 
 
 test "a converter is untested if it's in no listed disagreement, and no agreement speaks for it" {
   scenario = random_scenario(each(0..scenario_count))
-  (report, pairs) = (check(scenario), scenario.pairs())
-  untested = scenario.steps.map(step => step.name).filter(name => {
-    not report.disagreements.any(found => found.involved.has(name))
-      and not pairs.any(pair => pair.agrees and pair.bears_on(name))
-  })
-
-  expect report.untested == untested
-  expect report.is_clean()
-    == (untested.is_empty()
-      and scenario.untested_promises(report, pairs).is_empty()
-      and pairs.all(pair => pair.agrees)
-      and scenario.degrading_loops().is_empty()
-      and report.rejections.is_empty())
-}
-
-fn Scenario.untested_promises(self, report: Report, pairs: [Pair]) -> List<Promise> {
-  var untested = List<Promise>()
-  for step in @steps {
-    for feature in features.filter(feature => not step.may_lose.has(feature)) {
-      is_listed = report.disagreements.any(
-        found => found.feature == feature and found.involved.has(step.name)
-      )
-      is_spoken_for =
-        pairs.any(pair => pair.feature == feature and pair.agrees and pair.bears_on(step.name))
-      if not is_listed and not is_spoken_for {
-        untested.push(Promise { converter: step.name, feature })
-      }
-    }
-  }
-
-  untested
+  (report, pairs) = (check(scenario), plain.pairs(scenario))
+  expect report.untested == plain.untested(scenario, report, pairs)
+  expect report.is_clean() == plain.is_clean(scenario, report, pairs)
 }
 
 test "a promise is untested if that's so of its converter in its own feature" {
   scenario = random_scenario(each(0..scenario_count))
   report = check(scenario)
-  expect report.untested_promises == scenario.untested_promises(report, scenario.pairs())
+  expect report.untested_promises
+    == plain.untested_promises(scenario, report, plain.pairs(scenario))
 }
 
 test "a lone converter that spoils labels is always suggested by itself, and an honest network never" {
@@ -467,107 +259,32 @@ test "a degrading loop really goes on doing harm after its first lap" {
   report = check(scenario)
   for found in report.loops {
     sample = scenario.samples[try found.sample.to_int()]
-    var laps = [try scenario.run(sample, found.entry)].list()
+    var laps = [try plain.run(scenario, sample, found.entry)].list()
     for _ in found.distances {
-      laps.push(try scenario.run(try laps.last(), found.converters))
+      laps.push(try plain.run(scenario, try laps.last(), found.converters))
     }
 
     (start, once, last) = (laps[0], laps[1], laps[laps.size - 1])
     expect found.distances == laps[1..].map(item => distance(start, item, found.feature))
     expect found.entry.size + found.distances.size * found.converters.size <= scenario.max_length
-    expect not agree(start, last, found.feature, found.margin)
+    expect not plain.agree(start, last, found.feature, found.margin)
       and distance(once, last, found.feature) > 0.0
     expect not report.is_clean()
   }
 }
 
-// Returns the value that enters a loop, and then the one after each lap that fits and works.
-fn Scenario.laps(self, sample: Item, entry: [Text], lap: [Text]) -> List<Item> {
-  if entry.size > @max_length { return [] }
-  item = @run(sample, entry) else return []
-  [item] + @laps(sample, entry + lap, lap)
-}
-
-fn degrades(laps: [Item], feature: Str, margin: F64) -> Bool {
-  if laps.size < 3 or laps.any(item => item.excused.has(feature)) { return false }
-  if agree(laps[0], laps[1], feature, margin) {
-    return laps[2..].any(later => not agree(laps[0], later, feature, margin))
-  }
-
-  for back in 0..laps.size {
-    if not laps[..=back].any(seen => agree(seen, laps[laps.size - 1], feature, margin)) { continue }
-    for away in 0..back {
-      if laps[..away].first_items(2).any(left => {
-        agree(left, laps[back], feature, margin) and not agree(left, laps[away], feature, margin)
-      }) {
-        return false
-      }
-    }
-  }
-
-  (start, once, last) = (laps[0], laps[1], laps[laps.size - 1])
-  not agree(start, last, feature, margin)
-    and distance(start, last, feature) >= distance(start, once, feature)
-    and agrees_with_itself(once, feature)
-    and not agree(once, last, feature, margin)
-}
-
-// How far each lap is from the start, without those after the last that's beyond the margin.
-fn lap_distances(laps: [Item], feature: Str, margin: F64) -> List<F64> {
-  var distances = laps[1..].map(item => distance(laps[0], item, feature))
-  while distances.last() is some(last) and last <= margin { _ = distances.pop() }
-  distances
-}
-
-// Returns every loop that degrades a feature, however many others have the same converters.
-fn Scenario.degrading_loops(self) -> List<DegradingLoop> {
-  var loops = List<DegradingLoop>()
-  for at, sample in @samples {
-    for route in @routes(sample).filter(route => route.size <= @searched_length()) {
-      for start in 0..route.size {
-        (entry, lap) = (route[..start], route[start..])
-        is_later_lap = entry.last_items(lap.size) == lap
-        is_several_laps = List
-          .filled_by(lap.size - 1, last => lap[..=last].list())
-          .any(part => lap.chunks(part.size).all(each => each == part))
-        if not @is_loop(lap) or is_later_lap or is_several_laps { continue }
-
-        laps = @laps(sample, entry, lap)
-        for feature in features.filter(feature => degrades(laps, feature, @margin(feature, lap))) {
-          loops.push(DegradingLoop {
-            sample: "{at}",
-            feature,
-            entry,
-            format: laps[0].format,
-            converters: lap,
-            distances: lap_distances(laps, feature, @margin(feature, lap)),
-            margin: @margin(feature, lap),
-          })
-        }
-      }
-    }
-  }
-
-  loops
-}
-
-fn stands_for(narrow: DegradingLoop, wide: DegradingLoop) -> Bool {
-  (narrow.sample, narrow.feature) == (wide.sample, wide.feature)
-    and narrow.converters.all(name => wide.converters.has(name))
-}
-
 test "the listed loops degrade a value, and stand for all the others that do" {
   scenario = random_scenario(each(0..scenario_count))
-  (listed, all_loops) = (check(scenario).loops, scenario.degrading_loops())
-  expect all_loops.all(missed => listed.any(found => stands_for(found, missed)))
+  (listed, all_loops) = (check(scenario).loops, plain.degrading_loops(scenario))
+  expect all_loops.all(missed => listed.any(found => plain.stands_for(found, missed)))
   for found in listed {
     expect all_loops.has(found)
-    expect listed.count(other => stands_for(other, found)) == 1
+    expect listed.count(other => plain.stands_for(other, found)) == 1
 
     // Of the loops with just these converters, it has the shortest lap.
     expect all_loops.all(other => {
-      not stands_for(other, found)
-        or not stands_for(found, other)
+      not plain.stands_for(other, found)
+        or not plain.stands_for(found, other)
         or found.converters.size <= other.converters.size
     })
   }
@@ -578,151 +295,49 @@ test "a route's rating is its worst sample's best way home" {
   for ranking in check(scenario).rankings {
     samples = scenario.samples.filter(sample => sample.format == ranking.source)
     for rated in ranking.routes {
-      carried = samples.filter(sample => scenario.run(sample, rated.converters) is not none)
-      bests =
-        carried.map(sample => best_way_home(scenario, sample, ranking.feature, rated.converters))
-      ways = bests.filter_map(best => best)
+      carried = samples.filter(sample => plain.run(scenario, sample, rated.converters) is not none)
       expect rated.samples == carried.size
       expect rated.preservation
-        == if ways.filter(way => not way.is_kept).map(way => way.distance).max() is some(worst) {
-          :changed(worst)
-        } else if bests.has(none) {
-          :unknown
-        } else {
-          :kept(ways.map(way => way.distance).max() else 0.0)
-        }
+        == plain.preservation(scenario, carried, ranking.feature, rated.converters)
     }
   }
-}
-
-data WayHome { allowance: F64, distance: F64, is_kept: Bool }
-
-fn best_way_home(scenario: Scenario, sample: Item, feature: Str, out: [Text]) -> WayHome? {
-  ways = ways_home(scenario, sample, feature, out)
-  least = try ways.map(way => way.allowance).min()
-  ways.filter(way => way.allowance == least).min_by(way => way.distance)
-}
-
-fn ways_home(
-  scenario: Scenario,
-  sample: Item,
-  feature: Str,
-  out: [Text],
-  back: [Text] = [],
-) -> List<WayHome> {
-  route = out + back
-  item = scenario.run(sample, route) else return []
-  if not scenario.asks_for(route) or item.excused.has(feature) { return [] }
-  if item.format == sample.format {
-    return [
-      WayHome {
-        allowance: scenario.margin(feature, back) - tolerance(feature),
-        distance: distance(sample, item, feature),
-        is_kept: agree(sample, item, feature, scenario.margin(feature, route)),
-      },
-    ]
-  }
-
-  scenario.steps
-    .filter(step => not out.has(step.name))
-    .flat_map(step => ways_home(scenario, sample, feature, out, back + [step.name]))
-}
-
-// Whether a route visits no format twice, unless it ends where it began.
-fn Scenario.is_direct(self, route: [Text]) -> Bool {
-  if route.is_empty() { return false }
-  visited = [@step(route[0]).source] + route.map(name => @step(name).target)
-  is_round_trip = visited.first() == visited.last()
-  Set.of(visited).size == if is_round_trip { route.size } else { route.size + 1 }
 }
 
 test "each direct route that promises a feature is ranked once, with its rivals' dissent" {
   scenario = random_scenario(each(0..scenario_count))
-  (report, pairs) = (check(scenario), scenario.pairs())
-  disputes = pairs.filter(pair => {
-    not pair.agrees and scenario.is_direct(pair.first) and scenario.is_direct(pair.second)
-  })
-
-  var expected = Set<(Text, Text, Text, List<Text>, Int)>()
-  for sample in scenario.samples {
-    for feature in features {
-      for arrival in scenario.arrivals(sample, feature).filter(it => scenario.is_direct(it.route)) {
-        dissent = disputes.count(pair => {
-          pair.feature == feature and (pair.first == arrival.route or pair.second == arrival.route)
-        })
-
-        expected.add((feature, sample.format, arrival.item.format, arrival.route, dissent))
-      }
-    }
-  }
-
+  (report, pairs) = (check(scenario), plain.pairs(scenario))
   ranked = report.rankings.flat_map(ranking => {
     report.ranked_routes(ranking.feature, ranking.source, ranking.target).map(rated => {
       (ranking.feature, ranking.source, ranking.target, rated.converters, rated.dissent)
     })
   })
 
-  expect ranked.sorted() == expected.keys().sorted()
+  expect ranked.sorted() == plain.ranked_routes(scenario, pairs).keys().sorted()
 }
 
 test "routes are ranked by standing, samples converted, distance, suspicion, dissent and length" {
   report = check(random_scenario(each(0..scenario_count)))
   for ranking in report.rankings {
-    listed = report.disagreements.filter(found => found.feature == ranking.feature)
     for rated in ranking.routes {
-      counts = rated.converters.map(name => listed.count(found => found.involved.has(name)))
-      expect counts.max() == rated.suspicion
+      expect plain.suspicion(rated.converters, ranking.feature, report) == rated.suspicion
     }
 
-    expect ranking.routes
-      .map(rated => {
-        (standing, grams) = standing_of(rated.preservation)
-        (standing, -rated.samples, grams, rated.suspicion, rated.dissent, rated.converters.size)
-      })
-      .is_sorted()
+    expect ranking.routes.map(plain.rank).is_sorted()
   }
-}
-
-fn standing_of(preservation: Preservation) -> (Int, F64) {
-  match preservation {
-    :kept(grams) => (1, grams)
-    :unknown => (2, 0.0)
-    :changed(grams) => (3, grams)
-  }
-}
-
-// Returns every route that a rejection ends.
-fn Scenario.rejected_routes(self) -> List<RejectedRoute> {
-  var rejected = List<RejectedRoute>()
-  for at, sample in @samples {
-    for route in @routes(sample).filter(route => @run(sample, route) is none) {
-      reason = @run(sample, route[..route.size - 1]).map(refusal) else none
-      rejected.push(RejectedRoute {
-        sample: "{at}",
-        converters: route,
-        reason: reason else panic("only a picky converter rejects a value"),
-      })
-    }
-  }
-
-  rejected
-}
-
-fn cause_of(rejected: RejectedRoute) -> (Text, Text, Text) {
-  (rejected.sample, rejected.converters[rejected.converters.size - 1], rejected.reason)
 }
 
 test "a rejection is listed once for each sample, converter and reason" {
   scenario = random_scenario(each(0..scenario_count))
-  (listed, all_rejected) = (check(scenario).rejections, scenario.rejected_routes())
-  expect listed.map(cause_of).sorted() == Set.of(all_rejected.map(cause_of)).keys().sorted()
+  (listed, all_rejected) = (check(scenario).rejections, plain.rejected_routes(scenario))
+  expect listed.map(plain.cause_of).sorted()
+    == Set.of(all_rejected.map(plain.cause_of)).keys().sorted()
   for found in listed {
     expect all_rejected.has(found)
 
     // The search tries short routes first. The laps that follow it are in no such order.
     expect all_rejected.all(other => {
-      cause_of(other) != cause_of(found)
-        or other.converters.size >= min(found.converters.size, scenario.searched_length() + 1)
+      plain.cause_of(other) != plain.cause_of(found)
+        or other.converters.size >= min(found.converters.size, plain.searched_length(scenario) + 1)
     })
   }
 }
@@ -735,7 +350,7 @@ test "the random networks have all the kinds of finding that these tests look at
   }) >= 20
 
   expect reports.count(report => report.disagreements.any(found => {
-    Set.of(found.involved) != Set.of(parted(found.first, found.second))
+    Set.of(found.involved) != Set.of(plain.parted(found.first, found.second))
   })) >= 5
 
   expect reports.count(report => report.loops.size > 0) >= 20
@@ -766,11 +381,11 @@ test "the random networks have all the kinds of finding that these tests look at
 }
 
 // Whether some ranked route's nearest way home is too rough to count.
-fn Scenario.could_flatter(self) -> Bool {
-  @samples.any(sample => @routes(sample).filter(route => @is_direct(route)).any(route => {
-    ways = ways_home(self, sample, "weight", route)
-    best_way_home(self, sample, "weight", route) is some(best)
-      and ways.any(way => way.distance < best.distance)
+fn could_flatter(scenario: Scenario) -> Bool {
+  scenario.samples.any(sample => plain.routes(scenario, sample).any(route => {
+    plain.is_direct(scenario, route)
+      and plain.best_way_home(scenario, sample, "weight", route) is some(best)
+      and plain.ways_home(scenario, sample, "weight", route).any(it => it.distance < best.distance)
   }))
 }
 
@@ -780,7 +395,7 @@ test "those with allowances have the findings that only allowances make" {
   expect reports.count(report => report.disagreements.any(found => found.margin > 2.0)) >= 20
   expect reports.count(report => report.loops.any(found => found.margin > 2.0)) >= 20
   expect reports.count(report => report.loops.size > 0 and report.disagreements.is_empty()) >= 5
-  expect drawn.count(scenario => scenario.could_flatter()) >= 5
+  expect drawn.count(scenario => could_flatter(scenario)) >= 5
 }
 
 test "those with trust lose some explanations, all of the small ones, or all that there are" {
@@ -804,6 +419,7 @@ test "the random networks go past their search length, and some would go past th
   drawn = List.filled_by(strict_count, random_scenario)
   expect drawn.count(scenario => (scenario.search_length else 0) > scenario.max_length) >= 20
   expect drawn.count(scenario => {
-    scenario.routes(scenario.samples[0]).any(route => route.size > scenario.searched_length())
+    plain.routes(scenario, scenario.samples[0])
+      .any(route => route.size > plain.searched_length(scenario))
   }) >= 200
 }
