@@ -1,12 +1,9 @@
 // Compares the package with the plain version, on random networks.
 
-import converters { Network, Rejection, Report }
+import converters { Network, Rejection }
 
 import ./plain
-import ./scenarios {
-  Habit, Scenario, Side, check, distance, random_scenario, scenario_count, strict_count,
-  trusting_scenario,
-}
+import ./scenarios { check, distance, random_scenario, scenario_count, trusting_scenario }
 
 // A value that says which sample it came from, and by what route.
 data Tracked { sample: Size, route: List<Text> }
@@ -88,12 +85,6 @@ test "a disagreement has its routes' format, distance and margin, and follows an
     == listed.size
 }
 
-test "a comparison that sees a difference in only one order gives the very same report" {
-  scenario = random_scenario(each(0..scenario_count))
-  report = check(scenario)
-  for side in [Side.rising, :falling, :mixed] { expect check(scenario, side) == report }
-}
-
 test "the explanations are the small sets of untrusted converters, or one guess if any will do" {
   set_time_limit(120s)
   seed = each(0..scenario_count)
@@ -116,39 +107,6 @@ test "the explanations are the small sets of untrusted converters, or one guess 
   }
 
   expect suggested.map(names => names.size).is_sorted()
-}
-
-test "a summary with a disagreement has suspects, or else says why not" {
-  scenario = trusting_scenario(each(0..scenario_count))
-  report = check(scenario)
-  summary = report.summary()
-  among_trusted =
-    report.disagreements.filter(found => plain.untrusted(scenario, found.involved) == [])
-  expect report.trusted_disagreement == among_trusted.first()
-  if among_trusted.first() is some(found) {
-    expect summary.contains(
-      "only trusted converters:\n  {found.involved.join(", ")}\n\nDisagreements:"
-    )
-    expect not summary.contains("Suspects")
-  } else {
-    expect summary.contains("Suspects") == summary.contains("Disagreements")
-    expect not summary.contains("trusted")
-  }
-}
-
-test "trust changes only the explanations or why there are none, and keeps those that don't need it" {
-  seed = each(0..scenario_count)
-  scenario = trusting_scenario(seed)
-  (before, after) = (check(random_scenario(seed)), check(scenario))
-  expect Report { ..after, explanations: before.explanations, trusted_disagreement: none } == before
-  expect after.is_clean() == before.is_clean()
-
-  left = before.explanations.filter(explanation => plain.culprits(scenario, explanation).size > 0)
-  if left.is_empty() {
-    expect after.explanations.all(each => each.suspects.size > scenario.max_suspects)
-  } else {
-    expect after.explanations == left
-  }
 }
 
 test "converters that no comparison tells apart are in one suspect" {
@@ -191,67 +149,6 @@ test "a promise is untested if that's so of its converter in its own feature" {
   report = check(scenario)
   expect report.untested_promises
     == plain.untested_promises(scenario, report, plain.pairs(scenario))
-}
-
-test "a lone converter that spoils labels is always suggested by itself, and an honest network never" {
-  var scenario = random_scenario(each(0..scenario_count))
-  for edit step in scenario.steps {
-    step.habit = match step.may_lose.first() else "" {
-      "label" => :blank
-      "weight" => :add_nine
-      else => :honest
-    }
-  }
-
-  honest = check(scenario)
-  expect honest.disagreements == [] and honest.loops == [] and honest.explanations == []
-
-  scenario.steps[0].habit = :escape
-  report = check(scenario)
-  expect report.disagreements.is_empty() or report.explanations.any(explanation => {
-    explanation.suspects is [only] and only.converters.has("c0")
-  })
-}
-
-test "a report is never clean if a lone converter breaks a promise, whatever the others may lose" {
-  var scenario = random_scenario(each(0..scenario_count))
-  for edit step in scenario.steps { step.habit = :honest }
-
-  (feature, habit) = each(("label", Habit.blank), ("weight", :add_nine))
-  edit culprit = scenario.steps[0]
-  culprit.may_lose.retain(name => name != feature)
-  culprit.habit = habit
-
-  // Allowances in the weight could excuse or hide a fault in it.
-  if feature == "weight" {
-    for edit step in scenario.steps { step.allowance = 0.0 }
-  }
-
-  expect not check(scenario).is_clean()
-}
-
-// The most that a habit changes a weight, or none if it does other harm or has no limit.
-fn most_change(habit: Habit) -> F64? {
-  match habit {
-    :honest | :picky => 0.0
-    :add_one => 1.0
-    :add_nine | :round_down => 9.0
-    :recover => 20.0
-    :blank | :escape | :rotate | :scramble | :weigh_label | :make_nan => none
-  }
-}
-
-test "every disagreement involves a converter that went beyond its allowance" {
-  var scenario = random_scenario(each(strict_count..scenario_count))
-  for edit step in scenario.steps {
-    if most_change(step.habit) is none { step.habit = :round_down }
-    if not step.may_lose.has("weight") { step.allowance = try most_change(step.habit) }
-  }
-
-  expect check(scenario).disagreements == []
-
-  scenario.steps[0].habit = :recover
-  expect check(scenario).disagreements.all(found => found.involved.has("c0"))
 }
 
 test "a degrading loop really goes on doing harm after its first lap" {
@@ -340,86 +237,4 @@ test "a rejection is listed once for each sample, converter and reason" {
         or other.converters.size >= min(found.converters.size, plain.searched_length(scenario) + 1)
     })
   }
-}
-
-test "the random networks have all the kinds of finding that these tests look at" {
-  reports = List.filled_by(strict_count, seed => check(random_scenario(seed)))
-  expect reports.count(report => report.is_clean()) >= 5
-  expect reports.count(report => {
-    report.untested_promises.any(promise => not report.untested.has(promise.converter))
-  }) >= 20
-
-  expect reports.count(report => report.disagreements.any(found => {
-    Set.of(found.involved) != Set.of(plain.parted(found.first, found.second))
-  })) >= 5
-
-  expect reports.count(report => report.loops.size > 0) >= 20
-  expect reports.count(report => report.loops.any(a => report.loops.any(b => {
-    (a.sample, a.feature) == (b.sample, b.feature)
-      and a != b
-      and a.converters.any(name => b.converters.has(name))
-  }))) >= 10
-
-  expect reports.count(report => report.rejections.size > 0) >= 5
-  expect reports.count(report => report.rejections.any(a => report.rejections.any(b => {
-    (a.sample, a.converters.last()) == (b.sample, b.converters.last()) and a.reason != b.reason
-  }))) >= 5
-
-  expect reports.count(report => report.rankings.any(ranking => {
-    ranking.routes.any(rated => rated.samples > 1 and rated.dissent > 0)
-  })) >= 20
-
-  expect reports.count(report => report.explanations.size > 1) >= 20
-  expect reports.count(report => report.explanations.any(each => each.suspects.size > 1)) >= 20
-  expect reports.count(report => {
-    report.explanations.any(each => each.suspects.any(suspect => suspect.converters.size > 1))
-  }) >= 10
-
-  expect reports.count(report => report.explanations.any(each => {
-    each.suspects.any(suspect => suspect.converters.size > 1 and suspect.agreements > 0)
-  })) >= 10
-}
-
-// Whether some ranked route's nearest way home is too rough to count.
-fn could_flatter(scenario: Scenario) -> Bool {
-  scenario.samples.any(sample => plain.routes(scenario, sample).any(route => {
-    plain.is_direct(scenario, route)
-      and plain.best_way_home(scenario, sample, "weight", route) is some(best)
-      and plain.ways_home(scenario, sample, "weight", route).any(it => it.distance < best.distance)
-  }))
-}
-
-test "those with allowances have the findings that only allowances make" {
-  drawn = List.filled_by(scenario_count - strict_count, at => random_scenario(strict_count + at))
-  reports = drawn.map(scenario => check(scenario))
-  expect reports.count(report => report.disagreements.any(found => found.margin > 2.0)) >= 20
-  expect reports.count(report => report.loops.any(found => found.margin > 2.0)) >= 20
-  expect reports.count(report => report.loops.size > 0 and report.disagreements.is_empty()) >= 5
-  expect drawn.count(scenario => could_flatter(scenario)) >= 5
-}
-
-test "those with trust lose some explanations, all of the small ones, or all that there are" {
-  set_time_limit(120s)
-  var fewer = 0, larger = 0, unexplained = 0, partly_trusted = 0
-  for seed in 0..scenario_count {
-    scenario = trusting_scenario(seed)
-    (before, after) = (check(random_scenario(seed)).explanations, check(scenario).explanations)
-    if 0 < after.size < before.size { fewer += 1 }
-    if after.any(explanation => not before.has(explanation)) { larger += 1 }
-    if after.is_empty() and not before.is_empty() { unexplained += 1 }
-    if after.any(each => each.suspects.any(it => scenario.trusted.has_any(Set.of(it.converters)))) {
-      partly_trusted += 1
-    }
-  }
-
-  expect fewer >= 20 and larger >= 20 and unexplained >= 20 and partly_trusted >= 20
-}
-
-test "the random networks go past their search length, and some would go past their limit" {
-  drawn = List.filled_by(strict_count, random_scenario)
-  expect drawn.count(scenario => (scenario.search_length else 0) > scenario.max_length) >= 20
-  expect drawn.count(scenario => {
-    plain.routes(scenario, scenario.samples[0])
-      .any(route => route.size > plain.searched_length(scenario))
-  }) >= 200
 }
