@@ -1,149 +1,10 @@
-// The only module that calls the user's comparison functions, so that it alone has to see that a
-// feature is compared only across routes that promise to keep it.
+// Compares one sample's outcomes in one feature. With its parts, this is the only module that calls
+// the user's comparison functions, so that it alone has to see that a feature is compared only
+// across routes that promise to keep it.
 
-part proofs/trials
+part features, margins, proofs/trials
 
 import ./routes { Link, Outcome }
-
-pub type Comparison<Value: Owned> =
-  | exact(fn(Value, Value) -> Bool)
-  | measured(fn(Value, Value) -> F64)
-
-// Something about a value that converters ought to keep.
-pub type Feature<Value: Owned> {
-  pub readonly name: Text,
-  comparison: Comparison<Value>,
-  pub readonly tolerance: F64,
-
-  // The most that one conversion may change it, by the converter's position. The list ends at the
-  // last converter that declared an allowance.
-  allowances: List<Allowance> = [],
-}
-  where tolerance.is_finite()
-    and tolerance >= 0.0
-    and (comparison is :measured(_) or (tolerance == 0.0 and allowances.is_empty()))
-
-pub type Allowance = F64 where it.is_finite() and it >= 0.0
-
-pub fn Feature.new(
-  name: Str,
-  take comparison: Comparison<Value>,
-  tolerance: F64,
-) -> Feature<Value> {
-  claim every converter: Size { result.allowance(converter) == 0.0 }
-
-  Feature { name, comparison, tolerance }
-}
-
-pub fn Feature.is_measured(self) -> Bool { @comparison is :measured(_) }
-
-// A converter that declared no allowance has one of 0.
-pub fn Feature.allowance(self, converter: Size) -> Allowance { @allowances.get(converter) else 0.0 }
-
-pub fn Feature.has_allowances(self) -> Bool { not @allowances.is_empty() }
-
-pub fn Feature.allow(edit self, converter: Size, allowance: Allowance) {
-  proved require @is_measured()
-  claim @has_allowed(old self, converter, allowance)
-
-  @allowances.grow_to(converter + 1, 0.0)
-  @allowances[converter] = allowance
-}
-
-// Whether one converter now has this allowance, and nothing else has changed.
-pub spec fn Feature.has_allowed(
-  self,
-  before: Feature<Value>,
-  converter: Size,
-  amount: F64,
-) -> Bool {
-  @name == before.name
-    and identical(@comparison, before.comparison)
-    and @tolerance == before.tolerance
-    and every other: Size {
-      @allowance(other) == if other == converter { amount } else { before.allowance(other) }
-    }
-}
-
-// Returns how far apart the results of two routes may be. The steps that they share at the start
-// don't count, since both got the same value from them.
-fn Feature.margin(self, first: [Size], second: [Size]) -> F64 {
-  claim result == @tolerance + @allowed_between(first, second)
-  claim result >= @tolerance and (@has_allowances() or result == @tolerance)
-
-  if not @has_allowances() { return @tolerance }
-  shared = routes.shared_steps(first, second)
-  proof @parts_at(first, second, shared)
-
-  // Each route has its own total, so that the rounding is the same whichever comes first.
-  @tolerance + (@total_allowance(first[shared..]) + @total_allowance(second[shared..]))
-}
-
-// An allowance excuses nothing unless it's in this feature, and its converter ran after the two
-// routes parted.
-pub proof fn other_allowances_excuse_nothing<Value: Owned>(
-  feature: Feature<Value>,
-  first: [Size],
-  second: [Size],
-) {
-  require every converter: Size {
-    if routes.involves(first, second, converter) { feature.allowance(converter) == 0.0 }
-  }
-
-  claim feature.margin(first, second) == feature.tolerance
-
-  spec shared = routes.shared_steps(first, second)
-  feature.parts_at(first, second, shared)
-  prove every at in shared..first.size { routes.involves(first, second, first[at]) }
-  prove every at in shared..second.size { routes.involves(first, second, second[at]) }
-  prove feature.allowed_on(first[shared..]) == 0.0
-  prove feature.allowed_on(second[shared..]) == 0.0
-  prove feature.allowed_between(first, second) == 0.0
-}
-
-// Returns how far apart any two laps of a loop may be. Rounding only loses something once, so the
-// allowances of one lap have to do for all of them.
-pub fn Feature.loop_margin(self, lap: [Size]) -> F64 {
-  claim result == @tolerance + @allowed_on(lap)
-  claim result >= @tolerance and (@has_allowances() or result == @tolerance)
-
-  @tolerance + @total_allowance(lap)
-}
-
-fn Feature.total_allowance(self, steps: [Size]) -> F64 {
-  claim result == @allowed_on(steps)
-
-  var total = 0.0
-  for at, converter in steps {
-    invariant total == @allowed_on(steps[..at])
-
-    total += @allowance(converter)
-  }
-
-  total
-}
-
-// Whether the user's comparison says that two values agree, in both orders.
-pub spec fn Feature.accepts(self, a: Value, b: Value, margin: F64) -> Bool {
-  match @comparison {
-    :exact(is_same) => is_same(a, b) and is_same(b, a)
-    :measured(measure) => is_within(measure(a, b), margin) and is_within(measure(b, a), margin)
-  }
-}
-
-spec fn is_within(distance: F64, margin: F64) -> Bool {
-  distance.is_finite() and -margin <= distance <= margin
-}
-
-// A sample has been through no converter, so it may be compared with itself in any feature.
-pub fn Feature.accepts_itself(self, sample: Value) -> Bool {
-  claim result == @accepts(sample, sample, @tolerance)
-
-  @distance(sample, sample) <= @tolerance
-}
-
-// How far apart two values are in one feature, and whether that's near enough.
-pub data Gap { distance: F64, agrees: Bool }
 
 // One sample's outcomes, seen through one feature. An outcome is named by its position.
 pub data Trial<Value: Owned> {
@@ -349,14 +210,6 @@ pub fn Trial.compare_laps(self, lap: [Size], first: Size, second: Size) -> Gap {
   @feature.gap(@outcomes[first].value, @outcomes[second].value, @feature.loop_margin(lap))
 }
 
-// Neither whether two outcomes agree nor how far apart they are depends on which comes first.
-pub proof fn order_is_ignored<Value: Owned>(trial: Trial<Value>, first: Size, second: Size) {
-  require trial.may_compare(first, second)
-  claim identical(trial.compare(first, second), trial.compare(second, first))
-
-  margin_ignores_order(trial, first, second)
-}
-
 // Whether a value differs even from itself, as NaN does. Then its differing from a later value
 // doesn't show that anything changed it.
 pub fn Trial.differs_from_itself(self, at: Size) -> Bool {
@@ -364,28 +217,4 @@ pub fn Trial.differs_from_itself(self, at: Size) -> Bool {
   claim result == @differs(at, at)
 
   not @compare(at, at).agrees
-}
-
-fn Feature.gap(self, a: Value, b: Value, margin: F64) -> Gap {
-  proved require margin >= 0.0, @is_measured() or margin == 0.0
-  claim result.agrees == @accepts(a, b, margin)
-
-  distance = @distance(a, b)
-
-  // Large allowances can add up to an infinite margin.
-  Gap { distance, agrees: distance <= margin and distance.is_finite() }
-}
-
-// A comparison may be one-sided, as "how much smaller" is, so the worse of the two orders counts.
-fn Feature.distance(self, a: Value, b: Value) -> F64 {
-  match @comparison {
-    :exact(is_same) => if is_same(a, b) and is_same(b, a) { 0.0 } else { 1.0 }
-    :measured(measure) => max(magnitude(measure(a, b)), magnitude(measure(b, a)))
-  }
-}
-
-// A broken converter often makes NaN, and a plain subtraction is negative half of the time. Neither
-// may pass for a small distance.
-fn magnitude(distance: F64) -> F64 {
-  if distance.is_nan() { F64.infinity() } else { distance.abs() }
 }

@@ -1,6 +1,36 @@
-// The terms and lemmas that only the proofs about margins need.
+// Two laws about comparing, and then the terms and lemmas that only the proofs about margins need.
 
 part of trials
+
+// Neither whether two outcomes agree nor how far apart they are depends on which comes first.
+pub proof fn order_is_ignored<Value: Owned>(trial: Trial<Value>, first: Size, second: Size) {
+  require trial.may_compare(first, second)
+  claim identical(trial.compare(first, second), trial.compare(second, first))
+
+  margin_ignores_order(trial, first, second)
+}
+
+// An allowance excuses nothing unless it's in this feature, and its converter ran after the two
+// routes parted.
+pub proof fn other_allowances_excuse_nothing<Value: Owned>(
+  feature: Feature<Value>,
+  first: [Size],
+  second: [Size],
+) {
+  require every converter: Size {
+    if routes.involves(first, second, converter) { feature.allowance(converter) == 0.0 }
+  }
+
+  claim feature.margin(first, second) == feature.tolerance
+
+  spec shared = routes.shared_steps(first, second)
+  feature.parts_at(first, second, shared)
+  prove every at in shared..first.size { routes.involves(first, second, first[at]) }
+  prove every at in shared..second.size { routes.involves(first, second, second[at]) }
+  prove feature.allowed_on(first[shared..]) == 0.0
+  prove feature.allowed_on(second[shared..]) == 0.0
+  prove feature.allowed_between(first, second) == 0.0
+}
 
 // The allowances of some steps, added up in order.
 spec fn Feature.allowed_on(self, steps: [Size]) -> F64 {
