@@ -6,7 +6,7 @@ import bitset { BitSet }
 
 import ./routes
 import ./subsets { SubsetIndex }
-import ./trials { Trial }
+import ./trials { Involvement, Trial }
 
 // Two routes took one sample to the same format, both promised to keep a feature, and their results
 // differ in it. A route is the names of its converters. The first is never the longer one, and if
@@ -133,6 +133,7 @@ pub fn Evidence.gather<Value: Owned>(edit self, sample: Str, trial: Trial<Value>
 
 // What the pairs of one trial's outcomes have shown.
 data Comparisons {
+  involvement: Involvement,
   conflicts: List<Conflict> = [],
   index: SubsetIndex = SubsetIndex.new(),
   tally: Tally,
@@ -146,26 +147,24 @@ fn compare_all<Value: Owned>(trial: Trial<Value>) -> Comparisons {
     every second in 0..trial.outcomes.size { cover(result.conflicts, trial, first, second) }
   }
 
-  var comparisons = Comparisons { tally: Tally.new(trial.links.size) }
+  var comparisons = Comparisons {
+    involvement: Involvement.new(trial),
+    tally: Tally.new(trial.links.size),
+  }
+
   points = trial.meeting_points()
-  spoiled = trial.spoiled()
   for at, point in points {
     invariant every done in points[..at] { cover_all(comparisons.conflicts, trial, done) }
 
-    comparisons.add_point(trial, spoiled, point)
+    comparisons.add_point(trial, point)
   }
 
   comparisons
 }
 
 // Agreement within a tolerance isn't transitive, so no pair can be inferred from the others.
-fn Comparisons.add_point<Value: Owned>(
-  edit self,
-  trial: Trial<Value>,
-  spoiled: [Bool],
-  point: [Size],
-) {
-  proved require trial.are_spoiled(spoiled)
+fn Comparisons.add_point<Value: Owned>(edit self, trial: Trial<Value>, point: [Size]) {
+  proved require @involvement.is_of(trial)
   proved require trial.may_compare_all(point), @is_even_handed(trial), @tally.is_earned(trial)
   claim @is_even_handed(trial) and @tally.is_earned(trial)
   claim cover_all(@conflicts, trial, point)
@@ -177,19 +176,13 @@ fn Comparisons.add_point<Value: Owned>(
         cover(@conflicts, trial, done, second) and cover(@conflicts, trial, second, done)
       }
 
-      @add_pair(trial, spoiled, first, second)
+      @add_pair(trial, first, second)
     }
   }
 }
 
-fn Comparisons.add_pair<Value: Owned>(
-  edit self,
-  trial: Trial<Value>,
-  spoiled: [Bool],
-  first: Size,
-  second: Size,
-) {
-  proved require trial.are_spoiled(spoiled)
+fn Comparisons.add_pair<Value: Owned>(edit self, trial: Trial<Value>, first: Size, second: Size) {
+  proved require @involvement.is_of(trial)
   proved require trial.may_compare(first, second), @is_even_handed(trial), @tally.is_earned(trial)
   claim @is_even_handed(trial) and @tally.is_earned(trial)
   claim cover(@conflicts, trial, first, second) and cover(@conflicts, trial, second, first)
@@ -207,7 +200,7 @@ fn Comparisons.add_pair<Value: Owned>(
     @tally.add_agreement(first_route, second_route)
   } else {
     @disagreeing_pairs += 1
-    involved = involved_in(trial, spoiled, first, second)
+    involved = @involvement.between(trial, first, second)
     keep_if_new(edit @conflicts, edit @index, Conflict {
       first,
       second,
@@ -263,55 +256,6 @@ inline fn credit_surplus(edit agreements: List<Int>, edit surplus: List<Int>, ro
 
     if replace(edit surplus[converter], 0) != 0 { agreements[converter] += 1 }
   }
-}
-
-// Returns the converters that could be why two outcomes differ.
-fn involved_in<Value: Owned>(
-  trial: Trial<Value>,
-  spoiled: [Bool],
-  first: Size,
-  second: Size,
-) -> BitSet {
-  proved require trial.may_compare(first, second), trial.are_spoiled(spoiled)
-  claim every converter: Int {
-    result.has(converter) == trial.involves(first, second, converter)
-  }
-
-  first_route = trial.outcomes[first].route
-  second_route = trial.outcomes[second].route
-
-  // Sound converters may differ over a bad value that was made before the routes parted.
-  if spoiled[first]
-      or spoiled[second]
-      or (trial.differs_from_itself(first) and trial.differs_from_itself(second)) {
-    return on_either(first_route, second_route)
-  }
-
-  after_parting(first_route, second_route)
-}
-
-// Returns the converters of both routes. Laps of a loop share hundreds of steps, which are only
-// added once.
-fn on_either(first: [Size], second: [Size]) -> BitSet {
-  claim every converter: Int {
-    result.has(converter) == any step in first + second { step == converter }
-  }
-
-  var involved = BitSet.of(second)
-  for converter in first[routes.shared_steps(first, second)..] { involved.add(converter) }
-  involved
-}
-
-// Returns the converters of both routes, apart from the steps that they share at the start.
-fn after_parting(first: [Size], second: [Size]) -> BitSet {
-  claim every converter: Int {
-    result.has(converter) == routes.involves(first, second, converter)
-  }
-
-  shared = routes.shared_steps(first, second)
-  var involved = BitSet.of(first[shared..])
-  for converter in second[shared..] { involved.add(converter) }
-  involved
 }
 
 // One fault spoils every longer route that goes through it. A conflict that involves all of another

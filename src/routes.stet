@@ -15,7 +15,7 @@ pub spec fn have_unique_names(links: [Link]) -> Bool {
 pub type Route = List<Size>
 
 // Whether a converter ran on either of two routes after they had parted.
-pub spec fn involves(first: [Size], second: [Size], converter: Int) -> Bool {
+pub spec fn runs_after_parting(first: [Size], second: [Size], converter: Int) -> Bool {
   runs_alone(first, second, converter) or runs_alone(second, first, converter)
 }
 

@@ -2,7 +2,9 @@
 // the user's comparison functions, so that it alone has to see that a feature is compared only
 // across routes that promise to keep it.
 
-part features, margins, proofs/trials
+part features, involvement, margins, proofs/trials
+
+import bitset { BitSet }
 
 import ./routes { Link, Outcome }
 
@@ -44,43 +46,6 @@ pub spec fn Trial.laps_differ(self, lap: [Size], first: Int, second: Int) -> Boo
 
 pub spec fn Trial.disagree(self, first: Int, second: Int) -> Bool {
   first != second and @differs(first, second)
-}
-
-// Whether an outcome disagrees with the sample, or was made from one that's spoiled.
-pub spec fn Trial.is_spoiled(self, at: Int) -> Bool {
-  decreases max(at, 0)
-
-  0 <= at < @outcomes.size
-    and (@disagree(0, at)
-      or (@outcomes[at].parent is some(parent) and parent < at and @is_spoiled(parent)))
-}
-
-pub spec fn Trial.are_spoiled(self, spoiled: [Bool]) -> Bool {
-  every at, is_spoiled in spoiled { is_spoiled == @is_spoiled(at) }
-}
-
-// Whether two routes may already have had a bad value when they parted.
-spec fn Trial.may_share_harm(self, first: Int, second: Int) -> Bool {
-  @is_spoiled(first) or @is_spoiled(second) or (@differs(first, first) and @differs(second, second))
-}
-
-// Whether a converter could be why two outcomes differ. It ran after their routes parted, or
-// anywhere on them if the harm may be older than that.
-pub spec fn Trial.involves(self, first: Int, second: Int, converter: Int) -> Bool {
-  0 <= first < @outcomes.size
-    and 0 <= second < @outcomes.size
-    and if @may_share_harm(first, second) {
-      any step in @outcomes[first].route + @outcomes[second].route { step == converter }
-    } else {
-      routes.involves(@outcomes[first].route, @outcomes[second].route, converter)
-    }
-}
-
-// Whether each of the named converters could be why two outcomes differ.
-pub spec fn Trial.involves_all(self, first: Int, second: Int, names: [Text]) -> Bool {
-  every name in names {
-    any converter, link in @links { link.name == name and @involves(first, second, converter) }
-  }
 }
 
 // Whether comparing two outcomes says something about a converter. If they agree, it speaks for one
@@ -170,20 +135,6 @@ pub fn Trial.meeting_points(self) -> List<List<Size>> {
   }
 
   points
-}
-
-// Returns, for each outcome, whether its route has at any point come back to the sample's format
-// and disagreed with the sample.
-pub fn Trial.spoiled(self) -> List<Bool> {
-  claim @are_spoiled(result)
-
-  var spoiled = List<Bool>()
-  for at, outcome in @outcomes {
-    was_spoiled = outcome.parent is some(parent) and spoiled[parent]
-    spoiled.push(was_spoiled or (at > 0 and @can_compare(0, at) and not @compare(0, at).agrees))
-  }
-
-  spoiled
 }
 
 pub fn Trial.margin(self, first: Size, second: Size) -> F64 {

@@ -18,15 +18,15 @@ pub proof fn other_allowances_excuse_nothing<Value: Owned>(
   second: [Size],
 ) {
   require every converter: Size {
-    if routes.involves(first, second, converter) { feature.allowance(converter) == 0.0 }
+    if routes.runs_after_parting(first, second, converter) { feature.allowance(converter) == 0.0 }
   }
 
   claim feature.margin(first, second) == feature.tolerance
 
   spec shared = routes.shared_steps(first, second)
   feature.parts_at(first, second, shared)
-  prove every at in shared..first.size { routes.involves(first, second, first[at]) }
-  prove every at in shared..second.size { routes.involves(first, second, second[at]) }
+  prove every at in shared..first.size { routes.runs_after_parting(first, second, first[at]) }
+  prove every at in shared..second.size { routes.runs_after_parting(first, second, second[at]) }
   prove feature.allowed_on(first[shared..]) == 0.0
   prove feature.allowed_on(second[shared..]) == 0.0
   prove feature.allowed_between(first, second) == 0.0
