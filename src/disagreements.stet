@@ -80,8 +80,8 @@ pub spec fn Evidence.clears(self, converter: Text, feature: Text) -> Bool {
 
 pub fn Evidence.new() -> Evidence { Evidence {} }
 
-// A disagreement between two of a trial's outcomes.
-data Conflict { first: Size, second: Size, distance: F64, involved: BitSet }
+// Two of a trial's outcomes that disagree. If it's listed, it becomes a Disagreement.
+data Clash { first: Size, second: Size, distance: F64, involved: BitSet }
 
 pub fn Evidence.gather<Value: Owned>(edit self, sample: Str, trial: Trial<Value>) {
   proved require routes.have_unique_names(trial.links)
@@ -103,16 +103,16 @@ pub fn Evidence.gather<Value: Owned>(edit self, sample: Str, trial: Trial<Value>
     }
   }
 
-  Comparisons { conflicts: seen, tally, pairs, disagreeing_pairs, .. } = compare_all(trial)
-  conflicts = narrowest(seen)
+  Comparisons { clashes: seen, tally, pairs, disagreeing_pairs, .. } = compare_all(trial)
+  clashes = narrowest(seen)
   @compared_pairs += pairs
   @disagreeing_pairs += disagreeing_pairs
-  @disagreements.append(describe_all(sample, trial, conflicts))
-  proof listed_by_conflicts(@disagreements, sample, trial, conflicts)
+  @disagreements.append(describe_all(sample, trial, clashes))
+  proof listed_by_clashes(@disagreements, sample, trial, clashes)
 
   for converter, link in trial.links {
     invariant every at, other in trial.links {
-      if at < converter and conflicts.any(conflict => conflict.involved.has(at)) {
+      if at < converter and clashes.any(clash => clash.involved.has(at)) {
         @agreements.get(other.name) is some(total)
           and total == ((old @agreements).get(other.name) else 0) + tally.agreements[at]
       } else {
@@ -121,7 +121,7 @@ pub fn Evidence.gather<Value: Owned>(edit self, sample: Str, trial: Trial<Value>
     }
 
     agreements = tally.agreements[converter]
-    is_involved = conflicts.any(conflict => conflict.involved.has(converter))
+    is_involved = clashes.any(clash => clash.involved.has(converter))
     if is_involved or agreements > 0 {
       @tested.add(Promise { converter: link.name, feature: trial.feature.name })
     }
@@ -134,7 +134,7 @@ pub fn Evidence.gather<Value: Owned>(edit self, sample: Str, trial: Trial<Value>
 // What the pairs of one trial's outcomes have shown.
 data Comparisons {
   involvement: Involvement,
-  conflicts: List<Conflict> = [],
+  clashes: List<Clash> = [],
   index: SubsetIndex = SubsetIndex.new(),
   tally: Tally,
   pairs: Int = 0,
@@ -144,7 +144,7 @@ data Comparisons {
 fn compare_all<Value: Owned>(trial: Trial<Value>) -> Comparisons {
   claim result.is_even_handed(trial) and result.tally.is_earned(trial)
   claim every first in 0..trial.outcomes.size {
-    every second in 0..trial.outcomes.size { cover(result.conflicts, trial, first, second) }
+    every second in 0..trial.outcomes.size { stand_for_pair(result.clashes, trial, first, second) }
   }
 
   var comparisons = Comparisons {
@@ -154,7 +154,7 @@ fn compare_all<Value: Owned>(trial: Trial<Value>) -> Comparisons {
 
   points = trial.meeting_points()
   for at, point in points {
-    invariant every done in points[..at] { cover_all(comparisons.conflicts, trial, done) }
+    invariant every done in points[..at] { stand_for_point(comparisons.clashes, trial, done) }
 
     comparisons.add_point(trial, point)
   }
@@ -167,13 +167,14 @@ fn Comparisons.add_point<Value: Owned>(edit self, trial: Trial<Value>, point: [S
   proved require @involvement.is_of(trial)
   proved require trial.may_compare_all(point), @is_even_handed(trial), @tally.is_earned(trial)
   claim @is_even_handed(trial) and @tally.is_earned(trial)
-  claim cover_all(@conflicts, trial, point)
-  claim stand_for(@conflicts, old @conflicts)
+  claim stand_for_point(@clashes, trial, point)
+  claim stand_for(@clashes, old @clashes)
 
   for position, second in point {
     for earlier, first in point[..position] {
       invariant every done in point[..earlier] {
-        cover(@conflicts, trial, done, second) and cover(@conflicts, trial, second, done)
+        stand_for_pair(@clashes, trial, done, second)
+          and stand_for_pair(@clashes, trial, second, done)
       }
 
       @add_pair(trial, first, second)
@@ -185,8 +186,9 @@ fn Comparisons.add_pair<Value: Owned>(edit self, trial: Trial<Value>, first: Siz
   proved require @involvement.is_of(trial)
   proved require trial.may_compare(first, second), @is_even_handed(trial), @tally.is_earned(trial)
   claim @is_even_handed(trial) and @tally.is_earned(trial)
-  claim cover(@conflicts, trial, first, second) and cover(@conflicts, trial, second, first)
-  claim stand_for(@conflicts, old @conflicts)
+  claim stand_for_pair(@clashes, trial, first, second)
+    and stand_for_pair(@clashes, trial, second, first)
+  claim stand_for(@clashes, old @clashes)
 
   first_route = trial.outcomes[first].route
   second_route = trial.outcomes[second].route
@@ -201,7 +203,7 @@ fn Comparisons.add_pair<Value: Owned>(edit self, trial: Trial<Value>, first: Siz
   } else {
     @disagreeing_pairs += 1
     involved = @involvement.between(trial, first, second)
-    keep_if_new(edit @conflicts, edit @index, Conflict {
+    keep_if_new(edit @clashes, edit @index, Clash {
       first,
       second,
       distance: gap.distance,
@@ -258,67 +260,67 @@ inline fn credit_surplus(edit agreements: List<Int>, edit surplus: List<Int>, ro
   }
 }
 
-// One fault spoils every longer route that goes through it. A conflict that involves all of another
+// One fault spoils every longer route that goes through it. A clash that involves all of another
 // one's converters adds nothing, since whatever explains the narrow one explains it too.
-fn keep_if_new(edit conflicts: List<Conflict>, edit index: SubsetIndex, take found: Conflict) {
-  claim stand_for(conflicts, old conflicts) and stand_for(conflicts, [old found])
-  claim every kept in conflicts {
-    identical(kept, old found) or any known in old conflicts { identical(kept, known) }
+fn keep_if_new(edit clashes: List<Clash>, edit index: SubsetIndex, take found: Clash) {
+  claim stand_for(clashes, old clashes) and stand_for(clashes, [old found])
+  claim every kept in clashes {
+    identical(kept, old found) or any known in old clashes { identical(kept, known) }
   }
 
-  // The index only proposes a narrower conflict, so no slip in it could lose this one.
+  // The index only proposes a narrower clash, so no slip in it could lose this one.
   converters = found.involved.list()
-  if index.find_within(converters) is some(at) and found.involved.has_all(conflicts[at].involved) {
+  if index.find_within(converters) is some(at) and found.involved.has_all(clashes[at].involved) {
     return
   }
 
-  index.add(converters, conflicts.size)
-  conflicts.push(found)
+  index.add(converters, clashes.size)
+  clashes.push(found)
 }
 
-// Leaves out the conflicts that a later one made needless, and puts the narrowest first.
-fn narrowest(conflicts: [Conflict]) -> List<Conflict> {
-  claim stand_for(result, conflicts)
+// Leaves out the clashes that a later one made needless, and puts the narrowest first.
+fn narrowest(clashes: [Clash]) -> List<Clash> {
+  claim stand_for(result, clashes)
   claim every kept in result {
-    any known in conflicts { identical(kept, known) }
+    any known in clashes { identical(kept, known) }
   }
 
-  var kept = List<Conflict>(), index = SubsetIndex.new()
-  for conflict in conflicts.sorted_by(conflict => conflict.involved.count()) {
-    keep_if_new(edit kept, edit index, conflict)
+  var kept = List<Clash>(), index = SubsetIndex.new()
+  for clash in clashes.sorted_by(clash => clash.involved.count()) {
+    keep_if_new(edit kept, edit index, clash)
   }
 
   kept
 }
 
-// Returns the conflicts as a user sees them.
+// Returns the clashes as a user sees them.
 fn describe_all<Value: Owned>(
   sample: Str,
   trial: Trial<Value>,
-  conflicts: [Conflict],
+  clashes: [Clash],
 ) -> List<Disagreement> {
   claim every found in result {
-    any conflict in conflicts { found.describes(sample, trial, conflict) }
+    any clash in clashes { found.describes(sample, trial, clash) }
   }
 
-  claim every conflict in conflicts {
-    any found in result { found.describes(sample, trial, conflict) }
+  claim every clash in clashes {
+    any found in result { found.describes(sample, trial, clash) }
   }
 
-  conflicts.map(conflict => describe(sample, trial, conflict))
+  clashes.map(clash => describe(sample, trial, clash))
 }
 
-fn describe<Value: Owned>(sample: Str, trial: Trial<Value>, conflict: Conflict) -> Disagreement {
-  claim result.describes(sample, trial, conflict)
+fn describe<Value: Owned>(sample: Str, trial: Trial<Value>, clash: Clash) -> Disagreement {
+  claim result.describes(sample, trial, clash)
 
   Disagreement {
     sample,
     feature: trial.feature.name,
-    format: trial.outcomes[conflict.first].format,
-    first: routes.names(trial.links, trial.outcomes[conflict.first].route),
-    second: routes.names(trial.links, trial.outcomes[conflict.second].route),
-    distance: conflict.distance,
-    margin: trial.margin(conflict.first, conflict.second),
-    involved: routes.names(trial.links, conflict.involved.list()),
+    format: trial.outcomes[clash.first].format,
+    first: routes.names(trial.links, trial.outcomes[clash.first].route),
+    second: routes.names(trial.links, trial.outcomes[clash.second].route),
+    distance: clash.distance,
+    margin: trial.margin(clash.first, clash.second),
+    involved: routes.names(trial.links, clash.involved.list()),
   }
 }

@@ -15,8 +15,8 @@ pub proof fn still_account_for<Value: Owned>(
   }
 }
 
-// Whether any converters that touch all of the conflicts in `kept` must touch all in `seen` too.
-spec fn stand_for(kept: [Conflict], seen: [Conflict]) -> Bool {
+// Whether any converters that touch all of the clashes in `kept` must touch all in `seen` too.
+spec fn stand_for(kept: [Clash], seen: [Clash]) -> Bool {
   every wide in seen {
     any narrow in kept {
       every converter: Int {
@@ -27,31 +27,30 @@ spec fn stand_for(kept: [Conflict], seen: [Conflict]) -> Bool {
 }
 
 // Whether each of its converters could be why two outcomes differ.
-spec fn Conflict.is_within<Value: Owned>(
-  self,
-  trial: Trial<Value>,
-  first: Int,
-  second: Int,
-) -> Bool {
+spec fn Clash.is_within<Value: Owned>(self, trial: Trial<Value>, first: Int, second: Int) -> Bool {
   every converter: Int {
     if @involved.has(converter) { trial.involves(first, second, converter) }
   }
 }
 
-// Whether two outcomes agree, or one of the conflicts stands for their disagreement.
-spec fn cover<Value: Owned>(
-  conflicts: [Conflict],
+// Whether two outcomes agree, or one of the clashes stands for their disagreement.
+spec fn stand_for_pair<Value: Owned>(
+  clashes: [Clash],
   trial: Trial<Value>,
   first: Int,
   second: Int,
 ) -> Bool {
   not trial.disagree(first, second)
-    or any conflict in conflicts { conflict.is_within(trial, first, second) }
+    or any clash in clashes { clash.is_within(trial, first, second) }
 }
 
-spec fn cover_all<Value: Owned>(conflicts: [Conflict], trial: Trial<Value>, point: [Size]) -> Bool {
+spec fn stand_for_point<Value: Owned>(
+  clashes: [Clash],
+  trial: Trial<Value>,
+  point: [Size],
+) -> Bool {
   every first in point {
-    every second in point { cover(conflicts, trial, first, second) }
+    every second in point { stand_for_pair(clashes, trial, first, second) }
   }
 }
 
@@ -61,7 +60,7 @@ spec fn Comparisons.is_even_handed<Value: Owned>(self, trial: Trial<Value>) -> B
     every b in 0..trial.links.size {
       if trial.confounds(a, b) {
         @tally.agreements[a] == @tally.agreements[b]
-          and every conflict in @conflicts { conflict.involved.has(a) == conflict.involved.has(b) }
+          and every clash in @clashes { clash.involved.has(a) == clash.involved.has(b) }
       }
     }
   }
@@ -72,35 +71,35 @@ spec fn Tally.is_earned<Value: Owned>(self, trial: Trial<Value>) -> Bool {
   every converter, count in @agreements { count <= 0 or trial.speaks_for(converter) }
 }
 
-// Whether it names this sample and feature, and just the conflict's converters.
+// Whether it names this sample and feature, and just the clash's converters.
 spec fn Disagreement.describes<Value: Owned>(
   self,
   sample: Str,
   trial: Trial<Value>,
-  conflict: Conflict,
+  clash: Clash,
 ) -> Bool {
   @sample == sample
     and @feature == trial.feature.name
     and (every name in @involved {
-      any converter, link in trial.links { link.name == name and conflict.involved.has(converter) }
+      any converter, link in trial.links { link.name == name and clash.involved.has(converter) }
     })
     and every converter, link in trial.links {
-      if conflict.involved.has(converter) { @involved.has(link.name) }
+      if clash.involved.has(converter) { @involved.has(link.name) }
     }
 }
 
-proof fn listed_by_conflicts<Value: Owned>(
+proof fn listed_by_clashes<Value: Owned>(
   listed: [Disagreement],
   sample: Str,
   trial: Trial<Value>,
-  conflicts: [Conflict],
+  clashes: [Clash],
 ) {
-  require every conflict in conflicts {
-    any found in listed { found.describes(sample, trial, conflict) }
+  require every clash in clashes {
+    any found in listed { found.describes(sample, trial, clash) }
   }
 
   require every first in 0..trial.outcomes.size {
-    every second in 0..trial.outcomes.size { cover(conflicts, trial, first, second) }
+    every second in 0..trial.outcomes.size { stand_for_pair(clashes, trial, first, second) }
   }
 
   claim account_for(listed, sample, trial)
