@@ -1,42 +1,68 @@
-// Chooses a few options that touch every conflict, in little time however many that takes. Options
-// and conflicts are named by their positions.
+// Finds one cover of a lineup, in little time however many suspects that takes.
 
-// The conflicts that an option touches, and how much there is against choosing it.
-pub data Option { conflicts: List<Size>, cost: Int }
+import bitset { BitSet }
+
+import ./suspects { Conflict, Lineup }
+
+// Returns a cover that uses none of `ruled_out`. It has few suspects, though not always the fewest,
+// and none can be left out, or swapped for one that was less often seen to work.
+pub fn guess(lineup: Lineup, ruled_out: BitSet) -> List<Size> {
+  claim lineup.is_cover(result) and every at in result { not ruled_out.has(at) }
+
+  // Ruling suspects out could change even a guess that has none of them, and trust mustn't.
+  var chosen = choose_without(lineup, BitSet.new())
+  if chosen.any(at => ruled_out.has(at)) { chosen = choose_without(lineup, ruled_out) }
+
+  if lineup.first_missed(chosen) is not none {
+    panic("each conflict has a suspect that may be chosen")
+  }
+
+  chosen
+}
 
 type Guess {
-  options: [Option],
+  lineup: read Lineup,
 
-  // For each conflict, the options that touch it, and how many of those are chosen.
+  // The suspects that may be chosen. Here and in `rivals`, the fewest agreements come first.
+  allowed: List<Size>,
+
+  // For each conflict, the allowed suspects that are in it, and how many of those are chosen.
   rivals: List<List<Size>>,
   touches: List<Int>,
 
   chosen: Set<Size> = Set(),
 }
-
-// Returns few options, though not always the fewest. None can be left out, or swapped for one that
-// costs less.
-pub fn choose(options: [Option], conflict_count: Size) -> List<Size> {
-  var rivals = List.filled(conflict_count, List<Size>())
-  for at, option in options {
-    for conflict in option.conflicts { rivals[conflict].push(at) }
+  claim every at in @chosen { @allowed.has(at) }
+  claim every rivals in @rivals {
+    every at in rivals { @allowed.has(at) }
   }
 
-  var guess = Guess { options, rivals, touches: List.filled(conflict_count, 0) }
-  guess.add_greedily()
+fn choose_without(lineup: Lineup, ruled_out: BitSet) -> List<Size> {
+  claim every at in result { not ruled_out.has(at) }
 
-  // Each swap lowers the total cost, so this ends.
-  guess.drop_spares()
-  while guess.swap_for_cheaper() { guess.drop_spares() }
+  allowed = List<Size>
+    .filled_by(lineup.suspects.size, at => at)
+    .filter(at => not ruled_out.has(at))
+    .sorted_by(at => lineup.suspects[at].agreements)
+  var rivals = List.filled(lineup.involved.size, List<Size>())
+  for at in allowed {
+    for conflict in lineup.conflicts[at].iter() { rivals[conflict].push(at) }
+  }
 
-  guess.chosen.keys()
+  var draft = Guess { lineup, allowed, rivals, touches: List.filled(lineup.involved.size, 0) }
+  draft.add_greedily()
+
+  // Each swap lowers the total of the agreements, so this ends.
+  draft.drop_spares()
+  while draft.swap_for_likelier() { draft.drop_spares() }
+
+  draft.chosen.keys()
 }
 
-// Keeps adding the option that touches most of the conflicts that are still missed.
+// Keeps adding the first suspect of those that are in most of the conflicts that are still missed.
 fn Guess.add_greedily(edit self) {
-  everyone = List<Size>.filled_by(@options.size, at => at)
-  var gains = @options.map(option => option.conflicts.size)
-  while everyone.min_by(at => (-gains[at], @options[at].cost)) is some(best) and gains[best] > 0 {
+  var gains = @lineup.conflicts.map(conflicts => Int(conflicts.count()))
+  while @allowed.min_by(at => -gains[at]) is some(best) and gains[best] > 0 {
     @add(best)
     for conflict in @left_to(best) {
       for rival in @rivals[conflict] { gains[rival] -= 1 }
@@ -45,23 +71,24 @@ fn Guess.add_greedily(edit self) {
 }
 
 fn Guess.drop_spares(edit self) {
-  for at in @costliest_first() {
+  for at in @least_likely_first() {
     if @left_to(at).is_empty() { @remove(at) }
   }
 }
 
-// Tries to replace each chosen option, and returns whether any was.
-fn Guess.swap_for_cheaper(edit self) -> Bool {
+// Tries to replace each chosen suspect, and returns whether any was.
+fn Guess.swap_for_likelier(edit self) -> Bool {
   var has_swapped = false
-  for at in @costliest_first() {
+  for at in @least_likely_first() {
     needs = @left_to(at)
 
     // An earlier swap may have made this one spare.
     first = needs.first() else continue
-    cheapest = @rivals[first]
-      .filter(rival => needs.all(conflict => @rivals[conflict].has(rival)))
-      .min_by(rival => @options[rival].cost)
-    if cheapest is some(rival) and @options[rival].cost < @options[at].cost {
+    likeliest = @rivals[first].first_where(rival => {
+      needs.all(conflict => @lineup.conflicts[rival].has(conflict))
+    })
+
+    if likeliest is some(rival) and @agreements(rival) < @agreements(at) {
       @remove(at)
       @add(rival)
       has_swapped = true
@@ -71,19 +98,23 @@ fn Guess.swap_for_cheaper(edit self) -> Bool {
   has_swapped
 }
 
-fn Guess.costliest_first(self) -> List<Size> { @chosen.keys().sorted_by(at => -@options[at].cost) }
+fn Guess.agreements(self, at: Size) -> Int { @lineup.suspects[at].agreements }
 
-// Returns the conflicts that a chosen option touches, and no other chosen one does.
-fn Guess.left_to(self, at: Size) -> List<Size> {
-  @options[at].conflicts.filter(conflict => @touches[conflict] == 1)
+fn Guess.least_likely_first(self) -> List<Size> { @chosen.keys().sorted_by(at => -@agreements(at)) }
+
+// Returns the conflicts that a chosen suspect is in, and no other chosen one is.
+fn Guess.left_to(self, at: Size) -> List<Conflict> {
+  @lineup.conflicts[at].list().filter(conflict => @touches[conflict] == 1)
 }
 
 fn Guess.add(edit self, at: Size) {
+  proved require @allowed.has(at)
+
   @chosen.add(at)
-  for conflict in @options[at].conflicts { @touches[conflict] += 1 }
+  for conflict in @lineup.conflicts[at].iter() { @touches[conflict] += 1 }
 }
 
 fn Guess.remove(edit self, at: Size) {
   @chosen.swap_remove(at)
-  for conflict in @options[at].conflicts { @touches[conflict] -= 1 }
+  for conflict in @lineup.conflicts[at].iter() { @touches[conflict] -= 1 }
 }

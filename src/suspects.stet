@@ -3,7 +3,7 @@
 import bitset { BitSet }
 
 import ./disagreements { Disagreement }
-import ./guesses { Option }
+import ./guesses
 
 // Converters that the tested routes can't tell apart, so any one of them would explain the same.
 pub data Suspect {
@@ -59,32 +59,39 @@ spec fn Suspect.is_within(self, involved: [Text]) -> Bool {
   @converters.size > 0 and every name in @converters { involved.has(name) }
 }
 
+// A conflict is a set of converters that some disagreement involves, so one of them is at fault.
+// It's named by its position in a Lineup, and so is a suspect.
+pub type Conflict = Size
+
+// The suspects, and the conflicts that they have to explain.
+pub type Lineup {
+  // For each conflict, the converters that it involves.
+  pub readonly involved: List<List<Text>>,
+
+  pub readonly suspects: List<Suspect>,
+
+  // For each suspect, the conflicts that it's in.
+  pub readonly conflicts: List<BitSet>,
+}
+  claim @conflicts.size == @suspects.size and every at, suspect in @suspects {
+    suspect.converters.size > 0 and every conflict, names in @involved {
+      if @conflicts[at].has(conflict) { suspect.is_within(names) }
+    }
+  }
+
 // Whether two converters are in just the same conflicts, and as many agreements speak for each.
-spec fn are_alike(a: Text, b: Text, conflicts: [List<Text>], agreements: Map<Text, Int>) -> Bool {
+spec fn are_alike(a: Text, b: Text, involved: [List<Text>], agreements: Map<Text, Int>) -> Bool {
   agreements.get(a) == agreements.get(b)
-    and every conflict in conflicts { conflict.has(a) == conflict.has(b) }
+    and every names in involved { names.has(a) == names.has(b) }
 }
 
-spec fn Suspect.has_all_alike(self, conflicts: [List<Text>], agreements: Map<Text, Int>) -> Bool {
+spec fn Suspect.has_all_alike(self, involved: [List<Text>], agreements: Map<Text, Int>) -> Bool {
   every name in @converters {
     every other: Text {
-      if are_alike(name, other, conflicts, agreements) { @converters.has(other) }
+      if are_alike(name, other, involved, agreements) { @converters.has(other) }
     }
   }
 }
-
-// A suspect, and the conflicts that it's involved in, by their positions.
-data Candidate { suspect: Suspect, conflicts: BitSet }
-
-spec fn Candidate.is_truthful(self, conflicts: [List<Text>]) -> Bool {
-  every at, conflict in conflicts {
-    if @conflicts.has(at) { @suspect.is_within(conflict) }
-  }
-}
-
-// The conflicts are the different sets of converters that disagreements involve.
-type Search { candidates: List<Candidate>, conflicts: List<List<Text>>, max_suspects: Int }
-  claim every candidate in @candidates { candidate.is_truthful(@conflicts) }
 
 // Returns every explanation with up to `max_suspects` suspects, or one larger guess if that's
 // too few. The smallest come first, and among those the ones with the least in their defense. None
@@ -112,44 +119,41 @@ pub fn explain(
 
   if found.is_empty() or first_among_trusted(found, trusted) is not none { return [] }
 
-  // The search branches least if it starts with the narrowest conflicts.
-  conflicts = Set.of(found.map(each => each.involved)).keys().sorted_by(conflict => conflict.size)
+  lineup = Lineup.new(found, agreements)
+  likeliest(lineup, wholly_trusted(lineup, trusted), max_suspects)
+}
 
-  search = Search { candidates: group_alike(conflicts, agreements), conflicts, max_suspects }
-  ruled_out = search.wholly_trusted(trusted)
+// Returns the explanations that use none of the suspects in `ruled_out`, or a guess at one.
+fn likeliest(lineup: Lineup, ruled_out: BitSet, max_suspects: Int) -> List<Explanation> {
+  claim result.size > 0
+  claim every explanation in result { explanation.is_drawn_from(lineup, ruled_out) }
 
-  var covers = search.covers_from([], ruled_out)
-  if covers.is_empty() { covers.push(search.guess(ruled_out)) }
-
-  explanations = covers.map(cover => search.describe(cover))
-  prove every disagreement in found { search.conflicts.has(disagreement.involved) }
-  prove every conflict in search.conflicts {
-    any disagreement in found { disagreement.involved == conflict }
+  small = small_covers(lineup, ruled_out, max_suspects)
+  if small.is_empty() {
+    return [describe(lineup, guesses.guess(lineup, ruled_out), is_guess: true)]
   }
 
-  prove every candidate in search.candidates {
-    candidate.suspect.has_all_alike(search.conflicts, agreements)
-  }
-
-  prove respect_trust(explanations, trusted)
-
-  ranked = explanations.sorted_by(explanation => {
+  small.map(cover => describe(lineup, cover, is_guess: false)).sorted_by(explanation => {
     (explanation.suspects.size, explanation.suspects.sum(suspect => suspect.agreements))
   })
+}
 
-  prove every a: Text {
-    every b: Text {
-      if agreements.get(a) == agreements.get(b)
-          and every each in found { each.involved.has(a) == each.involved.has(b) } {
-        keep_together(ranked, a, b)
-      }
-    }
-  } by {
-    prove are_alike(a, b, search.conflicts, agreements)
-      and are_alike(b, a, search.conflicts, agreements)
+// Whether it touches every conflict, with suspects of the lineup that aren't ruled out.
+spec fn Explanation.is_drawn_from(self, lineup: Lineup, ruled_out: BitSet) -> Bool {
+  (every names in lineup.involved { @touches(names) }) and every suspect in @suspects {
+    any at, known in lineup.suspects { known == suspect and not ruled_out.has(at) }
+  }
+}
+
+fn describe(lineup: Lineup, cover: [Size], is_guess: Bool) -> Explanation {
+  proved require lineup.is_cover(cover)
+  claim every names in lineup.involved { result.touches(names) }
+  claim every suspect in result.suspects {
+    any at in cover { at < lineup.suspects.size and lineup.suspects[at] == suspect }
   }
 
-  ranked
+  chosen = cover.map(at => lineup.suspects[at])
+  Explanation { suspects: chosen.sorted_by(suspect => suspect.converters[..]), is_guess }
 }
 
 // Returns the first disagreement that involves only trusted converters. Nothing can explain it.
@@ -157,204 +161,185 @@ pub fn first_among_trusted(found: [Disagreement], trusted: Set<Text>) -> Disagre
   found.first_where(each => are_all_trusted(each.involved, trusted))
 }
 
-fn are_all_trusted(converters: [Text], trusted: Set<Text>) -> Bool {
-  not converters.is_empty() and converters.all(name => trusted.has(name))
-}
-
-// Puts converters together if they're in the same conflicts, and as many agreements speak for each.
-fn group_alike(conflicts: [List<Text>], agreements: Map<Text, Int>) -> List<Candidate> {
-  claim every candidate in result { candidate.suspect.converters.size > 0 }
-  claim every candidate in result {
-    candidate.is_truthful(conflicts) and candidate.suspect.has_all_alike(conflicts, agreements)
-  }
-
-  positions = positions_by_converter(conflicts)
-  converters = positions.keys()
-  alike = converters.group_by(name => record_of(name, positions, agreements))
-  prove every record, names in alike {
-    every other: Text {
-      names.has(other)
-        == (converters.has(other) and record_of(other, positions, agreements) == record)
-    }
-  }
-
-  prove every name in converters {
-    every other: Text {
-      if are_alike(name, other, conflicts, agreements) {
-        converters.has(other)
-          and record_of(other, positions, agreements) == record_of(name, positions, agreements)
-      }
-    }
-  }
-
-  alike.map((record, names) => Candidate {
-    suspect: Suspect { converters: names, agreements: record.agreements },
-    conflicts: BitSet.of(record.conflicts),
-  })
-}
-
-// For each converter, the positions of the conflicts that it's in.
-fn positions_by_converter(conflicts: [List<Text>]) -> Map<Text, List<Size>> {
-  claim every name, positions in result {
-    every at in positions { at < conflicts.size and conflicts[at].has(name) }
-  }
-
-  claim every a: Text {
-    every b: Text {
-      if every conflict in conflicts { conflict.has(a) == conflict.has(b) } {
-        result.get(a) == result.get(b)
-      }
-    }
-  }
-
-  var positions = Map<Text, List<Size>>()
-  for at, conflict in conflicts { add_position(edit positions, conflict, at) }
-
-  positions
-}
-
-// Adds `at` once to the list of each converter in a conflict.
-fn add_position(edit positions: Map<Text, List<Size>>, conflict: [Text], at: Size) {
-  claim every name: Text {
-    if conflict.has(name) {
-      positions.get(name) is some(now) and now == ((old positions).get(name) else []) + [at]
-    } else {
-      positions.get(name) == (old positions).get(name)
-    }
-  }
-
-  for done, converter in conflict {
-    invariant every name: Text {
-      if conflict[..done].has(name) {
-        positions.get(name) is some(now) and now == ((old positions).get(name) else []) + [at]
-      } else {
-        positions.get(name) == (old positions).get(name)
-      }
-    }
-
-    if not conflict[..done].has(converter) { positions.get_or_insert(converter, []).push(at) }
-  }
-}
-
-// What the comparisons say about a converter: which conflicts it's in, and what speaks for it.
-data Record { conflicts: List<Size>, agreements: Int }
-
-fn record_of(name: Text, positions: Map<Text, List<Size>>, agreements: Map<Text, Int>) -> Record {
-  Record { conflicts: positions.get(name) else [], agreements: agreements.get(name) else 0 }
-}
-
-// A cover is a choice of candidates that misses no conflict.
-spec fn Search.is_cover(self, chosen: [Size]) -> Bool {
-  every conflict in 0..@conflicts.size { @reaches(chosen, conflict) }
-}
-
-spec fn Search.reaches(self, chosen: [Size], conflict: Int) -> Bool {
-  any at in chosen {
-    at < @candidates.size and @candidates[at].conflicts.has(conflict)
-  }
-}
-
-// A suspect that's only partly trusted stays whole, since the routes can't tell its parts apart.
-fn Search.wholly_trusted(self, trusted: Set<Text>) -> BitSet {
-  claim every at, candidate in @candidates {
-    if are_all_trusted(candidate.suspect.converters, trusted) { result.has(at) }
-  }
+// Returns the suspects that trust rules out. One that's only partly trusted stays whole, since the
+// routes can't tell its parts apart.
+fn wholly_trusted(lineup: Lineup, trusted: Set<Text>) -> BitSet {
+  claim every at, suspect in lineup.suspects { result.has(at) or suspect.may_be_blamed(trusted) }
 
   var found = BitSet.new()
-  for at, candidate in @candidates {
-    if are_all_trusted(candidate.suspect.converters, trusted) { found.add(at) }
+  for at, suspect in lineup.suspects {
+    if are_all_trusted(suspect.converters, trusted) { found.add(at) }
   }
 
   found
 }
 
-// Returns the small covers that begin with `chosen`, use none of `ruled_out` and have no candidate
-// to spare.
-fn Search.covers_from(self, chosen: [Size], ruled_out: BitSet) -> List<List<Size>> {
-  claim every cover in result { @is_cover(cover) }
-  claim every cover in result {
-    every at in cover { chosen.has(at) or not ruled_out.has(at) }
+// This is false of an empty list. Every disagreement involves some converter, but that isn't
+// proved. If a bug made one that didn't, it mustn't pass for a trusted one and so remove every
+// explanation, though the user may have trusted nothing. It makes `guess` panic instead.
+fn are_all_trusted(converters: [Text], trusted: Set<Text>) -> Bool {
+  not converters.is_empty() and converters.all(name => trusted.has(name))
+}
+
+// Puts converters together if they're in the same conflicts, and as many agreements speak for each.
+pub fn Lineup.new(found: [Disagreement], agreements: Map<Text, Int>) -> Lineup {
+  claim every disagreement in found { result.involved.has(disagreement.involved) }
+  claim every names in result.involved {
+    any disagreement in found { disagreement.involved == names }
   }
 
-  claim terminates
-  decreases @max_suspects - chosen.size
+  claim every suspect in result.suspects { suspect.has_all_alike(result.involved, agreements) }
 
-  missed = @first_missed(chosen) else return [copy chosen]
-  if chosen.size >= @max_suspects { return [] }
+  // A search branches least if it starts with the narrowest conflicts.
+  involved = Set.of(found.map(each => each.involved)).keys().sorted_by(names => names.size)
 
-  var covers = List<List<Size>>(), tried = copy ruled_out
-  for at, candidate in @candidates {
-    invariant every other: Int {
-      if ruled_out.has(other) { tried.has(other) }
+  conflicts = conflicts_by_converter(involved)
+  converters = conflicts.keys()
+  alike = converters.group_by(name => record_of(name, conflicts, agreements))
+  prove every record, names in alike {
+    every other: Text {
+      names.has(other)
+        == (converters.has(other) and record_of(other, conflicts, agreements) == record)
+    }
+  }
+
+  prove every name in converters {
+    every other: Text {
+      if are_alike(name, other, involved, agreements) {
+        converters.has(other)
+          and record_of(other, conflicts, agreements) == record_of(name, conflicts, agreements)
+      }
+    }
+  }
+
+  Lineup {
+    involved,
+    suspects: alike.map((record, names) => Suspect {
+      converters: names,
+      agreements: record.agreements,
+    }),
+    conflicts: alike.map((record, _) => BitSet.of(record.conflicts)),
+  }
+}
+
+// For each converter, the conflicts that it's in.
+fn conflicts_by_converter(involved: [List<Text>]) -> Map<Text, List<Conflict>> {
+  claim every name, conflicts in result {
+    every conflict in conflicts { conflict < involved.size and involved[conflict].has(name) }
+  }
+
+  claim every a: Text {
+    every b: Text {
+      if every names in involved { names.has(a) == names.has(b) } { result.get(a) == result.get(b) }
+    }
+  }
+
+  var conflicts = Map<Text, List<Conflict>>()
+  for conflict, names in involved { add_conflict(edit conflicts, conflict, names) }
+
+  conflicts
+}
+
+// Adds a conflict once to the list of each of its converters.
+fn add_conflict(edit conflicts: Map<Text, List<Conflict>>, conflict: Conflict, names: [Text]) {
+  claim every name: Text {
+    if names.has(name) {
+      conflicts.get(name) is some(now) and now == ((old conflicts).get(name) else []) + [conflict]
+    } else {
+      conflicts.get(name) == (old conflicts).get(name)
+    }
+  }
+
+  for done, converter in names {
+    invariant every name: Text {
+      if names[..done].has(name) {
+        conflicts.get(name) is some(now) and now == ((old conflicts).get(name) else []) + [conflict]
+      } else {
+        conflicts.get(name) == (old conflicts).get(name)
+      }
     }
 
-    if not candidate.conflicts.has(missed) or tried.has(at) { continue }
-
-    // This pass finds every cover that has this candidate, so later ones mustn't find them again.
-    tried.add(at)
-    longer = chosen + [at]
-
-    // allow(deep-input): each level adds another converter, and stops at the caller's limit.
-    if not @has_spare(longer) { covers.append(@covers_from(longer, tried)) }
+    if not names[..done].has(converter) { conflicts.get_or_insert(converter, []).push(conflict) }
   }
-
-  covers
 }
 
-// Finds one cover that uses none of `ruled_out`, in little time however large it has to be.
-fn Search.guess(self, ruled_out: BitSet) -> List<Size> {
-  claim @is_cover(result) and every at in result { not ruled_out.has(at) }
+// What the comparisons say about a converter: which conflicts it's in, and what speaks for it.
+data Record { conflicts: List<Conflict>, agreements: Int }
 
-  // Ruling candidates out could change even a guess that has none of them, and trust mustn't.
-  var chosen = @choose_without(BitSet.new())
-  if chosen.any(at => ruled_out.has(at)) { chosen = @choose_without(ruled_out) }
-
-  if @first_missed(chosen) is not none { panic("each conflict has a candidate that may be chosen") }
-  chosen
+fn record_of(
+  name: Text,
+  conflicts: Map<Text, List<Conflict>>,
+  agreements: Map<Text, Int>,
+) -> Record {
+  Record { conflicts: conflicts.get(name) else [], agreements: agreements.get(name) else 0 }
 }
 
-fn Search.choose_without(self, ruled_out: BitSet) -> List<Size> {
-  claim every at in result { not ruled_out.has(at) }
-
-  allowed = List<Size>.filled_by(@candidates.size, at => at).filter(at => not ruled_out.has(at))
-  options = allowed.map(at => Option {
-    conflicts: @candidates[at].conflicts.list(),
-    cost: @candidates[at].suspect.agreements,
-  })
-
-  guesses.choose(options, @conflicts.size).map(option => allowed[option])
+// A cover is a choice of suspects that misses no conflict.
+pub spec fn Lineup.is_cover(self, chosen: [Size]) -> Bool {
+  every conflict in 0..@involved.size { @reaches(chosen, conflict) }
 }
 
-fn Search.first_missed(self, chosen: [Size]) -> Size? {
+spec fn Lineup.reaches(self, chosen: [Size], conflict: Int) -> Bool {
+  any at in chosen { at < @conflicts.size and @conflicts[at].has(conflict) }
+}
+
+pub fn Lineup.first_missed(self, chosen: [Size]) -> Conflict? {
   claim if result is none { @is_cover(chosen) }
 
-  for conflict in 0..@conflicts.size {
-    if not chosen.any(at => @candidates[at].conflicts.has(conflict)) { return conflict }
+  for conflict in 0..@involved.size {
+    if not chosen.any(at => @conflicts[at].has(conflict)) { return conflict }
   }
 
   none
 }
 
-// Whether some candidate is only involved in conflicts that the others are in too.
-fn Search.has_spare(self, chosen: [Size]) -> Bool {
+// Returns the covers of up to `max_suspects` that begin with `chosen`, use none of `ruled_out` and
+// have no suspect to spare.
+fn small_covers(
+  lineup: Lineup,
+  ruled_out: BitSet,
+  max_suspects: Int,
+  chosen: [Size] = [],
+) -> List<List<Size>> {
+  claim every cover in result { lineup.is_cover(cover) }
+  claim every cover in result {
+    every at in cover { chosen.has(at) or not ruled_out.has(at) }
+  }
+
+  claim terminates
+  decreases max_suspects - chosen.size
+
+  missed = lineup.first_missed(chosen) else return [copy chosen]
+  if chosen.size >= max_suspects { return [] }
+
+  var covers = List<List<Size>>(), tried = copy ruled_out
+  for at, conflicts in lineup.conflicts {
+    invariant every other: Int {
+      if ruled_out.has(other) { tried.has(other) }
+    }
+
+    if not conflicts.has(missed) or tried.has(at) { continue }
+
+    // This pass finds every cover that has this suspect, so later ones mustn't find them again.
+    tried.add(at)
+    longer = chosen + [at]
+    if has_spare(lineup, longer) { continue }
+
+    // allow(deep-input): each level adds another suspect, and stops at the caller's limit.
+    covers.append(small_covers(lineup, tried, max_suspects, longer))
+  }
+
+  covers
+}
+
+// Whether some chosen suspect is only in conflicts that the others are in too.
+fn has_spare(lineup: Lineup, chosen: [Size]) -> Bool {
   chosen.any(spare => {
-    var only_its = copy @candidates[spare].conflicts
+    var only_its = copy lineup.conflicts[spare]
     for other in chosen {
-      if other != spare { only_its.remove_all(@candidates[other].conflicts) }
+      if other != spare { only_its.remove_all(lineup.conflicts[other]) }
     }
 
     only_its.is_empty()
   })
-}
-
-fn Search.describe(self, cover: [Size]) -> Explanation {
-  proved require @is_cover(cover)
-  claim every conflict in @conflicts { result.touches(conflict) }
-  claim every suspect in result.suspects {
-    any at in cover { at < @candidates.size and @candidates[at].suspect == suspect }
-  }
-
-  suspects = cover.map(at => @candidates[at].suspect).sorted_by(suspect => suspect.converters[..])
-
-  Explanation { suspects, is_guess: suspects.size > @max_suspects }
 }
