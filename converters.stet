@@ -5,16 +5,18 @@
 pub module
 
 import ./src/disagreements { Evidence }
+import ./src/explanations
 import ./src/loops
 import ./src/rankings { Ratings }
 import ./src/report
 import ./src/routes { Link, Reach, Tree }
 import ./src/suspects
 import ./src/trials { Allowance, Comparison, Feature, Trial }
+import ./src/trust
 
 pub type DegradingLoop = loops.DegradingLoop
 pub type Disagreement = disagreements.Disagreement
-pub type Explanation = suspects.Explanation
+pub type Explanation = explanations.Explanation
 pub type Preservation = rankings.Preservation
 pub type Promise = disagreements.Promise
 pub type Ranking = rankings.Ranking
@@ -303,7 +305,7 @@ pub fn Network.check(
     result.is_explained(@trusted) and @explains_all_observed(result)
   }
 
-  claim if succeeds { suspects.respect_trust(result.explanations, @trusted) }
+  claim if succeeds { explanations.respect_trust(result.explanations, @trusted) }
   claim if succeeds { result.says_why_unexplained(@trusted) }
   claim if succeeds { @groups_all_confounded(result) }
   claim if succeeds { @lists_all_degrading(result.loops) }
@@ -334,7 +336,7 @@ pub fn Network.check_with<Value: Owned + Copy, E>(
     result.is_explained(@trusted) and @explains_all_observed(result)
   }
 
-  claim if succeeds { suspects.respect_trust(result.explanations, @trusted) }
+  claim if succeeds { explanations.respect_trust(result.explanations, @trusted) }
   claim if succeeds { result.says_why_unexplained(@trusted) }
   claim if succeeds { @groups_all_confounded(result) }
   claim if succeeds { @lists_all_degrading(result.loops) }
@@ -393,10 +395,10 @@ pub fn Network.check_with<Value: Owned + Copy, E>(
   found = Report {
     disagreements: evidence.disagreements,
     loops: degrading,
-    explanations: suspects.explain(
+    explanations: explanations.explain(
       evidence.disagreements, evidence.agreements, @trusted, max_suspects,
     ),
-    trusted_disagreement: suspects.first_among_trusted(evidence.disagreements, @trusted),
+    trusted_disagreement: trust.first_among_trusted(evidence.disagreements, @trusted),
     rankings: ratings.rankings(evidence.disagreements),
     rejections,
     untested: links
@@ -551,7 +553,7 @@ spec fn Network.groups_all_confounded(self, found: Report) -> Bool {
   every a, first in @converters {
     every b, second in @converters {
       not @confounded(a, b)
-        or suspects.keep_together(found.explanations, first.link.name, second.link.name)
+        or explanations.keep_together(found.explanations, first.link.name, second.link.name)
     }
   }
 }

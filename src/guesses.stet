@@ -2,18 +2,19 @@
 
 import bitset { BitSet }
 
+import ./covers { first_missed, is_cover }
 import ./suspects { Conflict, Lineup }
 
 // Returns a cover that uses none of `ruled_out`. It has few suspects, though not always the fewest,
 // and none can be left out, or swapped for one that was less often seen to work.
 pub fn guess(lineup: Lineup, ruled_out: BitSet) -> List<Size> {
-  claim lineup.is_cover(result) and every at in result { not ruled_out.has(at) }
+  claim is_cover(lineup, result) and every at in result { not ruled_out.has(at) }
 
   // Ruling suspects out could change even a guess that has none of them, and trust mustn't.
   var chosen = choose_without(lineup, BitSet.new())
   if chosen.any(at => ruled_out.has(at)) { chosen = choose_without(lineup, ruled_out) }
 
-  if lineup.first_missed(chosen) is not none {
+  if first_missed(lineup, chosen) is not none {
     panic("each conflict has a suspect that may be chosen")
   }
 

@@ -1,12 +1,13 @@
 // What a check found.
 
 import ./disagreements { Disagreement, Promise }
+import ./explanations { Explanation }
 import ./loops { DegradingLoop }
 import ./rankings { Ranking, RatedRoute }
 import ./routes { DeadEnd, Link }
 import ./summary { summarize }
-import ./suspects { Explanation }
 import ./trials { Trial }
+import ./trust
 
 pub data Report {
   // For each sample and feature, the narrowest disagreements. One is left out only if it involves
@@ -50,7 +51,7 @@ pub data Report {
 
 // Whether there's an explanation just when one is due, and each touches all of the disagreements.
 pub spec fn Report.is_explained(self, trusted: Set<Text>) -> Bool {
-  (@explanations.size > 0) == suspects.can_explain(@disagreements, trusted)
+  (@explanations.size > 0) == trust.can_explain(@disagreements, trusted)
     and every explanation in @explanations {
       every disagreement in @disagreements { explanation.touches(disagreement.involved) }
     }
@@ -77,7 +78,7 @@ pub spec fn accounts_for<Value: Owned>(
     and every first in 0..trial.outcomes.size {
       every second in 0..trial.outcomes.size {
         if trial.disagree(first, second) {
-          (report.explanations.size > 0 or not suspects.can_explain(report.disagreements, trusted))
+          (report.explanations.size > 0 or not trust.can_explain(report.disagreements, trusted))
             and every explanation in report.explanations {
               any suspect in explanation.suspects {
                 suspect.converters.size > 0

@@ -3,10 +3,10 @@
 import printf
 
 import ./disagreements { Disagreement, Promise }
+import ./explanations { Explanation }
 import ./loops { DegradingLoop }
 import ./rankings { Ranking }
 import ./report { RejectedRoute, Report }
-import ./suspects { Explanation }
 
 pub fn summarize(report: Report, max_items: Size) -> Text {
   pairs = report.compared_pairs.with_noun("pair")
