@@ -380,7 +380,7 @@ pub fn Network.check_with<Value: Owned + Copy, E>(
       }
 
       invariant earlier_loops.is_prefix_of(degrading)
-        and every each in degrading { each.does_not_recover() }
+        and every each in degrading { each.shows_repeated_harm() }
       invariant every done in @features[..at] {
         loops.account_for(degrading, name, @trial(tree, done), tree.round_trips)
       }
@@ -558,10 +558,10 @@ spec fn Network.groups_all_confounded(self, found: Report) -> Bool {
   }
 }
 
-// Whether no listed loop recovers, and the list accounts for every round trip that degraded a
-// value.
+// Whether each listed loop's distances show repeated harm, and the list accounts for every round
+// trip that degraded a value.
 spec fn Network.lists_all_degrading(self, listed: [DegradingLoop]) -> Bool {
-  (every found in listed { found.does_not_recover() })
+  (every found in listed { found.shows_repeated_harm() })
     and every Network<Value>.send(_, sample) returned tree {
       every feature in @features {
         loops.account_for(listed, sample, @trial(tree, feature), tree.round_trips)

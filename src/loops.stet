@@ -28,8 +28,9 @@ pub data DegradingLoop {
   margin: F64 = 0.0,
 }
 
-// Whether it went round at least twice, and ended away from the start and no nearer than at first.
-pub spec fn DegradingLoop.does_not_recover(self) -> Bool {
+// Whether it gives the distances of at least two laps, and the last of those is above zero and no
+// less than the first. The value may come back on a later lap, as an hour of the day does.
+pub spec fn DegradingLoop.shows_repeated_harm(self) -> Bool {
   @distances.size >= 2
     and @distances[@distances.size - 1] > 0.0
     and @distances[@distances.size - 1] >= @distances[0]
@@ -114,7 +115,7 @@ pub fn degrading<Value: Owned>(
   trips: [RoundTrip],
 ) -> List<DegradingLoop> {
   claim account_for(result, sample, trial, trips)
-  claim every found in result { found.does_not_recover() }
+  claim every found in result { found.shows_repeated_harm() }
 
   var loops = List<DegradingLoop>(), listed = List<BitSet>()
   narrowest_first =
@@ -209,7 +210,7 @@ fn comes_back<Value: Owned>(
 
 fn describe<Value: Owned>(sample: Str, trial: Trial<Value>, trip: RoundTrip) -> DegradingLoop {
   proved require trial.may_compare_all(trip.laps)
-  claim if degrades(trial, trip) { result.does_not_recover() }
+  claim if degrades(trial, trip) { result.shows_repeated_harm() }
 
   start = trip.laps[0]
   gaps = trip.laps[1..].map(at => trial.compare_laps(trip.converters, start, at))

@@ -23,7 +23,8 @@ fn Preservation.badness(self) -> (Int, F64) {
 pub data RatedRoute {
   converters: List<Text>,
 
-  // How it did on its worst sample.
+  // How it did on its worst sample. It starts as the best that there is, so that each sample can
+  // only make it worse. A route in a report has always had a sample.
   preservation: Preservation = :kept(0.0),
 
   // How many samples it converted without a rejection.

@@ -66,8 +66,6 @@ pub data RoundTrip { converters: Route, laps: List<Size> }
 // only gets longer than that by going round its last loop again.
 pub data Reach { max_length: Int, search_length: Int } where max_length >= 0
 
-pub fn Reach.up_to(max_length: Int) -> Reach { Reach { max_length, search_length: max_length } }
-
 // All that became of one sample. Each outcome is made from an earlier one by a single conversion,
 // so routes that begin alike share that work. The first is the sample itself, with an empty route.
 pub type Tree<Value: Owned> {

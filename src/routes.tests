@@ -5,11 +5,14 @@ const triangle: List<Link> = [
   Link { name: "ca", source: "c", target: "a" },
 ]
 
+// A reach that tries every route.
+pub fn up_to(max_length: Int) -> Reach { Reach { max_length, search_length: max_length } }
+
 // A conversion that writes down where the value has been.
 fn stamp(converter: Size, trail: Text) -> Text { "{trail} {triangle[converter].name}" }
 
 test "every route up to the limit is tried, shortest first" {
-  tree = explore(triangle, "a", Text("x"), Reach.up_to(3), stamp)
+  tree = explore(triangle, "a", Text("x"), up_to(3), stamp)
   expect tree.outcomes.map(outcome => "{outcome.value} in {outcome.format}") == [
     "x in a",
     "x ab in b",
@@ -26,7 +29,7 @@ test "every route up to the limit is tried, shortest first" {
 
 test "each route costs one conversion, however long it is" {
   var conversions = 0
-  tree = explore(triangle, "a", Text("x"), Reach.up_to(9), (converter, trail) => {
+  tree = explore(triangle, "a", Text("x"), up_to(9), (converter, trail) => {
     conversions += 1
     stamp(converter, trail)
   })
@@ -35,7 +38,7 @@ test "each route costs one conversion, however long it is" {
 }
 
 test "a rejection ends its route, and no other" {
-  tree = explore(triangle, "a", Text("x"), Reach.up_to(3), (converter, trail) => {
+  tree = explore(triangle, "a", Text("x"), up_to(3), (converter, trail) => {
     if triangle[converter].name == "ac" { fail Rejection { reason: "too big" } }
     stamp(converter, trail)
   })
@@ -62,7 +65,7 @@ test "a loop is found where it's entered, and not again at each lap or as two la
     Link { name: "bb", source: "b", target: "b" },
   ]
 
-  tree = explore(links, "a", 0, Reach.up_to(5), (_, value) => value)
+  tree = explore(links, "a", 0, up_to(5), (_, value) => value)
   expect tree.round_trips == [RoundTrip { converters: [1], laps: [1, 2, 3, 4, 5] }]
 }
 

@@ -1,4 +1,4 @@
-import ./routes { Reach }
+import ./routes { up_to }
 
 const links: List<Link> = [
   Link { name: "full", source: "a", target: "b" },
@@ -10,7 +10,7 @@ fn is_equal(a: F64, b: F64) -> Bool { a == b }
 fn difference(a: F64, b: F64) -> F64 { a - b }
 
 fn meeting_routes(name: Str) -> List<List<Text>> {
-  tree = routes.explore(links, "a", 0.0, Reach.up_to(2), (_, value) => value)
+  tree = routes.explore(links, "a", 0.0, up_to(2), (_, value) => value)
   feature = Feature<F64>.new(name, :exact(is_equal), 0.0)
   Trial { links, outcomes: tree.outcomes, feature }.meeting_points().map(point => {
     point.map(at => routes.names(links, tree.outcomes[at].route).join(" "))
@@ -27,7 +27,7 @@ test "that route still takes part for other features" {
 
 fn gap_between(take comparison: Comparison<F64>, tolerance: F64, a: F64, b: F64) -> Gap {
   values = [a, b]
-  tree = routes.explore(links, "a", 0.0, Reach.up_to(1), (converter, _) => values[converter])
+  tree = routes.explore(links, "a", 0.0, up_to(1), (converter, _) => values[converter])
   feature = Feature<F64>.new("size", comparison, tolerance)
   Trial { links, outcomes: tree.outcomes, feature }.compare(1, 2)
 }
