@@ -15,18 +15,16 @@ pub fn summarize(report: Report, max_items: Size) -> Text {
     section("Suspects, likeliest first", report.explanations, max_items, explanation_line),
     note_on_suspects(report),
     section("Disagreements", report.disagreements, max_items, found => {
-      disagreement_line(found, report.measured_features.has(found.feature))
-        + margin_text(report, found.feature, found.margin)
+      disagreement_line(found, Scale.of(report, found.feature))
     }),
     section("Loops that keep degrading a value", report.loops, max_items, found => {
-      loop_line(found, report.measured_features.has(found.feature))
-        + margin_text(report, found.feature, found.margin)
+      loop_line(found, Scale.of(report, found.feature))
     }),
     section("Rejections", report.rejections, max_items, rejection_line),
     section("Untested converters", report.untested, max_items, name => name),
     section("Untested promises", overlooked_promises(report), max_items, promise_line),
     section("Best routes", report.rankings, max_items, ranking => {
-      ranking_line(ranking, report.measured_features.has(ranking.feature))
+      ranking_line(ranking, Scale.of(report, ranking.feature))
     }),
   ].join("")
 }
@@ -66,9 +64,19 @@ fn route_text(converters: [Text]) -> Text {
 
 fn number_text(distance: F64) -> Text { printf.format_double(distance, 'g', 4) }
 
+// What a line has to know about its feature, to word a distance and a margin.
+data Scale { is_measured: Bool, tolerance: F64? }
+
+fn Scale.of(report: Report, feature: Str) -> Scale {
+  Scale {
+    is_measured: report.measured_features.has(feature),
+    tolerance: report.tolerances.get(feature),
+  }
+}
+
 // A margin goes without saying unless allowances have widened it.
-fn margin_text(report: Report, feature: Str, margin: F64) -> Text {
-  is_widened = report.tolerances.get(feature) is some(tolerance) and margin > tolerance
+fn Scale.margin_text(self, margin: F64) -> Text {
+  is_widened = @tolerance is some(tolerance) and margin > tolerance
   if is_widened { ", where {number_text(margin)} is allowed" } else { "" }
 }
 
@@ -80,23 +88,24 @@ fn explanation_line(explanation: Explanation) -> Text {
     .join(" and ")
 }
 
-fn disagreement_line(found: Disagreement, is_measured: Bool) -> Text {
+fn disagreement_line(found: Disagreement, scale: Scale) -> Text {
   routes = "{route_text(found.first)} and {route_text(found.second)}"
-  amount = if is_measured { " by {number_text(found.distance)}" } else { "" }
-  "{found.sample}, {found.feature}: {routes} differ{amount}"
+  amount = if scale.is_measured { " by {number_text(found.distance)}" } else { "" }
+  "{found.sample}, {found.feature}: {routes} differ{amount}{scale.margin_text(found.margin)}"
 }
 
-fn loop_line(found: DegradingLoop, is_measured: Bool) -> Text {
+fn loop_line(found: DegradingLoop, scale: Scale) -> Text {
   entry = if found.entry.is_empty() { "" } else { " after {route_text(found.entry)}" }
   laps = found.distances.size
   (first, last) = (number_text(found.distances[0]), number_text(found.distances[laps - 1]))
-  harm = if is_measured {
+  harm = if scale.is_measured {
     "is off by {first} after one lap, and by {last} after {laps}"
   } else {
     "goes on changing it after the first of {laps} laps"
   }
 
-  "{found.sample}, {found.feature}: {route_text(found.converters)}{entry} {harm}"
+  lap = route_text(found.converters)
+  "{found.sample}, {found.feature}: {lap}{entry} {harm}{scale.margin_text(found.margin)}"
 }
 
 fn rejection_line(found: RejectedRoute) -> Text {
@@ -105,13 +114,13 @@ fn rejection_line(found: RejectedRoute) -> Text {
 
 fn promise_line(promise: Promise) -> Text { "{promise.converter}: {promise.feature}" }
 
-fn ranking_line(ranking: Ranking, is_measured: Bool) -> Text {
+fn ranking_line(ranking: Ranking, scale: Scale) -> Text {
   best = ranking.routes[0]
   verdict: Text = match best.preservation {
     :kept(distance) if distance > 0.0 => "kept it, to within {number_text(distance)}"
     :kept(_) => "kept it"
     :unknown => "couldn't be measured"
-    :changed(distance) if is_measured => "came back off by {number_text(distance)}"
+    :changed(distance) if scale.is_measured => "came back off by {number_text(distance)}"
     :changed(_) => "came back changed"
   }
 
