@@ -4,17 +4,17 @@
 
 pub module
 
-part src/terms
+part src/checking, src/terms
 
 import ./src/disagreements { Evidence }
 import ./src/explanations
+import ./src/findings { Findings }
 import ./src/loops
-import ./src/rankings { Ratings }
+import ./src/rankings
 import ./src/report
 import ./src/routes { Link, Reach, Tree }
 import ./src/suspects
 import ./src/trials { Allowance, Comparison, Feature, Trial }
-import ./src/trust
 
 pub type DegradingLoop = loops.DegradingLoop
 pub type Disagreement = disagreements.Disagreement
@@ -293,129 +293,10 @@ pub fn Network.check_with<Value: Owned + Copy, E>(
   claim if succeeds { @has_sound_samples() }
   claim before Network.send(_) { @has_sound_samples() }
 
-  if @features.is_empty() { fail :no_features }
-  if @samples.is_empty() { fail :no_samples }
-  @check_samples()
-
+  @refuse_if_unfit()
   links = @converters.map(converter => converter.link)
   reach = Reach { max_length, search_length: search_length else max_length }
-  var evidence = Evidence.new(), ratings = Ratings.new(), degrading = List<DegradingLoop>()
-  var rejections = List<RejectedRoute>()
-  for name, _ in @samples {
-    invariant @sent_within(max_length, search_length else max_length)
-    invariant @lists_all_observed(evidence.disagreements)
-    invariant @is_even_handed(evidence)
-    invariant @lists_all_degrading(degrading)
-    invariant @clears_only_kept(evidence)
-
-    spec earlier = evidence
-    spec earlier_loops = degrading
-    tree = @send(name, links, reach, run)
-    rejections.append(report.rejected_routes(name, links, tree.dead_ends))
-    for at, feature in @features {
-      invariant earlier.disagreements.is_prefix_of(evidence.disagreements)
-      invariant @clears_only_kept(evidence)
-      invariant every a, first in links {
-        every b, second in links {
-          if earlier.treats_alike(first.name, second.name)
-              and every done in @features[..at] { @trial(tree, done).confounds(a, b) } {
-            evidence.treats_alike(first.name, second.name)
-          }
-        }
-      }
-
-      invariant every done in @features[..at] {
-        disagreements.account_for(evidence.disagreements, name, @trial(tree, done))
-      }
-
-      invariant earlier_loops.is_prefix_of(degrading)
-        and every each in degrading { each.shows_repeated_harm() }
-      invariant every done in @features[..at] {
-        loops.account_for(degrading, name, @trial(tree, done), tree.round_trips)
-      }
-
-      trial = Trial { links, outcomes: tree.outcomes, feature }
-      evidence.gather(name, trial)
-      ratings.gather(trial)
-      degrading.append(loops.degrading(name, trial, tree.round_trips))
-    }
-  }
-
-  found = Report {
-    disagreements: evidence.disagreements,
-    loops: degrading,
-    explanations: explanations.explain(
-      evidence.disagreements, evidence.agreements, @trusted, max_suspects,
-    ),
-    trusted_disagreement: trust.first_among_trusted(evidence.disagreements, @trusted),
-    rankings: ratings.rankings(evidence.disagreements),
-    rejections,
-    untested: links
-      .filter(link => not @promises_of(link).any(promise => evidence.tested.has(promise)))
-      .map(link => link.name),
-    untested_promises: @untested_promises(evidence.tested),
-    measured_features: @features
-      .filter(feature => feature.is_measured())
-      .map(feature => feature.name),
-    tolerances: Map.of(@features, feature => (feature.name, feature.tolerance)),
-    compared_pairs: evidence.compared_pairs,
-    disagreeing_pairs: evidence.disagreeing_pairs,
-  }
-
-  prove found.is_explained(@trusted)
-  found
-}
-
-// Every route would disagree on a sample that differs from itself, however honest its converters.
-fn Network.check_samples(self) fails Problem {
-  claim fails == not @has_sound_samples()
-
-  for name, sample in @samples {
-    for feature in @features {
-      if not feature.accepts_itself(sample.value) { fail :differs_from_itself(name, feature.name) }
-    }
-  }
-}
-
-fn Network.untested_promises(self, tested: Set<Promise>) -> List<Promise> {
-  claim every converter in @converters {
-    every feature in @features {
-      promise = Promise { converter: converter.link.name, feature: feature.name }
-      converter.link.may_lose.has(feature.name) or tested.has(promise) or result.has(promise)
-    }
-  }
-
-  @converters
-    .flat_map(converter => @promises_of(converter.link))
-    .filter(promise => not tested.has(promise))
-}
-
-fn Network.promises_of(self, link: Link) -> List<Promise> {
-  claim every feature in @features {
-    link.may_lose.has(feature.name)
-      or result.has(Promise { converter: link.name, feature: feature.name })
-  }
-
-  @features
-    .filter(feature => not link.may_lose.has(feature.name))
-    .map(feature => Promise { converter: link.name, feature: feature.name })
-}
-
-// The claims on a check are about the trees that this returns, which are all that it observes.
-fn Network.send<Value: Owned + Copy, E>(
-  self,
-  sample: Text,
-  links: [Link],
-  reach: Reach,
-  run: fn(Str, Value) -> Value fails Rejection | E,
-) -> Tree<Value> fails E {
-  start = @samples[sample]
-  routes.explore(links, start.format, start.value, reach, (converter, value) => {
-    match @converters[converter].code {
-      :stored(convert) => convert(value)
-      :external => run(links[converter].name, value)
-    }
-  })
+  @send_all(links, reach, run).into_report(links, @features, @trusted, max_suspects)
 }
 
 // Sends a sample along one route, such as a disagreement's, so that you can look at the result.

@@ -156,3 +156,11 @@ spec fn Network.clears_only_kept(self, evidence: Evidence) -> Bool {
     }
   }
 }
+
+// Whether the findings miss nothing in the trees so far, and make no more of them than they show.
+spec fn Network.is_true_to_trees(self, found: Findings) -> Bool {
+  @lists_all_observed(found.evidence.disagreements)
+    and @lists_all_degrading(found.loops)
+    and @is_even_handed(found.evidence)
+    and @clears_only_kept(found.evidence)
+}
