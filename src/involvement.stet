@@ -42,7 +42,8 @@ pub spec fn Involvement.is_of<Value: Owned>(self, trial: Trial<Value>) -> Bool {
   every at, is_spoiled in @spoiled { is_spoiled == trial.is_spoiled(at) }
 }
 
-pub fn Involvement.new<Value: Owned>(trial: Trial<Value>) -> Involvement {
+// Unless this is inlined, the loop over pairs that follows it takes about 1% more instructions.
+pub inline fn Involvement.new<Value: Owned>(trial: Trial<Value>) -> Involvement {
   claim result.is_of(trial)
 
   var spoiled = List<Bool>()

@@ -39,12 +39,7 @@ pub type Lineup {
   }
 
 // Whether two converters are in just the same conflicts, and as many agreements speak for each.
-pub spec fn are_alike(
-  a: Text,
-  b: Text,
-  involved: [List<Text>],
-  agreements: Map<Text, Int>,
-) -> Bool {
+spec fn are_alike(a: Text, b: Text, involved: [List<Text>], agreements: Map<Text, Int>) -> Bool {
   agreements.get(a) == agreements.get(b)
     and every names in involved { names.has(a) == names.has(b) }
 }
