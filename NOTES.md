@@ -35,7 +35,7 @@
 - Disagreements are listed by sample and then by feature, in the order that those were added, and then with the fewest converters first.
 - In ranking suspects, being seen to work only counts for a sample and feature that the converter is suspected of spoiling.
 - A loop is judged from where a route first goes round it, and not again from a later lap, or with several laps taken as one. It's left out if it has all the converters of one that's listed for the same sample and feature.
-- Routes are ranked by standing (`kept`, `unknown`, `changed`), then by most samples converted, least distance, least `suspicion`, fewest rivals that disagree beyond their margin, and shortest length. A route that visits a format twice isn't ranked, unless it's a round trip that does so only at its end.
+- Routes are ranked by standing (`kept`, `unknown`, `changed`), then by most samples converted, least distance, least `suspicion`, least `dissent` from the others in the ranking, and shortest length. A route that visits a format twice isn't ranked, unless it's a round trip that does so only at its end.
 - Ways back whose allowances differ only in their order have the same total, and the nearest of them counts.
 - A rejection is listed once for each sample, converter and reason, by the first route that met it. That's a shortest one, unless only laps past the search length did.
 - A disagreement's or a loop's line in the summary gives its margin only if that's more than the tolerance.

@@ -1,8 +1,8 @@
 // Networks on which a check misleads, in the ways that README.md lists under its limits.
 
-import converters { Network, Report }
+import converters { Network, Rejection, Report }
 
-import ./helpers { explanations, unchanged }
+import ./helpers { explanations, ranked, unchanged }
 import ./numbers { add_lettered, difference, number_network, shift }
 
 test "a drift is missed if its loop is longer than the search length" {
@@ -59,4 +59,39 @@ test "sound converters are suspected unless the comparison says that equal infin
   expect explanations(report) == ["(to_db or from_db)"]
 
   expect check_silence(difference_unless_equal).is_clean()
+}
+
+fn at_most(value: F64, most: F64) -> F64 {
+  if value > most { fail Rejection { reason: "too big" } }
+  value
+}
+
+test "a writer whose output is always rejected isn't suspected, unless another route disagrees" {
+  var network = number_network()
+  network.add_converter("save", "A", "B", shift(_, 50.0))
+  network.add_converter("load", "B", "A", at_most(_, 10.0))
+  network.add_sample("ten", "A", 10.0)
+  expect explanations(network.check(4)) == []
+
+  network.add_converter("good", "A", "B", unchanged)
+  expect explanations(network.check(4))[0] == "save"
+}
+
+test "the best route may have lost most, within its allowance" {
+  var network = number_network(2.0)
+  network.add_converter("rough", "A", "B", shift(_, -57.0))
+  network.add_converter("near", "A", "B", shift(_, 3.0))
+  network.add_converter("load", "B", "A", unchanged)
+  network.add_allowance("rough", "size", 100.0)
+  network.add_sample("ten", "A", 10.0)
+  expect ranked(network.check(2), "size", "A", "B") == ["rough kept(57)", "near changed(3)"]
+}
+
+test "the best route may have rejected most samples" {
+  var network = number_network()
+  network.add_converter("picky", "A", "B", at_most(_, 1.0))
+  network.add_converter("full", "A", "B", unchanged)
+  network.add_converter("load", "B", "A", at_most(_, 9.0))
+  for value in 1..=10 { network.add_sample("{value}", "A", F64(value)) }
+  expect ranked(network.check(4), "size", "A", "B") == ["picky kept(0)", "full unknown"]
 }
